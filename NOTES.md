@@ -1,0 +1,21 @@
+# Notes
+
+## Open questions about the spec
+- **Can a window cover several rows?** The spec only speaks of resending bytes "within a row", so
+  here a window lies in one row, and "cheapest" means the cheapest set of such windows.
+- **What does a window cost?** The spec gives no number and no command format. Here a window has a
+  three-byte header, and the caller can set a higher cost, which counts against the allowance too.
+- **What if the allowance can't pay for one window of one byte?** Then two of the spec's rules clash.
+  The allowance wins: that tick sends nothing, and the changes wait for a larger one. A window isn't
+  split over two ticks, since another device may use the wire between them.
+
+## Rules that must always hold
+1. No tick takes more of the wire than its allowance.
+2. Once drawing stops, the display ends up matching the buffer exactly, and the wire goes quiet.
+3. A busy meter never starves another change: each one is sent within a known number of ticks.
+4. The wire isn't wasted. Unchanged bytes are resent only when that's no dearer than another window,
+   and no other windows would send the same changes for less.
+5. Drawing changes just the pixels that it should, even when a shape hangs off the screen.
+6. Drawing and ticking never allocate memory, so they can't stall the sound.
+
+## Other rules
