@@ -1,0 +1,59 @@
+import ./plain_drawing { Near, NearRect, is_inside, speckled, with_shape }
+
+test "a byte holds eight pixels of a column, with the top one in bit 0" {
+  var canvas = Canvas.new(Panel { width: 3, rows: 2 })
+  canvas.pixel(0, 0)
+  canvas.pixel(1, 7)
+  canvas.pixel(2, 9)
+  expect canvas.bytes == [0x01, 0x80, 0, 0, 0, 0x02]
+  expect canvas.is_lit(2, 9) and not canvas.is_lit(2, 8) and not canvas.is_lit(3, 7)
+
+  canvas.clear()
+  expect canvas.bytes == [0, 0, 0, 0, 0, 0]
+}
+
+test "an outline, and a rectangle that inverts part of it" {
+  var canvas = Canvas.new(Panel { width: 8, rows: 1 })
+  canvas.outline(Rect { x: 0, y: 0, width: 6, height: 5 })
+  canvas.fill(Rect { x: 4, y: 3, width: 99, height: 4 }, :invert)
+  expect canvas.picture() == """
+    ######..
+    #....#..
+    #....#..
+    #...#.##
+    ####..##
+    ....####
+    ....####
+    ........
+    """
+}
+
+test "a pixel changes alone" (seed: u8, at_x: Near, at_y: Near, ink: Ink) {
+  var canvas = speckled(seed)
+  expected = with_shape(canvas, ink, (x, y) => x == at_x and y == at_y)
+  canvas.pixel(at_x, at_y, ink)
+  expect canvas.bytes == expected
+}
+
+fn expect_plain_rectangles(seed: u8, area: Rect, ink: Ink) {
+  var canvas = speckled(seed)
+  filled = with_shape(canvas, ink, (x, y) => is_inside(area, x, y))
+  canvas.fill(area, ink)
+  expect canvas.bytes == filled
+
+  canvas = speckled(seed)
+  outlined = with_shape(canvas, ink, (x, y) => {
+    is_inside(area, x, y) and not (is_inside(area, x - 1, y - 1) and is_inside(area, x + 1, y + 1))
+  })
+
+  canvas.outline(area, ink)
+  expect canvas.bytes == outlined
+}
+
+test "rectangles match plain drawing" (seed: u8, area: NearRect, ink: Ink) {
+  expect_plain_rectangles(seed, area.rect(), ink)
+}
+
+test "rectangles of any size are clipped" (area: Rect, ink: Ink) {
+  expect_plain_rectangles(0, area, ink)
+}
