@@ -81,6 +81,15 @@ pub fn Canvas.outline(edit self, area: Rect, ink: Ink = :on) {
   @fill_between(right - 1, area.y + 1, right, bottom - 1, ink)
 }
 
+// Replaces some neighboring bytes of a row.
+pub fn Canvas.overwrite(edit self, row: Size, column: Size, bytes: [u8]) {
+  require row < @panel.rows, column + bytes.size <= @panel.width
+  claim never allocates
+
+  start = row * @panel.width + column
+  @bytes[start..start + bytes.size].copy_from(bytes)
+}
+
 // Paints the pixels in left..right and top..bottom that are on the screen.
 fn Canvas.fill_between(edit self, left: Int, top: Int, right: Int, bottom: Int, ink: Ink) {
   from_x = max(left, 0)

@@ -1,4 +1,4 @@
-// The size of a display, and how its memory is laid out.
+// The size of a display, how its memory is laid out, and what it charges for an update window.
 //
 // A row is a band eight pixels high, with one byte for each column. Bit 0 is the top pixel. Rows
 // follow each other from the top, so the byte of a row and a column is at row * width + column.
@@ -7,8 +7,15 @@
 pub type Width = Int where 1 <= it <= 256
 pub type RowCount = Int where 1 <= it <= 256
 
+// The bytes that open a window. wire.stet has the format.
+pub const header_size = 3
+
+// The time that it takes to open a window, in bytes of the wire. That's its header, and whatever
+// else the wire needs for each window, such as the display's address.
+pub type WindowCost = Size where it >= header_size
+
 // The common 128 by 64 display is Panel { width: 128, rows: 8 }.
-pub data Panel { width: Width, rows: RowCount }
+pub data Panel { width: Width, rows: RowCount, window_cost: WindowCost = header_size }
 
 // The height in pixels.
 pub fn Panel.height(self) -> Int { @rows * 8 }

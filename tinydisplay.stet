@@ -4,18 +4,26 @@
 pub module
 
 import ./canvas
+import ./display
 import ./panel
-
-pub type Length = canvas.Length
-
-pub type Coordinate = canvas.Coordinate
-
-pub type RowCount = panel.RowCount
-
-pub type Width = panel.Width
+import ./wire
 
 pub type Panel = panel.Panel
+pub type Width = panel.Width
+pub type RowCount = panel.RowCount
+pub type WindowCost = panel.WindowCost
 
 pub type Canvas = canvas.Canvas
-pub type Ink = canvas.Ink
+pub type Coordinate = canvas.Coordinate
+pub type Length = canvas.Length
 pub type Rect = canvas.Rect
+pub type Ink = canvas.Ink
+
+pub type Display = display.Display
+pub type Window = wire.Window
+pub type BadStream = wire.BadStream
+
+// Calls visit with each window of a stream, as a driver needs to if its display has other commands.
+pub fn each_window<E>(stream: [u8], visit: fn(Window) fails E) fails BadStream | E {
+  wire.each_window(stream, visit)
+}

@@ -1,0 +1,48 @@
+// The display's commands. A stream is a series of windows, each of which replaces some neighboring
+// bytes of one row:
+//
+//   1 byte    the row
+//   1 byte    the first column
+//   1 byte    the last column
+//   the rest  a byte for each of those columns
+
+import ./panel { header_size }
+
+pub data Window { row: u8, column: u8, bytes: [u8] }
+
+// Each case has the offset in the stream of the window that's at fault.
+pub type BadStream = truncated(Size) | backward(Size) | off_screen(Size)
+
+BadStream is Shown {
+  fn text(self) -> Text {
+    match self {
+      :truncated(offset) => "the window at byte {offset} is incomplete"
+      :backward(offset) => "the window at byte {offset} ends before it starts"
+      :off_screen(offset) => "the window at byte {offset} doesn't fit on the display"
+    }
+  }
+}
+
+// The number of bytes that the window has in a stream.
+pub fn Window.stream_size(self) -> Size { header_size + @bytes.size }
+
+// Reads the window that starts at an offset. The next one is `stream_size()` further on.
+fn read_window(stream: [u8], offset: Size) -> Window fails BadStream {
+  claim never allocates
+
+  start = offset + header_size
+  [row, first, last] = stream.slice(offset, start) else fail :truncated(offset)
+  if last < first { fail :backward(offset) }
+  bytes = stream.slice(start, start + Int(last - first) + 1) else fail :truncated(offset)
+  Window { row, column: first, bytes }
+}
+
+// Calls visit with each window in turn, up to the first one that is malformed.
+pub fn each_window<E>(stream: [u8], visit: fn(Window) fails E) fails BadStream | E {
+  var offset: Size = 0
+  while offset < stream.size {
+    window = read_window(stream, offset)
+    visit(window)
+    offset += window.stream_size()
+  }
+}
