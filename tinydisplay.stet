@@ -6,6 +6,7 @@ pub module
 import ./canvas
 import ./display
 import ./panel
+import ./updater
 import ./wire
 
 pub type Panel = panel.Panel
@@ -19,6 +20,7 @@ pub type Length = canvas.Length
 pub type Rect = canvas.Rect
 pub type Ink = canvas.Ink
 
+pub type Updater = updater.Updater
 pub type Display = display.Display
 pub type Window = wire.Window
 pub type BadStream = wire.BadStream

@@ -26,6 +26,23 @@ BadStream is Shown {
 // The number of bytes that the window has in a stream.
 pub fn Window.stream_size(self) -> Size { header_size + @bytes.size }
 
+// Writes a window at an offset in a stream, and returns the offset of the next one.
+pub inline fn write_window(
+  edit stream: [u8],
+  offset: Size,
+  row: Size,
+  column: Size,
+  bytes: [u8],
+) -> Size {
+  end = offset + header_size + bytes.size
+  edit window = stream[offset..end]
+  window[0] = u8(row)
+  window[1] = u8(column)
+  window[2] = u8(column + bytes.size - 1)
+  window[header_size..].copy_from(bytes)
+  end
+}
+
 // Reads the window that starts at an offset. The next one is `stream_size()` further on.
 fn read_window(stream: [u8], offset: Size) -> Window fails BadStream {
   claim never allocates

@@ -1,0 +1,123 @@
+// Decides what to send on each tick.
+//
+// **Cheapest.** Between two changes in a row, the only choice is to resend the gap or to open
+// another window, and no such choice affects another. So taking the cheaper of the two at each gap
+// gives the cheapest windows overall. A tie is resent, which makes for fewer windows.
+//
+// **Fair.** A cursor goes round the display in reading order, and each tick carries on from where
+// the last one ran out. So a byte is never sent twice while another change waits.
+
+import ./canvas { Canvas }
+import ./changes { Changes }
+import ./panel { Panel, header_size }
+import ./wire
+
+pub type Updater {
+  pub readonly panel: Panel,
+  sent: List<u8>,  // What the display holds, once it has had every stream so far.
+  cursor: Size,
+  changes: Changes,  // This and the stream are worked out anew on each tick.
+  stream: List<u8>,
+} where sent.size == panel.size(), changes.size == sent.size, cursor < sent.size
+
+// A window, as a range of the display's memory.
+data Span { start: Size, end: Size }
+
+// Returns an updater for a dark display. Nothing that's done with it afterward allocates.
+pub fn Updater.new(panel: Panel) -> Updater {
+  Updater {
+    panel,
+    sent: List.filled(panel.size(), u8(0)),
+    cursor: 0,
+    changes: Changes.new(panel.size()),
+
+    // No stream is longer than one that sends each row whole, with one row split at the cursor.
+    stream: List.filled(panel.size() + (panel.rows + 1) * header_size, u8(0)),
+  }
+}
+
+// Returns the commands that bring the display closer to the canvas, at a cost of at most
+// `allowance` bytes of the wire. They count as sent, so send them all before the next tick's.
+pub fn Updater.tick(edit self, canvas: Canvas, allowance: Size) -> edit [u8] {
+  require canvas.panel == @panel
+
+  size = @write_stream(canvas, allowance)
+  @stream[..size]
+}
+
+// Does a tick's work, and returns the size of its stream.
+fn Updater.write_stream(edit self, canvas: Canvas, allowance: Size) -> Size {
+  require canvas.panel == @panel
+  claim never allocates
+
+  @changes.compare(canvas.bytes, @sent)
+  panel = @panel
+  edit sent = @sent[..]
+  edit stream = @stream[..]
+  var size: Size = 0
+  cursor = plan(@changes, panel, @cursor, allowance, span => {
+    bytes = canvas.bytes[span.start..span.end]
+    sent[span.start..span.end].copy_from(bytes)
+    size = wire.write_window(
+      edit stream,
+      size,
+      span.start / panel.width,
+      span.start % panel.width,
+      bytes,
+    )
+  })
+
+  @cursor = cursor
+  size
+}
+
+// Whether the display will match the canvas without another tick.
+pub fn Updater.is_settled(self, canvas: Canvas) -> Bool {
+  require canvas.panel == @panel
+  claim never allocates
+
+  @sent == canvas.bytes
+}
+
+// Calls send with each of a tick's windows, and returns where the next tick should start.
+inline fn plan(
+  changes: Changes,
+  panel: Panel,
+  cursor: Size,
+  allowance: Size,
+  send: fn(Span),
+) -> Size {
+  // If everything fits then nothing has to wait its turn, and starting at the cursor might cut a
+  // window in two.
+  var trial = allowance
+  starts_at_top = cursor == 0 or sweep(changes, panel, 0, changes.size, edit trial, _ => {}) is none
+  start = if starts_at_top { 0 } else { cursor }
+
+  var budget = allowance
+  sweep(changes, panel, start, changes.size, edit budget, send)
+    else sweep(changes, panel, 0, start, edit budget, send)
+    else 0
+}
+
+// Calls send with the cheapest windows for the changes in from..to, for as long as the budget
+// lasts. Returns the first change that it couldn't pay for.
+inline fn sweep(
+  changes: Changes,
+  panel: Panel,
+  from: Size,
+  to: Size,
+  edit budget: Size,
+  send: fn(Span),
+) -> Size? {
+  var at = from
+  loop {
+    start = try changes.first(at, to)
+    if budget <= panel.window_cost { return start }
+
+    row_end = (start / panel.width + 1) * panel.width
+    limit = min(min(row_end, to), start + budget - panel.window_cost)
+    at = changes.group_end(start, limit, max_gap: panel.window_cost)
+    send(Span { start, end: at })
+    budget -= panel.window_cost + at - start
+  }
+}

@@ -1,0 +1,65 @@
+const two_rows = Panel { width: 16, rows: 2 }
+
+// An updater that has sent a dark canvas.
+fn settled(panel: Panel) -> Updater { Updater.new(panel) }
+
+// A canvas in which each of these bytes holds its own position plus one.
+fn changed_at(panel: Panel, positions: [Int]) -> Canvas {
+  var canvas = Canvas.new(panel)
+  for at in positions {
+    canvas.overwrite(at / panel.width, at % panel.width, [u8(at + 1)])
+  }
+
+  canvas
+}
+
+fn first_tick(panel: Panel, positions: [Int], allowance: Size) -> List<u8> {
+  var updater = settled(panel)
+  copy updater.tick(changed_at(panel, positions), allowance)
+}
+
+test "nothing is sent when nothing has changed" { expect first_tick(two_rows, [], 99) == [] }
+
+test "a gap is resent only if that's no dearer than another window" {
+  expect first_tick(two_rows, [1, 4], 99) == [0, 1, 4, 2, 0, 0, 5]
+  expect first_tick(two_rows, [1, 5], 99) == [0, 1, 5, 2, 0, 0, 0, 6]
+  expect first_tick(two_rows, [1, 6], 99) == [0, 1, 1, 2, 0, 6, 6, 7]
+  expect first_tick(Panel { ..two_rows, window_cost: 4 }, [1, 6], 99) == [0, 1, 6, 2, 0, 0, 0, 0, 7]
+}
+
+test "a window stays in its row" {
+  expect first_tick(two_rows, [15, 16], 99) == [0, 15, 15, 16, 1, 0, 0, 17]
+}
+
+test "a window that's cut short by the allowance ends on a change" {
+  expect first_tick(two_rows, [0, 1, 4], 7) == [0, 0, 1, 1, 2]
+  expect first_tick(two_rows, [0, 1, 4], 8) == [0, 0, 4, 1, 2, 0, 0, 5]
+}
+
+test "a change waits through allowances that can't pay for a window" {
+  var updater = settled(two_rows)
+  canvas = changed_at(two_rows, [20])
+  for allowance in 0..=3 { expect updater.tick(canvas, allowance) == [] }
+  expect not updater.is_settled(canvas)
+  expect updater.tick(canvas, 4) == [1, 4, 4, 21]
+  expect updater.is_settled(canvas)
+}
+
+test "a tick carries on where the last one ran out, and then goes round" {
+  var updater = settled(two_rows)
+  expect updater.tick(changed_at(two_rows, [8, 9, 10]), 5) == [0, 8, 9, 9, 10]
+  canvas = changed_at(two_rows, [0, 1, 8, 9, 10, 31])
+  expect updater.tick(canvas, 12) == [0, 10, 10, 11, 1, 15, 15, 32, 0, 0, 0, 1]
+}
+
+test "the cursor doesn't split a window when everything fits" {
+  var updater = settled(two_rows)
+  expect updater.tick(changed_at(two_rows, [8, 9, 10]), 5) == [0, 8, 9, 9, 10]
+  expect updater.tick(changed_at(two_rows, [8, 10]), 5) == [0, 9, 10, 0, 11]
+}
+
+test "a change that's undone before its turn is never sent" {
+  var updater = settled(two_rows)
+  expect updater.tick(changed_at(two_rows, [0, 20]), 4) == [0, 0, 0, 1]
+  expect updater.tick(changed_at(two_rows, [0]), 99) == []
+}
