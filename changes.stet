@@ -33,6 +33,18 @@ simd fn mark_differences(wanted: [u8], sent: [u8], edit words: [u64]) {
   words[whole_words] = rest
 }
 
+// Also marks the bytes in from..to, whether or not they differ.
+pub fn Changes.mark(edit self, from: Size, to: Size) {
+  require from <= to <= @size
+
+  var at = from
+  while at < to {
+    count = min(to - at, 64 - at % 64)
+    @words[at / 64] |= low_bits(count) <<% (at % 64)
+    at += count
+  }
+}
+
 // Returns the position of the first change in from..to.
 pub inline fn Changes.first(self, from: Size, to: Size) -> Size? {
   require to <= @size
@@ -80,7 +92,13 @@ inline fn Changes.bits_from(self, from: Size, to: Size) -> u64 {
 
   shift = from % 64
   bits = (@words[from / 64] >> shift) | ((@words[from / 64 + 1] <<% 1) <<% (63 - shift))
-  bits & (u64.max_value() >> (64 - min(to - from, 64)))
+  bits & low_bits(min(to - from, 64))
+}
+
+inline fn low_bits(count: Int) -> u64 {
+  require 1 <= count <= 64
+
+  u64.max_value() >> (64 - count)
 }
 
 // Sets each bit that has a set bit at most `distance` places above it.

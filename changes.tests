@@ -51,3 +51,14 @@ test "the longest gap is crossed and one more byte isn't, wherever it lies in a 
     }
   }
 }
+
+type Position = Int where 0 <= it <= 200
+
+test "marking a range leaves the other bytes as they were" (from: Position, other: Position) {
+  to = max(from, other)
+  var changes = changes_at(List.filled_by(200, at => at % 7 == 0))
+  changes.mark(from, to)
+  for at in 0..200 {
+    expect (changes.first(at, at + 1) is not none) == (at % 7 == 0 or from <= at < to)
+  }
+}

@@ -16,19 +16,26 @@ pub type Updater {
   pub readonly panel: Panel,
   sent: List<u8>,  // What the display holds, once it has had every stream so far.
   cursor: Size,
+  unknown: Size,  // `sent` can't be trusted for this many bytes, from the cursor onward and round.
   changes: Changes,  // This and the stream are worked out anew on each tick.
   stream: List<u8>,
-} where sent.size == panel.size(), changes.size == sent.size, cursor < sent.size
+}
+  where sent.size == panel.size(),
+    changes.size == sent.size,
+    cursor < sent.size,
+    unknown <= sent.size
 
 // A window, as a range of the display's memory.
 data Span { start: Size, end: Size }
 
-// Returns an updater for a dark display. Nothing that's done with it afterward allocates.
+// Returns an updater that knows nothing of what the display holds, so its first ticks send every
+// byte. Nothing that's done with it afterward allocates.
 pub fn Updater.new(panel: Panel) -> Updater {
   Updater {
     panel,
     sent: List.filled(panel.size(), u8(0)),
     cursor: 0,
+    unknown: panel.size(),
     changes: Changes.new(panel.size()),
 
     // No stream is longer than one that sends each row whole, with one row split at the cursor.
@@ -50,12 +57,12 @@ fn Updater.write_stream(edit self, canvas: Canvas, allowance: Size) -> Size {
   require canvas.panel == @panel
   claim never allocates
 
-  @changes.compare(canvas.bytes, @sent)
+  @find_changes(canvas)
   panel = @panel
   edit sent = @sent[..]
   edit stream = @stream[..]
   var size: Size = 0
-  cursor = plan(@changes, panel, @cursor, allowance, span => {
+  first_unsent = plan(@changes, panel, @cursor, allowance, span => {
     bytes = canvas.bytes[span.start..span.end]
     sent[span.start..span.end].copy_from(bytes)
     size = wire.write_window(
@@ -67,8 +74,39 @@ fn Updater.write_stream(edit self, canvas: Canvas, allowance: Size) -> Size {
     )
   })
 
-  @cursor = cursor
+  @move_cursor(first_unsent)
   size
+}
+
+fn Updater.find_changes(edit self, canvas: Canvas) {
+  require canvas.panel == @panel
+
+  @changes.compare(canvas.bytes, @sent)
+  if @unknown > 0 {
+    before_end = min(@unknown, @sent.size - @cursor)
+    @changes.mark(@cursor, @cursor + before_end)
+    @changes.mark(0, @unknown - before_end)
+  }
+}
+
+// Every byte that the cursor passes is now known. With nothing left unsent, it has passed them all.
+fn Updater.move_cursor(edit self, first_unsent: Size?) {
+  if first_unsent is some(at) {
+    passed = if at >= @cursor { at - @cursor } else { at + @sent.size - @cursor }
+    @unknown = max(@unknown - passed, 0)
+    @cursor = at
+  } else {
+    @unknown = 0
+    @cursor = 0
+  }
+}
+
+// Has the next ticks send every byte again. Call it if the display was reset, or a stream was lost.
+pub fn Updater.resend_all(edit self) {
+  claim never allocates
+
+  // The cursor stays where it is, or frequent calls would starve the bottom of the display.
+  @unknown = @sent.size
 }
 
 // Whether the display will match the canvas without another tick.
@@ -76,17 +114,17 @@ pub fn Updater.is_settled(self, canvas: Canvas) -> Bool {
   require canvas.panel == @panel
   claim never allocates
 
-  @sent == canvas.bytes
+  @unknown == 0 and @sent == canvas.bytes
 }
 
-// Calls send with each of a tick's windows, and returns where the next tick should start.
+// Calls send with each of a tick's windows, and returns the first change that has to wait.
 inline fn plan(
   changes: Changes,
   panel: Panel,
   cursor: Size,
   allowance: Size,
   send: fn(Span),
-) -> Size {
+) -> Size? {
   // If everything fits then nothing has to wait its turn, and starting at the cursor might cut a
   // window in two.
   var trial = allowance
@@ -96,7 +134,6 @@ inline fn plan(
   var budget = allowance
   sweep(changes, panel, start, changes.size, edit budget, send)
     else sweep(changes, panel, 0, start, edit budget, send)
-    else 0
 }
 
 // Calls send with the cheapest windows for the changes in from..to, for as long as the budget

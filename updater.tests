@@ -1,7 +1,13 @@
+import ./display { Display }
+
 const two_rows = Panel { width: 16, rows: 2 }
 
 // An updater that has sent a dark canvas.
-fn settled(panel: Panel) -> Updater { Updater.new(panel) }
+fn settled(panel: Panel) -> Updater {
+  var updater = Updater.new(panel)
+  _ = updater.tick(Canvas.new(panel), 9999).size
+  updater
+}
 
 // A canvas in which each of these bytes holds its own position plus one.
 fn changed_at(panel: Panel, positions: [Int]) -> Canvas {
@@ -62,4 +68,38 @@ test "a change that's undone before its turn is never sent" {
   var updater = settled(two_rows)
   expect updater.tick(changed_at(two_rows, [0, 20]), 4) == [0, 0, 0, 1]
   expect updater.tick(changed_at(two_rows, [0]), 99) == []
+}
+
+test "a new updater sends every byte, even of a dark canvas" {
+  var updater = Updater.new(two_rows), display = Display.new(two_rows)
+  canvas = Canvas.new(two_rows)
+  for cost in [13, 13, 13, 8] {
+    expect not updater.is_settled(canvas)
+    expect display.receive(updater.tick(canvas, 13)) == cost
+  }
+
+  expect updater.is_settled(canvas) and display.screen.bytes == canvas.bytes
+}
+
+test "resending starts at the cursor, and sends each byte once" {
+  panel = Panel { width: 4, rows: 2 }
+  var updater = settled(panel)
+  canvas = changed_at(panel, [1, 2])
+  expect updater.tick(canvas, 4) == [0, 1, 1, 2]
+  updater.resend_all()
+  expect updater.tick(canvas, 10) == [0, 2, 3, 3, 0, 1, 0, 1, 0, 0]
+  expect updater.tick(canvas, 9) == [1, 2, 3, 0, 0, 0, 0, 0, 0]
+  expect updater.tick(canvas, 9) == [0, 1, 1, 2]
+  expect updater.is_settled(canvas)
+}
+
+test "resending on every tick doesn't starve the last row" {
+  var updater = Updater.new(two_rows), display = Display.new(two_rows)
+  canvas = changed_at(two_rows, [31])
+  for _ in 0..4 {
+    updater.resend_all()
+    _ = display.receive(updater.tick(canvas, 13))
+  }
+
+  expect display.screen.bytes == canvas.bytes
 }
