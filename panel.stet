@@ -11,8 +11,9 @@ pub type RowCount = Int where 1 <= it <= 256
 pub const header_size = 3
 
 // The time that it takes to open a window, in bytes of the wire. That's its header, and whatever
-// else the wire needs for each window, such as the display's address.
-pub type WindowCost = Size where it >= header_size
+// else the wire needs for each window, such as the display's address. The upper limit only keeps
+// sums from overflowing.
+pub type WindowCost = Int where header_size <= it < 1 << 31
 
 // The common 128 by 64 display is Panel { width: 128, rows: 8 }.
 pub data Panel { width: Width, rows: RowCount, window_cost: WindowCost = header_size }
@@ -22,3 +23,13 @@ pub fn Panel.height(self) -> Int { @rows * 8 }
 
 // The number of bytes in the display's memory.
 pub fn Panel.size(self) -> Size { @width * @rows }
+
+// The most ticks that any change can take to reach the display, however busy the rest of it is, if
+// each has at least this allowance. Returns none if that can't pay for a window of one byte.
+pub fn Panel.longest_wait(self, allowance: Size) -> Int? {
+  if allowance <= @window_cost { return none }
+
+  // Picture each row with a window's cost in front of it. A tick that runs out has got at least as
+  // far through that as its allowance, less the cost of the window that it began with.
+  (@rows * (@width + @window_cost)).ceil_div(allowance - @window_cost)
+}
