@@ -1,6 +1,9 @@
 // The buffer that a program draws in. It has the display's own layout, so nothing is converted
 // before it's sent, and a shape is drawn up to eight pixels at a time.
 
+part text
+
+import ./font
 import ./panel { Panel }
 
 // A position in pixels, from the top left corner. It may be off the screen, since drawing is

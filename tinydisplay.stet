@@ -5,6 +5,7 @@ pub module
 
 import ./canvas
 import ./display
+import ./font
 import ./panel
 import ./updater
 import ./wire
@@ -29,3 +30,6 @@ pub type BadStream = wire.BadStream
 pub fn each_window<E>(stream: [u8], visit: fn(Window) fails E) fails BadStream | E {
   wire.each_window(stream, visit)
 }
+
+// The pixels that `Canvas.text` moves right by, for centering text or lining up its end.
+pub fn text_width(text: Str) -> Int { text.char_count() * font.advance }
