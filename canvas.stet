@@ -1,7 +1,7 @@
 // The buffer that a program draws in. It has the display's own layout, so nothing is converted
 // before it's sent, and a shape is drawn up to eight pixels at a time.
 
-part text
+part meter, text
 
 import ./font
 import ./panel { Panel }

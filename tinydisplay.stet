@@ -20,6 +20,8 @@ pub type Coordinate = canvas.Coordinate
 pub type Length = canvas.Length
 pub type Rect = canvas.Rect
 pub type Ink = canvas.Ink
+pub type Meter = canvas.Meter
+pub type Direction = canvas.Direction
 
 pub type Updater = updater.Updater
 pub type Display = display.Display
