@@ -1,7 +1,7 @@
 // The buffer that a program draws in. It has the display's own layout, so nothing is converted
 // before it's sent, and a shape is drawn up to eight pixels at a time.
 
-part meter, text
+part meter, text, waveform
 
 import ./font
 import ./panel { Panel }
