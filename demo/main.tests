@@ -1,0 +1,24 @@
+import system { FakeEnv, FakeLog, FakeStdout }
+
+fn run(take arguments: List<Text>) -> (u8, Text) {
+  var stdout = FakeStdout.new()
+  code = with Console = edit stdout,
+      Log = FakeLog.new(),
+      Env = FakeEnv { arguments, trusts_arguments: true } {
+    main()
+  }
+
+  (code, stdout.out.utf8_lossy())
+}
+
+test "the display catches up, on the usual wire and on the slowest" {
+  (arguments, allowance) = each((List<Text>(), 64), (["4"], 4))
+  (code, output) = run(arguments)
+  expect code == 0
+  expect output.contains("The display matches the canvas: true")
+  expect output.contains("The dearest tick cost {allowance} of its {allowance} bytes.")
+}
+
+test "an allowance that could never send anything is refused" {
+  expect run([each("3", "-1", "many")]) == (2, "")
+}
