@@ -1,0 +1,82 @@
+// Times drawing and ticking. It has to be an optimized build for the figures to mean anything.
+
+import tinydisplay { Canvas, Panel, Rect, Updater }
+import extra/timing
+import ../demo/synth
+
+const largest = Panel { width: 256, rows: 256 }
+
+// Two canvases that differ in every nth byte.
+fn differing(panel: Panel, nth: Int) -> List<Canvas> {
+  var changed = Canvas.new(panel)
+  for x in 0..panel.width by nth {
+    changed.fill(Rect { x, y: 0, width: 1, height: panel.height() })
+  }
+
+  [Canvas.new(panel), changed]
+}
+
+// Shows the frames in turn, with a tick for each.
+type Player { name: Text, frames: List<Canvas>, allowance: Size, updater: Updater, next: Size = 0 }
+
+fn Player.new(name: Str, take frames: List<Canvas>, allowance: Size) -> Player {
+  updater = Updater.new(frames[0].panel)
+  Player { name, frames, allowance, updater }
+}
+
+fn Player.tick(edit self) -> Size {
+  @next = if @next + 1 < @frames.size { @next + 1 } else { 0 }
+  @updater.tick(@frames[@next], @allowance).size
+}
+
+fn main() {
+  var canvas = Canvas.new(synth.panel)
+  sounds = List.filled_by(200, tick => synth.sound(tick))
+  frames = List.filled_by(200, tick => {
+    synth.draw(edit canvas, tick, sounds[tick])
+    copy canvas
+  })
+
+  var players = [
+    Player("tick, nothing changed", [copy canvas], 64),
+    Player("tick, demo, 64 bytes", frames, 64),
+    Player("tick, demo, 16 bytes", frames, 16),
+    Player("tick, every byte", differing(synth.panel, 1), 1 << 20),
+    Player("tick, every 2nd byte", differing(synth.panel, 2), 1 << 20),
+    Player("tick, every 5th byte", differing(synth.panel, 5), 1 << 20),
+    Player("tick, largest panel, 64 bytes", differing(largest, 5), 64),
+    Player("tick, largest panel, every 5th byte", differing(largest, 5), 1 << 20),
+  ]
+
+  scope = Rect { x: 0, y: 0, width: 128, height: 64 }
+  ticks = timing.inputs(List.filled_by(200, tick => tick))
+  waves = [32, 256, 48_000].map(count => {
+    (count, timing.inputs([List.filled_by(count, at => sounds[50][at * 256 / count])]))
+  })
+
+  report = timing.run((edit bench) => {
+    bench.time("draw the demo's frame", ticks, tick => {
+      synth.draw(edit canvas, tick, sounds[tick])
+      canvas.bytes[tick]
+    })
+
+    bench.time(
+      "draw 21 characters",
+      ticks,
+      tick => canvas.text(0, tick % 56, "The quick brown fox j", :invert),
+    )
+    for (count, inputs) in waves {
+      bench.time("draw {count} samples", inputs, samples => {
+        canvas.waveform(scope, samples, :invert)
+        canvas.bytes[0]
+      })
+    }
+
+    for edit player in players {
+      name = copy player.name
+      bench.time(name, ticks, _ => player.tick())
+    }
+  })
+
+  Console.print(report.text())
+}
