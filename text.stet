@@ -17,7 +17,7 @@ pub fn Canvas.text(edit self, x: Coordinate, y: Coordinate, text: Str, ink: Ink 
 
   var left: Int = x
   for character in text.chars {
-    @paint_strip(left, y, font.glyph(character), ink)
+    @paint_glyph(left, y, character, ink)
     left += font.advance
   }
 
@@ -30,28 +30,42 @@ pub fn Canvas.number(edit self, x: Coordinate, y: Coordinate, value: Int, ink: I
 
   var left: Int = x
   value.write_digits(10, digit => {
-    @paint_strip(left, y, font.glyph(Char(digit)), ink)
+    @paint_glyph(left, y, Char(digit), ink)
     left += font.advance
   })
 
   left
 }
 
-inline fn Canvas.paint_strip(edit self, x: Int, y: Coordinate, columns: [u8], ink: Ink) {
-  width = @panel.width
-  if x >= width or x <= -columns.size { return }
+inline fn Canvas.paint_glyph(edit self, x: Int, y: Coordinate, character: Char, ink: Ink) {
+  glyph = font.glyph(character)
+  if 0 <= x <= @panel.width - font.advance {
+    // The number of columns is a constant here, so the loops over them are unrolled.
+    @paint_columns(x, y, glyph[..font.advance - 1], ink)
+  } else {
+    @paint_strip(x, y, glyph, ink)
+  }
+}
+
+fn Canvas.paint_strip(edit self, x: Int, y: Coordinate, columns: [u8], ink: Ink) {
+  if x >= @panel.width or x <= -columns.size { return }
 
   left = max(x, 0)
-  visible = columns[left - x..min(columns.size, width - x)]
+  @paint_columns(left, y, columns[left - x..min(columns.size, @panel.width - x)], ink)
+}
+
+inline fn Canvas.paint_columns(edit self, x: Size, y: Coordinate, columns: [u8], ink: Ink) {
+  require x + columns.size <= @panel.width
+
   row = y >> 3
   shift = y & 7
   if 0 <= row < @panel.rows {
-    edit upper = @bytes[row * width + left..][..visible.size]
-    for at, column in visible { paint(edit upper[at], column <<% shift, ink) }
+    edit upper = @bytes[row * @panel.width + x..][..columns.size]
+    for at, column in columns { paint(edit upper[at], column <<% shift, ink) }
   }
 
   if shift > 0 and 0 <= row + 1 < @panel.rows {
-    edit lower = @bytes[(row + 1) * width + left..][..visible.size]
-    for at, column in visible { paint(edit lower[at], column >> (8 - shift), ink) }
+    edit lower = @bytes[(row + 1) * @panel.width + x..][..columns.size]
+    for at, column in columns { paint(edit lower[at], column >> (8 - shift), ink) }
   }
 }

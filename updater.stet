@@ -25,8 +25,8 @@ pub type Updater {
     cursor < sent.size,
     unknown <= sent.size
 
-// A window, as a range of the display's memory.
-data Span { start: Size, end: Size }
+// A window. Its bytes are start..end of the display's memory.
+data Span { row: Size, column: Size, start: Size, end: Size }
 
 // Returns an updater that knows nothing of what the display holds, so its first ticks send every
 // byte. Nothing that's done with it afterward allocates.
@@ -58,20 +58,13 @@ fn Updater.write_stream(edit self, canvas: Canvas, allowance: Size) -> Size {
   claim never allocates
 
   @find_changes(canvas)
-  panel = @panel
   edit sent = @sent[..]
   edit stream = @stream[..]
   var size: Size = 0
-  first_unsent = plan(@changes, panel, @cursor, allowance, span => {
+  first_unsent = plan(@changes, @panel, @cursor, allowance, span => {
     bytes = canvas.bytes[span.start..span.end]
     sent[span.start..span.end].copy_from(bytes)
-    size = wire.write_window(
-      edit stream,
-      size,
-      span.start / panel.width,
-      span.start % panel.width,
-      bytes,
-    )
+    size = wire.write_window(edit stream, size, span.row, span.column, bytes)
   })
 
   @move_cursor(first_unsent)
@@ -146,15 +139,22 @@ inline fn sweep(
   edit budget: Size,
   send: fn(Span),
 ) -> Size? {
-  var at = from
+  var at = from, row: Size = 0, row_end: Size = 0
   loop {
+    decreases to - at
+
     start = try changes.first(at, to)
     if budget <= panel.window_cost { return start }
 
-    row_end = (start / panel.width + 1) * panel.width
+    // Dividing is slow, so it's only done on entering a row.
+    if start >= row_end {
+      row = start / panel.width
+      row_end = (row + 1) * panel.width
+    }
+
     limit = min(min(row_end, to), start + budget - panel.window_cost)
     at = changes.group_end(start, limit, max_gap: panel.window_cost)
-    send(Span { start, end: at })
+    send(Span { row, column: start - (row_end - panel.width), start, end: at })
     budget -= panel.window_cost + at - start
   }
 }
