@@ -1,15 +1,12 @@
-// Decides what to send on each tick.
+// Remembers what was sent, and sends what has changed since.
 //
-// **Cheapest.** Between two changes in a row, the only choice is to resend the gap or to open
-// another window, and no such choice affects another. So taking the cheaper of the two at each gap
-// gives the cheapest windows overall. A tie is resent, which makes for fewer windows.
-//
-// **Fair.** A cursor goes round the display in reading order, and each tick carries on from where
-// the last one ran out. So a byte is never sent twice while another change waits.
+// A cursor goes round the display in reading order, and each tick carries on from where the last
+// one ran out. So a byte is never sent twice while another change waits.
 
 import ./canvas { Canvas }
 import ./changes { Changes }
 import ./panel { Panel, header_size }
+import ./planner { Planner, is_enough }
 import ./wire
 
 pub type Updater {
@@ -24,9 +21,6 @@ pub type Updater {
     changes.size == sent.size,
     cursor < sent.size,
     unknown <= sent.size
-
-// A window. Its bytes are start..end of the display's memory.
-data Span { row: Size, column: Size, start: Size, end: Size }
 
 // Returns an updater that knows nothing of what the display holds, so its first ticks send every
 // byte. Nothing that's done with it afterward allocates.
@@ -55,19 +49,27 @@ pub fn Updater.tick(edit self, canvas: Canvas, allowance: Size) -> edit [u8] {
 // Does a tick's work, and returns the size of its stream.
 fn Updater.write_stream(edit self, canvas: Canvas, allowance: Size) -> Size {
   require canvas.panel == @panel
+  claim result <= allowance
   claim never allocates
+  claim terminates
 
   @find_changes(canvas)
-  edit sent = @sent[..]
-  edit stream = @stream[..]
-  var size: Size = 0
-  first_unsent = plan(@changes, @panel, @cursor, allowance, span => {
-    bytes = canvas.bytes[span.start..span.end]
-    sent[span.start..span.end].copy_from(bytes)
-    size = wire.write_window(edit stream, size, span.row, span.column, bytes)
-  })
 
-  @move_cursor(first_unsent)
+  // If everything fits then nothing has to wait its turn, and starting at the cursor might cut a
+  // window in two.
+  start = if @cursor > 0 and is_enough(@panel, @changes, allowance) { 0 } else { @cursor }
+
+  var planner = Planner.new(@panel, start, allowance), size: Size = 0
+  while planner.next(@changes) is some(span) {
+    invariant size + planner.budget <= allowance
+    decreases planner.budget
+
+    bytes = canvas.bytes[span.start..span.end]
+    @sent[span.start..span.end].copy_from(bytes)
+    size = wire.write_window(edit @stream, size, span.row, span.column, bytes)
+  }
+
+  @move_cursor(planner.first_unsent)
   size
 }
 
@@ -108,53 +110,4 @@ pub fn Updater.is_settled(self, canvas: Canvas) -> Bool {
   claim never allocates
 
   @unknown == 0 and @sent == canvas.bytes
-}
-
-// Calls send with each of a tick's windows, and returns the first change that has to wait.
-inline fn plan(
-  changes: Changes,
-  panel: Panel,
-  cursor: Size,
-  allowance: Size,
-  send: fn(Span),
-) -> Size? {
-  // If everything fits then nothing has to wait its turn, and starting at the cursor might cut a
-  // window in two.
-  var trial = allowance
-  starts_at_top = cursor == 0 or sweep(changes, panel, 0, changes.size, edit trial, _ => {}) is none
-  start = if starts_at_top { 0 } else { cursor }
-
-  var budget = allowance
-  sweep(changes, panel, start, changes.size, edit budget, send)
-    else sweep(changes, panel, 0, start, edit budget, send)
-}
-
-// Calls send with the cheapest windows for the changes in from..to, for as long as the budget
-// lasts. Returns the first change that it couldn't pay for.
-inline fn sweep(
-  changes: Changes,
-  panel: Panel,
-  from: Size,
-  to: Size,
-  edit budget: Size,
-  send: fn(Span),
-) -> Size? {
-  var at = from, row: Size = 0, row_end: Size = 0
-  loop {
-    decreases to - at
-
-    start = try changes.first(at, to)
-    if budget <= panel.window_cost { return start }
-
-    // Dividing is slow, so it's only done on entering a row.
-    if start >= row_end {
-      row = start / panel.width
-      row_end = (row + 1) * panel.width
-    }
-
-    limit = min(min(row_end, to), start + budget - panel.window_cost)
-    at = changes.group_end(start, limit, max_gap: panel.window_cost)
-    send(Span { row, column: start - (row_end - panel.width), start, end: at })
-    budget -= panel.window_cost + at - start
-  }
 }
