@@ -75,7 +75,7 @@ pub inline fn Changes.group_end(self, start: Size, limit: Size, max_gap: Size) -
     // This passes over all the gaps in the next 64 bytes at once, so that scattered changes take no
     // longer than a solid run.
     step = (~within_reach(@bits_from(end, limit), max_gap)).trailing_zeros()
-    end = min(end + step, limit)
+    end += step
     if step + max_gap < 64 { break }
 
     // The gap that stopped it runs past those 64 bytes, so it may still be short enough.
@@ -89,6 +89,7 @@ pub inline fn Changes.group_end(self, start: Size, limit: Size, max_gap: Size) -
 // Returns the bits of the first 64 bytes in from..to.
 inline fn Changes.bits_from(self, from: Size, to: Size) -> u64 {
   require from < to <= @size
+  claim if to - from < 64 { result < u64(1) << (to - from) }
 
   shift = from % 64
   bits = (@words[from / 64] >> shift) | ((@words[from / 64 + 1] <<% 1) <<% (63 - shift))
@@ -103,9 +104,17 @@ inline fn low_bits(count: Int) -> u64 {
 
 // Sets each bit that has a set bit at most `distance` places above it.
 inline fn within_reach(bits: u64, distance: Size) -> u64 {
+  claim every top in 0..64 {
+    if bits < u64(1) << top { result < u64(1) << top }
+  }
+
   var reached = bits, covered = 1
   wanted = min(distance + 1, 64)
   while covered < wanted {
+    invariant every top in 0..64 {
+      if bits < u64(1) << top { reached < u64(1) << top }
+    }
+
     shift = min(covered, wanted - covered)
     reached |= reached >> shift
     covered += shift
