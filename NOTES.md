@@ -19,3 +19,13 @@
 6. Drawing and ticking never allocate memory, so they can't stall the sound.
 
 ## Other rules
+- A panel's height is a multiple of eight pixels.
+- A window that the allowance cuts short is sent as far as it goes, though the rest then needs a
+  window of its own. An allowance that isn't used doesn't carry over.
+- A byte is sent as it is when its turn comes, so a change that's undone before then is never seen.
+  While the wire is behind, the display can show parts of different frames.
+- Positions, lengths and a window's cost have to fit in 32 bits with a sign.
+- Text is one line. Any character that isn't printable ASCII, even a newline, is drawn as a box.
+- A meter rounds down, shows nothing at or below 0, and stays full above its full scale.
+- A waveform's top is 32767 and its bottom is -32768. With no samples, nothing is drawn.
+- The simulated display starts with junk on it. It refuses a malformed stream whole.
