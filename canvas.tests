@@ -1,4 +1,5 @@
-import ./plain_drawing { Near, NearRect, is_inside, speckled, with_shape }
+import random
+import ./plain_drawing { Near, NearRect, any_area, any_canvas, is_inside, speckled, with_shape }
 
 test "a byte holds eight pixels of a column, with the top one in bit 0" {
   var canvas = Canvas.new(Panel { width: 3, rows: 2 })
@@ -35,13 +36,13 @@ test "a pixel changes alone" (seed: u8, at_x: Near, at_y: Near, ink: Ink) {
   expect canvas.bytes == expected
 }
 
-fn expect_plain_rectangles(seed: u8, area: Rect, ink: Ink) {
-  var canvas = speckled(seed)
+fn expect_plain_rectangles(background: Canvas, area: Rect, ink: Ink) {
+  var canvas = copy background
   filled = with_shape(canvas, ink, (x, y) => is_inside(area, x, y))
   canvas.fill(area, ink)
   expect canvas.bytes == filled
 
-  canvas = speckled(seed)
+  canvas = copy background
   outlined = with_shape(canvas, ink, (x, y) => {
     is_inside(area, x, y) and not (is_inside(area, x - 1, y - 1) and is_inside(area, x + 1, y + 1))
   })
@@ -51,9 +52,15 @@ fn expect_plain_rectangles(seed: u8, area: Rect, ink: Ink) {
 }
 
 test "rectangles match plain drawing" (seed: u8, area: NearRect, ink: Ink) {
-  expect_plain_rectangles(seed, area.rect(), ink)
+  expect_plain_rectangles(speckled(seed), area.rect(), ink)
 }
 
 test "rectangles of any size are clipped" (area: Rect, ink: Ink) {
-  expect_plain_rectangles(0, area, ink)
+  expect_plain_rectangles(speckled(0), area, ink)
+}
+
+test "rectangles match plain drawing on any panel" (seed: u32, ink: Ink) {
+  var rng = random.new(Int(seed))
+  canvas = any_canvas(edit rng)
+  expect_plain_rectangles(canvas, any_area(canvas.panel, edit rng), ink)
 }

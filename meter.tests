@@ -1,4 +1,5 @@
-import ./plain_drawing { NearRect, is_inside, speckled, with_shape }
+import random
+import ./plain_drawing { NearRect, any_area, any_canvas, is_inside, speckled, with_shape }
 
 test "a meter in each direction, with its peak" {
   var canvas = Canvas.new(Panel { width: 14, rows: 1 })
@@ -29,15 +30,14 @@ test bar_length {
 
 type Level = Int where -5 <= it <= 40
 
-test "a meter matches plain drawing" (
-  near: NearRect,
+fn expect_plain_meter(
+  take canvas: Canvas,
+  area: Rect,
   level: Level,
   peak: Level,
   direction: Direction,
   ink: Ink,
 ) {
-  area = near.rect()
-  var canvas = speckled(0)
   expected = with_shape(canvas, ink, (x, y) => {
     // The pixel is the nth of `length`, counting from 1.
     (nth, length) = match direction {
@@ -53,6 +53,23 @@ test "a meter matches plain drawing" (
 
   canvas.meter(area, Meter { level, full_scale: 33, peak, direction }, ink)
   expect canvas.bytes == expected
+}
+
+test "a meter matches plain drawing" (
+  near: NearRect,
+  level: Level,
+  peak: Level,
+  direction: Direction,
+  ink: Ink,
+) {
+  expect_plain_meter(speckled(0), near.rect(), level, peak, direction, ink)
+}
+
+test "a meter matches plain drawing on any panel" (seed: u32, direction: Direction, ink: Ink) {
+  var rng = random.new(Int(seed))
+  canvas = any_canvas(edit rng)
+  area = any_area(canvas.panel, edit rng)
+  expect_plain_meter(canvas, area, rng.below(40) - 3, rng.below(40) - 3, direction, ink)
 }
 
 test "a meter of any size and level stays in its area" (area: Rect, meter: Meter) {

@@ -24,6 +24,27 @@ pub fn speckled(seed: u8) -> Canvas {
   canvas
 }
 
+// A canvas of random bytes, which may be as wide as any, or else over 256 pixels high.
+pub fn any_canvas(edit rng: random.Rng) -> Canvas {
+  width = [64, 128, 256, 1 + rng.below(256), 1 + rng.below(24)][rng.below(5)]
+  var canvas = Canvas.new(Panel { width, rows: 1 + rng.below(min(768 / width, 40)) })
+  for row in 0..canvas.panel.rows { canvas.overwrite(row, 0, rng.bytes(width)) }
+  canvas
+}
+
+// An area that's usually on the panel, and often touches or passes its edges.
+pub fn any_area(panel: Panel, edit rng: random.Rng) -> Rect {
+  (x, width) = any_extent(panel.width, edit rng)
+  (y, height) = any_extent(panel.height(), edit rng)
+  Rect { x, y, width, height }
+}
+
+fn any_extent(size: Int, edit rng: random.Rng) -> (Int, Int) {
+  start = [0, rng.below(size), rng.below(size), rng.below(size + 20) - 15][rng.below(4)]
+  rest = max(size - start, 0)
+  (start, [rest, rng.below(rest + 1), rng.below(12), rng.below(rest + 20)][rng.below(4)])
+}
+
 // The bytes that the canvas should have after a shape is drawn on it.
 pub fn with_shape(canvas: Canvas, ink: Ink, is_in_shape: fn(Int, Int) -> Bool) -> List<u8> {
   var bytes = copy canvas.bytes

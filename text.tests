@@ -1,4 +1,5 @@
-import ./plain_drawing { Near, speckled, with_shape }
+import random
+import ./plain_drawing { Near, any_area, any_canvas, speckled, with_shape }
 
 test "text between two rows, with a descender and a character that the font lacks" {
   var canvas = Canvas.new(Panel { width: 24, rows: 2 })
@@ -41,8 +42,8 @@ test "a strip matches plain drawing" (
   expect canvas.bytes == expected
 }
 
-fn expect_plain_text(left: Coordinate, top: Coordinate, text: Str, ink: Ink) {
-  var canvas = speckled(0), columns = List<u8>()
+fn expect_plain_text(take canvas: Canvas, left: Coordinate, top: Coordinate, text: Str, ink: Ink) {
+  var columns = List<u8>()
   for character in text.chars { columns.extend(font.glyph(character)) }
   expected = with_shape(canvas, ink, (x, y) => is_in_strip(columns, x - left, y - top))
   expect canvas.text(left, top, text, ink) == left + columns.size
@@ -52,16 +53,40 @@ fn expect_plain_text(left: Coordinate, top: Coordinate, text: Str, ink: Ink) {
 test "text is clipped at every edge" {
   ink = each(Ink.all)
   for left in -19..=22 {
-    for top in [-8, -7, -1, 0, 3, 8, 16, 17, 23, 24] { expect_plain_text(left, top, "W_g", ink) }
+    for top in [-8, -7, -1, 0, 3, 8, 16, 17, 23, 24] {
+      expect_plain_text(speckled(0), left, top, "W_g", ink)
+    }
   }
 }
 
 test "any text matches plain drawing" (left: Coordinate, top: Coordinate, text: Text, ink: Ink) {
-  expect_plain_text(left, top, text, ink)
+  expect_plain_text(speckled(0), left, top, text, ink)
+}
+
+test "text matches plain drawing on any panel" (seed: u32, ink: Ink) {
+  var rng = random.new(Int(seed)), text = ""
+  canvas = any_canvas(edit rng)
+  area = any_area(canvas.panel, edit rng)
+  for _ in 0..area.width / font.advance { text.push_char(Char(u8(rng.below(130)))) }
+  expect_plain_text(canvas, area.x, area.y, text, ink)
 }
 
 test "a number looks like its text" (value: Int, ink: Ink) {
   var by_number = Canvas.new(Panel { width: 128, rows: 2 }), by_text = copy by_number
   expect by_number.number(1, 2, value, ink) == by_text.text(1, 2, "{value}", ink)
   expect by_number.bytes == by_text.bytes
+}
+
+test "a number of each length looks like its text, up to every edge and past it" {
+  power = Int(10).pow(each(0..=18))
+  blank = Canvas.new(Panel { width: 60, rows: 2 })
+  for value in [power - 1, power, -power, 1_234_567_890_987_654_321 / power] {
+    for x in [-1, 0, 5, 6, 11, 12, 13, 36, 52, 53, 54, 55, 56] {
+      for y in [-1, 0, 3, 8, 9] {
+        var by_number = copy blank, by_text = copy blank
+        expect by_number.number(x, y, value) == by_text.text(x, y, "{value}")
+        expect by_number.bytes == by_text.bytes
+      }
+    }
+  }
 }

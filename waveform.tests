@@ -1,5 +1,5 @@
 import random
-import ./plain_drawing { NearRect, is_inside, speckled, with_shape }
+import ./plain_drawing { NearRect, any_area, any_canvas, is_inside, speckled, with_shape }
 
 fn scope(width: Int, samples: [i16]) -> Text {
   var canvas = Canvas.new(Panel { width, rows: 1 })
@@ -69,8 +69,7 @@ fn is_on_line(area: Rect, samples: [i16], x: Int, y: Int) -> Bool {
 
 fn plain_y(area: Rect, value: Int) -> Int { area.y + (32767 - value) * area.height / 65536 }
 
-fn expect_plain_waveform(area: Rect, samples: [i16], ink: Ink) {
-  var canvas = speckled(0)
+fn expect_plain_waveform(take canvas: Canvas, area: Rect, samples: [i16], ink: Ink) {
   expected = with_shape(canvas, ink, (x, y) => is_on_line(area, samples, x, y))
   canvas.waveform(area, samples, ink)
   expect canvas.bytes == expected
@@ -81,17 +80,35 @@ test "a waveform matches plain drawing" (area: NearRect, seed: u16, ink: Ink) {
   count = rng.below([4, 60, 900][rng.below(3)])
   swing = [2000, 32768][rng.below(2)]
   expect_plain_waveform(
+    speckled(0),
     area.rect(),
     List.filled_by(count, _ => i16(rng.below(2 * swing) - swing)),
     ink,
   )
 }
 
+test "a waveform matches plain drawing on any panel" (seed: u32, ink: Ink) {
+  set_time_limit(120s)
+  var rng = random.new(Int(seed))
+  canvas = any_canvas(edit rng)
+  area = any_area(canvas.panel, edit rng)
+  share = [0, 1, rng.below(18), rng.below(40)][rng.below(4)]
+  count = area.width * share + rng.below(area.width + 1) * min(rng.below(4), 1)
+  swing = [2000, 32768][rng.below(2)]
+  var value = 0
+  samples = List.filled_by(count, _ => {
+    value = (value + rng.below(2 * swing) - swing).clamp(-32768, 32767)
+    i16(value)
+  })
+
+  expect_plain_waveform(canvas, area, samples, ink)
+}
+
 test "a waveform of any size is clipped" (area: Rect, samples: List<i16>, ink: Ink) {
-  expect_plain_waveform(area, samples, ink)
+  expect_plain_waveform(speckled(0), area, samples, ink)
 }
 
 test "the middle of the largest waveform" {
   area = Rect { x: -(1 << 30), y: -(1 << 30), width: (1 << 31) - 1, height: (1 << 31) - 1 }
-  expect_plain_waveform(area, [32767, -1, -32768], :invert)
+  expect_plain_waveform(speckled(0), area, [32767, -1, -32768], :invert)
 }
