@@ -1,8 +1,9 @@
 // The buffer that a program draws in. It has the display's own layout, so nothing is converted
 // before it's sent, and a shape is drawn up to eight pixels at a time.
 
-part meter, text, waveform
+part block, meter, scope, text, waveform
 
+import ./dividing { Divisor, Stride }
 import ./font
 import ./panel { Panel }
 

@@ -11,10 +11,22 @@ data Stretch { low: i16, high: i16, last: i16 }
 pub fn Canvas.waveform(edit self, area: Rect, samples: [i16], ink: Ink = :on) {
   claim never allocates
 
+  if samples.is_empty() { return }
+
+  if Scope.of(area) is some(scope) {
+    @scope(scope, samples, ink)
+  } else {
+    @waveform_by_columns(area, samples, ink)
+  }
+}
+
+fn Canvas.waveform_by_columns(edit self, area: Rect, samples: [i16], ink: Ink) {
+  require samples.size > 0
+
   // One hidden column on the left is needed, for the first one on the screen to join.
   first = max(-area.x - 1, 0)
   end = min(area.width, @panel.width - area.x)
-  if first >= end or samples.is_empty() or area.height == 0 { return }
+  if first >= end or area.height == 0 { return }
 
   if samples.size >= area.width {
     var position = Position.new(first, samples.size, area.width)

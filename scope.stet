@@ -1,0 +1,215 @@
+// Draws a waveform of an ordinary size, 64 columns at a time. waveform.stet draws the same pixels
+// for any size, a column at a time.
+
+part of canvas
+
+// A depth is a number of pixels below the top of the area's first row. This keeps it in a byte.
+const max_scope_height = 248
+
+// The most samples in a column that `short_shares` can cover with two runs of eight.
+const max_short_share = 16
+
+type ScopeWidth = Int where 2 <= it <= 256
+type ScopeHeight = Int where 1 <= it <= max_scope_height
+data Scope { x: u8, y: Coordinate, width: ScopeWidth, height: ScopeHeight }
+
+// The first column of a block, counting from the left of the area.
+type BlockStart = Int where 0 <= it <= 256 - lanes
+
+// For each column of a block, the depths of its highest value, its lowest and its last.
+data Depths { top: Block = [0; lanes], bottom: Block = [0; lanes], last: Block = [0; lanes] }
+
+inline fn Scope.of(area: Rect) -> Scope? {
+  if not (0 <= area.x < 256 and 2 <= area.width <= 256 and 1 <= area.height <= max_scope_height) {
+    return none
+  }
+
+  Scope { x: u8(area.x), y: area.y, width: area.width, height: area.height }
+}
+
+inline fn Scope.depth(self, sample: i16) -> u8 {
+  below_top = u16.wrap(sample) ^ 0x7fff  // This is 32767 - sample.
+  u8((u32(below_top) * u32(u16(@height))) >> 16) + u8(@y & 7)
+}
+
+inline fn Canvas.scope(edit self, scope: Scope, samples: [i16], ink: Ink) {
+  require samples.size > 0
+
+  if samples.size < scope.width {
+    @interpolated(scope, samples, ink)
+  } else if lanes <= samples.size <= max_short_share * scope.width {
+    @short_shares(scope, samples, ink)
+  } else {
+    @any_shares(scope, samples, ink)
+  }
+}
+
+// Paints each block of columns. `measure` is given a block's first column and how many it has.
+inline fn Canvas.paint_scope(
+  edit self,
+  scope: Scope,
+  first_sample: i16,
+  ink: Ink,
+  measure: fn(BlockStart, LaneCount, edit Depths),
+) {
+  width = @panel.width
+  visible = min(scope.width, width - scope.x)
+  first_row = scope.y >> 3
+  end_row = min((scope.y + scope.height + 7) >> 3, @panel.rows)
+  var previous = [scope.depth(first_sample); lanes]
+  for block in 0..(visible + lanes - 1) >> 6 {
+    first = block * lanes
+    count = min(visible - first, lanes)
+    var depths = Depths {}
+    measure(first, count, edit depths)
+
+    // Each column covers top..end, which reaches to within a pixel of the last value before it.
+    var before = [u8(0); lanes], top = [u8(0); lanes], end = [u8(0); lanes]
+    for k in 0..lanes {
+      before[k] = if k == 0 { previous[lanes - 1] } else { depths.last[k - 1] }
+    }
+
+    for k in 0..lanes { top[k] = min(depths.top[k], before[k].saturating_add(1)) }
+    for k in 0..lanes { end[k] = max(depths.bottom[k].saturating_add(1), before[k]) }
+    for k in 0..lanes {
+      end[k] = if u8(k) < u8(count) { end[k] } else { top[k] }
+    }
+
+    previous = depths.last
+
+    for row in max(first_row, 0)..end_row {
+      above = u8(8 * (row - first_row))
+      var pixels = [u8(0); lanes]
+      for k in 0..lanes {
+        pixels[k] = bits_from(top[k], above) ^ bits_from(end[k], above)
+      }
+
+      paint_block(edit @bytes, row * width + scope.x + first, pixels, ink)
+    }
+  }
+}
+
+const bits_from_nth: [u8; 9] = [0xff, 0xfe, 0xfc, 0xf8, 0xf0, 0xe0, 0xc0, 0x80, 0]
+
+// The pixels at this depth or more, in a byte whose top pixel has the depth `above`.
+inline fn bits_from(depth: u8, above: u8) -> u8 {
+  bits_from_nth[Int(min(depth.saturating_sub(above), 8))]
+}
+
+// Draws columns that have a few samples each. It takes 64 samples at a time, finds the extremes of
+// every run of 1, 2, 4 or 8 of them, and covers each column's share with a run from each end.
+simd fn Canvas.short_shares(edit self, scope: Scope, samples: [i16], ink: Ink) {
+  require max(lanes, scope.width) <= samples.size <= max_short_share * scope.width
+
+  stride = Stride.new(samples.size, scope.width)
+  share = stride.whole()
+  run: u8 = if share >= 8 { 8 } else if share >= 4 { 4 } else if share >= 2 { 2 } else { 1 }
+  columns_at_once = (lanes << 16) / stride.fixed_point
+  @paint_scope(scope, samples[0], ink, (first, count, edit depths) => {
+    starts = stride.places(first)
+    ends = stride.places(first + 1)
+    for lane in 0..count by columns_at_once {
+      at = min(stride.place(first + lane), samples.size - lanes)
+      var own = [u8(0); lanes]
+      for k in 0..lanes { own[k] = scope.depth(samples[at + k]) }
+
+      var top = copy own, bottom = copy own
+      if share >= 2 { double_runs<1>(edit top, edit bottom) }
+      if share >= 4 { double_runs<2>(edit top, edit bottom) }
+      if share >= 8 { double_runs<4>(edit top, edit bottom) }
+
+      // Columns that lie past these samples get junk, which a later pass replaces.
+      for k in 0..lanes {
+        head = Int((starts[k] -% u8.wrap(at)) % lanes)
+        tail = Int((ends[k] -% run -% u8.wrap(at)) % lanes)
+        last = Int((ends[k] -% 1 -% u8.wrap(at)) % lanes)
+        is_due = u8(k) >= u8(lane)
+        depths.top[k] = if is_due { min(top[head], top[tail]) } else { depths.top[k] }
+        depths.bottom[k] = if is_due { max(bottom[head], bottom[tail]) } else { depths.bottom[k] }
+        depths.last[k] = if is_due { own[last] } else { depths.last[k] }
+      }
+    }
+  })
+}
+
+// Turns the extremes of the n samples from each lane into those of twice as many.
+inline fn double_runs<n>(edit top: Block, edit bottom: Block) {
+  var next_top = [u8(0); lanes], next_bottom = [u8(0); lanes]
+  for k in 0..lanes { next_top[k] = top[(k + n) % lanes] }
+  for k in 0..lanes { next_bottom[k] = bottom[(k + n) % lanes] }
+  for k in 0..lanes { top[k] = min(top[k], next_top[k]) }
+  for k in 0..lanes { bottom[k] = max(bottom[k], next_bottom[k]) }
+}
+
+// Draws columns that have any number of samples each, by finding their extremes one at a time.
+simd fn Canvas.any_shares(edit self, scope: Scope, samples: [i16], ink: Ink) {
+  require samples.size >= scope.width
+
+  var position = Position.new(0, samples.size, scope.width)
+  var lows = [i16(0); lanes], highs = [i16(0); lanes], lasts = [i16(0); lanes]
+  @paint_scope(scope, samples[0], ink, (_, count, edit depths) => {
+    for lane in 0..count {
+      start = position.whole
+      position.advance()
+      stretch = extremes(samples[start..position.whole])
+      (lows[lane], highs[lane], lasts[lane]) = (stretch.low, stretch.high, stretch.last)
+    }
+
+    for k in 0..lanes { depths.top[k] = scope.depth(highs[k]) }
+    for k in 0..lanes { depths.bottom[k] = scope.depth(lows[k]) }
+    for k in 0..lanes { depths.last[k] = scope.depth(lasts[k]) }
+  })
+}
+
+// A block of i16s has half as many lanes.
+const half = lanes / 2
+
+// Draws fewer samples than there are columns.
+simd fn Canvas.interpolated(edit self, scope: Scope, samples: [i16], ink: Ink) {
+  require 0 < samples.size < scope.width
+
+  parts = Divisor.new(u16(scope.width - 1))
+  @paint_scope(scope, samples[0], ink, (first, _, edit depths) => {
+    left = interpolate_half(samples, u8(first), parts)
+    right = interpolate_half(samples, u8(first + half), parts)
+    var values = [i16(0); lanes]
+    for k in 0..half { values[k] = left[k] }
+    for k in 0..half { values[half + k] = right[k] }
+    for k in 0..lanes { depths.last[k] = scope.depth(values[k]) }
+    depths.top = depths.last
+    depths.bottom = depths.last
+  })
+}
+
+// Does what `interpolate` does, for 32 columns. Those past the area's edge wrap, and aren't
+// painted.
+inline fn interpolate_half(samples: [i16], first: u8, parts: Divisor) -> [i16; half] {
+  require 0 < samples.size < 256, first <= 256 - half
+
+  step = u16(samples.size - 1)
+  var befores = [i16(0); half], afters = [i16(0); half], at: u16 = 0
+  if samples.size > half {
+    at = min(parts.quotient(u16(first) * step), step - half)
+    for k in 0..half { befores[k] = samples[Int(at) + k] }
+    for k in 0..half { afters[k] = samples[Int(at) + k + 1] }
+  } else {
+    var padded = [i16(0); half + 1]
+    for k, sample in samples { padded[k] = sample }
+    for k in 0..half { befores[k] = padded[k] }
+    for k in 0..half { afters[k] = padded[k + 1] }
+  }
+
+  var values = [i16(0); half]
+  for k in 0..half {
+    // The last sample may count as all of the way from the one before it.
+    place = (u16(first) + u16(k)) * step
+    whole = min(parts.quotient(place), at + half - 1)
+    part = place -% whole *% parts.value
+    before = befores[Int((whole -% at) % half)]
+    after = afters[Int((whole -% at) % half)]
+    moved = i16.wrap(parts.share_of(u16.wrap(max(before, after) -% min(before, after)), part))
+    values[k] = if after < before { before -% moved } else { before +% moved }
+  }
+
+  values
+}
