@@ -1,8 +1,9 @@
 // The buffer that a program draws in. It has the display's own layout, so nothing is converted
 // before it's sent, and a shape is drawn up to eight pixels at a time.
 
-part block, meter, scope, text, waveform
+part block, meter, scope, text, tile, waveform
 
+import hint
 import ./dividing { Divisor, Stride }
 import ./font
 import ./panel { Panel }
@@ -72,9 +73,16 @@ pub fn Canvas.fill(edit self, area: Rect, ink: Ink = :on) {
 
 // Draws the outermost pixels of the area, each of them once, so that :invert gets the corners
 // right.
-pub fn Canvas.outline(edit self, area: Rect, ink: Ink = :on) {
+pub inline fn Canvas.outline(edit self, area: Rect, ink: Ink = :on) {
   claim never allocates
 
+  tile = @tile(area) else return @any_outline(area, ink)
+  ends = tile.column(0, 1) | tile.column(tile.height - 1, tile.height)
+  @paint_tile(tile, ends, ink, sides: tile.column(0, tile.height))
+}
+
+fn Canvas.any_outline(edit self, area: Rect, ink: Ink) {
+  hint.no_inline()
   if area.width <= 2 or area.height <= 2 { return @fill(area, ink) }
 
   right = area.x + area.width

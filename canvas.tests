@@ -64,3 +64,13 @@ test "rectangles match plain drawing on any panel" (seed: u32, ink: Ink) {
   canvas = any_canvas(edit rng)
   expect_plain_rectangles(canvas, any_area(canvas.panel, edit rng), ink)
 }
+
+test "narrow outlines match plain drawing at the end of the canvas, and at the greatest heights" {
+  canvas = Canvas.new(Panel { width: 10, rows: 8 })
+  (width, ink) = (each(1, 2, 3, 8, 9), each(Ink.on, Ink.invert))
+  for x in [0, 2, 3, 10 - width] {
+    for (y, height) in [(7, 56), (7, 57), (8, 56), (9, 56), (55, 1), (55, 2)] {
+      expect_plain_rectangles(canvas, Rect { x, y, width, height }, ink)
+    }
+  }
+}

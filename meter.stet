@@ -10,7 +10,7 @@ pub type Direction = up | down | left | right
 pub data Meter { level: Int, full_scale: Int, peak: Int = 0, direction: Direction = :up }
   where full_scale > 0
 
-pub fn Canvas.meter(edit self, area: Rect, meter: Meter, ink: Ink = :on) {
+pub inline fn Canvas.meter(edit self, area: Rect, meter: Meter, ink: Ink = :on) {
   claim never allocates
 
   length = match meter.direction {
@@ -20,18 +20,47 @@ pub fn Canvas.meter(edit self, area: Rect, meter: Meter, ink: Ink = :on) {
 
   bar = bar_length(meter.level, meter.full_scale, length)
   peak = bar_length(meter.peak, meter.full_scale, length)
-  @fill_along(area, meter.direction, 0, bar, ink)
-  if peak > bar { @fill_along(area, meter.direction, peak - 1, peak, ink) }
+  if meter.direction is :up | :down and @tile(area) is some(tile) {
+    below_peak = max(peak - 1, 0)
+    column = if meter.direction is :up {
+      tile.column(length - bar, length) | tile.column(length - peak, length - below_peak)
+    } else {
+      tile.column(0, bar) | tile.column(below_peak, peak)
+    }
+
+    @paint_tile(tile, column, ink)
+  } else {
+    @any_meter(area, meter.direction, bar, peak, ink)
+  }
+}
+
+fn Canvas.any_meter(
+  edit self,
+  area: Rect,
+  direction: Direction,
+  bar: Length,
+  peak: Length,
+  ink: Ink,
+) {
+  hint.no_inline()
+  @fill_along(area, direction, 0, bar, ink)
+  if peak > bar { @fill_along(area, direction, peak - 1, peak, ink) }
 }
 
 // This rounds down, so that a full meter always means that the level has reached full scale.
-fn bar_length(level: Int, full_scale: Int, length: Length) -> Length {
+inline fn bar_length(level: Int, full_scale: Int, length: Length) -> Length {
   require full_scale > 0
   claim result <= length
   claim if level <= 0 { result == 0 }
   claim if length > 0 { (result == length) == (level >= full_scale) }
 
-  length.mul_div(level.clamp(0, full_scale), full_scale, :floor) else never
+  // Only a huge scale needs a product of more than 64 bits.
+  shown = level.clamp(0, full_scale)
+  if full_scale < 1 << 32 {
+    length * shown / full_scale
+  } else {
+    length.mul_div(shown, full_scale, :floor) else never
+  }
 }
 
 // Paints the part of an area that's from..to pixels from the edge where a bar starts.

@@ -26,6 +26,8 @@ test bar_length {
   100, 100, 10                               => 10
   Int.max_value(), 100, 10                   => 10
   Int.max_value() - 1, Int.max_value(), 1000 => 999
+  (1 << 32) - 1, (1 << 32) - 1, 0x7fff_ffff  => 0x7fff_ffff
+  (1 << 32) - 1, 1 << 32, 0x7fff_ffff        => 0x7fff_fffe
 }
 
 type Level = Int where -5 <= it <= 40
