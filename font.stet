@@ -7,24 +7,33 @@ pub type Glyph = [u8; advance]
 
 const glyph_count = 96
 const sheet: [u8] = embed "font.txt"
-const glyphs: [Glyph; glyph_count] = read_sheet()
 
-pub inline fn glyph(character: Char) -> Glyph {
-  code = Int(character)
-  glyphs[if 32 <= code < 127 { code - 32 } else { glyph_count - 1 }]
+// For each ASCII character, a byte for each column, with the first column lowest.
+const words: [u64; 128] = read_sheet()
+
+pub inline fn word(ascii: u8) -> u64 {
+  require ascii < 128
+
+  words[ascii]
 }
 
-fn read_sheet() -> [Glyph; glyph_count] {
+pub inline fn glyph(character: Char) -> Glyph {
+  columns = words[min(Int(character), 127)].le_bytes()
+  [columns[0], columns[1], columns[2], columns[3], columns[4], 0]
+}
+
+fn read_sheet() -> [u64; 128] {
   lines = sheet.lines()
-  var columns = [[u8(0); advance]; glyph_count]
-  for index in 0..glyph_count {
+  var glyphs = [u64(0); 128]
+  for code in 0..128 {
+    index = if 32 <= code < 127 { code - 32 } else { glyph_count - 1 }
     for y in 0..8 {
       line = lines[index / 16 * 9 + y]
       for x in 0..advance - 1 {
-        if line[index % 16 * advance + x] == '#' { columns[index][x] |= u8(1) << y }
+        if line[index % 16 * advance + x] == '#' { glyphs[code] |= u64(1) << (8 * x + y) }
       }
     }
   }
 
-  columns
+  glyphs
 }

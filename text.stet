@@ -12,9 +12,80 @@ pub fn Canvas.strip(edit self, x: Coordinate, y: Coordinate, columns: [u8], ink:
 
 // Draws one line of text with its top left corner at x and y, and returns the x after it. Each
 // character takes 6 by 8 pixels, and one that isn't printable ASCII is drawn as a box.
-pub fn Canvas.text(edit self, x: Coordinate, y: Coordinate, text: Str, ink: Ink = :on) -> Int {
+pub inline fn Canvas.text(
+  edit self,
+  x: Coordinate,
+  y: Coordinate,
+  text: Str,
+  ink: Ink = :on,
+) -> Int {
   claim never allocates
 
+  // A text has no more characters than bytes.
+  if not @has_room(x, y, text.size) { return @any_text(x, y, text, ink) }
+
+  for at, byte in text.bytes {
+    left = x + at * font.advance
+    if byte >= 128 { return @any_text(left, y, text[at..], ink) }
+    @paint_word(left, y, font.word(byte), ink)
+  }
+
+  x + text.size * font.advance
+}
+
+// Draws a number as `text` would, without the allocation that making a Text of it takes.
+pub inline fn Canvas.number(
+  edit self,
+  x: Coordinate,
+  y: Coordinate,
+  value: Int,
+  ink: Ink = :on,
+) -> Int {
+  claim never allocates
+
+  var rest = if value < 0 { u64(-(value + 1)) + 1 } else { u64(value) }
+  digits = (rest | 1).ilog10() + 1
+  count = digits + Int(value < 0)
+  if not @has_room(x, y, count) { return @any_number(x, y, value, ink) }
+
+  if value < 0 { @paint_word(x, y, font.word('-'), ink) }
+  end = x + count * font.advance
+  for place in 0..digits {
+    @paint_word(end - (place + 1) * font.advance, y, font.word('0' + u8(rest % 10)), ink)
+    rest /= 10
+  }
+
+  end
+}
+
+// Whether this many characters would be wholly on the screen.
+inline fn Canvas.has_room(self, x: Coordinate, y: Coordinate, characters: Size) -> Bool {
+  0 <= x and x + characters * font.advance <= @panel.width and 0 <= y <= @panel.height() - 8
+}
+
+// Paints a glyph that's wholly on the screen, from a word with a byte for each of its columns.
+inline fn Canvas.paint_word(edit self, x: Int, y: Length, glyph: u64, ink: Ink) {
+  at = (y >> 3) * @panel.width + x
+  shift = y & 7
+  in_upper = u64(u8(0xff) >> shift) * each_byte
+  paint_five(edit @bytes[at..at + 5], (glyph & in_upper) <<% shift, ink)
+  if shift > 0 {
+    below = at + @panel.width
+    paint_five(edit @bytes[below..below + 5], (glyph & ~in_upper) >> (8 - shift), ink)
+  }
+}
+
+// A whole word would overlap the next glyph's, which would then have to wait for it to be stored.
+inline fn paint_five(edit bytes: [u8], pixels: u64, ink: Ink) {
+  require bytes.size == 5
+
+  bytes.store_le32(0, u32.wrap(painted(bytes.load_le32(0), pixels, ink)))
+  bytes[4] = u8.wrap(painted(bytes[4], pixels >> 32, ink))
+}
+
+// The slower way, which clips, and decodes UTF-8.
+fn Canvas.any_text(edit self, x: Coordinate, y: Coordinate, text: Str, ink: Ink) -> Int {
+  hint.no_inline()
   var left: Int = x
   for character in text.chars {
     @paint_glyph(left, y, character, ink)
@@ -24,10 +95,8 @@ pub fn Canvas.text(edit self, x: Coordinate, y: Coordinate, text: Str, ink: Ink 
   left
 }
 
-// Draws a number as `text` would, without the allocation that making a Text of it takes.
-pub fn Canvas.number(edit self, x: Coordinate, y: Coordinate, value: Int, ink: Ink = :on) -> Int {
-  claim never allocates
-
+fn Canvas.any_number(edit self, x: Coordinate, y: Coordinate, value: Int, ink: Ink) -> Int {
+  hint.no_inline()
   var left: Int = x
   value.write_digits(10, digit => {
     @paint_glyph(left, y, Char(digit), ink)

@@ -90,3 +90,10 @@ test "a number of each length looks like its text, up to every edge and past it"
     }
   }
 }
+
+test "the lowest and highest numbers look like their text" {
+  value = each(Int.min_value(), Int.max_value())
+  var by_number = Canvas.new(Panel { width: 120, rows: 1 }), by_text = copy by_number
+  expect by_number.number(0, 0, value) == by_text.text(0, 0, "{value}")
+  expect by_number.bytes == by_text.bytes
+}
