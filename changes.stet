@@ -1,124 +1,284 @@
-// Which bytes of the display are out of date, as one bit each, and the searches that group them.
+// Which bytes of the display are out of date, and where each group of them starts and ends.
+//
+// Each of those is a set of places, with a bit for each. A row takes 64, 128 or 256 places, even if
+// it has fewer bytes, so that no word is shared by two rows and finding a row needs no division.
 
+import hint
 import masks
+import ./panel { Panel, Width }
 
-// Byte n is bit n % 64 of word n / 64. The last word is always zero, so that 64 bits can be read
-// from any position.
-pub type Changes { words: List<u64>, pub readonly size: Size } where words.size == size / 64 + 2
+pub type Place = Int where 0 <= it < 1 << 16
 
-pub fn Changes.new(size: Size) -> Changes {
-  Changes { words: List.filled(size / 64 + 2, u64(0)), size }
-}
+// The words that are worked on at once. They always make up whole rows.
+const lanes = 8
 
-// Marks just the bytes that differ.
-pub fn Changes.compare(edit self, wanted: [u8], sent: [u8]) {
-  require wanted.size == @size, sent.size == @size
+// A page has 64 words, so that one more word can say which of them to visit.
+const page_words = 64
+pub const page_size = page_words * 64
 
-  mark_differences(wanted, sent, edit @words)
-}
+// The longest gap that fits between two changes in one word.
+const widest_gap = 62
 
-simd fn mark_differences(wanted: [u8], sent: [u8], edit words: [u64]) {
-  require sent.size == wanted.size, words.size > wanted.size / 64
+pub type Changes {
+  pub readonly panel: Panel,
+  row_shift: Int where 6 <= it <= 8,  // A row takes 1 << row_shift places.
+  changed: List<u64>,
+  firsts: List<u64>,  // The first change of each group.
+  lasts: List<u64>,   // This has a spare word, so that 64 bits can be read from any place.
+} where firsts.size == changed.size, lasts.size == changed.size + 1, changed.size <= 1024
 
-  whole_words = wanted.size / 64
-  for index in 0..whole_words {
-    words[index] = masks.bitmask_x64(k => wanted[index * 64 + k] != sent[index * 64 + k])
-  }
-
-  var rest = u64(0)
-  for k in 0..wanted.size % 64 {
-    if wanted[whole_words * 64 + k] != sent[whole_words * 64 + k] { rest |= u64(1) << k }
-  }
-
-  words[whole_words] = rest
-}
-
-// Also marks the bytes in from..to, whether or not they differ.
-pub fn Changes.mark(edit self, from: Size, to: Size) {
-  require from <= to <= @size
-
-  var at = from
-  while at < to {
-    count = min(to - at, 64 - at % 64)
-    @words[at / 64] |= low_bits(count) <<% (at % 64)
-    at += count
+pub fn Changes.new(panel: Panel) -> Changes {
+  row_shift = max((panel.width - 1).bit_width(), 6)
+  words = (panel.rows << (row_shift - 6)).round_up(lanes)
+  Changes {
+    panel,
+    row_shift,
+    changed: List.filled(words, u64(0)),
+    firsts: List.filled(words, u64(0)),
+    lasts: List.filled(words + 1, u64(0)),
   }
 }
 
-// Returns the position of the first change in from..to.
-pub inline fn Changes.first(self, from: Size, to: Size) -> Size? {
-  require to <= @size
-  claim if result is some(at) { from <= at < to }
+pub inline fn Changes.page_count(self) -> Size { (@changed.size + page_words - 1) / page_words }
+pub inline fn Changes.row(self, place: Place) -> u8 { u8(place >> @row_shift) }
+pub inline fn Changes.column(self, place: Place) -> u8 { u8(place & ((1 << @row_shift) - 1)) }
 
-  var at = from
-  while at < to {
-    bits = @words[at / 64] >> (at % 64)
-    if bits != 0 {
-      found = at + bits.trailing_zeros()
-      return if found < to { found } else { none }
+// The position of a place's byte in the display's memory.
+pub inline fn Changes.position(self, place: Place) -> Size {
+  Int(@row(place)) * @panel.width + @column(place)
+}
+
+// Marks just the bytes that differ, and returns whether there are any.
+pub inline fn Changes.compare(edit self, wanted: [u8], sent: [u8]) -> Bool {
+  require wanted.size == sent.size
+
+  if @panel.width != 1 << @row_shift { return @compare_short_rows(wanted, sent) }
+
+  var any = u64(0)
+  for index, edit word in @changed[..wanted.size / 64] {
+    word = differences(wanted, sent, index * 64)
+    any |= word
+  }
+
+  any != 0
+}
+
+// Compares rows that have fewer bytes than places.
+simd fn Changes.compare_short_rows(edit self, wanted: [u8], sent: [u8]) -> Bool {
+  require wanted.size == sent.size
+
+  hint.no_inline()
+  var any = u64(0)
+  for column in 0..@panel.width by 64 {
+    in_row = u64.max_value() >> max(column + 64 - @panel.width, 0)
+    for row in 0..@panel.rows {
+      word = differences_to_end(wanted, sent, row * @panel.width + column) & in_row
+      @changed[((row << @row_shift) + column) / 64] = word
+      any |= word
+    }
+  }
+
+  any != 0
+}
+
+inline fn differences(wanted: [u8], sent: [u8], at: Size) -> u64 {
+  require wanted.size == sent.size, at + 64 <= sent.size
+
+  masks.bitmask_x64(k => wanted[at + k] != sent[at + k])
+}
+
+// Like `differences`, but there may be fewer than 64 bytes left.
+inline fn differences_to_end(wanted: [u8], sent: [u8], at: Size) -> u64 {
+  require wanted.size == sent.size, at < sent.size
+
+  if sent.size >= 64 {
+    from = min(at, sent.size - 64)
+    return differences(wanted, sent, from) >> (at - from)
+  }
+
+  var word = u64(0)
+  for k in 0..sent.size - at { word |= u64(wanted[at + k] != sent[at + k]) << k }
+  word
+}
+
+// Groups the changes of each row, across gaps that are no longer than a window's cost. Returns what
+// it would cost to send a window for each group.
+pub inline fn Changes.group(edit self) -> Int {
+  reach = min(@panel.window_cost, widest_gap) + 1
+  var tallies = [u64(0); lanes]
+  for at in 0..@changed.size / lanes {
+    var own = [u64(0); lanes]
+    for k in 0..lanes { own[k] = @changed[at * lanes + k] }
+
+    ends = find_ends(own, reach, words_in_row: u64(1) << (@row_shift - 6))
+    for k in 0..lanes { @firsts[at * lanes + k] = ends.firsts[k] }
+    for k in 0..lanes { @lasts[at * lanes + k] = ends.lasts[k] }
+
+    // A tally has the windows in its high half and their bytes in its low half. Neither can pass
+    // 1 << 16, so these sums don't wrap.
+    for k in 0..lanes {
+      tallies[k] =
+        tallies[k] +% ((u64(ends.firsts[k].count_ones()) << 32) | u64(ends.covered[k].count_ones()))
+    }
+  }
+
+  var tally = u64(0)
+  for k in 0..lanes { tally = tally +% tallies[k] }
+  cost = Int(tally >> 32) * @panel.window_cost + Int(u32.wrap(tally))
+  if @panel.window_cost > widest_gap { cost - @join_across_long_gaps() } else { cost }
+}
+
+type Words = [u64; lanes]
+
+// The first and last change of each group, and all of the places that the groups cover.
+data Ends { firsts: Words = [0; lanes], lasts: Words = [0; lanes], covered: Words = [0; lanes] }
+
+// Finds the groups of some whole rows. Changes are grouped if they're at most `reach` places apart.
+inline fn find_ends(own: Words, reach: Int, words_in_row: u64) -> Ends {
+  require 1 <= reach <= widest_gap + 1, words_in_row > 0
+
+  // These are the changes in the words on either side, in the same row, that can reach this one.
+  var left = [u64(0); lanes], right = [u64(0); lanes]
+  for k in 0..lanes { left[k] = own[(k + lanes - 1) % lanes] }
+  for k in 0..lanes { right[k] = own[(k + 1) % lanes] }
+  for k in 0..lanes {
+    left[k] = if u64(k) & (words_in_row - 1) != 0 { left[k] >> (64 - reach) } else { 0 }
+    right[k] = if u64(k + 1) & (words_in_row - 1) != 0 { right[k] <<% (64 - reach) } else { 0 }
+  }
+
+  // Each change is spread over the places that it reaches, twice as far in each pass.
+  var after = [u64(0); lanes], before = [u64(0); lanes], spread = 1
+  for k in 0..lanes { (after[k], before[k]) = (own[k] <<% 1, own[k] >> 1) }
+  while spread < reach {
+    step = min(spread, reach - spread)
+    for k in 0..lanes {
+      after[k] |= after[k] <<% step
+      before[k] |= before[k] >> step
+      left[k] |= left[k] >> step
     }
 
-    at = (at / 64 + 1) * 64
+    spread += step
   }
 
-  none
-}
+  var ends = Ends {}
+  for k in 0..lanes {
+    // A word and its negation have every bit from its lowest up, so `right` needs no passes.
+    ends.firsts[k] = own[k] & ~(after[k] | left[k])
+    ends.lasts[k] = own[k] & ~(before[k] | right[k] | (0 -% right[k]))
 
-// Returns the end of the group that begins with the change at start. That's just after its last
-// change before the limit. A group goes on across as many as max_gap unchanged bytes at a time.
-pub inline fn Changes.group_end(self, start: Size, limit: Size, max_gap: Size) -> Size {
-  require start < limit <= @size
-  claim start < result <= limit
-
-  var end = start + 1
-  while end < limit {
-    // This passes over all the gaps in the next 64 bytes at once, so that scattered changes take no
-    // longer than a solid run.
-    step = (~within_reach(@bits_from(end, limit), max_gap)).trailing_zeros()
-    end += step
-    if step + max_gap < 64 { break }
-
-    // The gap that stopped it runs past those 64 bytes, so it may still be short enough.
-    next = @first(end, min(end + max_gap + 1, limit)) else break
-    end = next + 1
+    // Subtracting fills in each group. One that comes from the word before starts at bit 0.
+    ends.covered[k] = (ends.lasts[k] <<% 1) -% (ends.firsts[k] | u64(own[k] & left[k] != 0))
   }
 
-  end
+  ends
 }
 
-// Returns the bits of the first 64 bytes in from..to.
-inline fn Changes.bits_from(self, from: Size, to: Size) -> u64 {
-  require from < to <= @size
-  claim if to - from < 64 { result < u64(1) << (to - from) }
+// Joins groups across the gaps that are too long for `find_ends`, and returns what that saves.
+fn Changes.join_across_long_gaps(edit self) -> Int {
+  hint.no_inline()
+  var saved = 0, previous: Place? = none
+  for index, word in @changed {
+    if word == 0 { continue }
 
-  shift = from % 64
-  bits = (@words[from / 64] >> shift) | ((@words[from / 64 + 1] <<% 1) <<% (63 - shift))
-  bits & low_bits(min(to - from, 64))
-}
-
-inline fn low_bits(count: Int) -> u64 {
-  require 1 <= count <= 64
-
-  u64.max_value() >> (64 - count)
-}
-
-// Sets each bit that has a set bit at most `distance` places above it.
-inline fn within_reach(bits: u64, distance: Size) -> u64 {
-  claim every top in 0..64 {
-    if bits < u64(1) << top { result < u64(1) << top }
-  }
-
-  var reached = bits, covered = 1
-  wanted = min(distance + 1, 64)
-  while covered < wanted {
-    invariant every top in 0..64 {
-      if bits < u64(1) << top { reached < u64(1) << top }
+    first = index * 64 + word.trailing_zeros()
+    if previous is some(last) and @row(last) == @row(first) {
+      gap = first - last - 1
+      if widest_gap < gap <= @panel.window_cost {
+        @firsts[first / 64] &= ~bit(first)
+        @lasts[last / 64] &= ~bit(last)
+        saved += @panel.window_cost - gap
+      }
     }
 
-    shift = min(covered, wanted - covered)
-    reached |= reached >> shift
-    covered += shift
+    previous = index * 64 + 63 - word.leading_zeros()
   }
 
-  reached
+  saved
+}
+
+inline fn bit(place: Place) -> u64 { u64(1) << (place % 64) }
+
+// Returns the first change at or after a place.
+pub inline fn Changes.first_from(self, place: Place) -> Place? { first_bit(@changed, place) }
+
+inline fn first_bit(words: [u64], from: Place) -> Place? {
+  require words.size <= 1025
+
+  var index = from / 64, word = words[from / 64] & ~(bit(from) - 1)
+  while word == 0 {
+    index += 1
+    if index >= words.size { return none }
+    word = words[index]
+  }
+
+  index * 64 + word.trailing_zeros()
+}
+
+// Returns the last change before a place. There has to be one.
+pub inline fn Changes.last_before(self, place: Place) -> Place {
+  var index = place / 64, word = @changed[place / 64] & (bit(place) - 1)
+  while word == 0 {
+    index -= 1
+    word = @changed[index]
+  }
+
+  index * 64 + 63 - word.leading_zeros()
+}
+
+// Has a group start at this change, though the one that it's in still runs to the same end.
+pub inline fn Changes.start_group_at(edit self, place: Place) { @firsts[place / 64] |= bit(place) }
+
+// Goes through the groups of one page, with no branch on which words they're in.
+pub type Groups {
+  firsts: [u64],
+  lasts: [u64],
+  first_word: Int where 0 <= it <= 1024 - page_words,
+  words_left: u64,  // A bit for each word of the page in which a group is still to start.
+  bits_left: u64,   // The bits of the first of those words that haven't been passed.
+} where lasts.size == firsts.size + 1, firsts.size <= 1024
+
+// The groups that start between a place and the end of its page.
+pub inline fn Changes.groups_from(self, from: Place) -> Groups {
+  first_word = from / page_size * page_words
+  page = @firsts[first_word..].first_items(page_words)
+  var occupied = u64(0), at = 0
+  while at + lanes <= page.size {
+    var found = u64(0)
+    for k in 0..lanes {
+      found |= if page[at + k] != 0 { u64(1) << k } else { 0 }
+    }
+
+    occupied |= found <<% at
+    at += lanes
+  }
+
+  rest = @firsts[from / 64] & ~(bit(from) - 1)
+  is_spent = u64(rest == 0)
+  Groups {
+    firsts: @firsts,
+    lasts: @lasts,
+    first_word,
+    words_left: occupied & (~is_spent <<% (from / 64 % page_words)),
+    bits_left: rest -% is_spent,
+  }
+}
+
+// Returns the next group's first place, and its number of bytes.
+pub inline fn Groups.next(edit self) -> (Place, Width)? {
+  if @words_left == 0 { return none }
+
+  index = @first_word + @words_left.trailing_zeros()
+  word = @firsts[index] & @bits_left
+  rest = masks.clear_first_set_bit(word)
+  is_spent = u64(rest == 0)
+  @bits_left = rest -% is_spent
+  @words_left &= @words_left - is_spent
+
+  shift = word.trailing_zeros() & 63
+  first = index * 64 + shift
+  ahead = (@lasts[index] >> shift) | ((@lasts[index + 1] <<% 1) <<% (63 - shift))
+  if ahead != 0 { return (first, ahead.trailing_zeros() + 1) }
+
+  last = first_bit(@lasts, first) else panic("every group has a last change")
+  (first, last - first + 1)
 }

@@ -1,64 +1,78 @@
 import random
 
-fn changes_at(is_changed: [Bool]) -> Changes {
-  var changes = Changes.new(is_changed.size)
+fn changes_at(panel: Panel, is_changed: [Bool]) -> Changes {
+  var changes = Changes.new(panel)
 
   // What an earlier comparison found mustn't be left behind.
-  changes.compare(is_changed.map(_ => u8(1)), is_changed.map(_ => u8(0)))
-  changes.compare(
-    is_changed.map(changed => if changed { u8(0x87) } else { 7 }),
-    is_changed.map(_ => u8(7)),
-  )
-
+  _ = changes.compare(is_changed.map(_ => u8(1)), is_changed.map(_ => u8(0)))
+  _ = changes.group()
+  wanted = is_changed.map(changed => if changed { u8(0x87) } else { 7 })
+  expect changes.compare(wanted, is_changed.map(_ => u8(7))) == is_changed.has(true)
   changes
 }
 
-fn plain_group_end(is_changed: [Bool], start: Int, limit: Int, max_gap: Int) -> Int {
-  var end = start + 1
-  for at in start + 1..limit {
-    if is_changed[at] and at - end <= max_gap { end = at + 1 }
+// The position of each group's first byte, and its number of bytes.
+fn plain_groups(panel: Panel, is_changed: [Bool]) -> List<(Int, Int)> {
+  var groups = List<(Int, Int)>()
+  for at, changed in is_changed {
+    if not changed { continue }
+    if groups.last() is some((start, count))
+        and start / panel.width == at / panel.width
+        and at - (start + count) <= panel.window_cost {
+      groups[groups.size - 1] = (start, at + 1 - start)
+    } else {
+      groups.push((at, 1))
+    }
   }
 
-  end
+  groups
+}
+
+// Returns the groups, and checks the cost that was given for them.
+fn found_groups(panel: Panel, is_changed: [Bool]) -> List<(Int, Int)> {
+  var changes = changes_at(panel, is_changed), found = List<(Int, Int)>()
+  cost = changes.group()
+  for page in 0..changes.page_count() {
+    var groups = changes.groups_from(page * page_size)
+    while groups.next() is some((first, count)) { found.push((changes.position(first), count)) }
+  }
+
+  expect cost == found.sum(((_, count)) => panel.window_cost + count)
+  found
 }
 
 test "the searches match plain ones, for dense changes and sparse ones" (seed: u16) {
   var rng = random.new(Int(seed))
-  size = 1 + rng.below(400)
+  width = 1 + rng.below(256)
+  window_cost = 3 + rng.below([8, 140][rng.below(2)])
+  panel = Panel { width, rows: 1 + rng.below(min(800 / width, 256)), window_cost }
   one_in = [1, 2, 5, 20, 70][rng.below(5)]
-  is_changed = List.filled_by(size, _ => rng.below(one_in) == 0)
-  changes = changes_at(is_changed)
-  for start in 0..size {
-    limit = start + 1 + rng.below(size - start)
-    first = is_changed[start..limit].find(true).map(offset => start + offset)
-    expect changes.first(start, limit) == first
+  is_changed = List.filled_by(panel.size(), _ => rng.below(one_in) == 0)
+  expect found_groups(panel, is_changed) == plain_groups(panel, is_changed)
 
-    max_gap = rng.below([8, 140][rng.below(2)])
-    if is_changed[start] {
-      expect changes.group_end(start, limit, max_gap)
-        == plain_group_end(is_changed, start, limit, max_gap)
+  changes = changes_at(panel, is_changed)
+  for at in 0..panel.size() {
+    place = ((at / width) << changes.row_shift) + at % width
+    first = is_changed[at..].find(true).map(offset => at + offset)
+    expect changes.first_from(place).map(found => changes.position(found)) == first
+    if is_changed[..at].find_last(true) is some(last) {
+      expect changes.position(changes.last_before(place)) == last
     }
   }
 }
 
 test "the longest gap is crossed and one more byte isn't, wherever it lies in a word" {
-  max_gap = each(0, 3, 31, 62, 63, 64, 65, 130)
-  for run in 1..=130 {
+  max_gap = each(3, 31, 61, 62, 63, 64, 65, 130)
+  for run in 1..=min(130, 254 - max_gap) {
     for gap in [max_gap, max_gap + 1] {
       size = run + gap + 1
-      changes = changes_at(List.filled_by(size, at => at < run or at == size - 1))
-      expect changes.group_end(0, size, max_gap) == if gap == max_gap { size } else { run }
+      panel = Panel { width: size, rows: 1, window_cost: max_gap }
+      groups = found_groups(panel, List.filled_by(size, at => at < run or at == size - 1))
+      if gap == max_gap {
+        expect groups == [(0, size)]
+      } else {
+        expect groups == [(0, run), (size - 1, 1)]
+      }
     }
-  }
-}
-
-type Position = Int where 0 <= it <= 200
-
-test "marking a range leaves the other bytes as they were" (from: Position, other: Position) {
-  to = max(from, other)
-  var changes = changes_at(List.filled_by(200, at => at % 7 == 0))
-  changes.mark(from, to)
-  for at in 0..200 {
-    expect (changes.first(at, at + 1) is not none) == (at % 7 == 0 or from <= at < to)
   }
 }

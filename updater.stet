@@ -3,24 +3,21 @@
 // A cursor goes round the display in reading order, and each tick carries on from where the last
 // one ran out. So a byte is never sent twice while another change waits.
 
+import hint
 import ./canvas { Canvas }
-import ./changes { Changes }
+import ./changes { Changes, Place }
 import ./panel { Panel, header_size }
-import ./planner { Planner, is_enough }
+import ./planner { plan }
 import ./wire
 
 pub type Updater {
   pub readonly panel: Panel,
   sent: List<u8>,  // What the display holds, once it has had every stream so far.
-  cursor: Size,
+  cursor: Place,
   unknown: Size,  // `sent` can't be trusted for this many bytes, from the cursor onward and round.
   changes: Changes,  // This and the stream are worked out anew on each tick.
   stream: List<u8>,
-}
-  where sent.size == panel.size(),
-    changes.size == sent.size,
-    cursor < sent.size,
-    unknown <= sent.size
+} where sent.size == panel.size(), unknown <= sent.size
 
 // Returns an updater that knows nothing of what the display holds, so its first ticks send every
 // byte. Nothing that's done with it afterward allocates.
@@ -30,10 +27,10 @@ pub fn Updater.new(panel: Panel) -> Updater {
     sent: List.filled(panel.size(), u8(0)),
     cursor: 0,
     unknown: panel.size(),
-    changes: Changes.new(panel.size()),
+    changes: Changes.new(panel),
 
     // No stream is longer than one that sends each row whole, with one row split at the cursor.
-    stream: List.filled(panel.size() + (panel.rows + 1) * header_size, u8(0)),
+    stream: List.filled(panel.size() + (panel.rows + 1) * header_size + wire.chunk_size, u8(0)),
   }
 }
 
@@ -47,53 +44,59 @@ pub fn Updater.tick(edit self, canvas: Canvas, allowance: Size) -> edit [u8] {
 }
 
 // Does a tick's work, and returns the size of its stream.
-fn Updater.write_stream(edit self, canvas: Canvas, allowance: Size) -> Size {
+simd fn Updater.write_stream(edit self, canvas: Canvas, allowance: Size) -> Size {
   require canvas.panel == @panel
-  claim result <= allowance
+  tested claim result <= allowance
   claim never allocates
   claim terminates
 
-  @find_changes(canvas)
-
-  // If everything fits then nothing has to wait its turn, and starting at the cursor might cut a
-  // window in two.
-  start = if @cursor > 0 and is_enough(@panel, @changes, allowance) { 0 } else { @cursor }
-
-  var planner = Planner.new(@panel, start, allowance), size: Size = 0
-  while planner.next(@changes) is some(span) {
-    invariant size + planner.budget <= allowance
-    decreases planner.budget
-
-    bytes = canvas.bytes[span.start..span.end]
-    @sent[span.start..span.end].copy_from(bytes)
-    size = wire.write_window(edit @stream, size, span.row, span.column, bytes)
+  wanted = canvas.bytes[..]
+  if @unknown > 0 { @spoil_unknown(wanted) }
+  if not @changes.compare(wanted, @sent) {
+    @cursor = 0
+    return 0
   }
 
-  @move_cursor(planner.first_unsent)
+  var size: Size = 0
+  edit stream = @stream[..]
+  first_unsent = plan(edit @changes, @cursor, allowance, span => {
+    size = wire.write_window(edit stream, size, span, wanted)
+  })
+
+  @move_cursor(first_unsent, wanted)
   size
 }
 
-fn Updater.find_changes(edit self, canvas: Canvas) {
-  require canvas.panel == @panel
+// The display now has every byte that the cursor passes. With nothing left unsent, that's all of
+// them.
+inline fn Updater.move_cursor(edit self, first_unsent: Place?, wanted: [u8]) {
+  require wanted.size == @sent.size
 
-  @changes.compare(canvas.bytes, @sent)
-  if @unknown > 0 {
-    before_end = min(@unknown, @sent.size - @cursor)
-    @changes.mark(@cursor, @cursor + before_end)
-    @changes.mark(0, @unknown - before_end)
+  unsent = first_unsent else {
+    @sent.copy_from(wanted)
+    (@cursor, @unknown) = (0, 0)
+    return
   }
+
+  (from, to) = (@changes.position(@cursor), @changes.position(unsent))
+  if from <= to {
+    @sent[from..to].copy_from(wanted[from..to])
+  } else {
+    @sent[from..].copy_from(wanted[from..])
+    @sent[..to].copy_from(wanted[..to])
+  }
+
+  passed = if from <= to { to - from } else { to + wanted.size - from }
+  (@cursor, @unknown) = (unsent, max(@unknown - passed, 0))
 }
 
-// Every byte that the cursor passes is now known. With nothing left unsent, it has passed them all.
-fn Updater.move_cursor(edit self, first_unsent: Size?) {
-  if first_unsent is some(at) {
-    passed = if at >= @cursor { at - @cursor } else { at + @sent.size - @cursor }
-    @unknown = max(@unknown - passed, 0)
-    @cursor = at
-  } else {
-    @unknown = 0
-    @cursor = 0
-  }
+// Makes each byte of `sent` that can't be trusted differ from what's wanted, so that it's sent.
+fn Updater.spoil_unknown(edit self, wanted: [u8]) {
+  hint.no_inline()
+  start = @changes.position(@cursor)
+  before_end = min(@unknown, @sent.size - start)
+  for at in start..start + before_end { @sent[at] = ~wanted[at] }
+  for at in 0..@unknown - before_end { @sent[at] = ~wanted[at] }
 }
 
 // Has the next ticks send every byte again. Call it if the display was reset, or a stream was lost.

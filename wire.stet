@@ -6,7 +6,8 @@
 //   1 byte    the last column
 //   the rest  a byte for each of those columns
 
-import ./panel { header_size }
+import hint
+import ./panel { Width, header_size }
 
 pub data Window { row: u8, column: u8, bytes: [u8] }
 
@@ -26,21 +27,28 @@ BadStream is Shown {
 // The number of bytes that the window has in a stream.
 pub fn Window.stream_size(self) -> Size { header_size + @bytes.size }
 
+// A window that's to be written. Its bytes begin at `start` in the display's memory.
+pub data Span { row: u8, column: u8, start: Size, count: Width }
+
+// A shorter window is copied as this many bytes, which takes no branch on its size. So a stream's
+// buffer needs this much to spare.
+pub const chunk_size = 64
+
 // Writes a window at an offset in a stream, and returns the offset of the next one.
-pub inline fn write_window(
-  edit stream: [u8],
-  offset: Size,
-  row: Size,
-  column: Size,
-  bytes: [u8],
-) -> Size {
-  end = offset + header_size + bytes.size
-  edit window = stream[offset..end]
-  window[0] = u8(row)
-  window[1] = u8(column)
-  window[2] = u8(column + bytes.size - 1)
-  window[header_size..].copy_from(bytes)
-  end
+pub inline fn write_window(edit stream: [u8], offset: Size, span: Span, memory: [u8]) -> Size {
+  (start, count) = (span.start, span.count)
+  edit window = stream[offset..offset + header_size + chunk_size]
+  window[0] = span.row
+  window[1] = span.column
+  window[2] = u8(span.column + count - 1)
+  if count <= chunk_size and start + chunk_size <= memory.size {
+    window[header_size..].copy_from(memory[start..start + chunk_size])
+  } else {
+    hint.cold_path()
+    stream[offset + header_size..][..count].copy_from(memory[start..start + count])
+  }
+
+  offset + header_size + count
 }
 
 // Reads the window that starts at an offset. The next one is `stream_size()` further on.
