@@ -6,7 +6,7 @@ part of canvas
 // A depth is a number of pixels below the top of the area's first row. This keeps it in a byte.
 const max_scope_height = 248
 
-// The most samples in a column that `short_shares` can cover with two runs of eight.
+// The most samples in a column that `short_shares` can cover.
 const max_short_share = 16
 
 type ScopeWidth = Int where 2 <= it <= 256
@@ -96,14 +96,15 @@ inline fn bits_from(depth: u8, above: u8) -> u8 {
   bits_from_nth[Int(min(depth.saturating_sub(above), 8))]
 }
 
-// Draws columns that have a few samples each. It takes 64 samples at a time, finds the extremes of
-// every run of 1, 2, 4 or 8 of them, and covers each column's share with a run from each end.
+// Draws columns that have a few samples each. It takes 64 samples at a time, and finds the extremes
+// of the run that starts at each. Shares differ by one sample at most, so a column's is covered by
+// one such run and its own last sample.
 simd fn Canvas.short_shares(edit self, scope: Scope, samples: [i16], ink: Ink) {
   require max(lanes, scope.width) <= samples.size <= max_short_share * scope.width
 
   stride = Stride.new(samples.size, scope.width)
-  share = stride.whole()
-  run: u8 = if share >= 8 { 8 } else if share >= 4 { 4 } else if share >= 2 { 2 } else { 1 }
+  run = min(Int(stride.whole()), max_short_share - 1)
+  rest = run - (1 << (run >> 1).bit_width())  // This is what's left once a run can't be doubled.
   columns_at_once = (lanes << 16) / stride.fixed_point
   @paint_scope(scope, samples[0], ink, (first, count, edit depths) => {
     starts = stride.places(first)
@@ -114,26 +115,28 @@ simd fn Canvas.short_shares(edit self, scope: Scope, samples: [i16], ink: Ink) {
       for k in 0..lanes { own[k] = scope.depth(samples[at + k]) }
 
       var top = copy own, bottom = copy own
-      if share >= 2 { double_runs<1>(edit top, edit bottom) }
-      if share >= 4 { double_runs<2>(edit top, edit bottom) }
-      if share >= 8 { double_runs<4>(edit top, edit bottom) }
+      if run >= 2 { lengthen_runs<1>(edit top, edit bottom) }
+      if run >= 4 { lengthen_runs<2>(edit top, edit bottom) }
+      if run >= 8 { lengthen_runs<4>(edit top, edit bottom) }
+      if rest & 4 != 0 { lengthen_runs<4>(edit top, edit bottom) }
+      if rest & 2 != 0 { lengthen_runs<2>(edit top, edit bottom) }
+      if rest & 1 != 0 { lengthen_runs<1>(edit top, edit bottom) }
 
       // Columns that lie past these samples get junk, which a later pass replaces.
       for k in 0..lanes {
         head = Int((starts[k] -% u8.wrap(at)) % lanes)
-        tail = Int((ends[k] -% run -% u8.wrap(at)) % lanes)
         last = Int((ends[k] -% 1 -% u8.wrap(at)) % lanes)
         is_due = u8(k) >= u8(lane)
-        depths.top[k] = if is_due { min(top[head], top[tail]) } else { depths.top[k] }
-        depths.bottom[k] = if is_due { max(bottom[head], bottom[tail]) } else { depths.bottom[k] }
+        depths.top[k] = if is_due { min(top[head], own[last]) } else { depths.top[k] }
+        depths.bottom[k] = if is_due { max(bottom[head], own[last]) } else { depths.bottom[k] }
         depths.last[k] = if is_due { own[last] } else { depths.last[k] }
       }
     }
   })
 }
 
-// Turns the extremes of the n samples from each lane into those of twice as many.
-inline fn double_runs<n>(edit top: Block, edit bottom: Block) {
+// Each lane has the extremes of a run of at least n samples. This makes those runs n longer.
+inline fn lengthen_runs<n>(edit top: Block, edit bottom: Block) {
   var next_top = [u8(0); lanes], next_bottom = [u8(0); lanes]
   for k in 0..lanes { next_top[k] = top[(k + n) % lanes] }
   for k in 0..lanes { next_bottom[k] = bottom[(k + n) % lanes] }
