@@ -68,17 +68,23 @@ simd fn Changes.compare_short_rows(edit self, wanted: [u8], sent: [u8]) -> Bool 
   require wanted.size == sent.size
 
   hint.no_inline()
-  var any = u64(0)
+
+  // A narrow panel has far more places than bytes, so this is much quicker when nothing has
+  // changed.
+  if wanted == sent {
+    @changed.fill(0)
+    return false
+  }
+
   for column in 0..@panel.width by 64 {
     in_row = u64.max_value() >> max(column + 64 - @panel.width, 0)
     for row in 0..@panel.rows {
-      word = differences_to_end(wanted, sent, row * @panel.width + column) & in_row
-      @changed[((row << @row_shift) + column) / 64] = word
-      any |= word
+      word = differences_to_end(wanted, sent, row * @panel.width + column)
+      @changed[((row << @row_shift) + column) / 64] = word & in_row
     }
   }
 
-  any != 0
+  true
 }
 
 inline fn differences(wanted: [u8], sent: [u8], at: Size) -> u64 {

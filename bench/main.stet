@@ -5,6 +5,9 @@ import extra/timing
 import ../demo/synth
 
 const largest = Panel { width: 256, rows: 256 }
+const tiny = Panel { width: 8, rows: 1 }
+const odd = Panel { width: 84, rows: 6 }
+const thin = Panel { width: 2, rows: 256 }
 
 // Two canvases that differ in every nth byte.
 fn differing(panel: Panel, nth: Int) -> List<Canvas> {
@@ -46,6 +49,12 @@ fn main() {
     Player("tick, every 5th byte", differing(synth.panel, 5), 1 << 20),
     Player("tick, largest panel, 64 bytes", differing(largest, 5), 64),
     Player("tick, largest panel, every 5th byte", differing(largest, 5), 1 << 20),
+    Player("tick, 8 by 8 pixels", differing(tiny, 5), 64),
+    Player("tick, 84 by 48 pixels", differing(odd, 5), 64),
+    Player("tick, 84 by 48, nothing changed", [Canvas.new(odd)], 64),
+    Player("tick, 2 by 2048 pixels", differing(thin, 5), 64),
+    Player("tick, 2 by 2048, nothing changed", [Canvas.new(thin)], 64),
+    Player("tick, windows cost 100", differing(Panel { ..synth.panel, window_cost: 100 }, 70), 600),
   ]
 
   scope = Rect { x: 0, y: 0, width: 128, height: 64 }
@@ -72,6 +81,22 @@ fn main() {
       })
     }
 
+    for panel in [tiny, odd] {
+      var other = Canvas.new(panel)
+      for (x, count) in [(0, 5), (0, 256), (-3, 256)] {
+        area = Rect { x, y: 0, width: panel.width, height: panel.height() }
+        bench.time("draw {count} samples at {x}, {panel.width} wide", ticks, tick => {
+          other.waveform(area, sounds[tick][..count], :invert)
+          other.bytes[0]
+        })
+      }
+    }
+
+    bench.time(
+      "draw clipped text",
+      ticks,
+      tick => canvas.text(-3, tick % 56, "The quick brown fox j", :invert),
+    )
     for edit player in players {
       name = copy player.name
       bench.time(name, ticks, _ => player.tick())
