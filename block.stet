@@ -17,9 +17,13 @@ inline fn paint_block(edit bytes: [u8], at: Size, pixels: Block, ink: Ink) {
     for k in 0..lanes { paint(edit block[k], pixels[k], ink) }
     for k in 0..lanes { bytes[at + k] = block[k] }
   } else {
-    // Indexing `pixels` itself here would keep it out of registers on the other path too.
-    var stored = [u8(0); lanes]
-    for k in 0..lanes { stored[k] = pixels[k] }
-    for k, edit byte in bytes[at..] { paint(edit byte, stored[k], ink) }
+    paint_last_bytes(edit bytes[at..], pixels, ink)
   }
+}
+
+fn paint_last_bytes(edit bytes: [u8], take pixels: Block, ink: Ink) {
+  require bytes.size <= lanes
+
+  hint.no_inline()
+  for k, edit byte in bytes { paint(edit byte, pixels[k], ink) }
 }

@@ -104,6 +104,7 @@ pub fn Canvas.overwrite(edit self, row: Size, column: Size, bytes: [u8]) {
 
 // Paints the pixels in left..right and top..bottom that are on the screen.
 fn Canvas.fill_between(edit self, left: Int, top: Int, right: Int, bottom: Int, ink: Ink) {
+  hint.no_inline()
   from_x = max(left, 0)
   to_x = min(right, @panel.width)
   from_y = max(top, 0)

@@ -79,9 +79,11 @@ inline fn Canvas.paint_scope(
 
     for row in max(first_row, 0)..end_row {
       above = u8(8 * (row - first_row))
-      var pixels = [u8(0); lanes]
+      var from = [u8(0); lanes], to = [u8(0); lanes], pixels = [u8(0); lanes]
+      for k in 0..lanes { from[k] = min(top[k].saturating_sub(above), 8) }
+      for k in 0..lanes { to[k] = min(end[k].saturating_sub(above), 8) }
       for k in 0..lanes {
-        pixels[k] = bits_from(top[k], above) ^ bits_from(end[k], above)
+        pixels[k] = bits_from[Int(from[k] % 16)] ^ bits_from[Int(to[k] % 16)]
       }
 
       paint_block(edit @bytes, row * width + scope.x + first, pixels, ink)
@@ -89,12 +91,8 @@ inline fn Canvas.paint_scope(
   }
 }
 
-const bits_from_nth: [u8; 9] = [0xff, 0xfe, 0xfc, 0xf8, 0xf0, 0xe0, 0xc0, 0x80, 0]
-
-// The pixels at this depth or more, in a byte whose top pixel has the depth `above`.
-inline fn bits_from(depth: u8, above: u8) -> u8 {
-  bits_from_nth[Int(min(depth.saturating_sub(above), 8))]
-}
+// A byte's bits from the nth up. A vector looks up 16 items with one instruction.
+const bits_from: [u8; 16] = [0xff, 0xfe, 0xfc, 0xf8, 0xf0, 0xe0, 0xc0, 0x80, 0, 0, 0, 0, 0, 0, 0, 0]
 
 // Draws columns that have a few samples each. It takes 64 samples at a time, and finds the extremes
 // of the run that starts at each. Shares differ by one sample at most, so a column's is covered by
@@ -172,40 +170,36 @@ simd fn Canvas.interpolated(edit self, scope: Scope, samples: [i16], ink: Ink) {
   require 0 < samples.size < scope.width
 
   parts = Divisor.new(u16(scope.width - 1))
-  @paint_scope(scope, samples[0], ink, (first, _, edit depths) => {
-    left = interpolate_half(samples, u8(first), parts)
-    right = interpolate_half(samples, u8(first + half), parts)
-    var values = [i16(0); lanes]
-    for k in 0..half { values[k] = left[k] }
-    for k in 0..half { values[half + k] = right[k] }
+  step = u8(samples.size - 1)
+  var padded = [i16(0); half + 1], values = [i16(0); lanes]
+  if samples.size <= half { padded[..samples.size].copy_from(samples) }
+  source = if samples.size > half { samples } else { padded[..] }
+  @paint_scope(scope, samples[0], ink, (first, count, edit depths) => {
+    for lane in 0..count by half {
+      found = interpolate_half(source, u8(first + lane), step, parts)
+      for k in 0..half { values[lane + k] = found[k] }
+    }
+
     for k in 0..lanes { depths.last[k] = scope.depth(values[k]) }
     depths.top = depths.last
     depths.bottom = depths.last
   })
 }
 
-// Does what `interpolate` does, for 32 columns. Those past the area's edge wrap, and aren't
-// painted.
-inline fn interpolate_half(samples: [i16], first: u8, parts: Divisor) -> [i16; half] {
-  require 0 < samples.size < 256, first <= 256 - half
+// Does what `interpolate` does for 32 columns, which are step / parts of a sample apart. The sums
+// wrap for columns past the area's edge, which aren't painted.
+inline fn interpolate_half(samples: [i16], first: u8, step: u8, parts: Divisor) -> [i16; half] {
+  require half < samples.size < 256, first <= 256 - half
 
-  step = u16(samples.size - 1)
-  var befores = [i16(0); half], afters = [i16(0); half], at: u16 = 0
-  if samples.size > half {
-    at = min(parts.quotient(u16(first) * step), step - half)
-    for k in 0..half { befores[k] = samples[Int(at) + k] }
-    for k in 0..half { afters[k] = samples[Int(at) + k + 1] }
-  } else {
-    var padded = [i16(0); half + 1]
-    for k, sample in samples { padded[k] = sample }
-    for k in 0..half { befores[k] = padded[k] }
-    for k in 0..half { afters[k] = padded[k + 1] }
-  }
+  at = min(parts.quotient(u16(first) * u16(step)), u16(samples.size - 1 - half))
+  var befores = [i16(0); half], afters = [i16(0); half]
+  for k in 0..half { befores[k] = samples[Int(at) + k] }
+  for k in 0..half { afters[k] = samples[Int(at) + k + 1] }
 
   var values = [i16(0); half]
   for k in 0..half {
     // The last sample may count as all of the way from the one before it.
-    place = (u16(first) + u16(k)) * step
+    place = (u16(first) + u16(k)) * u16(step)
     whole = min(parts.quotient(place), at + half - 1)
     part = place -% whole *% parts.value
     before = befores[Int((whole -% at) % half)]
