@@ -222,6 +222,8 @@ inline fn first_bit(words: [u64], from: Place) -> Place? {
 
 // Returns the last change before a place. There has to be one.
 pub inline fn Changes.last_before(self, place: Place) -> Place {
+  claim result < place
+
   var index = place / 64, word = @changed[place / 64] & (bit(place) - 1)
   while word == 0 {
     index -= 1

@@ -6,16 +6,21 @@
 
 import ./changes { Changes, Place, page_size }
 import ./panel { Width }
-import ./wire { Span }
+import ./wire { Span, write_window }
 
-// Goes once round the display, and calls `send` with each window. If the allowance runs out, it
-// returns the first change that wasn't sent.
-pub inline fn plan(
+// The size of a tick's stream and, if its allowance ran out, the first change that has to wait.
+pub data Written { size: Size, first_unsent: Place? }
+
+// Goes once round the display, and writes windows of `wanted` for as long as the allowance lasts.
+pub inline fn write_windows(
+  edit stream: [u8],
   edit changes: Changes,
+  wanted: [u8],
   cursor: Place,
   allowance: Size,
-  send: fn(Span),
-) -> Place? {
+) -> Written {
+  claim result.size <= allowance
+
   // If everything fits then nothing has to wait its turn, and starting at the cursor might cut a
   // window in two.
   everything_fits = changes.group() <= allowance
@@ -28,23 +33,32 @@ pub inline fn plan(
   // Cutting a window in two never makes it cheaper. So a tick that goes round from the cursor runs
   // out before it gets back there.
   window_cost = changes.panel.window_cost
-  var budget: Int = allowance
+  var budget: Int = allowance, size: Size = 0
   for _ in 0..changes.page_count() + 1 {
+    invariant 0 <= budget <= allowance - size
+
     var groups = changes.groups_from(from)
     while groups.next() is some((first, count)) {
+      invariant 0 <= budget <= allowance - size
+
       budget -= window_cost
       if count > budget {
-        if budget <= 0 { return first }
-        send(span(changes, first, changes.last_before(first + budget) - first + 1))
-        return changes.first_from(first + budget)
+        if budget <= 0 { return Written { size, first_unsent: first } }
+
+        shortened = changes.last_before(first + budget) - first + 1
+        size = write_window(edit stream, size, span(changes, first, shortened), wanted)
+        return Written { size, first_unsent: changes.first_from(first + budget) }
       }
 
       budget -= count
-      send(span(changes, first, count))
+      size = write_window(edit stream, size, span(changes, first, count), wanted)
     }
 
     next_page = from / page_size + 1
-    if next_page == changes.page_count() and everything_fits { return none }
+    if next_page == changes.page_count() and everything_fits {
+      return Written { size, first_unsent: none }
+    }
+
     from = if next_page < changes.page_count() { next_page * page_size } else { 0 }
   }
 

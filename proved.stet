@@ -6,7 +6,7 @@ import ./updater { Updater }
 
 pub fn stream_size(edit updater: Updater, canvas: Canvas, allowance: Size) -> Size {
   require canvas.panel == updater.panel
-  tested claim result <= allowance
+  claim result <= allowance
   claim never allocates
   claim terminates
 

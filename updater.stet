@@ -7,7 +7,7 @@ import hint
 import ./canvas { Canvas }
 import ./changes { Changes, Place }
 import ./panel { Panel, header_size }
-import ./planner { plan }
+import ./planner { write_windows }
 import ./wire
 
 pub type Updater {
@@ -46,7 +46,7 @@ pub fn Updater.tick(edit self, canvas: Canvas, allowance: Size) -> edit [u8] {
 // Does a tick's work, and returns the size of its stream.
 simd fn Updater.write_stream(edit self, canvas: Canvas, allowance: Size) -> Size {
   require canvas.panel == @panel
-  tested claim result <= allowance
+  claim result <= allowance
   claim never allocates
   claim terminates
 
@@ -57,14 +57,9 @@ simd fn Updater.write_stream(edit self, canvas: Canvas, allowance: Size) -> Size
     return 0
   }
 
-  var size: Size = 0
-  edit stream = @stream[..]
-  first_unsent = plan(edit @changes, @cursor, allowance, span => {
-    size = wire.write_window(edit stream, size, span, wanted)
-  })
-
-  @move_cursor(first_unsent, wanted)
-  size
+  written = write_windows(edit @stream, edit @changes, wanted, @cursor, allowance)
+  @move_cursor(written.first_unsent, wanted)
+  written.size
 }
 
 // The display now has every byte that the cursor passes. With nothing left unsent, that's all of
