@@ -35,8 +35,6 @@ pub inline fn write_windows(
   window_cost = changes.panel.window_cost
   var budget: Int = allowance, size: Size = 0
   for _ in 0..changes.page_count() + 1 {
-    invariant 0 <= budget <= allowance - size
-
     var groups = changes.groups_from(from)
     while groups.next() is some((first, count)) {
       invariant 0 <= budget <= allowance - size
