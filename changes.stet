@@ -275,6 +275,7 @@ pub inline fn Changes.groups_from(self, from: Place) -> Groups {
 pub inline fn Groups.next(edit self) -> (Place, Width)? {
   if @words_left == 0 { return none }
 
+  // When a word is spent, `bits_left` wraps to all ones, and `words_left` loses its lowest bit.
   index = @first_word + @words_left.trailing_zeros()
   word = @firsts[index] & @bits_left
   rest = masks.clear_first_set_bit(word)
