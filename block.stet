@@ -21,9 +21,8 @@ inline fn paint_block(edit bytes: [u8], at: Size, pixels: Block, ink: Ink) {
   }
 }
 
-fn paint_last_bytes(edit bytes: [u8], take pixels: Block, ink: Ink) {
+simd fn paint_last_bytes(edit bytes: [u8], take pixels: Block, ink: Ink) {
   require bytes.size <= lanes
 
-  hint.no_inline()
   for k, edit byte in bytes { paint(edit byte, pixels[k], ink) }
 }

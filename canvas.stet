@@ -3,7 +3,6 @@
 
 part block, meter, scope, text, tile, waveform
 
-import hint
 import ./dividing { Divisor, Stride }
 import ./font
 import ./panel { Panel }
@@ -82,7 +81,6 @@ pub inline fn Canvas.outline(edit self, area: Rect, ink: Ink = :on) {
 }
 
 fn Canvas.any_outline(edit self, area: Rect, ink: Ink) {
-  hint.no_inline()
   if area.width <= 2 or area.height <= 2 { return @fill(area, ink) }
 
   right = area.x + area.width
@@ -103,8 +101,7 @@ pub fn Canvas.overwrite(edit self, row: Size, column: Size, bytes: [u8]) {
 }
 
 // Paints the pixels in left..right and top..bottom that are on the screen.
-fn Canvas.fill_between(edit self, left: Int, top: Int, right: Int, bottom: Int, ink: Ink) {
-  hint.no_inline()
+simd fn Canvas.fill_between(edit self, left: Int, top: Int, right: Int, bottom: Int, ink: Ink) {
   from_x = max(left, 0)
   to_x = min(right, @panel.width)
   from_y = max(top, 0)

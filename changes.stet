@@ -3,7 +3,6 @@
 // Each of those is a set of places, with a bit for each. A row takes 64, 128 or 256 places, even if
 // it has fewer bytes, so that no word is shared by two rows and finding a row needs no division.
 
-import hint
 import masks
 import ./panel { Panel, Width }
 
@@ -66,8 +65,6 @@ pub inline fn Changes.compare(edit self, wanted: [u8], sent: [u8]) -> Bool {
 // Compares rows that have fewer bytes than places.
 simd fn Changes.compare_short_rows(edit self, wanted: [u8], sent: [u8]) -> Bool {
   require wanted.size == sent.size
-
-  hint.no_inline()
 
   // A narrow panel has far more places than bytes, so this is much quicker when nothing has
   // changed.
@@ -181,7 +178,6 @@ inline fn find_ends(own: Words, reach: Int, words_in_row: u64) -> Ends {
 
 // Joins groups across the gaps that are too long for `find_ends`, and returns what that saves.
 fn Changes.join_across_long_gaps(edit self) -> Int {
-  hint.no_inline()
   var saved = 0, previous: Place? = none
   for index, word in @changed {
     if word == 0 { continue }

@@ -42,7 +42,6 @@ fn Canvas.any_meter(
   peak: Length,
   ink: Ink,
 ) {
-  hint.no_inline()
   @fill_along(area, direction, 0, bar, ink)
   if peak > bar { @fill_along(area, direction, peak - 1, peak, ink) }
 }

@@ -55,10 +55,13 @@ inline fn Canvas.paint_scope(
   width = @panel.width
   visible = min(scope.width, width - scope.x)
   first_row = scope.y >> 3
-  end_row = min((scope.y + scope.height + 7) >> 3, @panel.rows)
+  from_row = max(-first_row, 0)
+  rows = min(((scope.y & 7) + scope.height + 7) >> 3, @panel.rows - first_row)
+  if from_row >= rows { return }
+
+  edit bytes = @bytes[..]
   var previous = [scope.depth(first_sample); lanes]
-  for block in 0..(visible + lanes - 1) >> 6 {
-    first = block * lanes
+  for first in 0..visible by lanes {
     count = min(visible - first, lanes)
     var depths = Depths {}
     measure(first, count, edit depths)
@@ -77,8 +80,8 @@ inline fn Canvas.paint_scope(
 
     previous = depths.last
 
-    for row in max(first_row, 0)..end_row {
-      above = u8(8 * (row - first_row))
+    for row in from_row..rows {
+      above = u8(8 * row)
       var from = [u8(0); lanes], to = [u8(0); lanes], pixels = [u8(0); lanes]
       for k in 0..lanes { from[k] = min(top[k].saturating_sub(above), 8) }
       for k in 0..lanes { to[k] = min(end[k].saturating_sub(above), 8) }
@@ -86,7 +89,7 @@ inline fn Canvas.paint_scope(
         pixels[k] = bits_from[Int(from[k] % 16)] ^ bits_from[Int(to[k] % 16)]
       }
 
-      paint_block(edit @bytes, row * width + scope.x + first, pixels, ink)
+      paint_block(edit bytes, (first_row + row) * width + scope.x + first, pixels, ink)
     }
   }
 }

@@ -85,7 +85,6 @@ inline fn paint_five(edit bytes: [u8], pixels: u64, ink: Ink) {
 
 // The slower way, which clips, and decodes UTF-8.
 fn Canvas.any_text(edit self, x: Coordinate, y: Coordinate, text: Str, ink: Ink) -> Int {
-  hint.no_inline()
   var left: Int = x
   for character in text.chars {
     @paint_glyph(left, y, character, ink)
@@ -96,7 +95,6 @@ fn Canvas.any_text(edit self, x: Coordinate, y: Coordinate, text: Str, ink: Ink)
 }
 
 fn Canvas.any_number(edit self, x: Coordinate, y: Coordinate, value: Int, ink: Ink) -> Int {
-  hint.no_inline()
   var left: Int = x
   value.write_digits(10, digit => {
     @paint_glyph(left, y, Char(digit), ink)

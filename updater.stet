@@ -3,7 +3,6 @@
 // A cursor goes round the display in reading order, and each tick carries on from where the last
 // one ran out. So a byte is never sent twice while another change waits.
 
-import hint
 import ./canvas { Canvas }
 import ./changes { Changes, Place }
 import ./panel { Panel, header_size }
@@ -87,7 +86,6 @@ inline fn Updater.move_cursor(edit self, first_unsent: Place?, wanted: [u8]) {
 
 // Makes each byte of `sent` that can't be trusted differ from what's wanted, so that it's sent.
 fn Updater.spoil_unknown(edit self, wanted: [u8]) {
-  hint.no_inline()
   start = @changes.position(@cursor)
   before_end = min(@unknown, @sent.size - start)
   for at in start..start + before_end { @sent[at] = ~wanted[at] }

@@ -6,7 +6,6 @@
 //   1 byte    the last column
 //   the rest  a byte for each of those columns
 
-import hint
 import ./panel { Width, header_size }
 
 pub data Window { row: u8, column: u8, bytes: [u8] }
@@ -44,7 +43,6 @@ pub inline fn write_window(edit stream: [u8], offset: Size, span: Span, memory: 
   if count <= chunk_size and start + chunk_size <= memory.size {
     window[header_size..].copy_from(memory[start..start + chunk_size])
   } else {
-    hint.cold_path()
     stream[offset + header_size..][..count].copy_from(memory[start..start + count])
   }
 
