@@ -2,6 +2,7 @@
 // claims of its own, and they're made of a call to it instead.
 
 import ./canvas { Canvas }
+import ./tinydisplay { each_window }
 import ./updater { Updater }
 
 pub fn stream_size(edit updater: Updater, canvas: Canvas, allowance: Size) -> Size {
@@ -11,4 +12,15 @@ pub fn stream_size(edit updater: Updater, canvas: Canvas, allowance: Size) -> Si
   claim terminates
 
   updater.tick(canvas, allowance).size
+}
+
+// What `each_window` does depends on its visitor, so this calls the public one as a driver would.
+pub fn last_row(stream: [u8]) -> u8? {
+  claim never allocates
+  claim never panics
+  claim terminates
+
+  var row: u8? = none
+  each_window(stream, window => row = window.row)
+  row
 }

@@ -62,6 +62,8 @@ fn read_window(stream: [u8], offset: Size) -> Window fails BadStream {
 
 // Calls visit with each window in turn, up to the first one that is malformed.
 pub fn each_window<E>(stream: [u8], visit: fn(Window) fails E) fails BadStream | E {
+  claim never allocates
+
   var offset: Size = 0
   while offset < stream.size {
     window = read_window(stream, offset)
