@@ -1,6 +1,7 @@
 // A simulated display, for the far end of the wire.
 
 import ./canvas { Canvas }
+import ./meaning { Patch, delivered, is_valid, is_whole, patches, wire_cost }
 import ./panel { Panel }
 import ./wire { BadStream, Window, each_window }
 
@@ -20,16 +21,58 @@ pub fn Display.new(panel: Panel) -> Display {
 // Carries out a stream of commands, and returns what it cost in bytes of the wire. A stream that's
 // refused changes nothing.
 pub fn Display.receive(edit self, stream: [u8]) -> Int fails BadStream {
+  claim @screen.panel == old @screen.panel
+  claim succeeds == is_valid(@screen.panel, stream)
+  claim if fails { @screen.bytes == old @screen.bytes }
+  claim if succeeds { result == wire_cost(@screen.panel, patches(stream)) }
+  claim if succeeds { is_outcome(@screen, old @screen, patches(stream)) }
+
   panel = @screen.panel
   var cost = 0, offset: Size = 0
   each_window(stream, window => {
+    invariant offset <= stream.size and is_valid(panel, stream[..offset])
+    invariant is_whole(stream) == is_whole(stream[offset..])
+    invariant cost == wire_cost(panel, patches(stream[..offset]))
+
+    proof meaning.streams_join(stream[..offset], stream[offset..])
+    prove stream[..offset] + stream[offset..] == stream
+    proof meaning.one_window_further(stream, offset, offset + window.stream_size())
     if not is_on_screen(window, panel) { fail BadStream.off_screen(offset) }
     cost += panel.window_cost + window.bytes.size
     offset += window.stream_size()
   })
 
-  each_window(stream, window => @screen.overwrite(window.row, window.column, window.bytes))
+  prove is_valid(panel, stream) and cost == wire_cost(panel, patches(stream))
+  @carry_out(stream)
   cost
+}
+
+fn Display.carry_out(edit self, stream: [u8]) fails BadStream {
+  proved require is_valid(@screen.panel, stream)
+  claim succeeds and is_outcome(@screen, old @screen, patches(stream))
+  claim never panics
+
+  spec before = @screen
+  spec var offset = 0
+  each_window(stream, window => {
+    invariant 0 <= offset <= stream.size and is_whole(stream[..offset])
+    invariant is_whole(stream[offset..])
+    invariant is_outcome(@screen, before, patches(stream[..offset]))
+
+    proof meaning.streams_join(stream[..offset], stream[offset..])
+    prove stream[..offset] + stream[offset..] == stream
+    prove meaning.first_patch(stream[offset..]).fits(before.panel)
+    proof meaning.one_window_further(stream, offset, offset + window.stream_size())
+    @screen.overwrite(window.row, window.column, window.bytes)
+    spec offset += window.stream_size()
+  })
+}
+
+// Each byte is the last one that the windows wrote there, or else is as it was.
+pub spec fn is_outcome(after: Canvas, before: Canvas, windows: [Patch]) -> Bool {
+  after.panel == before.panel and every at in 0..before.bytes.size {
+    after.bytes[at] == (delivered(before.panel, windows, at) else before.bytes[at])
+  }
 }
 
 fn is_on_screen(window: Window, panel: Panel) -> Bool {

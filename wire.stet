@@ -6,6 +6,7 @@
 //   1 byte    the last column
 //   the rest  a byte for each of those columns
 
+import ./meaning { first_size }
 import ./panel { Width, header_size }
 
 pub data Window { row: u8, column: u8, bytes: [u8] }
@@ -52,6 +53,12 @@ pub inline fn write_window(edit stream: [u8], offset: Size, span: Span, memory: 
 // Reads the window that starts at an offset. The next one is `stream_size()` further on.
 fn read_window(stream: [u8], offset: Size) -> Window fails BadStream {
   claim never allocates
+  claim succeeds == (offset <= stream.size and first_size(stream[offset..]) > 0)
+  claim if succeeds {
+    result.row == stream[offset]
+      and result.column == stream[offset + 1]
+      and result.bytes == stream[offset + 3..offset + first_size(stream[offset..])]
+  }
 
   start = offset + header_size
   [row, first, last] = stream.slice(offset, start) else fail :truncated(offset)
