@@ -3,7 +3,10 @@
 // Each of those is a set of places, with a bit for each. A row takes 64, 128 or 256 places, even if
 // it has fewer bytes, so that no word is shared by two rows and finding a row needs no division.
 
+part proofs/comparing, proofs/words
+
 import masks
+import ./grid { Grid, has_place }
 import ./panel { Panel, Width }
 
 pub type Place = Int where 0 <= it < 1 << 16
@@ -25,8 +28,16 @@ pub type Changes {
   firsts: List<u64>,  // The first change of each group.
   lasts: List<u64>,   // This has a spare word, so that 64 bits can be read from any place.
 } where firsts.size == changed.size, lasts.size == changed.size + 1, changed.size <= 1024
+  claim Grid { panel: @panel, row_shift: @row_shift, changed: @changed }.fits_panel()
+  claim Grid { panel: @panel, row_shift: @row_shift, changed: @changed }.is_tidy()
+
+pub spec fn Changes.grid(self) -> Grid {
+  Grid { panel: @panel, row_shift: @row_shift, changed: @changed }
+}
 
 pub fn Changes.new(panel: Panel) -> Changes {
+  claim result.panel == panel
+
   row_shift = max((panel.width - 1).bit_width(), 6)
   words = (panel.rows << (row_shift - 6)).round_up(lanes)
   Changes {
@@ -39,22 +50,52 @@ pub fn Changes.new(panel: Panel) -> Changes {
 }
 
 pub inline fn Changes.page_count(self) -> Size { (@changed.size + page_words - 1) / page_words }
-pub inline fn Changes.row(self, place: Place) -> u8 { u8(place >> @row_shift) }
-pub inline fn Changes.column(self, place: Place) -> u8 { u8(place & ((1 << @row_shift) - 1)) }
+
+pub inline fn Changes.row(self, place: Place) -> u8 {
+  claim result == @grid().row(place)
+
+  u8(place >> @row_shift)
+}
+
+pub inline fn Changes.column(self, place: Place) -> u8 {
+  claim result == @grid().column(place)
+
+  u8(place & ((1 << @row_shift) - 1))
+}
 
 // The position of a place's byte in the display's memory.
 pub inline fn Changes.position(self, place: Place) -> Size {
+  claim result == @grid().position(place)
+
   Int(@row(place)) * @panel.width + @column(place)
 }
 
 // Marks just the bytes that differ, and returns whether there are any.
 pub inline fn Changes.compare(edit self, wanted: [u8], sent: [u8]) -> Bool {
   require wanted.size == sent.size
+  proved require wanted.size == @panel.size()
+  claim @grid().marks(wanted, sent)
+  claim result or wanted == sent
+  claim never panics
 
   if @panel.width != 1 << @row_shift { return @compare_short_rows(wanted, sent) }
 
+  prove wanted.size == @grid().row_start(@panel.rows)
+  prove every place in 0..@grid().size() {
+    @grid().position(place) == place and @grid().is_shown(place) == (place < wanted.size)
+  }
+
   var any = u64(0)
   for index, edit word in @changed[..wanted.size / 64] {
+    invariant every place in 0..index * 64 {
+      has_place(@changed, place) == (wanted[place] != sent[place])
+    }
+
+    invariant every rest in index..@changed.size { @changed[rest] == (old @changed)[rest] }
+    invariant if any == 0 {
+      every at in 0..index * 64 { wanted[at] == sent[at] }
+    }
+
     word = differences(wanted, sent, index * 64)
     any |= word
   }
@@ -65,6 +106,10 @@ pub inline fn Changes.compare(edit self, wanted: [u8], sent: [u8]) -> Bool {
 // Compares rows that have fewer bytes than places.
 simd fn Changes.compare_short_rows(edit self, wanted: [u8], sent: [u8]) -> Bool {
   require wanted.size == sent.size
+  proved require wanted.size == @panel.size()
+  claim @grid().marks(wanted, sent)
+  claim result or wanted == sent
+  claim never panics
 
   // A narrow panel has far more places than bytes, so this is much quicker when nothing has
   // changed.
@@ -73,19 +118,43 @@ simd fn Changes.compare_short_rows(edit self, wanted: [u8], sent: [u8]) -> Bool 
     return false
   }
 
+  spec layout = @grid()
+  prove every index in 0..@changed.size {
+    layout.is_shown(index * 64) or is_marked(layout, index, @changed[index], wanted, sent)
+  } by {
+    spare_word_is_marked(layout, index, wanted, sent)
+  }
+
   for column in 0..@panel.width by 64 {
+    invariant column % 64 == 0
+    invariant every index in 0..@changed.size {
+      is_pending(layout, index, column, 0)
+        or is_marked(layout, index, @changed[index], wanted, sent)
+    }
+
     in_row = u64.max_value() >> max(column + 64 - @panel.width, 0)
     for row in 0..@panel.rows {
+      invariant every index in 0..@changed.size {
+        is_pending(layout, index, column, row)
+          or is_marked(layout, index, @changed[index], wanted, sent)
+      }
+
+      prove row * @panel.width + @panel.width <= wanted.size
       word = differences_to_end(wanted, sent, row * @panel.width + column)
+      prove row << @row_shift == layout.row_start(row)
+      proof short_word_is_marked(layout, row, column, word, in_row, wanted, sent)
       @changed[((row << @row_shift) + column) / 64] = word & in_row
     }
   }
 
+  prove every index in 0..@changed.size { is_marked(layout, index, @changed[index], wanted, sent) }
+  proof all_words_are_marked(layout, @changed, wanted, sent)
   true
 }
 
 inline fn differences(wanted: [u8], sent: [u8], at: Size) -> u64 {
   require wanted.size == sent.size, at + 64 <= sent.size
+  claim every k in 0..64 { has_bit(result, k) == (wanted[at + k] != sent[at + k]) }
 
   masks.bitmask_x64(k => wanted[at + k] != sent[at + k])
 }
@@ -93,6 +162,7 @@ inline fn differences(wanted: [u8], sent: [u8], at: Size) -> u64 {
 // Like `differences`, but there may be fewer than 64 bytes left.
 inline fn differences_to_end(wanted: [u8], sent: [u8], at: Size) -> u64 {
   require wanted.size == sent.size, at < sent.size
+  claim has_differences(result, wanted, sent, at)
 
   if sent.size >= 64 {
     from = min(at, sent.size - 64)
@@ -201,31 +271,55 @@ fn Changes.join_across_long_gaps(edit self) -> Int {
 inline fn bit(place: Place) -> u64 { u64(1) << (place % 64) }
 
 // Returns the first change at or after a place.
-pub inline fn Changes.first_from(self, place: Place) -> Place? { first_bit(@changed, place) }
+pub inline fn Changes.first_from(self, place: Place) -> Place? {
+  claim if result is some(found) { place <= found and @grid().is_changed(found) }
+  claim every passed in place..(result else @grid().size()) { not @grid().is_changed(passed) }
+
+  first_bit(@changed, place)
+}
 
 inline fn first_bit(words: [u64], from: Place) -> Place? {
   require words.size <= 1025
+  claim if result is some(found) { from <= found and has_place(words, found) }
+  claim every passed in from..(result else words.size * 64) { not has_place(words, passed) }
 
   var index = from / 64, word = words[from / 64] & ~(bit(from) - 1)
   while word == 0 {
+    invariant from / 64 <= index < words.size
+    invariant every k in 0..64 {
+      has_bit(word, k) == (has_bit(words[index], k) and index * 64 + k >= from)
+    }
+
+    invariant every passed in from..index * 64 { not has_place(words, passed) }
+
     index += 1
     if index >= words.size { return none }
     word = words[index]
   }
 
+  proof lowest_bit(word)
   index * 64 + word.trailing_zeros()
 }
 
 // Returns the last change before a place. There has to be one.
 pub inline fn Changes.last_before(self, place: Place) -> Place {
-  claim result < place
+  claim result < place and @grid().is_changed(result)
+  claim every passed in result + 1..place { not @grid().is_changed(passed) }
 
   var index = place / 64, word = @changed[place / 64] & (bit(place) - 1)
   while word == 0 {
+    invariant 0 <= index <= place / 64
+    invariant every k in 0..64 {
+      has_bit(word, k) == (has_bit(@changed[index], k) and index * 64 + k < place)
+    }
+
+    invariant every passed in index * 64 + 64..place { not has_place(@changed, passed) }
+
     index -= 1
     word = @changed[index]
   }
 
+  proof highest_bit(word)
   index * 64 + 63 - word.leading_zeros()
 }
 

@@ -17,6 +17,7 @@ pub type Updater {
   changes: Changes,  // This and the stream are worked out anew on each tick.
   stream: List<u8>,
 } where sent.size == panel.size(), unknown <= sent.size
+  claim @changes.panel == @panel
 
 // Returns an updater that knows nothing of what the display holds, so its first ticks send every
 // byte. Nothing that's done with it afterward allocates.
