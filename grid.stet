@@ -1,5 +1,7 @@
 // A set of changes as proofs see it: a grid of places, some of which are marked. None of this runs.
 
+part groups, proofs/groups
+
 import ./panel { Panel }
 
 // Whether a set of places has this one.
