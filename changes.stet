@@ -3,7 +3,7 @@
 // Each of those is a set of places, with a bit for each. A row takes 64, 128 or 256 places, even if
 // it has fewer bytes, so that no word is shared by two rows and finding a row needs no division.
 
-part proofs/comparing, proofs/words
+part proofs/comparing, proofs/ends, proofs/words
 
 import masks
 import ./grid { Grid, has_place }
@@ -209,6 +209,7 @@ data Ends { firsts: Words = [0; lanes], lasts: Words = [0; lanes], covered: Word
 // Finds the groups of some whole rows. Changes are grouped if they're at most `reach` places apart.
 inline fn find_ends(own: Words, reach: Int, words_in_row: u64) -> Ends {
   require 1 <= reach <= widest_gap + 1, words_in_row > 0
+  claim every k in 0..lanes { result.are_right(own, k, reach, words_in_row) }
 
   // These are the changes in the words on either side, in the same row, that can reach this one.
   var left = [u64(0); lanes], right = [u64(0); lanes]
@@ -222,19 +223,34 @@ inline fn find_ends(own: Words, reach: Int, words_in_row: u64) -> Ends {
   // Each change is spread over the places that it reaches, twice as far in each pass.
   var after = [u64(0); lanes], before = [u64(0); lanes], spread = 1
   for k in 0..lanes { (after[k], before[k]) = (own[k] <<% 1, own[k] >> 1) }
+  prove every k in 0..lanes {
+    right[k] == word_after(own, k, words_in_row) <<% (64 - reach)
+  }
+
+  spec rows = Rows { own, reach, words_in_row }
+  proof spreading_starts(rows, after, before, left)
   while spread < reach {
+    invariant 1 <= spread <= reach and rows.are_spread(after, before, left, spread)
+
     step = min(spread, reach - spread)
+    spec earlier = (after, before, left)
     for k in 0..lanes {
       after[k] |= after[k] <<% step
       before[k] |= before[k] >> step
       left[k] |= left[k] >> step
     }
 
+    proof spreading_goes_on(rows, earlier, (after, before, left), spread, step)
     spread += step
   }
 
   var ends = Ends {}
   for k in 0..lanes {
+    invariant every done in 0..k { ends.are_right(own, done, reach, words_in_row) }
+
+    proof firsts_are_found(own[k], word_before(own, k, words_in_row), after[k], left[k], reach)
+    proof lasts_are_found(own[k], word_after(own, k, words_in_row), before[k], right[k], reach)
+
     // A word and its negation have every bit from its lowest up, so `right` needs no passes.
     ends.firsts[k] = own[k] & ~(after[k] | left[k])
     ends.lasts[k] = own[k] & ~(before[k] | right[k] | (0 -% right[k]))

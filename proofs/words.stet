@@ -13,3 +13,82 @@ proof fn highest_bit(word: u64) {
   claim has_bit(word, 63 - word.leading_zeros())
   claim every k in 64 - word.leading_zeros()..64 { not has_bit(word, k) }
 }
+
+// Whether a word has any of the bits from..to. The range may run past its ends.
+spec fn has_any(word: u64, from: Int, to: Int) -> Bool {
+  opaque
+
+  any k in from..to { has_bit(word, k) }
+}
+
+proof fn ranges_join(word: u64, from: Int, end: Int, later: Int, to: Int) {
+  require from <= later <= end <= to
+  claim has_any(word, from, to) == (has_any(word, from, end) or has_any(word, later, to))
+
+  unfold has_any(word, from, to)
+  unfold has_any(word, from, end)
+  unfold has_any(word, later, to)
+}
+
+// Bit k of `spread` says whether `word` has any of the bits k + from..k + to.
+spec fn is_spread(spread: u64, word: u64, from: Int, to: Int) -> Bool {
+  opaque
+
+  every k in 0..64 { has_bit(spread, k) == has_any(word, k + from, k + to) }
+}
+
+proof fn shift_is_spread(word: u64, shift: Int) {
+  require 0 <= shift < 64
+  claim is_spread(word >> shift, word, shift, shift + 1)
+  claim is_spread(word <<% shift, word, -shift, 1 - shift)
+
+  prove every k in 0..64 {
+    has_bit(word >> shift, k) == has_any(word, k + shift, k + shift + 1)
+  } by {
+    prove has_bit(word >> shift, k) == has_bit(word, k + shift)
+    unfold has_any(word, k + shift, k + shift + 1)
+  }
+
+  prove every k in 0..64 {
+    has_bit(word <<% shift, k) == has_any(word, k - shift, k + 1 - shift)
+  } by {
+    prove has_bit(word <<% shift, k) == has_bit(word, k - shift)
+    unfold has_any(word, k - shift, k + 1 - shift)
+  }
+
+  unfold is_spread(word >> shift, word, shift, shift + 1)
+  unfold is_spread(word <<% shift, word, -shift, 1 - shift)
+}
+
+proof fn spreads_down(spread: u64, word: u64, from: Int, to: Int, step: Int) {
+  require is_spread(spread, word, from, to), 0 <= step <= to - from, step < 64, from >= 0
+  claim is_spread(spread | (spread >> step), word, from, to + step)
+
+  unfold is_spread(spread, word, from, to)
+  prove every k in 0..64 {
+    has_bit(spread | (spread >> step), k) == has_any(word, k + from, k + to + step)
+  } by {
+    prove has_bit(spread | (spread >> step), k) == (has_bit(spread, k) or has_bit(spread, k + step))
+    ranges_join(word, k + from, k + to, k + step + from, k + step + to)
+    if k + step >= 64 { unfold has_any(word, k + step + from, k + step + to) }
+  }
+
+  unfold is_spread(spread | (spread >> step), word, from, to + step)
+}
+
+proof fn spreads_up(spread: u64, word: u64, from: Int, to: Int, step: Int) {
+  require is_spread(spread, word, from, to), 0 <= step <= to - from, step < 64, to <= 0
+  claim is_spread(spread | (spread <<% step), word, from - step, to)
+
+  unfold is_spread(spread, word, from, to)
+  prove every k in 0..64 {
+    has_bit(spread | (spread <<% step), k) == has_any(word, k + from - step, k + to)
+  } by {
+    prove has_bit(spread | (spread <<% step), k)
+      == (has_bit(spread, k) or has_bit(spread, k - step))
+    ranges_join(word, k - step + from, k - step + to, k + from, k + to)
+    if k < step { unfold has_any(word, k - step + from, k - step + to) }
+  }
+
+  unfold is_spread(spread | (spread <<% step), word, from - step, to)
+}
