@@ -3,7 +3,7 @@
 // Each of those is a set of places, with a bit for each. A row takes 64, 128 or 256 places, even if
 // it has fewer bytes, so that no word is shared by two rows and finding a row needs no division.
 
-part proofs/comparing, proofs/ends, proofs/words
+part proofs/comparing, proofs/ends, proofs/grouping, proofs/words
 
 import masks
 import ./grid { Grid, has_place }
@@ -177,26 +177,53 @@ inline fn differences_to_end(wanted: [u8], sent: [u8], at: Size) -> u64 {
 // Groups the changes of each row, across gaps that are no longer than a window's cost. Returns what
 // it would cost to send a window for each group.
 pub inline fn Changes.group(edit self) -> Int {
+  spec layout = (old self).grid()
+  claim identical(@grid(), layout)
+  claim if @panel.window_cost <= widest_gap {
+    layout.has_firsts(@firsts, layout.reach())
+      and layout.has_lasts(@lasts, layout.reach())
+      and result == layout.cost_before(layout.size(), layout.reach())
+  }
+
   reach = min(@panel.window_cost, widest_gap) + 1
   var tallies = [u64(0); lanes]
   for at in 0..@changed.size / lanes {
+    invariant is_tally(layout, total(tallies), at * lanes, reach)
+    invariant every index in 0..at * lanes {
+      are_ends(layout, index, @firsts[index], @lasts[index], reach)
+    }
+
     var own = [u64(0); lanes]
     for k in 0..lanes { own[k] = @changed[at * lanes + k] }
 
     ends = find_ends(own, reach, words_in_row: u64(1) << (@row_shift - 6))
+    spec rows = Rows { own, reach, words_in_row: u64(1) <<% (@row_shift - 6) }
+    prove rows.are_from(layout, at)
+    prove every k in 0..lanes {
+      are_ends(layout, at * lanes + k, ends.firsts[k], ends.lasts[k], reach)
+    } by {
+      lane_has_ends(layout, at, rows, ends, k)
+    }
+
     for k in 0..lanes { @firsts[at * lanes + k] = ends.firsts[k] }
     for k in 0..lanes { @lasts[at * lanes + k] = ends.lasts[k] }
 
     // A tally has the windows in its high half and their bytes in its low half. Neither can pass
     // 1 << 16, so these sums don't wrap.
+    spec earlier = tallies
     for k in 0..lanes {
       tallies[k] =
         tallies[k] +% ((u64(ends.firsts[k].count_ones()) << 32) | u64(ends.covered[k].count_ones()))
     }
+
+    proof lanes_are_tallied(layout, at, rows, ends, earlier, tallies)
   }
 
   var tally = u64(0)
   for k in 0..lanes { tally = tally +% tallies[k] }
+  prove is_tally(layout, tally, @changed.size, reach)
+  proof unfold is_tally(layout, tally, @changed.size, reach)
+  proof words_have_ends(layout, @firsts, @lasts, reach)
   cost = Int(tally >> 32) * @panel.window_cost + Int(u32.wrap(tally))
   if @panel.window_cost > widest_gap { cost - @join_across_long_gaps() } else { cost }
 }

@@ -43,6 +43,14 @@ pub spec fn Grid.is_last(self, place: Int, reach: Int) -> Bool {
   @is_changed(place) and not @is_joined(place + 1, reach)
 }
 
+pub spec fn Grid.has_firsts(self, firsts: [u64], reach: Int) -> Bool {
+  every place in 0..@size() { has_place(firsts, place) == @is_first(place, reach) }
+}
+
+pub spec fn Grid.has_lasts(self, lasts: [u64], reach: Int) -> Bool {
+  every place in 0..@size() { has_place(lasts, place) == @is_last(place, reach) }
+}
+
 // The reach at which a gap costs as much as a window.
 pub spec fn Grid.reach(self) -> Int { @panel.window_cost + 1 }
 

@@ -14,6 +14,11 @@ proof fn highest_bit(word: u64) {
   claim every k in 64 - word.leading_zeros()..64 { not has_bit(word, k) }
 }
 
+proof fn same_bits(a: u64, b: u64) {
+  require every k in 0..64 { has_bit(a, k) == has_bit(b, k) }
+  claim a == b
+}
+
 // Whether a word has any of the bits from..to. The range may run past its ends.
 spec fn has_any(word: u64, from: Int, to: Int) -> Bool {
   opaque
@@ -91,4 +96,34 @@ proof fn spreads_up(spread: u64, word: u64, from: Int, to: Int, step: Int) {
   }
 
   unfold is_spread(spread | (spread <<% step), word, from - step, to)
+}
+
+// The number of a word's bits that are set, below a position.
+spec fn ones_below(word: u64, end: Int) -> Int {
+  decreases max(end, 0)
+
+  if end <= 0 { 0 } else { ones_below(word, end - 1) + Int(has_bit(word, end - 1)) }
+}
+
+proof fn ones_are_counted(word: u64, end: Int) {
+  require 0 <= end < 64
+  decreases end
+  claim word.count_ones() == ones_below(word, end) + (word >> end).count_ones()
+
+  if end > 0 {
+    ones_are_counted(word, end - 1)
+    low_bit_is_counted(word >> (end - 1))
+    prove (word >> (end - 1)) >> 1 == word >> end
+  }
+}
+
+proof fn low_bit_is_counted(word: u64) {
+  claim word.count_ones() == (word >> 1).count_ones() + Int(word & 1 == 1) by bits
+}
+
+proof fn all_ones_are_counted(word: u64) {
+  claim word.count_ones() == ones_below(word, 64)
+
+  ones_are_counted(word, 63)
+  prove (word >> 63).count_ones() == Int(has_bit(word, 63)) by bits
 }
