@@ -3,7 +3,7 @@
 // Each of those is a set of places, with a bit for each. A row takes 64, 128 or 256 places, even if
 // it has fewer bytes, so that no word is shared by two rows and finding a row needs no division.
 
-part proofs/comparing, proofs/ends, proofs/grouping, proofs/words
+part proofs/comparing, proofs/ends, proofs/grouping, proofs/joining, proofs/words
 
 import masks
 import ./grid { Grid, has_place }
@@ -179,11 +179,9 @@ inline fn differences_to_end(wanted: [u8], sent: [u8], at: Size) -> u64 {
 pub inline fn Changes.group(edit self) -> Int {
   spec layout = (old self).grid()
   claim identical(@grid(), layout)
-  claim if @panel.window_cost <= widest_gap {
-    layout.has_firsts(@firsts, layout.reach())
-      and layout.has_lasts(@lasts, layout.reach())
-      and result == layout.cost_before(layout.size(), layout.reach())
-  }
+  claim layout.has_firsts(@firsts, layout.reach()) and layout.has_lasts(@lasts, layout.reach())
+  claim result == layout.cost()
+  claim never panics
 
   reach = min(@panel.window_cost, widest_gap) + 1
   var tallies = [u64(0); lanes]
@@ -291,11 +289,26 @@ inline fn find_ends(own: Words, reach: Int, words_in_row: u64) -> Ends {
 
 // Joins groups across the gaps that are too long for `find_ends`, and returns what that saves.
 fn Changes.join_across_long_gaps(edit self) -> Int {
+  spec layout = (old self).grid()
+  proved require @panel.window_cost > widest_gap
+  proved require layout.has_firsts(@firsts, short_reach) and layout.has_lasts(@lasts, short_reach)
+  claim identical(@grid(), layout)
+  claim layout.has_firsts(@firsts, layout.reach()) and layout.has_lasts(@lasts, layout.reach())
+  claim result == layout.cost_before(layout.size(), short_reach) - layout.cost()
+  claim never panics
+
   var saved = 0, previous: Place? = none
   for index, word in @changed {
+    invariant is_previous(layout, previous else -1, index * 64)
+    invariant is_joined_to(layout, previous else -1, @firsts, @lasts, saved)
+    invariant 0 <= saved <= index << 31
+
     if word == 0 { continue }
 
     first = index * 64 + word.trailing_zeros()
+    proof lowest_bit(word)
+    proof highest_bit(word)
+    spec earlier = (@firsts[..], @lasts[..], saved)
     if previous is some(last) and @row(last) == @row(first) {
       gap = first - last - 1
       if widest_gap < gap <= @panel.window_cost {
@@ -305,9 +318,18 @@ fn Changes.join_across_long_gaps(edit self) -> Int {
       }
     }
 
+    proof joining_goes_on(
+      layout,
+      previous else -1,
+      first,
+      index * 64 + 63 - word.leading_zeros(),
+      earlier,
+      (@firsts, @lasts, saved),
+    )
     previous = index * 64 + 63 - word.leading_zeros()
   }
 
+  proof joining_ends(layout, previous else -1, @firsts, @lasts, saved)
   saved
 }
 

@@ -66,3 +66,6 @@ pub spec fn Grid.cost_before(self, place: Int, reach: Int) -> Int {
   if @is_joined(place - 1, reach) { return earlier + 1 }
   if @is_changed(place - 1) { earlier + @panel.window_cost + 1 } else { earlier }
 }
+
+// What it costs to send every change.
+pub spec fn Grid.cost(self) -> Int { @cost_before(@size(), @reach()) }
