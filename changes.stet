@@ -3,10 +3,10 @@
 // Each of those is a set of places, with a bit for each. A row takes 64, 128 or 256 places, even if
 // it has fewer bytes, so that no word is shared by two rows and finding a row needs no division.
 
-part proofs/comparing, proofs/ends, proofs/grouping, proofs/joining, proofs/words
+part proofs/comparing, proofs/ends, proofs/grouping, proofs/joining, proofs/paging, proofs/words
 
 import masks
-import ./grid { Grid, has_place }
+import ./grid { Grid, has_none, has_place, is_next }
 import ./panel { Panel, Width }
 
 pub type Place = Int where 0 <= it < 1 << 16
@@ -25,8 +25,9 @@ pub type Changes {
   pub readonly panel: Panel,
   row_shift: Int where 6 <= it <= 8,  // A row takes 1 << row_shift places.
   changed: List<u64>,
-  firsts: List<u64>,  // The first change of each group.
-  lasts: List<u64>,   // This has a spare word, so that 64 bits can be read from any place.
+  pub readonly firsts: List<u64>,  // The first change of each group.
+  // This has a spare word, so that 64 bits can be read from any place.
+  pub readonly lasts: List<u64>,
 } where firsts.size == changed.size, lasts.size == changed.size + 1, changed.size <= 1024
   claim Grid { panel: @panel, row_shift: @row_shift, changed: @changed }.fits_panel()
   claim Grid { panel: @panel, row_shift: @row_shift, changed: @changed }.is_tidy()
@@ -393,22 +394,35 @@ pub inline fn Changes.start_group_at(edit self, place: Place) { @firsts[place / 
 
 // Goes through the groups of one page, with no branch on which words they're in.
 pub type Groups {
-  firsts: [u64],
-  lasts: [u64],
-  first_word: Int where 0 <= it <= 1024 - page_words,
+  pub readonly firsts: [u64],
+  pub readonly lasts: [u64],
+  pub readonly first_word: Int where 0 <= it <= 1024 - page_words,
   words_left: u64,  // A bit for each word of the page in which a group is still to start.
-  bits_left: u64,   // The bits of the first of those words that haven't been passed.
+  bits_left: u64,  // The bits of the first of those words that haven't been passed.
+  pub readonly from: ProofOnly<Int>,  // The groups that start before this place have been passed.
 } where lasts.size == firsts.size + 1, firsts.size <= 1024
+  claim is_page_at(@firsts, @first_word, @words_left, @bits_left, @from)
 
 // The groups that start between a place and the end of its page.
 pub inline fn Changes.groups_from(self, from: Place) -> Groups {
+  claim result.firsts == @firsts and result.lasts == @lasts
+  claim result.from == from and result.first_word == from / page_size * page_words
+
   first_word = from / page_size * page_words
   page = @firsts[first_word..].first_items(page_words)
   var occupied = u64(0), at = 0
   while at + lanes <= page.size {
+    invariant at % lanes == 0 and 0 <= at <= page.size
+    invariant every k in 0..64 { has_bit(occupied, k) == (k < at and page[k] != 0) }
+
     var found = u64(0)
     for k in 0..lanes {
       found |= if page[at + k] != 0 { u64(1) << k } else { 0 }
+    }
+
+    prove every k in 0..64 { has_bit(found, k) == (k < lanes and page[at + k] != 0) }
+    prove every k in 0..64 {
+      has_bit(occupied | (found <<% at), k) == (has_bit(occupied, k) or has_bit(found, k - at))
     }
 
     occupied |= found <<% at
@@ -417,18 +431,33 @@ pub inline fn Changes.groups_from(self, from: Place) -> Groups {
 
   rest = @firsts[from / 64] & ~(bit(from) - 1)
   is_spent = u64(rest == 0)
+  proof page_starts(@firsts, occupied, rest, from)
   Groups {
     firsts: @firsts,
     lasts: @lasts,
     first_word,
     words_left: occupied & (~is_spent <<% (from / 64 % page_words)),
     bits_left: rest -% is_spent,
+    from: proof_only(from),
   }
 }
 
 // Returns the next group's first place, and its number of bytes.
 pub inline fn Groups.next(edit self) -> (Place, Width)? {
+  spec page_end = (old @first_word + page_words) * 64
+  claim @firsts == old @firsts and @lasts == old @lasts and @first_word == old @first_word
+  claim if result is some((first, count)) {
+    old @from <= first < page_end
+      and @from == first + 1
+      and is_next(@firsts, old @from, first)
+      and is_next(@lasts, first, first + count - 1)
+  } else {
+    has_none(@firsts, old @from, page_end)
+  }
+
+  proof spent_words_are_empty(@firsts, @first_word, @words_left, @bits_left, @from)
   if @words_left == 0 { return none }
+  proof page_goes_on(@firsts, @first_word, @words_left, @bits_left, @from)
 
   // When a word is spent, `bits_left` wraps to all ones, and `words_left` loses its lowest bit.
   index = @first_word + @words_left.trailing_zeros()
@@ -440,7 +469,9 @@ pub inline fn Groups.next(edit self) -> (Place, Width)? {
 
   shift = word.trailing_zeros() & 63
   first = index * 64 + shift
+  @from = proof_only(first + 1)
   ahead = (@lasts[index] >> shift) | ((@lasts[index + 1] <<% 1) <<% (63 - shift))
+  proof places_are_read(@lasts, index, shift, ahead)
   if ahead != 0 { return (first, ahead.trailing_zeros() + 1) }
 
   last = first_bit(@lasts, first) else panic("every group has a last change")

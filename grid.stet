@@ -9,6 +9,16 @@ pub spec fn has_place(words: [u64], place: Int) -> Bool {
   0 <= place < words.size * 64 and has_bit(words[place / 64], place % 64)
 }
 
+// Whether it has none of the places from..to.
+pub spec fn has_none(words: [u64], from: Int, to: Int) -> Bool {
+  every place in from..to { not has_place(words, place) }
+}
+
+// Whether `found` is the first place that it has, from `from` on.
+pub spec fn is_next(words: [u64], from: Int, found: Int) -> Bool {
+  from <= found and has_place(words, found) and has_none(words, from, found)
+}
+
 pub spec data Grid { panel: Panel, row_shift: Int, changed: List<u64> }
 
 pub spec fn Grid.size(self) -> Int { @changed.size * 64 }
