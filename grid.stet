@@ -85,6 +85,21 @@ pub spec fn Grid.place(self, at: Int) -> Int {
   @row_start(at / @panel.width) + at % @panel.width
 }
 
+// Where a place is when the rows are laid end to end, with this much spare length after each.
+pub spec fn Grid.on_track(self, place: Int, toll: Int) -> Int {
+  opaque
+
+  claim place != 0 or result == 0
+
+  @row(place) * (@panel.width + toll) + @column(place)
+}
+
+pub spec fn Grid.track_length(self, toll: Int) -> Int {
+  opaque
+
+  @panel.rows * (@panel.width + toll)
+}
+
 pub proof fn position_is_inside(grid: Grid, place: Int) {
   require grid.fits_panel(), grid.is_shown(place)
   claim place < grid.size()
@@ -94,4 +109,16 @@ pub proof fn position_is_inside(grid: Grid, place: Int) {
 pub proof fn positions_are_in_order(grid: Grid, a: Int, b: Int) {
   require grid.fits_panel(), grid.is_shown(a), grid.is_shown(b)
   claim (grid.position(a) < grid.position(b)) == (a < b)
+}
+
+pub proof fn track_is_in_order(grid: Grid, a: Int, b: Int, toll: Int) {
+  require grid.is_shown(a), grid.is_shown(b), a <= b, toll >= 0
+
+  spec distance = grid.on_track(b, toll) - grid.on_track(a, toll)
+  claim if grid.row(a) == grid.row(b) { distance == b - a } else { distance > toll }
+  claim 0 <= grid.on_track(a, toll) and grid.on_track(b, toll) + toll < grid.track_length(toll)
+
+  unfold grid.on_track(a, toll)
+  unfold grid.on_track(b, toll)
+  unfold grid.track_length(toll)
 }

@@ -43,6 +43,11 @@ pub spec fn Patch.fits(self, panel: Panel) -> Bool {
 // The position of its first byte in the display's memory.
 pub spec fn Patch.start(self, panel: Panel) -> Int { Int(@row) * panel.width + @column }
 
+// Its bytes in a stream.
+pub spec fn Patch.encoded(self) -> [u8] {
+  [@row, @column, u8.wrap(Int(@column) + @bytes.size - 1)] + @bytes
+}
+
 // Whether a display accepts a stream.
 pub spec fn is_valid(panel: Panel, stream: [u8]) -> Bool {
   is_whole(stream) and every patch in patches(stream) { patch.fits(panel) }
@@ -93,4 +98,16 @@ pub proof fn one_window_further(stream: [u8], offset: Int, end: Int) {
   prove is_whole(window) and patches(window) == [first_patch(window)]
   prove stream[..end] == stream[..offset] + window
   streams_join(stream[..offset], window)
+}
+
+pub proof fn patch_is_appended(stream: [u8], patch: Patch) {
+  require is_whole(stream), patch.bytes.size > 0, patch.column + patch.bytes.size <= 256
+
+  spec longer = stream + patch.encoded()
+  claim is_whole(longer) and patches(longer) == patches(stream) + [patch]
+
+  prove longer[..stream.size] == stream and longer[stream.size..] == patch.encoded()
+  prove first_size(patch.encoded()) == patch.encoded().size
+    and first_patch(patch.encoded()) == patch
+  one_window_further(longer, stream.size, longer.size)
 }

@@ -4,12 +4,26 @@
 // no such choice affects another. So taking the cheaper of the two at each gap gives the cheapest
 // windows overall. A tie is resent, which makes for fewer windows.
 
+part proofs/round, proofs/sending
+
 import ./changes { Changes, Place, page_size }
-import ./panel { Width }
+import ./grid { Grid, has_none, has_place, is_next }
+import ./meaning { Patch, delivered, is_whole, patches, wire_cost }
+import ./panel { Width, header_size }
+import ./rules { Job, are_apart, track_end, track_start }
 import ./wire { Span, write_window }
 
 // The size of a tick's stream and, if its allowance ran out, the first change that has to wait.
 pub data Written { size: Size, first_unsent: Place? }
+
+// The changes are just the job's stale bytes.
+pub spec fn shows_job(layout: Grid, job: Job) -> Bool {
+  opaque
+
+  every place in 0..layout.size() {
+    layout.is_changed(place) == (layout.is_shown(place) and job.is_stale(layout.position(place)))
+  }
+}
 
 // Goes once round the display, and writes windows of `wanted` for as long as the allowance lasts.
 pub inline fn write_windows(

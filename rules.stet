@@ -1,0 +1,87 @@
+// The spec's rules for one tick's stream, as claims state them. None of this runs.
+
+import ./meaning { Patch, delivered, is_valid, patches, wire_cost }
+import ./panel { Panel }
+
+// What a tick is given. A byte is stale if the display isn't known to have what's wanted there.
+pub spec data Job { panel: Panel, wanted: List<u8>, stale: List<Bool>, allowance: Int }
+
+pub spec fn Job.is_stale(self, at: Int) -> Bool { 0 <= at < @stale.size and @stale[at] }
+
+// The display accepts the stream, the allowance pays for it, and it wastes nothing.
+pub spec fn Job.allows(self, stream: [u8]) -> Bool {
+  is_valid(@panel, stream)
+    and wire_cost(@panel, patches(stream)) <= @allowance
+    and (every patch in patches(stream) { @is_tight(patch) })
+    and are_apart(@panel, patches(stream))
+}
+
+// A window starts and ends on a stale byte, and has no gap that's dearer than another window.
+pub spec fn Job.is_tight(self, patch: Patch) -> Bool {
+  opaque
+
+  start = patch.start(@panel)
+  end = start + patch.bytes.size
+  start < end
+    and @is_stale(start)
+    and @is_stale(end - 1)
+    and every at in start..end { @has_stale(max(at - @panel.window_cost, start), at + 1) }
+}
+
+pub spec fn Job.has_stale(self, from: Int, to: Int) -> Bool {
+  any at in from..to { @is_stale(at) }
+}
+
+// Picture the rows laid end to end along a track, each followed by a window's cost of spare length.
+// A window takes up its own bytes and that much after them, which is just what it costs.
+pub spec fn track_length(panel: Panel) -> Int { panel.rows * (panel.width + panel.window_cost) }
+
+pub spec fn track_start(panel: Panel, patch: Patch) -> Int {
+  Int(patch.row) * (panel.width + panel.window_cost) + patch.column
+}
+
+pub spec fn track_end(panel: Panel, patch: Patch) -> Int {
+  track_start(panel, patch) + patch.bytes.size + panel.window_cost
+}
+
+// No two windows overlap, or are so close that resending the gap would be cheaper.
+pub spec fn are_apart(panel: Panel, windows: [Patch]) -> Bool {
+  opaque
+
+  every j in 0..windows.size {
+    every i in 0..j {
+      track_end(panel, windows[i]) <= track_start(panel, windows[j])
+        or track_end(panel, windows[j]) <= track_start(panel, windows[i])
+    }
+  }
+}
+
+// Where a byte is on the track.
+pub spec fn on_track(panel: Panel, at: Int) -> Int {
+  opaque
+
+  at + at / panel.width * panel.window_cost
+}
+
+// How far it is along the track from one byte to another, going round if need be.
+pub spec fn track_distance(panel: Panel, from: Int, to: Int) -> Int {
+  on_track(panel, to) - on_track(panel, from) + if to < from { track_length(panel) } else { 0 }
+}
+
+// Whether a byte is in from..to, going round if need be. With no end, every byte is.
+pub spec fn is_passed(at: Int, from: Int, to: Int?) -> Bool {
+  end = to else return true
+  if from <= end { from <= at < end } else { from <= at or at < end }
+}
+
+// The stream has every stale byte in from..to, as it's wanted, and no byte outside that range.
+pub spec fn Job.is_sent(self, stream: [u8], from: Int, to: Int?) -> Bool {
+  every at in 0..@wanted.size { @is_served(stream, at, is_passed(at, from, to)) }
+}
+
+pub spec fn Job.is_served(self, stream: [u8], at: Int, is_due: Bool) -> Bool {
+  match delivered(@panel, patches(stream), at) {
+    some(byte) => is_due and @wanted.get(at) == byte
+    none => not (is_due and @is_stale(at))
+  }
+}
