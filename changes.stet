@@ -53,6 +53,7 @@ pub fn Changes.new(panel: Panel) -> Changes {
 pub inline fn Changes.page_count(self) -> Size { (@changed.size + page_words - 1) / page_words }
 
 pub inline fn Changes.row(self, place: Place) -> u8 {
+  proved require place < @grid().size()
   claim result == @grid().row(place)
 
   u8(place >> @row_shift)
@@ -66,7 +67,8 @@ pub inline fn Changes.column(self, place: Place) -> u8 {
 
 // The position of a place's byte in the display's memory.
 pub inline fn Changes.position(self, place: Place) -> Size {
-  claim result == @grid().position(place)
+  proved require @grid().is_shown(place)
+  claim result == @grid().position(place) and result < @panel.size()
 
   Int(@row(place)) * @panel.width + @column(place)
 }
@@ -338,6 +340,7 @@ inline fn bit(place: Place) -> u64 { u64(1) << (place % 64) }
 
 // Returns the first change at or after a place.
 pub inline fn Changes.first_from(self, place: Place) -> Place? {
+  proved require place < @grid().size()
   claim if result is some(found) { place <= found and @grid().is_changed(found) }
   claim every passed in place..(result else @grid().size()) { not @grid().is_changed(passed) }
 
@@ -346,6 +349,8 @@ pub inline fn Changes.first_from(self, place: Place) -> Place? {
 
 inline fn first_bit(words: [u64], from: Place) -> Place? {
   require words.size <= 1025
+  proved require from < words.size * 64
+  proved require words.size <= 1024 or not has_none(words, from, 1 << 16)
   claim if result is some(found) { from <= found and has_place(words, found) }
   claim every passed in from..(result else words.size * 64) { not has_place(words, passed) }
 
@@ -369,6 +374,7 @@ inline fn first_bit(words: [u64], from: Place) -> Place? {
 
 // Returns the last change before a place. There has to be one.
 pub inline fn Changes.last_before(self, place: Place) -> Place {
+  proved require place < @grid().size() and not has_none(@changed, 0, place)
   claim result < place and @grid().is_changed(result)
   claim every passed in result + 1..place { not @grid().is_changed(passed) }
 
@@ -390,7 +396,16 @@ pub inline fn Changes.last_before(self, place: Place) -> Place {
 }
 
 // Has a group start at this change, though the one that it's in still runs to the same end.
-pub inline fn Changes.start_group_at(edit self, place: Place) { @firsts[place / 64] |= bit(place) }
+pub inline fn Changes.start_group_at(edit self, place: Place) {
+  proved require place < @grid().size()
+  claim identical(@grid(), (old self).grid()) and @lasts == old @lasts
+  claim every other in 0..@grid().size() {
+    has_place(@firsts, other) == (other == place or has_place(old @firsts, other))
+  }
+
+  proof set_bit_if(@firsts[place / 64], place % 64, true)
+  @firsts[place / 64] |= bit(place)
+}
 
 // Goes through the groups of one page, with no branch on which words they're in.
 pub type Groups {
@@ -403,8 +418,20 @@ pub type Groups {
 } where lasts.size == firsts.size + 1, firsts.size <= 1024
   claim is_page_at(@firsts, @first_word, @words_left, @bits_left, @from)
 
+// Each group ends within a row's length of its start.
+pub spec fn every_group_ends(firsts: [u64], lasts: [u64]) -> Bool {
+  opaque
+
+  every first in 0..firsts.size * 64 {
+    if has_place(firsts, first) {
+      not has_none(lasts, first, min(first + 256, firsts.size * 64))
+    }
+  }
+}
+
 // The groups that start between a place and the end of its page.
 pub inline fn Changes.groups_from(self, from: Place) -> Groups {
+  proved require from < @grid().size()
   claim result.firsts == @firsts and result.lasts == @lasts
   claim result.from == from and result.first_word == from / page_size * page_words
 
@@ -445,6 +472,8 @@ pub inline fn Changes.groups_from(self, from: Place) -> Groups {
 // Returns the next group's first place, and its number of bytes.
 pub inline fn Groups.next(edit self) -> (Place, Width)? {
   spec page_end = (old @first_word + page_words) * 64
+  proved require every_group_ends(@firsts, @lasts)
+  claim never panics
   claim @firsts == old @firsts and @lasts == old @lasts and @first_word == old @first_word
   claim if result is some((first, count)) {
     old @from <= first < page_end
@@ -471,9 +500,13 @@ pub inline fn Groups.next(edit self) -> (Place, Width)? {
   first = index * 64 + shift
   @from = proof_only(first + 1)
   ahead = (@lasts[index] >> shift) | ((@lasts[index + 1] <<% 1) <<% (63 - shift))
+  prove not has_none(@lasts, first, min(first + 256, @firsts.size * 64)) by {
+    unfold every_group_ends(@firsts, @lasts)
+  }
+
   proof places_are_read(@lasts, index, shift, ahead)
   if ahead != 0 { return (first, ahead.trailing_zeros() + 1) }
 
-  last = first_bit(@lasts, first) else panic("every group has a last change")
+  last = first_bit(@lasts, first) else never
   (first, last - first + 1)
 }

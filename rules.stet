@@ -85,3 +85,10 @@ pub spec fn Job.is_served(self, stream: [u8], at: Int, is_due: Bool) -> Bool {
     none => not (is_due and @is_stale(at))
   }
 }
+
+// A tick that stops at `to` has too little left for another window, and has got a long way.
+pub spec fn Job.may_stop(self, stream: [u8], from: Int, to: Int) -> Bool {
+  @is_stale(to)
+    and @allowance - wire_cost(@panel, patches(stream)) <= @panel.window_cost
+    and track_distance(@panel, from, to) >= @allowance - @panel.window_cost
+}

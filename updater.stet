@@ -5,8 +5,9 @@
 
 import ./canvas { Canvas }
 import ./changes { Changes, Place }
-import ./panel { Panel, header_size }
-import ./planner { write_windows }
+import ./panel { Panel }
+import ./planner { longest_stream, sends_all, shows_job, stops_at, write_windows }
+import ./rules { Job, is_passed }
 import ./wire
 
 pub type Updater {
@@ -17,7 +18,23 @@ pub type Updater {
   changes: Changes,  // This and the stream are worked out anew on each tick.
   stream: List<u8>,
 } where sent.size == panel.size(), unknown <= sent.size
-  claim @changes.panel == @panel
+  claim @changes.panel == @panel and @changes.grid().is_shown(@cursor)
+  claim @stream.size == longest_stream(@panel) + wire.chunk_size
+
+// The position of the byte whose turn is next.
+spec fn Updater.turn(self) -> Int { @changes.grid().position(@cursor) }
+
+// What the updater takes the display to have at a position, or none if it doesn't know.
+internal spec fn Updater.belief(self, at: Int) -> u8? {
+  ahead = at - @turn() + if at < @turn() { @sent.size } else { 0 }
+  if ahead < @unknown { none } else { @sent.get(at) }
+}
+
+// What a tick would have to do.
+internal spec fn Updater.job(self, canvas: Canvas, allowance: Int) -> Job {
+  stale = range_list(0, canvas.bytes.size).map(at => @belief(at) != canvas.bytes.get(at))
+  Job { panel: @panel, wanted: canvas.bytes, stale, allowance }
+}
 
 // Returns an updater that knows nothing of what the display holds, so its first ticks send every
 // byte. Nothing that's done with it afterward allocates.
@@ -28,9 +45,7 @@ pub fn Updater.new(panel: Panel) -> Updater {
     cursor: 0,
     unknown: panel.size(),
     changes: Changes.new(panel),
-
-    // No stream is longer than one that sends each row whole, with one row split at the cursor.
-    stream: List.filled(panel.size() + (panel.rows + 1) * header_size + wire.chunk_size, u8(0)),
+    stream: List.filled(longest_stream(panel) + wire.chunk_size, u8(0)),
   }
 }
 
@@ -46,7 +61,8 @@ pub fn Updater.tick(edit self, canvas: Canvas, allowance: Size) -> edit [u8] {
 // Does a tick's work, and returns the size of its stream.
 simd fn Updater.write_stream(edit self, canvas: Canvas, allowance: Size) -> Size {
   require canvas.panel == @panel
-  claim result <= allowance
+  claim result <= allowance and result <= @stream.size
+  claim never panics
   claim never allocates
   claim terminates
 
@@ -57,7 +73,15 @@ simd fn Updater.write_stream(edit self, canvas: Canvas, allowance: Size) -> Size
     return 0
   }
 
-  written = write_windows(edit @stream, edit @changes, wanted, @cursor, allowance)
+  spec job = (old self).job(canvas, allowance)
+  spec layout = @changes.grid()
+  prove every at in 0..wanted.size { job.is_stale(at) == (wanted[at] != @sent[at]) }
+  prove shows_job(layout, job) by { unfold shows_job(layout, job) }
+  written = write_windows(edit @stream, edit @changes, wanted, @cursor, allowance, proof_only(job))
+  proof if written.first_unsent is some(unsent) {
+    unfold stops_at(layout, job, @stream[..written.size], @cursor, unsent)
+  }
+
   @move_cursor(written.first_unsent, wanted)
   written.size
 }
@@ -66,6 +90,7 @@ simd fn Updater.write_stream(edit self, canvas: Canvas, allowance: Size) -> Size
 // them.
 inline fn Updater.move_cursor(edit self, first_unsent: Place?, wanted: [u8]) {
   require wanted.size == @sent.size
+  proved require if first_unsent is some(unsent) { @changes.grid().is_shown(unsent) }
 
   unsent = first_unsent else {
     @sent.copy_from(wanted)
@@ -87,6 +112,11 @@ inline fn Updater.move_cursor(edit self, first_unsent: Place?, wanted: [u8]) {
 
 // Makes each byte of `sent` that can't be trusted differ from what's wanted, so that it's sent.
 fn Updater.spoil_unknown(edit self, wanted: [u8]) {
+  proved require wanted.size == @sent.size
+  claim identical(self, Updater { ..old self, sent: @sent })
+  claim every at in 0..wanted.size { @sent[at] == ((old self).belief(at) else ~wanted[at]) }
+  claim never panics
+
   start = @changes.position(@cursor)
   before_end = min(@unknown, @sent.size - start)
   for at in start..start + before_end { @sent[at] = ~wanted[at] }

@@ -6,7 +6,7 @@
 //   1 byte    the last column
 //   the rest  a byte for each of those columns
 
-import ./meaning { first_size }
+import ./meaning { Patch, first_size }
 import ./panel { Width, header_size }
 
 pub data Window { row: u8, column: u8, bytes: [u8] }
@@ -36,6 +36,18 @@ pub const chunk_size = 64
 
 // Writes a window at an offset in a stream, and returns the offset of the next one.
 pub inline fn write_window(edit stream: [u8], offset: Size, span: Span, memory: [u8]) -> Size {
+  proved require span.start + span.count <= memory.size and span.column + span.count <= 256
+  proved require offset + header_size + max(span.count, chunk_size) <= stream.size
+  spec patch = Patch {
+    row: span.row,
+    column: span.column,
+    bytes: memory[span.start..span.start + span.count],
+  }
+
+  claim result == offset + header_size + span.count
+  claim stream[..result] == (old stream)[..offset] + patch.encoded()
+  claim never panics
+
   (start, count) = (span.start, span.count)
   edit window = stream[offset..offset + header_size + chunk_size]
   window[0] = span.row

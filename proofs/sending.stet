@@ -217,7 +217,7 @@ proof fn later_window_is_good(round: Round, now: Progress, next: Progress, patch
   unfold round.has_good_windows(next)
 }
 
-pub proof fn window_is_sent(round: Round, now: Progress, first: Int, last: Int) {
+proof fn window_is_sent(round: Round, now: Progress, first: Int, last: Int) {
   require round.may_send(now, first, last)
 
   spec next = round.after(now, first, last)
