@@ -1,14 +1,19 @@
-// This file is only here for its proof. `tick` returns a part of its updater, so it can't have
-// claims of its own, and they're made of a call to it instead.
+// This file is only here for its proofs. `tick` returns a part of its updater, so it can't have
+// claims of its own, and they're made of calls to it instead.
 
 import ./canvas { Canvas }
+import ./display { Display }
+import ./meaning
+import ./panel { Panel }
+import ./rules
 import ./tinydisplay { each_window }
-import ./updater { Updater }
+import ./updater { Updater, has_progressed }
 
 pub fn stream_size(edit updater: Updater, canvas: Canvas, allowance: Size) -> Size {
   require canvas.panel == updater.panel
   claim result <= allowance
   claim never allocates
+  claim never panics
   claim terminates
 
   updater.tick(canvas, allowance).size
@@ -23,4 +28,126 @@ pub fn last_row(stream: [u8]) -> u8? {
   var row: u8? = none
   each_window(stream, window => row = window.row)
   row
+}
+
+// Wherever the updater knows what the display has, it's right. That's so of any display when an
+// updater is new, and after `resend_all`, since it then knows nothing.
+spec fn is_in_step(updater: Updater, display: Display) -> Bool {
+  updater.panel == display.screen.panel and every at in 0..updater.panel.size() {
+    updater.belief(at) is none or updater.belief(at) == display.screen.bytes[at]
+  }
+}
+
+pub fn switch_on(display: Display) -> Updater {
+  claim is_in_step(result, display)
+
+  Updater.new(display.screen.panel)
+}
+
+pub fn recover(edit updater: Updater, _display: Display) {
+  proved require updater.panel == _display.screen.panel
+  claim is_in_step(updater, _display)
+
+  updater.resend_all()
+}
+
+// Gives one tick's stream to the display, and returns what the display charged for it.
+pub fn send(edit updater: Updater, edit display: Display, canvas: Canvas, allowance: Size) -> Int {
+  require canvas.panel == updater.panel
+  proved require is_in_step(updater, display)
+
+  // No tick exceeds its allowance, and the display never refuses a stream.
+  claim succeeds and result <= allowance
+  claim never panics except [Display.receive]
+  claim terminates
+  claim is_in_step(updater, display) and updater.panel == canvas.panel
+  claim has_progressed(old updater, updater, (old updater).job(canvas, allowance))
+
+  display.receive(updater.tick(canvas, allowance))
+}
+
+// What's on the canvas at a tick, the tick's allowance, and whether `resend_all` comes first.
+pub data Frame { canvas: Canvas, allowance: Size, resends: Bool }
+
+// Nothing is starved. Whatever is drawn, each byte matches its canvas after one of any
+// `longest_wait` ticks in a row.
+pub fn has_its_turn(
+  edit updater: Updater,
+  edit display: Display,
+  frames: [Frame],
+  least: Size,
+  at: Size,
+) -> Bool {
+  spec panel = old updater.panel
+  proved require is_in_step(updater, display) and at < panel.size()
+  proved require every frame in frames { frame.canvas.panel == panel and frame.allowance >= least }
+  proved require panel.longest_wait(least) == frames.size
+  claim succeeds and result
+  claim never panics except [Display.receive]
+
+  for done, frame in frames {
+    invariant is_in_step(updater, display) and updater.panel == panel
+    invariant updater.distance_to(at)
+      < rules.track_length(panel) - done * (least - panel.window_cost)
+
+    if frame.resends { updater.resend_all() }
+    _ = send(edit updater, edit display, frame.canvas, frame.allowance)
+    if display.screen.bytes[at] == frame.canvas.bytes[at] { return true }
+  }
+
+  proof wait_covers_a_lap(panel, least, frames.size)
+  false
+}
+
+// Once drawing stops, the display matches the canvas within `longest_wait` ticks, and stays so.
+pub fn catch_up(
+  edit updater: Updater,
+  edit display: Display,
+  canvas: Canvas,
+  allowances: [Size],
+  _least: Size,
+) {
+  spec panel = canvas.panel
+  proved require is_in_step(updater, display) and updater.panel == panel
+  proved require every allowance in allowances { allowance >= _least }
+  proved require panel.longest_wait(_least) is some(wait) and allowances.size >= wait
+  claim succeeds and display.screen.bytes == canvas.bytes
+  claim updater.panel == panel and updater.is_settled(canvas)
+  claim never panics except [Display.receive]
+
+  for done, allowance in allowances {
+    invariant is_in_step(updater, display) and updater.panel == panel
+    invariant every at in 0..panel.size() {
+      updater.belief(at) == canvas.bytes[at]
+        or updater.distance_to(at) < rules.track_length(panel) - done * (_least - panel.window_cost)
+    }
+
+    _ = send(edit updater, edit display, canvas, allowance)
+  }
+
+  proof wait_covers_a_lap(panel, _least, allowances.size)
+  prove every at in 0..panel.size() { updater.belief(at) == canvas.bytes[at] }
+}
+
+// An updater only says that it's settled if the display matches.
+pub proof fn settled_display_matches(updater: Updater, display: Display, canvas: Canvas) {
+  require is_in_step(updater, display), canvas.panel == updater.panel, updater.is_settled(canvas)
+  claim display.screen.bytes == canvas.bytes
+}
+
+// Once an updater is settled, the wire is quiet.
+pub fn idle(edit updater: Updater, canvas: Canvas, allowance: Size) -> Size {
+  require canvas.panel == updater.panel, updater.is_settled(canvas)
+  claim result == 0
+
+  spec job = updater.job(canvas, allowance)
+  prove every at in 0..canvas.bytes.size { not job.is_stale(at) }
+  stream = updater.tick(canvas, allowance)
+  proof if stream.size > 0 { unfold job.is_tight(meaning.patches(stream)[0]) }
+  stream.size
+}
+
+proof fn wait_covers_a_lap(panel: Panel, allowance: Size, ticks: Int) {
+  require panel.longest_wait(allowance) is some(wait) and ticks >= wait
+  claim ticks * (allowance - panel.window_cost) >= rules.track_length(panel)
 }

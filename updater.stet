@@ -3,11 +3,15 @@
 // A cursor goes round the display in reading order, and each tick carries on from where the last
 // one ran out. So a byte is never sent twice while another change waits.
 
+part proofs/updating
+
 import ./canvas { Canvas }
 import ./changes { Changes, Place }
+import ./grid
+import ./meaning { delivered, patches, wire_cost }
 import ./panel { Panel }
 import ./planner { longest_stream, sends_all, shows_job, stops_at, write_windows }
-import ./rules { Job, is_passed }
+import ./rules { Job, is_passed, track_distance }
 import ./wire
 
 pub type Updater {
@@ -30,15 +34,45 @@ internal spec fn Updater.belief(self, at: Int) -> u8? {
   if ahead < @unknown { none } else { @sent.get(at) }
 }
 
+// How far the cursor has to go along the track, before it's this byte's turn.
+internal spec fn Updater.distance_to(self, at: Int) -> Int {
+  claim if 0 <= at < @panel.size() { 0 <= result < rules.track_length(@panel) } by {
+    grid.position_is_inside(@changes.grid(), @cursor)
+    rules.distance_is_within_a_lap(@panel, @turn(), at)
+  }
+
+  track_distance(@panel, @turn(), at)
+}
+
 // What a tick would have to do.
 internal spec fn Updater.job(self, canvas: Canvas, allowance: Int) -> Job {
   stale = range_list(0, canvas.bytes.size).map(at => @belief(at) != canvas.bytes.get(at))
   Job { panel: @panel, wanted: canvas.bytes, stale, allowance }
 }
 
+// What's recorded as sent is just what the stream leaves on the display.
+internal spec fn has_recorded(before: Updater, after: Updater, stream: [u8]) -> Bool {
+  every at in 0..before.panel.size() {
+    after.belief(at) == (delivered(before.panel, patches(stream), at) else before.belief(at))
+  }
+}
+
+// Each byte is up to date, or else it was stale before and the cursor has got closer to it, by at
+// least the allowance less a window's cost.
+internal spec fn has_progressed(before: Updater, after: Updater, job: Job) -> Bool {
+  gain = max(job.allowance - job.panel.window_cost, 0)
+  every at in 0..job.wanted.size {
+    after.belief(at) == job.wanted[at]
+      or job.is_stale(at) and after.distance_to(at) <= before.distance_to(at) - gain
+  }
+}
+
 // Returns an updater that knows nothing of what the display holds, so its first ticks send every
 // byte. Nothing that's done with it afterward allocates.
 pub fn Updater.new(panel: Panel) -> Updater {
+  claim result.panel == panel and every at in 0..panel.size() { result.belief(at) is none }
+  claim never panics
+
   Updater {
     panel,
     sent: List.filled(panel.size(), u8(0)),
@@ -61,28 +95,43 @@ pub fn Updater.tick(edit self, canvas: Canvas, allowance: Size) -> edit [u8] {
 // Does a tick's work, and returns the size of its stream.
 simd fn Updater.write_stream(edit self, canvas: Canvas, allowance: Size) -> Size {
   require canvas.panel == @panel
-  claim result <= allowance and result <= @stream.size
+  spec job = (old self).job(canvas, allowance)
+  claim result <= allowance and result <= @stream.size and @panel == old @panel
+  claim job.allows(@stream[..result])
+  claim has_recorded(old self, self, @stream[..result]) and has_progressed(old self, self, job)
   claim never panics
   claim never allocates
   claim terminates
 
   wanted = canvas.bytes[..]
   if @unknown > 0 { @spoil_unknown(wanted) }
+  prove is_spoiled(old self, @sent, wanted)
+  prove every at in 0..wanted.size { job.is_stale(at) == (wanted[at] != @sent[at]) }
   if not @changes.compare(wanted, @sent) {
     @cursor = 0
+    proof idle_tick_is_right(old self, self, canvas, allowance, @stream[..0])
     return 0
   }
 
-  spec job = (old self).job(canvas, allowance)
   spec layout = @changes.grid()
-  prove every at in 0..wanted.size { job.is_stale(at) == (wanted[at] != @sent[at]) }
   prove shows_job(layout, job) by { unfold shows_job(layout, job) }
   written = write_windows(edit @stream, edit @changes, wanted, @cursor, allowance, proof_only(job))
   proof if written.first_unsent is some(unsent) {
     unfold stops_at(layout, job, @stream[..written.size], @cursor, unsent)
+  } else {
+    unfold sends_all(job, @stream[..written.size])
   }
 
+  spec spoiled = self
   @move_cursor(written.first_unsent, wanted)
+  proof tick_is_right(
+    old self,
+    spoiled,
+    self,
+    job,
+    @stream[..written.size],
+    written.first_unsent is none,
+  )
   written.size
 }
 
@@ -91,6 +140,14 @@ simd fn Updater.write_stream(edit self, canvas: Canvas, allowance: Size) -> Size
 inline fn Updater.move_cursor(edit self, first_unsent: Place?, wanted: [u8]) {
   require wanted.size == @sent.size
   proved require if first_unsent is some(unsent) { @changes.grid().is_shown(unsent) }
+  claim identical(self, Updater {
+    ..old self,
+    sent: @sent,
+    cursor: first_unsent else 0,
+    unknown: @unknown,
+  })
+
+  claim has_moved(old self, self, wanted, first_unsent is none)
 
   unsent = first_unsent else {
     @sent.copy_from(wanted)
@@ -114,7 +171,7 @@ inline fn Updater.move_cursor(edit self, first_unsent: Place?, wanted: [u8]) {
 fn Updater.spoil_unknown(edit self, wanted: [u8]) {
   proved require wanted.size == @sent.size
   claim identical(self, Updater { ..old self, sent: @sent })
-  claim every at in 0..wanted.size { @sent[at] == ((old self).belief(at) else ~wanted[at]) }
+  claim is_spoiled(old self, @sent, wanted)
   claim never panics
 
   start = @changes.position(@cursor)
@@ -125,6 +182,12 @@ fn Updater.spoil_unknown(edit self, wanted: [u8]) {
 
 // Has the next ticks send every byte again. Call it if the display was reset, or a stream was lost.
 pub fn Updater.resend_all(edit self) {
+  claim @panel == old @panel
+  claim every at in 0..@panel.size() {
+    @belief(at) is none and @distance_to(at) == (old self).distance_to(at)
+  }
+
+  claim never panics
   claim never allocates
 
   // The cursor stays where it is, or frequent calls would starve the bottom of the display.
@@ -134,7 +197,10 @@ pub fn Updater.resend_all(edit self) {
 // Whether the display will match the canvas without another tick.
 pub fn Updater.is_settled(self, canvas: Canvas) -> Bool {
   require canvas.panel == @panel
+  claim result == every at in 0..@panel.size() { @belief(at) == canvas.bytes[at] }
+  claim never panics
   claim never allocates
 
+  prove 0 <= @turn() < @sent.size and (@unknown == 0 or @belief(@turn()) is none)
   @unknown == 0 and @sent == canvas.bytes
 }
