@@ -3,7 +3,7 @@
 
 import ./canvas { Canvas }
 import ./display { Display }
-import ./meaning
+import ./meaning { Patch, patches, wire_cost }
 import ./panel { Panel }
 import ./rules
 import ./tinydisplay { each_window }
@@ -17,6 +17,29 @@ pub fn stream_size(edit updater: Updater, canvas: Canvas, allowance: Size) -> Si
   claim terminates
 
   updater.tick(canvas, allowance).size
+}
+
+// The wire isn't wasted.
+pub fn next_stream(edit updater: Updater, canvas: Canvas, allowance: Size) -> List<u8> {
+  require canvas.panel == updater.panel
+  spec job = (old updater).job(canvas, allowance)
+
+  // Unchanged bytes are only resent when that's no dearer than another window.
+  claim every patch in patches(result) { job.is_tight(patch) }
+
+  // No other windows would send the same changes for less.
+  claim every others: List<Patch> {
+    if job.is_rival(others, result) {
+      wire_cost(job.panel, patches(result)) <= wire_cost(job.panel, others)
+    }
+  } by {
+    rules.allowed_stream_is_cheapest(job, result, others)
+  }
+
+  // A change only waits if what's left of the allowance can't pay for a window of one byte.
+  claim updater.panel == canvas.panel and (updater.is_settled(canvas) or job.is_spent(result))
+
+  copy updater.tick(canvas, allowance)
 }
 
 // What `each_window` does depends on its visitor, so this calls the public one as a driver would.
@@ -143,7 +166,7 @@ pub fn idle(edit updater: Updater, canvas: Canvas, allowance: Size) -> Size {
   spec job = updater.job(canvas, allowance)
   prove every at in 0..canvas.bytes.size { not job.is_stale(at) }
   stream = updater.tick(canvas, allowance)
-  proof if stream.size > 0 { unfold job.is_tight(meaning.patches(stream)[0]) }
+  proof if stream.size > 0 { unfold job.is_tight(patches(stream)[0]) }
   stream.size
 }
 

@@ -1,5 +1,7 @@
 // The spec's rules for one tick's stream, as claims state them. None of this runs.
 
+part proofs/cheapest
+
 import ./meaning { Patch, delivered, is_valid, patches, wire_cost }
 import ./panel { Panel }
 
@@ -86,10 +88,15 @@ pub spec fn Job.is_served(self, stream: [u8], at: Int, is_due: Bool) -> Bool {
   }
 }
 
+// What's left of the allowance can't pay for a window of one byte.
+pub spec fn Job.is_spent(self, stream: [u8]) -> Bool {
+  @allowance - wire_cost(@panel, patches(stream)) <= @panel.window_cost
+}
+
 // A tick that stops at `to` has too little left for another window, and has got a long way.
 pub spec fn Job.may_stop(self, stream: [u8], from: Int, to: Int) -> Bool {
   @is_stale(to)
-    and @allowance - wire_cost(@panel, patches(stream)) <= @panel.window_cost
+    and @is_spent(stream)
     and track_distance(@panel, from, to) >= @allowance - @panel.window_cost
 }
 
@@ -103,4 +110,13 @@ pub proof fn distance_is_within_a_lap(panel: Panel, from: Int, to: Int) {
   unfold on_track(panel, high)
   prove 0 <= on_track(panel, low) <= on_track(panel, high) - (high - low)
   prove on_track(panel, high) < track_length(panel)
+}
+
+// Some other windows fit the display, and have every stale byte that the stream has.
+pub spec fn Job.is_rival(self, others: [Patch], stream: [u8]) -> Bool {
+  (every patch in others { patch.fits(@panel) }) and every at in 0..@stale.size {
+    if @is_stale(at) and delivered(@panel, patches(stream), at) is not none {
+      delivered(@panel, others, at) is not none
+    }
+  }
 }

@@ -98,6 +98,7 @@ simd fn Updater.write_stream(edit self, canvas: Canvas, allowance: Size) -> Size
   spec job = (old self).job(canvas, allowance)
   claim result <= allowance and result <= @stream.size and @panel == old @panel
   claim job.allows(@stream[..result])
+  claim @is_settled(canvas) or job.is_spent(@stream[..result])
   claim has_recorded(old self, self, @stream[..result]) and has_progressed(old self, self, job)
   claim never panics
   claim never allocates
