@@ -11,6 +11,8 @@ pub data Meter { level: Int, full_scale: Int, peak: Int = 0, direction: Directio
   where full_scale > 0
 
 pub inline fn Canvas.meter(edit self, area: Rect, meter: Meter, ink: Ink = :on) {
+  claim is_drawn(old self, self, ink, (x, y) => is_in_meter(area, meter, x, y))
+  claim never panics
   claim never allocates
 
   length = match meter.direction {
@@ -26,6 +28,14 @@ pub inline fn Canvas.meter(edit self, area: Rect, meter: Meter, ink: Ink = :on) 
       tile.column(length - bar, length) | tile.column(length - peak, length - below_peak)
     } else {
       tile.column(0, bar) | tile.column(below_peak, peak)
+    }
+
+    prove every k in 0..64 {
+      nth = if meter.direction is :up { length + tile.shift - k } else { k - tile.shift + 1 }
+      has_bit(column, k) == (nth >= 1 and (nth <= bar or nth == peak))
+    } by {
+      bits_join(tile.column(length - bar, length), tile.column(length - peak, length - below_peak))
+      bits_join(tile.column(0, bar), tile.column(below_peak, peak))
     }
 
     @paint_tile(tile, column, ink)
@@ -49,6 +59,7 @@ fn Canvas.any_meter(
 // This rounds down, so that a full meter always means that the level has reached full scale.
 inline fn bar_length(level: Int, full_scale: Int, length: Length) -> Length {
   require full_scale > 0
+  claim result == filled_length(level, full_scale, length)
   claim result <= length
   claim if level <= 0 { result == 0 }
   claim if length > 0 { (result == length) == (level >= full_scale) }
