@@ -1,7 +1,7 @@
 // The buffer that a program draws in. It has the display's own layout, so nothing is converted
 // before it's sent, and a shape is drawn up to eight pixels at a time.
 
-part block, meter, proofs/painting, scope, shapes, text, tile, waveform
+part block, meter, proofs/lettering, proofs/painting, scope, shapes, text, tile, waveform
 
 import ./dividing { Divisor, Stride }
 import ./font

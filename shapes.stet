@@ -67,3 +67,28 @@ spec fn is_in_meter(area: Rect, meter: Meter, x: Int, y: Int) -> Bool {
     and (nth <= filled_length(meter.level, meter.full_scale, length)
       or nth == filled_length(meter.peak, meter.full_scale, length))
 }
+
+// These three take a position from the shape's top left corner.
+spec fn is_in_strip(columns: [u8], x: Int, y: Int) -> Bool {
+  0 <= x < columns.size and 0 <= y < 8 and has_bit(columns[x], y)
+}
+
+spec fn is_in_glyph(glyph: u64, x: Int, y: Int) -> Bool {
+  opaque
+
+  claim if result { 0 <= x < font.advance - 1 and 0 <= y < 8 }
+
+  0 <= x < font.advance - 1 and 0 <= y < 8 and has_bit(byte_of(glyph, x), y)
+}
+
+spec fn is_in_text(codes: [Int], x: Int, y: Int) -> Bool {
+  0 <= x < codes.size * font.advance
+    and is_in_glyph(glyph_for(codes[x / font.advance]), x % font.advance, y)
+}
+
+// The font's last glyph is the box.
+spec fn glyph_for(code: Int) -> u64 {
+  opaque
+
+  font.word(u8(code.clamp(0, 127)))
+}
