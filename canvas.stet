@@ -1,7 +1,17 @@
 // The buffer that a program draws in. It has the display's own layout, so nothing is converted
 // before it's sent, and a shape is drawn up to eight pixels at a time.
 
-part block, meter, proofs/lettering, proofs/painting, scope, shapes, text, tile, waveform
+part block
+part line
+part meter
+part proofs/lettering
+part proofs/painting
+part proofs/tracing
+part scope
+part shapes
+part text
+part tile
+part waveform
 
 import ./dividing { Divisor, Stride }
 import ./font

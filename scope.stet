@@ -19,6 +19,10 @@ type BlockStart = Int where 0 <= it <= 256 - lanes
 // For each column of a block, the depths of its highest value, its lowest and its last.
 data Depths { top: Block = [0; lanes], bottom: Block = [0; lanes], last: Block = [0; lanes] }
 
+spec fn Scope.line(self, samples: [i16]) -> Line {
+  Line { area: Rect { x: @x, y: @y, width: @width, height: @height }, samples }
+}
+
 inline fn Scope.of(area: Rect) -> Scope? {
   if not (0 <= area.x < 256 and 2 <= area.width <= 256 and 1 <= area.height <= max_scope_height) {
     return none
@@ -44,53 +48,53 @@ inline fn Canvas.scope(edit self, scope: Scope, samples: [i16], ink: Ink) {
   }
 }
 
-// Paints each block of columns. `measure` is given a block's first column and how many it has.
-inline fn Canvas.paint_scope(
+// The rows that have some of the scope and are on the screen, counting from the scope's first.
+inline fn Scope.visible_rows(self, panel: Panel) -> (Int, Int) {
+  first_row = @y >> 3
+  (max(-first_row, 0), min(((@y & 7) + @height + 7) >> 3, panel.rows - first_row))
+}
+
+// The number of the scope's columns that have a pixel on the screen.
+inline fn Scope.visible_columns(self, panel: Panel) -> Int {
+  (from_row, to_row) = @visible_rows(panel)
+  if from_row < to_row { min(@width, panel.width - @x) } else { 0 }
+}
+
+// Paints `count` columns from `first` on. `previous` has the last depths of the block before.
+inline fn Canvas.paint_depths(
   edit self,
   scope: Scope,
-  first_sample: i16,
+  first: BlockStart,
+  count: LaneCount,
+  depths: Depths,
+  previous: Block,
   ink: Ink,
-  measure: fn(BlockStart, LaneCount, edit Depths),
 ) {
+  // Each column covers top..end, which reaches to within a pixel of the last value before it.
+  var before = [u8(0); lanes], top = [u8(0); lanes], end = [u8(0); lanes]
+  for k in 0..lanes {
+    before[k] = if k == 0 { previous[lanes - 1] } else { depths.last[k - 1] }
+  }
+
+  for k in 0..lanes { top[k] = min(depths.top[k], before[k].saturating_add(1)) }
+  for k in 0..lanes { end[k] = max(depths.bottom[k].saturating_add(1), before[k]) }
+  for k in 0..lanes {
+    end[k] = if u8(k) < u8(count) { end[k] } else { top[k] }
+  }
+
   width = @panel.width
-  visible = min(scope.width, width - scope.x)
-  first_row = scope.y >> 3
-  from_row = max(-first_row, 0)
-  rows = min(((scope.y & 7) + scope.height + 7) >> 3, @panel.rows - first_row)
-  if from_row >= rows { return }
-
+  (from_row, to_row) = scope.visible_rows(@panel)
   edit bytes = @bytes[..]
-  var previous = [scope.depth(first_sample); lanes]
-  for first in 0..visible by lanes {
-    count = min(visible - first, lanes)
-    var depths = Depths {}
-    measure(first, count, edit depths)
-
-    // Each column covers top..end, which reaches to within a pixel of the last value before it.
-    var before = [u8(0); lanes], top = [u8(0); lanes], end = [u8(0); lanes]
+  for row in from_row..to_row {
+    above = u8(8 * row)
+    var from = [u8(0); lanes], to = [u8(0); lanes], pixels = [u8(0); lanes]
+    for k in 0..lanes { from[k] = min(top[k].saturating_sub(above), 8) }
+    for k in 0..lanes { to[k] = min(end[k].saturating_sub(above), 8) }
     for k in 0..lanes {
-      before[k] = if k == 0 { previous[lanes - 1] } else { depths.last[k - 1] }
+      pixels[k] = bits_from[Int(from[k] % 16)] ^ bits_from[Int(to[k] % 16)]
     }
 
-    for k in 0..lanes { top[k] = min(depths.top[k], before[k].saturating_add(1)) }
-    for k in 0..lanes { end[k] = max(depths.bottom[k].saturating_add(1), before[k]) }
-    for k in 0..lanes {
-      end[k] = if u8(k) < u8(count) { end[k] } else { top[k] }
-    }
-
-    previous = depths.last
-
-    for row in from_row..rows {
-      above = u8(8 * row)
-      var from = [u8(0); lanes], to = [u8(0); lanes], pixels = [u8(0); lanes]
-      for k in 0..lanes { from[k] = min(top[k].saturating_sub(above), 8) }
-      for k in 0..lanes { to[k] = min(end[k].saturating_sub(above), 8) }
-      for k in 0..lanes {
-        pixels[k] = bits_from[Int(from[k] % 16)] ^ bits_from[Int(to[k] % 16)]
-      }
-
-      paint_block(edit bytes, (first_row + row) * width + scope.x + first, pixels, ink)
-    }
+    paint_block(edit bytes, ((scope.y >> 3) + row) * width + scope.x + first, pixels, ink)
   }
 }
 
@@ -107,7 +111,11 @@ simd fn Canvas.short_shares(edit self, scope: Scope, samples: [i16], ink: Ink) {
   run = min(Int(stride.whole()), max_short_share - 1)
   rest = run - (1 << (run >> 1).bit_width())  // This is what's left once a run can't be doubled.
   columns_at_once = (lanes << 16) / stride.fixed_point
-  @paint_scope(scope, samples[0], ink, (first, count, edit depths) => {
+  visible = scope.visible_columns(@panel)
+  var previous = [scope.depth(samples[0]); lanes]
+  for first in 0..visible by lanes {
+    count = min(visible - first, lanes)
+    var depths = Depths {}
     starts = stride.places(first)
     ends = stride.places(first + 1)
     for lane in 0..count by columns_at_once {
@@ -133,7 +141,10 @@ simd fn Canvas.short_shares(edit self, scope: Scope, samples: [i16], ink: Ink) {
         depths.last[k] = if is_due { own[last] } else { depths.last[k] }
       }
     }
-  })
+
+    @paint_depths(scope, first, count, depths, previous, ink)
+    previous = depths.last
+  }
 }
 
 // Each lane has the extremes of a run of at least n samples. This makes those runs n longer.
@@ -149,20 +160,30 @@ inline fn lengthen_runs<n>(edit top: Block, edit bottom: Block) {
 simd fn Canvas.any_shares(edit self, scope: Scope, samples: [i16], ink: Ink) {
   require samples.size >= scope.width
 
+  spec line = scope.line(samples)
+
   var position = Position.new(0, samples.size, scope.width)
   var lows = [i16(0); lanes], highs = [i16(0); lanes], lasts = [i16(0); lanes]
-  @paint_scope(scope, samples[0], ink, (_, count, edit depths) => {
+  visible = scope.visible_columns(@panel)
+  var previous = [scope.depth(samples[0]); lanes]
+  for first in 0..visible by lanes {
+    invariant first >= visible or position.is_on(line, first)
+
+    count = min(visible - first, lanes)
+    var depths = Depths {}
     for lane in 0..count {
-      start = position.whole
-      position.advance()
-      stretch = extremes(samples[start..position.whole])
+      invariant position.is_on(line, first + lane)
+
+      stretch = position.next_share(samples, proof_only(line))
       (lows[lane], highs[lane], lasts[lane]) = (stretch.low, stretch.high, stretch.last)
     }
 
     for k in 0..lanes { depths.top[k] = scope.depth(highs[k]) }
     for k in 0..lanes { depths.bottom[k] = scope.depth(lows[k]) }
     for k in 0..lanes { depths.last[k] = scope.depth(lasts[k]) }
-  })
+    @paint_depths(scope, first, count, depths, previous, ink)
+    previous = depths.last
+  }
 }
 
 // A block of i16s has half as many lanes.
@@ -177,7 +198,11 @@ simd fn Canvas.interpolated(edit self, scope: Scope, samples: [i16], ink: Ink) {
   var padded = [i16(0); half + 1], values = [i16(0); lanes]
   if samples.size <= half { padded[..samples.size].copy_from(samples) }
   source = if samples.size > half { samples } else { padded[..] }
-  @paint_scope(scope, samples[0], ink, (first, count, edit depths) => {
+  visible = scope.visible_columns(@panel)
+  var previous = [scope.depth(samples[0]); lanes]
+  for first in 0..visible by lanes {
+    count = min(visible - first, lanes)
+    var depths = Depths {}
     for lane in 0..count by half {
       found = interpolate_half(source, u8(first + lane), step, parts)
       for k in 0..half { values[lane + k] = found[k] }
@@ -186,7 +211,9 @@ simd fn Canvas.interpolated(edit self, scope: Scope, samples: [i16], ink: Ink) {
     for k in 0..lanes { depths.last[k] = scope.depth(values[k]) }
     depths.top = depths.last
     depths.bottom = depths.last
-  })
+    @paint_depths(scope, first, count, depths, previous, ink)
+    previous = depths.last
+  }
 }
 
 // Does what `interpolate` does for 32 columns, which are step / parts of a sample apart. The sums

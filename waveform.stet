@@ -22,27 +22,19 @@ pub fn Canvas.waveform(edit self, area: Rect, samples: [i16], ink: Ink = :on) {
 
 fn Canvas.waveform_by_columns(edit self, area: Rect, samples: [i16], ink: Ink) {
   require samples.size > 0
+  claim is_drawn(old self, self, ink, (x, y) => is_in_waveform(area, samples, x, y))
+  claim never panics
 
   // One hidden column on the left is needed, for the first one on the screen to join.
   first = max(-area.x - 1, 0)
   end = min(area.width, @panel.width - area.x)
   if first >= end or area.height == 0 { return }
 
+  // Each call is inlined with its own constant, so neither loop has a branch on it.
   if samples.size >= area.width {
-    var position = Position.new(first, samples.size, area.width)
-    @trace(area, first, end, ink, () => {
-      start = position.whole
-      position.advance()
-      extremes(samples[start..position.whole])
-    })
+    @trace(area, samples, first, end, ink, has_shares: true)
   } else {
-    // The first sample is on the first column, and the last on the last.
-    var position = Position.new(first, samples.size - 1, area.width - 1)
-    @trace(area, first, end, ink, () => {
-      value = interpolate(samples, position)
-      position.advance()
-      Stretch { low: value, high: value, last: value }
-    })
+    @trace(area, samples, first, end, ink, has_shares: false)
   }
 }
 
@@ -50,14 +42,39 @@ fn Canvas.waveform_by_columns(edit self, area: Rect, samples: [i16], ink: Ink) {
 inline fn Canvas.trace(
   edit self,
   area: Rect,
-  first: Int,
-  end: Int,
+  samples: [i16],
+  first: Length,
+  end: Length,
   ink: Ink,
-  next: fn() -> Stretch,
+  has_shares: Bool,
 ) {
+  spec line = Line { area, samples }
+  proved require samples.size > 0 and area.height > 0 and has_shares == line.has_shares()
+  proved require first < end <= min(area.width, @panel.width - area.x)
+    and (first == 0 or area.x + first < 0)
+  claim is_drawn(old self, self, ink, (x, y) => x < area.x + end and line.has(x, y))
+  claim never panics
+
+  // With fewer samples than columns, the first is on the first column, and the last on the last.
+  var position = if has_shares {
+    Position.new(first, samples.size, area.width)
+  } else {
+    Position.new(first, samples.size - 1, area.width - 1)
+  }
+
   var previous_y = 0
   for column in first..end {
-    stretch = next()
+    invariant position.is_on(line, column)
+    invariant column == first or previous_y == line.y(line.last(column - 1))
+    invariant is_drawn(old self, self, ink, (x, y) => x < area.x + column and line.has(x, y))
+
+    stretch = if has_shares {
+      position.next_share(samples, proof_only(line))
+    } else {
+      position.next_between(samples, proof_only(line))
+    }
+
+    prove every value: i16 { y_of(value, area) == line.y(value) } by { unfold line.y(value) }
     var top = y_of(stretch.high, area), bottom = y_of(stretch.low, area)
     if column > first {
       top = min(top, previous_y + 1)
@@ -72,6 +89,8 @@ inline fn Canvas.trace(
 // Paints the pixels in top..=bottom that are on the screen.
 inline fn Canvas.paint_column(edit self, x: Int, top: Int, bottom: Int, ink: Ink) {
   require x < @panel.width
+  claim is_drawn(old self, self, ink, (at_x, y) => at_x == x and top <= y <= bottom)
+  claim never panics
 
   first_y = max(top, 0)
   last_y = min(bottom, @panel.height() - 1)
@@ -79,11 +98,23 @@ inline fn Canvas.paint_column(edit self, x: Int, top: Int, bottom: Int, ink: Ink
 
   var pixels = u8(0xff) <<% (first_y % 8)
   for row in first_y / 8..last_y / 8 {
+    invariant every k in 0..8 { has_bit(pixels, k) == (row * 8 + k >= first_y) }
+    invariant is_drawn(old self, self, ink, (at_x, y) => at_x == x and top <= y < row * 8)
+
+    spec before = @bytes
     paint(edit @bytes[row * @panel.width + x], pixels, ink)
+    proof run_has_pixels(@panel, before, @bytes, ink, row, x, 1, _ => pixels)
     pixels = 0xff
   }
 
-  paint(edit @bytes[last_y / 8 * @panel.width + x], pixels & (u8(0xff) >> (7 - last_y % 8)), ink)
+  spec before = @bytes
+  lowest = pixels & (u8(0xff) >> (7 - last_y % 8))
+  prove every k in 0..8 {
+    has_bit(lowest, k) == (has_bit(pixels, k) and k <= last_y % 8)
+  }
+
+  paint(edit @bytes[last_y / 8 * @panel.width + x], lowest, ink)
+  proof run_has_pixels(@panel, before, @bytes, ink, last_y / 8, x, 1, _ => lowest)
 }
 
 inline fn y_of(sample: i16, area: Rect) -> Int {
@@ -92,6 +123,7 @@ inline fn y_of(sample: i16, area: Rect) -> Int {
 
 inline fn extremes(share: [i16]) -> Stretch {
   require share.size > 0
+  claim result.is_of(share)
 
   last = share[share.size - 1]
   var low = last, high = last
@@ -104,19 +136,37 @@ inline fn extremes(share: [i16]) -> Stretch {
 }
 
 inline fn interpolate(samples: [i16], position: Position) -> i16 {
+  proved require position.part < position.parts
+    and position.whole + Int(position.part > 0) < samples.size
+  spec after = samples.get(position.whole + 1) else 0
+  claim result == part_way(samples[position.whole], after, position.part, position.parts)
+  claim never panics
+
   before = samples[position.whole]
   if position.part == 0 { return before }
 
   rise = Int(samples[position.whole + 1]) - Int(before)
+  proof part_is_smaller(rise, position.part, position.parts)
   i16(Int(before) + rise * position.part / position.parts)
 }
 
 // A place among the samples, which is whole + part / parts. It moves on without dividing.
-type Position { whole: Size, part: Length, parts: Length, whole_step: Size, part_step: Length }
+type Position {
+  whole: Size,
+  part: Length,
+  parts: Length,
+  whole_step: Size,
+  part_step: Length,
+  column: ProofOnly<Size>,
+  count: ProofOnly<Size>,
+}
+  claim @part < @parts and @whole * @parts + @part == @column * @count
+  claim @part_step < @parts and @whole_step * @parts + @part_step == @count
 
 // Returns where a column starts, if `count` samples are spread over `parts` columns.
 inline fn Position.new(column: Length, count: Size, parts: Length) -> Position {
   require column <= parts, parts > 0
+  claim result.is_at(column, count, parts)
 
   whole_step = count / parts
   part_step = count % parts
@@ -126,12 +176,52 @@ inline fn Position.new(column: Length, count: Size, parts: Length) -> Position {
     parts,
     whole_step,
     part_step,
+    column: proof_only(column),
+    count: proof_only(count),
   }
 }
 
 inline fn Position.advance(edit self) {
+  proved require @column <= @parts and @count <= 1 << 48
+  claim @is_at(old @column + 1, old @count, old @parts)
+  claim never panics
+
+  proof position_is_quotient(self)
   part = @part + @part_step
   carries = part >= @parts
   @whole += @whole_step + Int(carries)
   @part = if carries { part - @parts } else { part }
+  @column = proof_only(@column + 1)
+}
+
+// Returns what a column shows of its share of the samples, and moves on to the next column.
+inline fn Position.next_share(edit self, samples: [i16], line: ProofOnly<Line>) -> Stretch {
+  proved require line.samples == samples and line.has_shares()
+  proved require @column < line.area.width and @is_on(line, @column)
+  claim result.is_column(line, old @column) and @is_on(line, old @column + 1)
+  claim never panics
+
+  spec column = @column
+  proof share_is_inside(line, column)
+  proof position_is_start(line, self, column)
+  start = @whole
+  @advance()
+  proof position_is_start(line, self, column + 1)
+  stretch = extremes(samples[start..@whole])
+  proof share_is_column(line, column, stretch)
+  stretch
+}
+
+// Returns the value of a column that's between two samples, and moves on to the next column.
+inline fn Position.next_between(edit self, samples: [i16], line: ProofOnly<Line>) -> Stretch {
+  proved require line.samples == samples and not line.has_shares()
+  proved require @column < line.area.width and @is_on(line, @column)
+  claim result.is_column(line, old @column) and @is_on(line, old @column + 1)
+  claim never panics
+
+  proof position_is_quotient(self)
+  value = interpolate(samples, self)
+  prove value == line.between(@column) by { unfold line.between(@column) }
+  @advance()
+  Stretch { low: value, high: value, last: value }
 }

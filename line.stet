@@ -1,0 +1,94 @@
+// Which pixels a waveform should change, for claims to use. None of this runs.
+
+part of canvas
+
+spec data Line { area: Rect, samples: List<i16> }
+
+spec fn is_in_waveform(area: Rect, samples: [i16], x: Int, y: Int) -> Bool {
+  samples.size > 0 and Line { area, samples }.has(x, y)
+}
+
+spec fn Line.has(self, x: Int, y: Int) -> Bool {
+  is_in_area(@area, x, y) and @top(x - @area.x) <= y <= @bottom(x - @area.x)
+}
+
+// A column covers its own values, and reaches to within a pixel of the last one before it.
+spec fn Line.top(self, column: Int) -> Int {
+  own = @y(@high(column))
+  if column > 0 { min(own, @y(@last(column - 1)) + 1) } else { own }
+}
+
+spec fn Line.bottom(self, column: Int) -> Int {
+  own = @y(@low(column))
+  if column > 0 { max(own, @y(@last(column - 1)) - 1) } else { own }
+}
+
+spec fn Line.y(self, value: i16) -> Int {
+  opaque
+
+  claim @area.y <= result < @area.y + max(@area.height, 1)
+
+  @area.y + (32767 - Int(value)) * @area.height / 65536
+}
+
+// Whether each column has a share of the samples, and isn't between two of them.
+spec fn Line.has_shares(self) -> Bool { @samples.size >= @area.width }
+
+spec fn Line.high(self, column: Int) -> i16 {
+  opaque
+
+  if @has_shares() { @highest(@start(column), @start(column + 1)) } else { @between(column) }
+}
+
+spec fn Line.low(self, column: Int) -> i16 {
+  opaque
+
+  if @has_shares() { @lowest(@start(column), @start(column + 1)) } else { @between(column) }
+}
+
+spec fn Line.last(self, column: Int) -> i16 {
+  opaque
+
+  if @has_shares() { @sample(@start(column + 1) - 1) } else { @between(column) }
+}
+
+spec fn Line.sample(self, at: Int) -> i16 { @samples.get(at) else 0 }
+
+// The first sample of a column's share.
+spec fn Line.start(self, column: Int) -> Int {
+  opaque
+
+  column * @samples.size / max(@area.width, 1)
+}
+
+spec fn Line.highest(self, from: Int, to: Int) -> i16 {
+  opaque
+
+  decreases max(to - from, 0)
+  claim every at in from..to { @sample(at) <= result }
+
+  if to <= from + 1 { @sample(from) } else { max(@highest(from, to - 1), @sample(to - 1)) }
+}
+
+spec fn Line.lowest(self, from: Int, to: Int) -> i16 {
+  opaque
+
+  decreases max(to - from, 0)
+  claim every at in from..to { @sample(at) >= result }
+
+  if to <= from + 1 { @sample(from) } else { min(@lowest(from, to - 1), @sample(to - 1)) }
+}
+
+// A column's value, on the straight line between the samples on either side of it.
+spec fn Line.between(self, column: Int) -> i16 {
+  opaque
+
+  (place, parts) = (column * (@samples.size - 1), max(@area.width - 1, 1))
+  part_way(@sample(place / parts), @sample(place / parts + 1), place % parts, parts)
+}
+
+spec fn part_way(before: i16, after: i16, part: Int, parts: Int) -> i16 {
+  require parts > 0
+
+  i16.wrap(Int(before) + (Int(after) - Int(before)) * part / parts)
+}
