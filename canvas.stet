@@ -4,8 +4,8 @@
 part block
 part line
 part meter
-part proofs/lettering
-part proofs/painting
+part proofs/blocks, proofs/lettering
+part proofs/measuring, proofs/painting
 part proofs/tracing
 part scope
 part shapes

@@ -9,6 +9,8 @@ data Stretch { low: i16, high: i16, last: i16 }
 // bottom is the lowest. With more samples than columns, each column covers all of its share, so
 // that even a click of one sample shows. With fewer, the line runs straight from one to the next.
 pub fn Canvas.waveform(edit self, area: Rect, samples: [i16], ink: Ink = :on) {
+  claim is_drawn(old self, self, ink, (x, y) => is_in_waveform(area, samples, x, y))
+  claim never panics
   claim never allocates
 
   if samples.is_empty() { return }
