@@ -3,7 +3,7 @@
 import ./canvas { Canvas }
 import ./meaning { Patch, delivered, is_valid, is_whole, patches, wire_cost }
 import ./panel { Panel }
-import ./wire { BadStream, Window, each_window }
+import ./wire { BadStream, Window, read_window }
 
 pub type Display { pub readonly screen: Canvas }
 
@@ -29,18 +29,20 @@ pub fn Display.receive(edit self, stream: [u8]) -> Int fails BadStream {
 
   panel = @screen.panel
   var cost = 0, offset: Size = 0
-  each_window(stream, window => {
+  while offset < stream.size {
     invariant offset <= stream.size and is_valid(panel, stream[..offset])
     invariant is_whole(stream) == is_whole(stream[offset..])
     invariant cost == wire_cost(panel, patches(stream[..offset]))
 
+    window = read_window(stream, offset)
     proof meaning.streams_join(stream[..offset], stream[offset..])
     prove stream[..offset] + stream[offset..] == stream
     proof meaning.one_window_further(stream, offset, offset + window.stream_size())
     if not is_on_screen(window, panel) { fail BadStream.off_screen(offset) }
-    cost += panel.window_cost + window.bytes.size
+    cost = cost.checked_add(panel.window_cost + window.bytes.size)
+      else panic("only a stream of many gigabytes can cost this much")
     offset += window.stream_size()
-  })
+  }
 
   prove is_valid(panel, stream) and cost == wire_cost(panel, patches(stream))
   @carry_out(stream)
@@ -53,19 +55,20 @@ fn Display.carry_out(edit self, stream: [u8]) fails BadStream {
   claim never panics
 
   spec before = @screen
-  spec var offset = 0
-  each_window(stream, window => {
-    invariant 0 <= offset <= stream.size and is_whole(stream[..offset])
+  var offset: Size = 0
+  while offset < stream.size {
+    invariant offset <= stream.size and is_whole(stream[..offset])
     invariant is_whole(stream[offset..])
     invariant is_outcome(@screen, before, patches(stream[..offset]))
 
+    window = read_window(stream, offset)
     proof meaning.streams_join(stream[..offset], stream[offset..])
     prove stream[..offset] + stream[offset..] == stream
     prove meaning.first_patch(stream[offset..]).fits(before.panel)
     proof meaning.one_window_further(stream, offset, offset + window.stream_size())
     @screen.overwrite(window.row, window.column, window.bytes)
-    spec offset += window.stream_size()
-  })
+    offset += window.stream_size()
+  }
 }
 
 // Each byte is the last one that the windows wrote there, or else is as it was.

@@ -3,7 +3,7 @@
 
 import ./canvas { Canvas }
 import ./display { Display }
-import ./meaning { Patch, patches, wire_cost }
+import ./meaning { Patch, is_whole, patches, wire_cost }
 import ./panel { Panel }
 import ./rules
 import ./tinydisplay { each_window }
@@ -51,6 +51,30 @@ pub fn last_row(stream: [u8]) -> u8? {
   var row: u8? = none
   each_window(stream, window => row = window.row)
   row
+}
+
+// A driver is given just the stream's windows, in order.
+pub fn windows_of(stream: [u8]) -> List<(u8, u8, List<u8>)> {
+  claim succeeds == is_whole(stream)
+  claim if succeeds { as_patches(result) == patches(stream) }
+
+  var windows = List<(u8, u8, List<u8>)>()
+  spec var offset = 0
+  each_window(stream, window => {
+    invariant 0 <= offset <= stream.size and is_whole(stream[..offset])
+    invariant is_whole(stream) == is_whole(stream[offset..])
+    invariant as_patches(windows) == patches(stream[..offset])
+
+    proof meaning.one_window_further(stream, offset, offset + window.stream_size())
+    windows.push((window.row, window.column, copy window.bytes))
+    spec offset += window.stream_size()
+  })
+
+  windows
+}
+
+spec fn as_patches(windows: [(u8, u8, List<u8>)]) -> [Patch] {
+  windows.map(((row, column, bytes)) => Patch { row, column, bytes })
 }
 
 // Wherever the updater knows what the display has, it's right. That's so of any display when an

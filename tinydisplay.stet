@@ -3,6 +3,9 @@
 
 pub module
 
+// A panic would stop the sound, so each index, sum and conversion has to be proved safe.
+must only panic explicitly
+
 import ./canvas
 import ./display
 import ./font

@@ -63,7 +63,7 @@ pub inline fn write_window(edit stream: [u8], offset: Size, span: Span, memory: 
 }
 
 // Reads the window that starts at an offset. The next one is `stream_size()` further on.
-fn read_window(stream: [u8], offset: Size) -> Window fails BadStream {
+pub fn read_window(stream: [u8], offset: Size) -> Window fails BadStream {
   claim never allocates
   claim succeeds == (offset <= stream.size and first_size(stream[offset..]) > 0)
   claim if succeeds {
@@ -79,10 +79,9 @@ fn read_window(stream: [u8], offset: Size) -> Window fails BadStream {
   Window { row, column: first, bytes }
 }
 
-// Calls visit with each window in turn, up to the first one that is malformed.
+// Calls visit with each window in turn, up to the first one that is malformed. Its claims are in
+// proved.stet, since a `never allocates` here would also forbid a visitor that allocates.
 pub fn each_window<E>(stream: [u8], visit: fn(Window) fails E) fails BadStream | E {
-  claim never allocates
-
   var offset: Size = 0
   while offset < stream.size {
     window = read_window(stream, offset)
