@@ -80,7 +80,7 @@ pub fn read_window(stream: [u8], offset: Size) -> Window fails BadStream {
 }
 
 // Calls visit with each window in turn, up to the first one that is malformed. Its claims are in
-// proved.stet, since a `never allocates` here would also forbid a visitor that allocates.
+// proved.stet, since a `never allocates` here would also cover each visitor in this project.
 pub fn each_window<E>(stream: [u8], visit: fn(Window) fails E) fails BadStream | E {
   var offset: Size = 0
   while offset < stream.size {
