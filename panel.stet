@@ -27,6 +27,8 @@ pub fn Panel.size(self) -> Size { @width * @rows }
 // The most ticks that any change can take to reach the display, however busy the rest of it is, if
 // each has at least this allowance. Returns none if that can't pay for a window of one byte.
 pub fn Panel.longest_wait(self, allowance: Size) -> Int? {
+  claim (result is none) == (allowance <= @window_cost)
+
   if allowance <= @window_cost { return none }
 
   // Picture each row with a window's cost in front of it. A tick that runs out has got at least as

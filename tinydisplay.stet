@@ -37,4 +37,8 @@ pub fn each_window<E>(stream: [u8], visit: fn(Window) fails E) fails BadStream |
 }
 
 // The pixels that `Canvas.text` moves right by, for centering text or lining up its end.
-pub fn text_width(text: Str) -> Int { text.char_count() * font.advance }
+pub fn text_width(text: Str) -> Int {
+  claim result == utf8_chars(text).size * font.advance
+
+  text.char_count() * font.advance
+}
