@@ -82,9 +82,6 @@ pub fn Canvas.pixel(edit self, x: Coordinate, y: Coordinate, ink: Ink = :on) {
 
   if 0 <= x < @panel.width and 0 <= y < @panel.height() {
     paint(edit @bytes[(y / 8) * @panel.width + x], u8(1) << (y % 8), ink)
-    spec pixels = u8(1) <<% (y % 8)
-    proof run_has_pixels(@panel, old @bytes, @bytes, ink, y / 8, x, 1, _ => pixels)
-    prove every k in 0..8 { has_bit(pixels, k) == (k == y % 8) }
   }
 }
 
@@ -105,7 +102,6 @@ pub inline fn Canvas.outline(edit self, area: Rect, ink: Ink = :on) {
 
   tile = @tile(area) else return @any_outline(area, ink)
   ends = tile.column(0, 1) | tile.column(tile.height - 1, tile.height)
-  proof bits_join(tile.column(0, 1), tile.column(tile.height - 1, tile.height))
   @paint_tile(tile, ends, ink, sides: tile.column(0, tile.height))
 }
 

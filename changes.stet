@@ -84,9 +84,6 @@ pub inline fn Changes.compare(edit self, wanted: [u8], sent: [u8]) -> Bool {
   if @panel.width != 1 << @row_shift { return @compare_short_rows(wanted, sent) }
 
   prove wanted.size == @grid().row_start(@panel.rows)
-  prove every place in 0..@grid().size() {
-    @grid().position(place) == place and @grid().is_shown(place) == (place < wanted.size)
-  }
 
   var any = u64(0)
   for index, edit word in @changed[..wanted.size / 64] {
@@ -144,13 +141,11 @@ simd fn Changes.compare_short_rows(edit self, wanted: [u8], sent: [u8]) -> Bool 
 
       prove row * @panel.width + @panel.width <= wanted.size
       word = differences_to_end(wanted, sent, row * @panel.width + column)
-      prove row << @row_shift == layout.row_start(row)
       proof short_word_is_marked(layout, row, column, word, in_row, wanted, sent)
       @changed[((row << @row_shift) + column) / 64] = word & in_row
     }
   }
 
-  prove every index in 0..@changed.size { is_marked(layout, index, @changed[index], wanted, sent) }
   proof all_words_are_marked(layout, @changed, wanted, sent)
   true
 }
@@ -190,16 +185,12 @@ pub inline fn Changes.group(edit self) -> Int {
   var tallies = [u64(0); lanes]
   for at in 0..@changed.size / lanes {
     invariant is_tally(layout, total(tallies), at * lanes, reach)
-    invariant every index in 0..at * lanes {
-      are_ends(layout, index, @firsts[index], @lasts[index], reach)
-    }
 
     var own = [u64(0); lanes]
     for k in 0..lanes { own[k] = @changed[at * lanes + k] }
 
     ends = find_ends(own, reach, words_in_row: u64(1) << (@row_shift - 6))
     spec rows = Rows { own, reach, words_in_row: u64(1) <<% (@row_shift - 6) }
-    prove rows.are_from(layout, at)
     prove every k in 0..lanes {
       are_ends(layout, at * lanes + k, ends.firsts[k], ends.lasts[k], reach)
     } by {
@@ -222,8 +213,6 @@ pub inline fn Changes.group(edit self) -> Int {
 
   var tally = u64(0)
   for k in 0..lanes { tally = tally +% tallies[k] }
-  prove is_tally(layout, tally, @changed.size, reach)
-  proof unfold is_tally(layout, tally, @changed.size, reach)
   proof words_have_ends(layout, @firsts, @lasts, reach)
   cost = Int(tally >> 32) * @panel.window_cost + Int(u32.wrap(tally))
   if @panel.window_cost > widest_gap { cost - @join_across_long_gaps() } else { cost }
@@ -251,13 +240,11 @@ inline fn find_ends(own: Words, reach: Int, words_in_row: u64) -> Ends {
   // Each change is spread over the places that it reaches, twice as far in each pass.
   var after = [u64(0); lanes], before = [u64(0); lanes], spread = 1
   for k in 0..lanes { (after[k], before[k]) = (own[k] <<% 1, own[k] >> 1) }
-  prove every k in 0..lanes {
-    right[k] == word_after(own, k, words_in_row) <<% (64 - reach)
-  }
 
   spec rows = Rows { own, reach, words_in_row }
   proof spreading_starts(rows, after, before, left)
   while spread < reach {
+    // Each change has been spread over `spread` places, on both sides.
     invariant 1 <= spread <= reach and rows.are_spread(after, before, left, spread)
 
     step = min(spread, reach - spread)
@@ -368,7 +355,6 @@ inline fn first_bit(words: [u64], from: Place) -> Place? {
     word = words[index]
   }
 
-  proof lowest_bit(word)
   index * 64 + word.trailing_zeros()
 }
 
@@ -380,7 +366,6 @@ pub inline fn Changes.last_before(self, place: Place) -> Place {
 
   var index = place / 64, word = @changed[place / 64] & (bit(place) - 1)
   while word == 0 {
-    invariant 0 <= index <= place / 64
     invariant every k in 0..64 {
       has_bit(word, k) == (has_bit(@changed[index], k) and index * 64 + k < place)
     }
@@ -403,7 +388,6 @@ pub inline fn Changes.start_group_at(edit self, place: Place) {
     has_place(@firsts, other) == (other == place or has_place(old @firsts, other))
   }
 
-  proof set_bit_if(@firsts[place / 64], place % 64, true)
   @firsts[place / 64] |= bit(place)
 }
 
@@ -440,7 +424,6 @@ pub inline fn Changes.groups_from(self, from: Place) -> Groups {
   var occupied = u64(0), at = 0
   while at + lanes <= page.size {
     invariant at % lanes == 0 and 0 <= at <= page.size
-    invariant every k in 0..64 { has_bit(occupied, k) == (k < at and page[k] != 0) }
 
     var found = u64(0)
     for k in 0..lanes {
@@ -448,9 +431,6 @@ pub inline fn Changes.groups_from(self, from: Place) -> Groups {
     }
 
     prove every k in 0..64 { has_bit(found, k) == (k < lanes and page[at + k] != 0) }
-    prove every k in 0..64 {
-      has_bit(occupied | (found <<% at), k) == (has_bit(occupied, k) or has_bit(found, k - at))
-    }
 
     occupied |= found <<% at
     at += lanes
@@ -484,7 +464,6 @@ pub inline fn Groups.next(edit self) -> (Place, Width)? {
     has_none(@firsts, old @from, page_end)
   }
 
-  proof spent_words_are_empty(@firsts, @first_word, @words_left, @bits_left, @from)
   if @words_left == 0 { return none }
   proof page_goes_on(@firsts, @first_word, @words_left, @bits_left, @from)
 
@@ -500,9 +479,7 @@ pub inline fn Groups.next(edit self) -> (Place, Width)? {
   first = index * 64 + shift
   @from = proof_only(first + 1)
   ahead = (@lasts[index] >> shift) | ((@lasts[index + 1] <<% 1) <<% (63 - shift))
-  prove not has_none(@lasts, first, min(first + 256, @firsts.size * 64)) by {
-    unfold every_group_ends(@firsts, @lasts)
-  }
+  prove not has_none(@lasts, first, min(first + 256, @firsts.size * 64))
 
   proof places_are_read(@lasts, index, shift, ahead)
   if ahead != 0 { return (first, ahead.trailing_zeros() + 1) }

@@ -36,7 +36,6 @@ pub fn Display.receive(edit self, stream: [u8]) -> Int fails BadStream {
 
     window = read_window(stream, offset)
     proof meaning.streams_join(stream[..offset], stream[offset..])
-    prove stream[..offset] + stream[offset..] == stream
     proof meaning.one_window_further(stream, offset, offset + window.stream_size())
     if not is_on_screen(window, panel) { fail BadStream.off_screen(offset) }
     cost = cost.checked_add(panel.window_cost + window.bytes.size)
@@ -44,7 +43,6 @@ pub fn Display.receive(edit self, stream: [u8]) -> Int fails BadStream {
     offset += window.stream_size()
   }
 
-  prove is_valid(panel, stream) and cost == wire_cost(panel, patches(stream))
   @carry_out(stream)
   cost
 }
@@ -57,14 +55,11 @@ fn Display.carry_out(edit self, stream: [u8]) fails BadStream {
   spec before = @screen
   var offset: Size = 0
   while offset < stream.size {
-    invariant offset <= stream.size and is_whole(stream[..offset])
     invariant is_whole(stream[offset..])
     invariant is_outcome(@screen, before, patches(stream[..offset]))
 
     window = read_window(stream, offset)
     proof meaning.streams_join(stream[..offset], stream[offset..])
-    prove stream[..offset] + stream[offset..] == stream
-    prove meaning.first_patch(stream[offset..]).fits(before.panel)
     proof meaning.one_window_further(stream, offset, offset + window.stream_size())
     @screen.overwrite(window.row, window.column, window.bytes)
     offset += window.stream_size()

@@ -26,7 +26,6 @@ pub inline fn Divisor.share_of(self, amount: u16, part: u16) -> u16 {
   claim if part <= @value <= 256 { result == Int(amount) * part / @value }
 
   each_part = @quotient(amount)
-  proof if part <= @value <= 256 { share_is_split(amount, part, @value) }
   each_part *% part +% @quotient((amount -% each_part *% @value) *% part)
 }
 

@@ -117,8 +117,4 @@ pub proof fn track_is_in_order(grid: Grid, a: Int, b: Int, toll: Int) {
   spec distance = grid.on_track(b, toll) - grid.on_track(a, toll)
   claim if grid.row(a) == grid.row(b) { distance == b - a } else { distance > toll }
   claim 0 <= grid.on_track(a, toll) and grid.on_track(b, toll) + toll < grid.track_length(toll)
-
-  unfold grid.on_track(a, toll)
-  unfold grid.on_track(b, toll)
-  unfold grid.track_length(toll)
 }

@@ -74,14 +74,7 @@ pub proof fn streams_join(front: [u8], back: [u8]) {
   claim patches(front + back) == patches(front) + patches(back)
 
   size = first_size(front)
-  if size > 0 {
-    streams_join(front[size..], back)
-    prove first_size(front + back) == size
-    prove (front + back)[size..] == front[size..] + back
-    prove first_patch(front + back) == first_patch(front)
-  } else {
-    prove front + back == back
-  }
+  if size > 0 { streams_join(front[size..], back) }
 }
 
 // The step of a loop that reads or writes a stream: it has got one window further.
@@ -92,11 +85,6 @@ pub proof fn one_window_further(stream: [u8], offset: Int, end: Int) {
   claim patches(stream[..end]) == patches(stream[..offset]) + [first_patch(stream[offset..])]
 
   window = stream[offset..end]
-  prove first_size(window) == window.size
-  prove is_whole(window[window.size..]) and patches(window[window.size..]).size == 0
-  prove first_patch(window) == first_patch(stream[offset..])
-  prove is_whole(window) and patches(window) == [first_patch(window)]
-  prove stream[..end] == stream[..offset] + window
   streams_join(stream[..offset], window)
 }
 
@@ -105,9 +93,4 @@ pub proof fn patch_is_appended(stream: [u8], patch: Patch) {
 
   spec longer = stream + patch.encoded()
   claim is_whole(longer) and patches(longer) == patches(stream) + [patch]
-
-  prove longer[..stream.size] == stream and longer[stream.size..] == patch.encoded()
-  prove first_size(patch.encoded()) == patch.encoded().size
-    and first_patch(patch.encoded()) == patch
-  one_window_further(longer, stream.size, longer.size)
 }

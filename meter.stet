@@ -30,14 +30,6 @@ pub inline fn Canvas.meter(edit self, area: Rect, meter: Meter, ink: Ink = :on) 
       tile.column(0, bar) | tile.column(below_peak, peak)
     }
 
-    prove every k in 0..64 {
-      nth = if meter.direction is :up { length + tile.shift - k } else { k - tile.shift + 1 }
-      has_bit(column, k) == (nth >= 1 and (nth <= bar or nth == peak))
-    } by {
-      bits_join(tile.column(length - bar, length), tile.column(length - peak, length - below_peak))
-      bits_join(tile.column(0, bar), tile.column(below_peak, peak))
-    }
-
     @paint_tile(tile, column, ink)
   } else {
     @any_meter(area, meter.direction, bar, peak, ink)

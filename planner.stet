@@ -85,9 +85,8 @@ pub inline fn write_windows(
   var budget: Int = allowance, size: Size = 0
   spec round = Round { job, layout, firsts: changes.firsts, lasts: changes.lasts, start: from }
   spec var now = Progress { here: from, has_wrapped: false, stream: [] }
-  prove round.has_ends() by { unfold round.has_ends() }
-  prove everything_fits or round.starts_from(cursor) by { unfold round.starts_from(cursor) }
-  proof round_starts(round)
+  prove round.has_ends()
+  prove everything_fits or round.starts_from(cursor)
   proof all_groups_end(round)
   for pass in 0..changes.page_count() + 1 {
     invariant from < layout.size() and 0 <= budget <= allowance - size
@@ -98,16 +97,11 @@ pub inline fn write_windows(
 
     var groups = changes.groups_from(from)
     while groups.next() is some((first, count)) {
-      invariant 0 <= budget <= allowance - size
       invariant round.is_ready(now, budget) and size <= stream.size and now.stream == stream[..size]
       invariant round.is_level(now, groups.from)
         and groups.from <= (from / page_size + 1) * page_size
-      invariant groups.firsts == round.firsts
-        and groups.lasts == round.lasts
-        and groups.first_word * 64 == from / page_size * page_size
 
       spec last = first + count - 1
-      prove round.is_due(now, first, last) by { unfold round.is_due(now, first, last) }
       budget -= window_cost
       if count > budget {
         if budget <= 0 {
@@ -138,7 +132,8 @@ pub inline fn write_windows(
     spec now = if from == 0 { Progress { ..now, here: 0, has_wrapped: true } } else { now }
   }
 
-  proof round_is_unfinished(round, now, budget, from)
+  // This many pages would take the round past its own start, which the allowance can't pay for.
+  prove now.has_wrapped and from > round.start
   never
 }
 

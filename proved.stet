@@ -61,10 +61,6 @@ pub fn windows_of(stream: [u8]) -> List<(u8, u8, List<u8>)> {
   var windows = List<(u8, u8, List<u8>)>()
   spec var offset = 0
   each_window(stream, window => {
-    invariant 0 <= offset <= stream.size and is_whole(stream[..offset])
-    invariant is_whole(stream) == is_whole(stream[offset..])
-    invariant as_patches(windows) == patches(stream[..offset])
-
     proof meaning.one_window_further(stream, offset, offset + window.stream_size())
     windows.push((window.row, window.column, copy window.bytes))
     spec offset += window.stream_size()
@@ -133,7 +129,7 @@ pub fn has_its_turn(
   claim never panics except [Display.receive]
 
   for done, frame in frames {
-    invariant is_in_step(updater, display) and updater.panel == panel
+    // The cursor was less than a lap from the byte, and each tick has brought it closer.
     invariant updater.distance_to(at)
       < rules.track_length(panel) - done * (least - panel.window_cost)
 
@@ -142,7 +138,6 @@ pub fn has_its_turn(
     if display.screen.bytes[at] == frame.canvas.bytes[at] { return true }
   }
 
-  proof wait_covers_a_lap(panel, least, frames.size)
   false
 }
 
@@ -163,7 +158,6 @@ pub fn catch_up(
   claim never panics except [Display.receive]
 
   for done, allowance in allowances {
-    invariant is_in_step(updater, display) and updater.panel == panel
     invariant every at in 0..panel.size() {
       updater.belief(at) == canvas.bytes[at]
         or updater.distance_to(at) < rules.track_length(panel) - done * (_least - panel.window_cost)
@@ -173,7 +167,6 @@ pub fn catch_up(
   }
 
   proof wait_covers_a_lap(panel, _least, allowances.size)
-  prove every at in 0..panel.size() { updater.belief(at) == canvas.bytes[at] }
 }
 
 // An updater only says that it's settled if the display matches.
@@ -188,7 +181,6 @@ pub fn idle(edit updater: Updater, canvas: Canvas, allowance: Size) -> Size {
   claim result == 0
 
   spec job = updater.job(canvas, allowance)
-  prove every at in 0..canvas.bytes.size { not job.is_stale(at) }
   stream = updater.tick(canvas, allowance)
   proof if stream.size > 0 { unfold job.is_tight(patches(stream)[0]) }
   stream.size

@@ -103,13 +103,6 @@ pub spec fn Job.may_stop(self, stream: [u8], from: Int, to: Int) -> Bool {
 pub proof fn distance_is_within_a_lap(panel: Panel, from: Int, to: Int) {
   require 0 <= from < panel.size(), 0 <= to < panel.size()
   claim 0 <= track_distance(panel, from, to) < track_length(panel)
-
-  (low, high) = (min(from, to), max(from, to))
-  prove 0 <= low / panel.width <= high / panel.width < panel.rows
-  unfold on_track(panel, low)
-  unfold on_track(panel, high)
-  prove 0 <= on_track(panel, low) <= on_track(panel, high) - (high - low)
-  prove on_track(panel, high) < track_length(panel)
 }
 
 // Some other windows fit the display, and have every stale byte that the stream has.

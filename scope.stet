@@ -109,7 +109,6 @@ inline fn Canvas.paint_depths(
     column_is_in_order(line, first + k)
     prove depths.has_column(k, line, first + k)
       and (k == 0 or depths.has_column(k - 1, line, first + k - 1))
-    prove before[k] == line.depth_before(first + k)
   }
 
   @paint_spans(scope, first, top, end, ink, proof_only(count))
@@ -148,7 +147,6 @@ inline fn Canvas.paint_spans(
   (from_row, to_row) = scope.visible_rows(@panel)
   edit bytes = @bytes[..]
   for row in from_row..to_row {
-    invariant bytes.size == panel.size()
     invariant is_painted(
       panel,
       original,
@@ -165,9 +163,7 @@ inline fn Canvas.paint_spans(
       pixels[k] = bits_from[Int(from[k] % 16)] ^ bits_from[Int(to[k] % 16)]
     }
 
-    prove every k in 0..lanes { pixels[k] == span_bits(top[k], end[k], above) } by {
-      unfold span_bits(top[k], end[k], above)
-    }
+    prove every k in 0..lanes { pixels[k] == span_bits(top[k], end[k], above) }
 
     spec earlier = bytes
     paint_block(edit bytes, ((scope.y >> 3) + row) * width + scope.x + first, pixels, ink)
@@ -212,6 +208,7 @@ simd fn Canvas.short_shares(edit self, scope: Scope, samples: [i16], ink: Ink) {
     starts = stride.places(first)
     ends = stride.places(first + 1)
     for lane in 0..count by columns_at_once {
+      // The lanes before this one are final.
       invariant depths.has_columns(line, first, min(lane, count))
 
       at = min(stride.place(first + lane), samples.size - lanes)
@@ -222,18 +219,7 @@ simd fn Canvas.short_shares(edit self, scope: Scope, samples: [i16], ink: Ink) {
       proof samples_are_runs(line, at, own)
       find_runs(edit top, edit bottom, run, rest, proof_only(Runs { line, at, length: 1 }))
 
-      // Columns that lie past these samples get junk, which a later pass replaces.
-      spec earlier = depths
       for k in 0..lanes {
-        invariant every done in 0..lanes {
-          depths.lane(done)
-            == if lane <= done < k {
-              picked(own, top, bottom, starts[done], ends[done], at)
-            } else {
-              earlier.lane(done)
-            }
-        }
-
         head = Int((starts[k] -% u8.wrap(at)) % lanes)
         last = Int((ends[k] -% 1 -% u8.wrap(at)) % lanes)
         is_due = u8(k) >= u8(lane)
@@ -363,7 +349,6 @@ simd fn Canvas.interpolated(edit self, scope: Scope, samples: [i16], ink: Ink) {
 
     count = min(visible - first, lanes)
     for lane in 0..count by half {
-      invariant lane % half == 0
       invariant every k in 0..min(lane, count) { values[k] == line.between(first + k) }
 
       found = interpolate_half(source, u8(first + lane), step, parts, proof_only(line))
@@ -415,7 +400,6 @@ inline fn interpolate_half(
     values[k] = if after < before { before -% moved } else { before +% moved }
     prove if first + k < line.area.width { values[k] == line.between(first + k) } by {
       column_is_in_half(first, k, step, parts.value, samples.size, at, whole)
-      prove part == place - whole * parts.value
       prove before == samples[whole] and after == samples[whole + 1]
       distance_is_shared(before, after, part, parts, moved)
       value_is_between(line, first + k, whole, part, before, after)

@@ -31,7 +31,6 @@ pub inline fn Canvas.text(
   if not @has_room(x, y, text.size) { return @any_text(x, y, text, ink) }
 
   for at, byte in text.bytes {
-    invariant at <= codes.size and utf8_chars(text.bytes[at..]) == codes[at..]
     invariant is_drawn(
       old self,
       self,
@@ -97,8 +96,6 @@ inline fn Canvas.paint_word(edit self, x: Int, y: Length, glyph: u64, ink: Ink) 
     paint_five(edit @bytes[below..below + 5], (glyph & ~in_upper) >> (8 - shift), ink)
     proof lower_row_is_painted(@panel, before, @bytes, ink, x, y, columns_of(glyph))
   }
-
-  proof strip_is_glyph(@panel, old @bytes, @bytes, ink, x, y, columns_of(glyph), glyph)
 }
 
 // A whole word would overlap the next glyph's, which would then have to wait for it to be stored.
@@ -108,12 +105,7 @@ inline fn paint_five(edit bytes: [u8], pixels: u64, ink: Ink) {
     bytes[k] == inked_byte((old bytes)[k], byte_of(pixels, k), ink)
   }
 
-  prove every k in 0..4 { byte_of(bytes.load_le32(0), k) == bytes[k] }
-  prove byte_of(painted(bytes[4], pixels >> 32, ink), 0)
-    == inked_byte(bytes[4], byte_of(pixels, 4), ink)
-  spec word = painted(bytes.load_le32(0), pixels, ink)
   bytes.store_le32(0, u32.wrap(painted(bytes.load_le32(0), pixels, ink)))
-  prove every k in 0..4 { bytes[k] == byte_of(word, k) }
   bytes[4] = u8.wrap(painted(bytes[4], pixels >> 32, ink))
 }
 
@@ -159,7 +151,6 @@ inline fn Canvas.paint_glyph(edit self, x: Int, y: Coordinate, character: Char, 
   claim is_drawn(old self, self, ink, (at_x, at_y) => is_in_glyph(word, at_x - x, at_y - y))
 
   glyph = font.glyph(character)
-  prove glyph == columns_of(word) + [0] by { unfold glyph_for(Int(character)) }
   if 0 <= x <= @panel.width - font.advance {
     // The number of columns is a constant here, so the loops over them are unrolled.
     @paint_columns(x, y, glyph[..font.advance - 1], ink)

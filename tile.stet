@@ -73,7 +73,6 @@ inline fn Canvas.paint_tile(edit self, tile: Tile, column: u64, ink: Ink, sides:
     spec row = tile.area.y / 8 + done
 
     invariant at == row * width + tile.area.x
-    invariant is_rest(column_left, column, done) and is_rest(sides_left, sides, done)
     invariant is_drawn(
       old self,
       self,
@@ -81,7 +80,6 @@ inline fn Canvas.paint_tile(edit self, tile: Tile, column: u64, ink: Ink, sides:
       (x, y) => y < row * 8 and tile.has_pixel(column, sides, x, y),
     )
 
-    prove row * width <= (tile.area.y + tile.height - 1) / 8 * width
     spec before = @bytes
     pixels = ((column_left & 0xff) * across) | ((sides_left & 0xff) * at_sides)
     @bytes.store_le64(at, painted(@bytes.load_le64(at), pixels, ink))
@@ -98,8 +96,6 @@ inline fn Canvas.paint_tile(edit self, tile: Tile, column: u64, ink: Ink, sides:
 inline fn painted(word: u64, pixels: u64, ink: Ink) -> u64 {
   claim every k in 0..8 {
     byte_of(result, k) == inked_byte(byte_of(word, k), byte_of(pixels, k), ink)
-  } by {
-    unfold inked_byte(byte_of(word, k), byte_of(pixels, k), ink)
   }
 
   match ink {

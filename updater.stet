@@ -106,7 +106,6 @@ simd fn Updater.write_stream(edit self, canvas: Canvas, allowance: Size) -> Size
 
   wanted = canvas.bytes[..]
   if @unknown > 0 { @spoil_unknown(wanted) }
-  prove is_spoiled(old self, @sent, wanted)
   prove every at in 0..wanted.size { job.is_stale(at) == (wanted[at] != @sent[at]) }
   if not @changes.compare(wanted, @sent) {
     @cursor = 0
@@ -114,14 +113,7 @@ simd fn Updater.write_stream(edit self, canvas: Canvas, allowance: Size) -> Size
     return 0
   }
 
-  spec layout = @changes.grid()
-  prove shows_job(layout, job) by { unfold shows_job(layout, job) }
   written = write_windows(edit @stream, edit @changes, wanted, @cursor, allowance, proof_only(job))
-  proof if written.first_unsent is some(unsent) {
-    unfold stops_at(layout, job, @stream[..written.size], @cursor, unsent)
-  } else {
-    unfold sends_all(job, @stream[..written.size])
-  }
 
   spec spoiled = self
   @move_cursor(written.first_unsent, wanted)

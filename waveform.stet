@@ -76,7 +76,7 @@ inline fn Canvas.trace(
       position.next_between(samples, proof_only(line))
     }
 
-    prove every value: i16 { y_of(value, area) == line.y(value) } by { unfold line.y(value) }
+    prove every value: i16 { y_of(value, area) == line.y(value) }
     var top = y_of(stretch.high, area), bottom = y_of(stretch.low, area)
     if column > first {
       top = min(top, previous_y + 1)
@@ -148,7 +148,6 @@ inline fn interpolate(samples: [i16], position: Position) -> i16 {
   if position.part == 0 { return before }
 
   rise = Int(samples[position.whole + 1]) - Int(before)
-  proof part_is_smaller(rise, position.part, position.parts)
   i16(Int(before) + rise * position.part / position.parts)
 }
 
@@ -188,7 +187,6 @@ inline fn Position.advance(edit self) {
   claim @is_at(old @column + 1, old @count, old @parts)
   claim never panics
 
-  proof position_is_quotient(self)
   part = @part + @part_step
   carries = part >= @parts
   @whole += @whole_step + Int(carries)
@@ -204,8 +202,6 @@ inline fn Position.next_share(edit self, samples: [i16], line: ProofOnly<Line>) 
   claim never panics
 
   spec column = @column
-  proof share_is_inside(line, column)
-  proof position_is_start(line, self, column)
   start = @whole
   @advance()
   proof position_is_start(line, self, column + 1)
@@ -223,7 +219,7 @@ inline fn Position.next_between(edit self, samples: [i16], line: ProofOnly<Line>
 
   proof position_is_quotient(self)
   value = interpolate(samples, self)
-  prove value == line.between(@column) by { unfold line.between(@column) }
+  prove value == line.between(@column)
   @advance()
   Stretch { low: value, high: value, last: value }
 }

@@ -26,15 +26,7 @@ proof fn depths_are_exact(scope: Scope, samples: [i16]) {
   spec line = scope.line(samples)
   claim every value: i16 { scope.depth(value) == line.depth(value) } by {
     prove u16.wrap(value) ^ 0x7fff == 32767 - Int(value)
-    unfold line.y(value)
   }
-}
-
-proof fn higher_is_above(line: Line, low: i16, high: i16) {
-  claim if low <= high { line.y(high) <= line.y(low) } else { line.y(low) <= line.y(high) }
-
-  unfold line.y(low)
-  unfold line.y(high)
 }
 
 proof fn column_is_in_order(line: Line, column: Int) {
@@ -43,17 +35,6 @@ proof fn column_is_in_order(line: Line, column: Int) {
   spec top = line.y(line.high(column))
   spec bottom = line.y(line.low(column))
   claim top <= bottom and (column > 0 or top <= line.y(line.sample(0)) <= bottom)
-
-  unfold line.high(column)
-  unfold line.low(column)
-  if line.has_shares() {
-    share_is_inside(line, column)
-    prove column > 0 or line.start(column) == 0 by { unfold line.start(column) }
-    higher_is_above(line, line.low(column), line.sample(line.start(column)))
-    higher_is_above(line, line.sample(line.start(column)), line.high(column))
-  } else if column == 0 {
-    unfold line.between(0)
-  }
 }
 
 // The bits of a row's byte that are at the depths top..end.

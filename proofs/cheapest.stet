@@ -31,11 +31,7 @@ proof fn window_takes_its_share(panel: Panel, windows: [Patch], patch: Patch, en
     taken(panel, windows + [patch], end) == most
   }
 
-  if end > 0 {
-    window_takes_its_share(panel, windows, patch, end - 1)
-    prove takes_up(panel, windows + [patch], end - 1)
-      == (takes_up(panel, windows, end - 1) or from < end <= to)
-  }
+  if end > 0 { window_takes_its_share(panel, windows, patch, end - 1) }
 }
 
 proof fn windows_pay_for_track(panel: Panel, windows: [Patch]) {
@@ -49,24 +45,9 @@ proof fn windows_pay_for_track(panel: Panel, windows: [Patch]) {
   if windows.last() is some(last) {
     earlier = windows[..windows.size - 1]
     prove windows == earlier + [last]
-    prove 0 <= track_start(panel, last) and track_end(panel, last) <= track_length(panel)
     windows_pay_for_track(panel, earlier)
     window_takes_its_share(panel, earlier, last, track_length(panel))
-    unfold are_apart(panel, windows)
-    unfold are_apart(panel, earlier)
   }
-}
-
-proof fn more_is_taken(panel: Panel, windows: [Patch], others: [Patch], end: Int) {
-  require end >= 0,
-    every spot in 0..end {
-      if takes_up(panel, windows, spot) { takes_up(panel, others, spot) }
-    }
-
-  decreases end
-  claim taken(panel, windows, end) <= taken(panel, others, end)
-
-  if end > 0 { more_is_taken(panel, windows, others, end - 1) }
 }
 
 spec fn has_byte(panel: Panel, patch: Patch, at: Int) -> Bool {
@@ -81,15 +62,6 @@ proof fn some_window_delivers(panel: Panel, windows: [Patch], at: Int) {
   if windows.size > 0 { some_window_delivers(panel, windows[..windows.size - 1], at) }
 }
 
-proof fn byte_is_on_track(panel: Panel, patch: Patch, at: Int) {
-  require patch.fits(panel), has_byte(panel, patch, at)
-  claim on_track(panel, at) == track_start(panel, patch) + at - patch.start(panel)
-
-  prove at / panel.width == patch.row
-
-  unfold on_track(panel, at)
-}
-
 proof fn rival_takes_spot(job: Job, stream: [u8], others: [Patch], patch: Patch, spot: Int) {
   require job.is_rival(others, stream),
     patches(stream).has(patch),
@@ -102,16 +74,10 @@ proof fn rival_takes_spot(job: Job, stream: [u8], others: [Patch], patch: Patch,
   start = patch.start(panel)
   at = start + spot - track_start(panel, patch)
   (from, to) = (max(at - panel.window_cost, start), min(at + 1, start + patch.bytes.size))
-  prove job.has_stale(from, to) by { unfold job.is_tight(patch) }
   prove every stale in from..to {
     if job.is_stale(stale) { takes_up(panel, others, spot) }
   } by {
-    byte_is_on_track(panel, patch, stale)
     some_window_delivers(panel, patches(stream), stale)
-    some_window_delivers(panel, others, stale)
-    if others.first_where(other => has_byte(panel, other, stale)) is some(found) {
-      byte_is_on_track(panel, found, stale)
-    }
   }
 }
 
@@ -130,7 +96,6 @@ pub proof fn allowed_stream_is_cheapest(job: Job, stream: [u8], others: [Patch])
     }
   }
 
-  more_is_taken(panel, patches(stream), others, track_length(panel))
   windows_pay_for_track(panel, patches(stream))
   windows_pay_for_track(panel, others)
 }

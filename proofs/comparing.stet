@@ -31,14 +31,6 @@ spec fn is_pending(layout: Grid, index: Int, column: Int, row: Int) -> Bool {
 proof fn spare_word_is_marked(layout: Grid, index: Int, wanted: [u8], sent: [u8]) {
   require layout.fits_panel(), layout.is_tidy(), 0 <= index < layout.changed.size
   claim layout.is_shown(index * 64) or is_marked(layout, index, layout.changed[index], wanted, sent)
-
-  if not layout.is_shown(index * 64) {
-    prove every place in index * 64..index * 64 + 64 {
-      not layout.is_shown(place) and not layout.is_changed(place)
-    }
-
-    unfold is_marked(layout, index, layout.changed[index], wanted, sent)
-  }
 }
 
 proof fn short_word_is_marked(
@@ -55,20 +47,6 @@ proof fn short_word_is_marked(
   require has_differences(word, wanted, sent, row * layout.panel.width + column)
   require in_row == u64.max_value() >> max(column + 64 - layout.panel.width, 0)
   claim is_marked(layout, (layout.row_start(row) + column) / 64, word & in_row, wanted, sent)
-
-  start = layout.row_start(row) + column
-  prove every k in 0..64 {
-    has_bit(word & in_row, k) == (has_bit(word, k) and column + k < layout.panel.width)
-  }
-
-  prove every place in start..start + 64 {
-    has_bit(word & in_row, place - start) == layout.differs(place, wanted, sent)
-  } by {
-    prove layout.row(place) == row
-    prove layout.position(place) == row * layout.panel.width + column + (place - start)
-  }
-
-  unfold is_marked(layout, start / 64, word & in_row, wanted, sent)
 }
 
 proof fn all_words_are_marked(layout: Grid, words: [u64], wanted: [u8], sent: [u8]) {
@@ -76,10 +54,4 @@ proof fn all_words_are_marked(layout: Grid, words: [u64], wanted: [u8], sent: [u
 
   spec marked = Grid { ..layout, changed: words }
   claim marked.marks(wanted, sent) and marked.is_tidy()
-
-  prove every place in 0..marked.size() {
-    marked.is_changed(place) == marked.differs(place, wanted, sent)
-  } by {
-    unfold is_marked(layout, place / 64, words[place / 64], wanted, sent)
-  }
 }

@@ -7,15 +7,7 @@ proof fn estimate_is_close(dividend: Int, value: Int, reciprocal: Int, estimate:
   require estimate == dividend * reciprocal / 65536
   claim 0 <= estimate * value <= dividend < estimate * value + 2 * value
 
-  prove 65536 - value <= reciprocal * value < 65536
   prove dividend * (65536 - value) <= dividend * reciprocal * value <= dividend * 65536
-  prove estimate * 65536 * value <= dividend * reciprocal * value < (estimate + 1) * 65536 * value
-}
-
-proof fn share_is_split(amount: Int, part: Int, value: Int) {
-  require 0 <= amount, 0 <= part <= value <= 256, value > 0
-  claim amount * part / value == amount / value * part + amount % value * part / value
-  claim amount % value * part <= 0xffff and amount * part / value <= amount
 }
 
 proof fn rounding_moves_no_column(samples: Int, columns: Int, fixed_point: Int, column: Int) {
@@ -27,5 +19,4 @@ proof fn rounding_moves_no_column(samples: Int, columns: Int, fixed_point: Int, 
   excess = fixed_point * columns - samples * 65536
   prove 0 <= column * excess < 65536
   prove place * 65536 * columns <= column * fixed_point * columns < (place + 1) * 65536 * columns
-  prove place * 65536 <= column * fixed_point < (place + 1) * 65536
 }

@@ -55,28 +55,6 @@ proof fn firsts_are_found(word: u64, previous: u64, after: u64, left: u64, reach
 
   unfold is_spread(after, word, -reach, 0)
   unfold is_spread(left, previous, 64 - reach, 64)
-  prove every k in 0..64 {
-    has_bit(firsts, k) == (has_bit(word, k) and not has_bit(after, k) and not has_bit(left, k))
-  }
-
-  prove are_firsts(firsts, word, previous, reach) by {
-    unfold are_firsts(firsts, word, previous, reach)
-  }
-
-  if word != 0 {
-    lowest = word.trailing_zeros()
-    lowest_bit(word)
-    prove not has_bit(after, lowest) by { unfold has_any(word, lowest - reach, lowest) }
-    if word & left != 0 {
-      reached = (word & left).trailing_zeros()
-      prove lowest <= reached and has_bit(left, reached) by bits
-      unfold has_any(previous, reached + 64 - reach, reached + 64)
-      unfold has_any(previous, lowest + 64 - reach, lowest + 64)
-      prove has_bit(left, lowest)
-    } else {
-      prove not has_bit(left, lowest) by bits
-    }
-  }
 }
 
 proof fn lasts_are_found(word: u64, next: u64, before: u64, right: u64, reach: Int) {
@@ -85,7 +63,6 @@ proof fn lasts_are_found(word: u64, next: u64, before: u64, right: u64, reach: I
   spec lasts = word & ~(before | right | (0 -% right))
   claim are_lasts(lasts, word, next, reach)
 
-  unfold is_spread(before, word, 1, 1 + reach)
   prove every k in 0..64 {
     has_bit(lasts, k)
       == (has_bit(word, k) and not has_bit(before, k) and not has_any(next, 0, k + reach - 63))
@@ -95,10 +72,7 @@ proof fn lasts_are_found(word: u64, next: u64, before: u64, right: u64, reach: I
         and not has_bit(before, k)
         and next.trailing_zeros() >= k + reach - 63) by bits
     if next != 0 { lowest_bit(next) }
-    unfold has_any(next, 0, k + reach - 63)
   }
-
-  unfold are_lasts(lasts, word, next, reach)
 }
 
 spec fn Ends.are_right(self, own: Words, lane: Int, reach: Int, words_in_row: u64) -> Bool {
@@ -136,11 +110,6 @@ proof fn spreading_starts(rows: Rows, after: Words, before: Words, left: Words) 
   }
 
   claim rows.are_spread(after, before, left, 1)
-
-  prove every k in 0..lanes { rows.is_lane_spread(k, after[k], before[k], left[k], 1) } by {
-    shift_is_spread(rows.own[k], 1)
-    shift_is_spread(word_before(rows.own, k, rows.words_in_row), 64 - rows.reach)
-  }
 }
 
 proof fn spreading_goes_on(

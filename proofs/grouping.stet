@@ -28,13 +28,6 @@ proof fn bits_are_changes(layout: Grid, index: Int, row: Int, from: Int, to: Int
     == has_change(layout, row, start + max(from, 0), start + min(to, 64))
 
   unfold has_any(word, from, to)
-  prove every k in 0..64 {
-    has_bit(word, k) == (layout.is_changed(start + k) and layout.row(start + k) == row)
-  }
-
-  prove every place in start..start + 64 {
-    has_bit(word, place - start) == (layout.is_changed(place) and layout.row(place) == row)
-  }
 }
 
 proof fn change_is_reached(layout: Grid, place: Int, reach: Int) {
@@ -44,9 +37,6 @@ proof fn change_is_reached(layout: Grid, place: Int, reach: Int) {
   claim layout.is_joined(place + 1, reach)
     == has_change(layout, layout.row(place), place + 1, place + 1 + reach)
 
-  prove layout.ahead(place) == 0 by { unfold layout.ahead(place) }
-
-  grid.next_place_joins(layout, place, reach)
   if layout.is_joined(place, reach) { grid.joined_place_is_bridged(layout, place, reach) }
   if layout.is_joined(place + 1, reach) { grid.joined_place_is_bridged(layout, place + 1, reach) }
   prove every other in place - reach..place {
@@ -82,8 +72,6 @@ proof fn word_has_ends(layout: Grid, index: Int, firsts: u64, lasts: u64, reach:
     has_bit(firsts, place - start) == layout.is_first(place, reach)
   } by {
     k = place - start
-    unfold are_firsts(firsts, word, word_in_row(layout, index - 1, row), reach)
-    prove layout.row(place) == row and has_bit(word, k) == layout.is_changed(place)
     if layout.is_changed(place) { change_is_reached(layout, place, reach) }
     bits_are_changes(layout, index, row, k - reach, k)
     bits_are_changes(layout, index - 1, row, k + 64 - reach, k + 64)
@@ -93,14 +81,10 @@ proof fn word_has_ends(layout: Grid, index: Int, firsts: u64, lasts: u64, reach:
     has_bit(lasts, place - start) == layout.is_last(place, reach)
   } by {
     k = place - start
-    unfold are_lasts(lasts, word, word_in_row(layout, index + 1, row), reach)
-    prove layout.row(place) == row and has_bit(word, k) == layout.is_changed(place)
     if layout.is_changed(place) { change_is_reached(layout, place, reach) }
     bits_are_changes(layout, index, row, k + 1, k + 1 + reach)
     bits_are_changes(layout, index + 1, row, 0, k + reach - 63)
   }
-
-  unfold are_ends(layout, index, firsts, lasts, reach)
 }
 
 // A bit for each of a word's first places that's joined to the one before it.
@@ -151,7 +135,6 @@ proof fn subtracting_fills(word: u64, joined: u64, firsts: u64, lasts: u64) {
   same_bits(lasts <<% 1, (word <<% 1) & ~joined)
   same_bits(joined & (~word <<% 1), (joined & ~word) <<% 1)
   borrows_run_through_groups(word, joined)
-  unfold filled_in(firsts, lasts, word)
 }
 
 proof fn word_has_cost(layout: Grid, index: Int, firsts: u64, lasts: u64, reach: Int) {
@@ -184,17 +167,11 @@ proof fn word_has_cost(layout: Grid, index: Int, firsts: u64, lasts: u64, reach:
 
   prove if layout.is_joined(start, reach) { word != 0 } by {
     grid.joined_place_is_bridged(layout, start, reach)
-    prove has_bit(word, layout.ahead(start))
   }
 
   subtracting_fills(word, joined, firsts, lasts)
-  prove every k in 0..64 {
-    has_bit(covered, k) == (has_bit(word, k) or has_bit(joined, k))
-  }
 
   bits_have_cost(layout, start, 64, firsts, covered, reach)
-  all_ones_are_counted(firsts)
-  all_ones_are_counted(covered)
 }
 
 proof fn bits_have_cost(
@@ -219,7 +196,6 @@ proof fn bits_have_cost(
 
   if count > 0 {
     bits_have_cost(layout, start, count - 1, firsts, covered, reach)
-    unfold layout.cost_before(start + count, reach)
   }
 }
 
@@ -275,9 +251,7 @@ proof fn lane_has_ends(layout: Grid, at: Int, rows: Rows, ends: Ends, k: Int) {
     cases layout.row_shift, k
   }
 
-  prove word_after(rows.own, k, rows.words_in_row) == word_in_row(layout, index + 1, row) by {
-    cases layout.row_shift, k
-  }
+  prove word_after(rows.own, k, rows.words_in_row) == word_in_row(layout, index + 1, row)
 
   word_has_ends(layout, index, ends.firsts[k], ends.lasts[k], rows.reach)
 }
@@ -297,10 +271,8 @@ proof fn lane_is_tallied(layout: Grid, at: Int, rows: Rows, ends: Ends, k: Int, 
   lane_has_ends(layout, at, rows, ends, k)
   word_has_cost(layout, index, ends.firsts[k], ends.lasts[k], rows.reach)
   unfold is_tally(layout, tally, index, rows.reach)
-  prove tally >> 32 <= 1 << 16 and u32.wrap(tally) <= 1 << 16
   prove sum >> 32 == (tally >> 32) + ends.firsts[k].count_ones()
   prove u32.wrap(sum) == u32.wrap(tally) + ends.covered[k].count_ones()
-  unfold is_tally(layout, sum, index + 1, rows.reach)
 }
 
 // A tally with the first lanes added to it.
@@ -336,11 +308,4 @@ proof fn words_have_ends(layout: Grid, firsts: [u64], lasts: [u64], reach: Int) 
   }
 
   claim layout.has_firsts(firsts, reach) and layout.has_lasts(lasts, reach)
-
-  prove every place in 0..layout.size() {
-    has_place(firsts, place) == layout.is_first(place, reach)
-      and has_place(lasts, place) == layout.is_last(place, reach)
-  } by {
-    unfold are_ends(layout, place / 64, firsts[place / 64], lasts[place / 64], reach)
-  }
 }

@@ -11,11 +11,7 @@ pub proof fn behind_is_nearest(grid: Grid, place: Int) {
   claim every passed in max(nearest + 1, row_start)..place { not grid.is_changed(passed) }
   claim grid.behind(place) >= far or nearest >= row_start and grid.is_changed(nearest)
 
-  unfold grid.behind(place)
-  if grid.column(place) > 0 {
-    prove grid.column(place - 1) == grid.column(place) - 1
-    behind_is_nearest(grid, place - 1)
-  }
+  if grid.column(place) > 0 { behind_is_nearest(grid, place - 1) }
 }
 
 pub proof fn ahead_is_nearest(grid: Grid, place: Int) {
@@ -27,11 +23,7 @@ pub proof fn ahead_is_nearest(grid: Grid, place: Int) {
   claim every passed in place..min(nearest, row_end) { not grid.is_changed(passed) }
   claim grid.ahead(place) >= far or nearest < row_end and grid.is_changed(nearest)
 
-  unfold grid.ahead(place)
-  if place < grid.size() and grid.column(place + 1) > 0 {
-    prove grid.column(place + 1) == grid.column(place) + 1
-    ahead_is_nearest(grid, place + 1)
-  }
+  if place < grid.size() and grid.column(place + 1) > 0 { ahead_is_nearest(grid, place + 1) }
 }
 
 // A group only starts or ends at a change, and never runs into the next row.
@@ -40,12 +32,6 @@ pub proof fn next_place_joins(grid: Grid, place: Int, reach: Int) {
   claim grid.is_changed(place) or grid.is_joined(place + 1, reach) == grid.is_joined(place, reach)
   claim if grid.is_joined(place, reach) { grid.column(place) > 0 }
   claim if grid.is_joined(place + 1, reach) { grid.row(place + 1) == grid.row(place) }
-
-  unfold grid.is_joined(place, reach)
-  unfold grid.is_joined(place + 1, reach)
-  unfold grid.behind(place)
-  unfold grid.behind(place + 1)
-  unfold grid.ahead(place)
 }
 
 // A place in a group is between two changes that are close enough.
@@ -58,7 +44,6 @@ pub proof fn joined_place_is_bridged(grid: Grid, place: Int, reach: Int) {
   claim grid.row(before) == grid.row(place) and grid.row(after) == grid.row(place)
   claim every passed in before + 1..after { not grid.is_changed(passed) }
 
-  unfold grid.is_joined(place, reach)
   behind_is_nearest(grid, place)
   ahead_is_nearest(grid, place)
 }
@@ -70,9 +55,6 @@ pub proof fn close_changes_are_joined(grid: Grid, before: Int, after: Int, reach
     prove grid.row(place) == grid.row(before)
     behind_is_nearest(grid, place)
     ahead_is_nearest(grid, place)
-    prove grid.behind(place) <= place - before
-    prove grid.ahead(place) <= after - place
-    unfold grid.is_joined(place, reach)
   }
 }
 
@@ -85,12 +67,7 @@ pub proof fn between_groups(grid: Grid, from: Int, to: Int, reach: Int) {
   claim not grid.is_joined(to, reach)
   claim grid.cost_before(to, reach) == grid.cost_before(from, reach)
 
-  if from < to {
-    between_groups(grid, from, to - 1, reach)
-    prove not grid.is_first(to - 1, reach)
-    next_place_joins(grid, to - 1, reach)
-    unfold grid.cost_before(to, reach)
-  }
+  if from < to { between_groups(grid, from, to - 1, reach) }
 }
 
 // A group runs on in its row until its last change, and each of those places costs a byte.
@@ -104,10 +81,7 @@ pub proof fn within_group(grid: Grid, first: Int, last: Int, reach: Int) {
 
   if first < last {
     within_group(grid, first, last - 1, reach)
-    prove not grid.is_last(last - 1, reach)
     next_place_joins(grid, last - 1, reach)
-    prove grid.is_joined(last, reach)
-    unfold grid.cost_before(last + 1, reach)
   }
 }
 
@@ -116,8 +90,5 @@ pub proof fn cost_grows(grid: Grid, from: Int, to: Int, reach: Int) {
   decreases to - from
   claim grid.cost_before(from, reach) <= grid.cost_before(to, reach)
 
-  if from < to {
-    cost_grows(grid, from, to - 1, reach)
-    unfold grid.cost_before(to, reach)
-  }
+  if from < to { cost_grows(grid, from, to - 1, reach) }
 }

@@ -65,7 +65,6 @@ proof fn gap_has_cost(layout: Grid, previous: Int, next: Int, reach: Int) {
     }
 
     grid.between_groups(layout, previous + 1, next, reach)
-    unfold layout.cost_before(next + 1, reach)
   }
 }
 
@@ -102,17 +101,6 @@ proof fn joining_goes_on(
   grid.close_changes_are_joined(layout, first, last, short_reach)
   grid.within_group(layout, first, last, reach)
   grid.within_group(layout, first, last, short_reach)
-  unfold is_joined_to(layout, previous, was.0, was.1, was.2)
-  prove every place in 0..layout.size() {
-    has_place(now.0, place)
-      == layout.is_first(place, if place <= last { reach } else { short_reach })
-  }
-
-  prove every place in 0..layout.size() {
-    has_place(now.1, place) == layout.is_last(place, if place < last { reach } else { short_reach })
-  }
-
-  unfold is_joined_to(layout, last, now.0, now.1, now.2)
 }
 
 proof fn joining_ends(layout: Grid, previous: Int, firsts: [u64], lasts: [u64], saved: Int) {
@@ -134,5 +122,4 @@ proof fn joining_ends(layout: Grid, previous: Int, firsts: [u64], lasts: [u64], 
 
   grid.between_groups(layout, previous + 1, layout.size(), reach)
   grid.between_groups(layout, previous + 1, layout.size(), short_reach)
-  unfold is_joined_to(layout, previous, firsts, lasts, saved)
 }

@@ -2,20 +2,6 @@
 
 part of canvas
 
-proof fn byte_is_split(byte: u8, shift: Int) {
-  require 0 <= shift < 8
-  claim every k in 0..8 {
-    has_bit(upper_part(byte, shift), k) == has_bit(byte, k - shift)
-  }
-
-  claim every k in 0..8 {
-    has_bit(lower_part(byte, shift), k) == (k < shift and has_bit(byte, k + 8 - shift))
-  }
-
-  unfold upper_part(byte, shift)
-  unfold lower_part(byte, shift)
-}
-
 // What a column leaves in the row of its top pixel, and in the row below.
 spec fn upper_part(column: u8, shift: Int) -> u8 {
   opaque
@@ -58,24 +44,6 @@ proof fn upper_row_is_painted(
     ink,
     (x, y) => y < row * 8 + 8 and is_in_strip(columns, x - left, y - top),
   )
-
-  run_has_pixels(
-    panel,
-    before,
-    after,
-    ink,
-    row,
-    left,
-    columns.size,
-    k => upper_part(columns.get(k) else 0, shift),
-  )
-  prove every column in columns {
-    every k in 0..8 {
-      has_bit(upper_part(column, shift), k) == has_bit(column, k - shift)
-    }
-  } by {
-    byte_is_split(column, shift)
-  }
 }
 
 proof fn lower_row_is_painted(
@@ -107,24 +75,6 @@ proof fn lower_row_is_painted(
     ink,
     (x, y) => y >= row * 8 and is_in_strip(columns, x - left, y - top),
   )
-
-  run_has_pixels(
-    panel,
-    before,
-    after,
-    ink,
-    row,
-    left,
-    columns.size,
-    k => lower_part(columns.get(k) else 0, shift),
-  )
-  prove every column in columns {
-    every k in 0..8 {
-      has_bit(lower_part(column, shift), k) == (k < shift and has_bit(column, k + 8 - shift))
-    }
-  } by {
-    byte_is_split(column, shift)
-  }
 }
 
 spec fn columns_of(glyph: u64) -> [u8] {
@@ -149,14 +99,6 @@ proof fn strip_is_glyph(
   require columns == columns_of(glyph) or columns == columns_of(glyph) + [0]
   require is_painted(panel, before, after, ink, (x, y) => is_in_strip(columns, x - left, y - top))
   claim is_painted(panel, before, after, ink, (x, y) => is_in_glyph(glyph, x - left, y - top))
-
-  prove every x in 0..panel.width {
-    every y in 0..panel.rows * 8 {
-      is_in_strip(columns, x - left, y - top) == is_in_glyph(glyph, x - left, y - top)
-    }
-  } by {
-    unfold is_in_glyph(glyph, x - left, y - top)
-  }
 }
 
 // Masking a word first keeps each of its bytes from being shifted into the next.
@@ -166,17 +108,11 @@ proof fn word_is_split(glyph: u64, shift: Int) {
   spec in_upper = u64(u8(0xff) >> shift) *% each_byte
   claim every k in 0..5 {
     byte_of((glyph & in_upper) <<% shift, k) == upper_part(byte_of(glyph, k), shift)
-  } by {
-    unfold upper_part(byte_of(glyph, k), shift)
-    cases shift
   }
 
   claim every k in 0..5 {
     shift == 0
       or byte_of((glyph & ~in_upper) >> (8 - shift), k) == lower_part(byte_of(glyph, k), shift)
-  } by {
-    unfold lower_part(byte_of(glyph, k), shift)
-    cases shift
   }
 }
 
@@ -187,6 +123,4 @@ proof fn ascii_is_next(text: [u8], codes: [Int], at: Int) {
     text[at] < 128,
     utf8_chars(text[at..]) == codes[at..]
   claim at < codes.size and codes[at] == text[at] and utf8_chars(text[at + 1..]) == codes[at + 1..]
-
-  unfold utf8_chars(text[at..])
 }

@@ -22,13 +22,6 @@ proof fn samples_are_runs(line: Line, at: Int, own: Block) {
 
   spec runs = Runs { line, at, length: 1 }
   claim runs.are_in(own, own)
-
-  prove every k in 0..lanes { runs.is_in(k, own[k], own[k]) } by {
-    unfold line.highest(at + k, at + k + 1)
-    unfold line.lowest(at + k, at + k + 1)
-  }
-
-  unfold runs.are_in(own, own)
 }
 
 proof fn depths_join(line: Line, from: Int, end: Int, later: Int, to: Int) {
@@ -39,8 +32,6 @@ proof fn depths_join(line: Line, from: Int, end: Int, later: Int, to: Int) {
     == max(line.y(line.lowest(from, end)), line.y(line.lowest(later, to)))
 
   runs_join(line, from, end, later, to)
-  higher_is_above(line, line.highest(from, end), line.highest(later, to))
-  higher_is_above(line, line.lowest(from, end), line.lowest(later, to))
 }
 
 proof fn runs_get_longer(
@@ -58,20 +49,10 @@ proof fn runs_get_longer(
   spec longer = Runs { ..runs, length: runs.length + n }
   claim longer.are_in(new_top, new_bottom)
 
-  unfold runs.are_in(top, bottom)
   prove every k in 0..lanes + 1 - longer.length { longer.is_in(k, new_top[k], new_bottom[k]) } by {
     from = runs.at + k
-    prove runs.is_in(k, top[k], bottom[k]) and runs.is_in(k + n, top[k + n], bottom[k + n])
     depths_join(runs.line, from, from + runs.length, from + n, from + longer.length)
   }
-
-  unfold longer.are_in(new_top, new_bottom)
-}
-
-spec fn Depths.lane(self, k: Int) -> (u8, u8, u8) {
-  require 0 <= k < lanes
-
-  (@top[k], @bottom[k], @last[k])
 }
 
 // The depths that a column takes from a block, given the low bytes of where its share starts and
@@ -107,12 +88,7 @@ proof fn share_is_in_block(line: Line, stride: Stride, first: Int, column: Int) 
   claim line.start(column + 1) <= min(line.start(first) + lanes, line.samples.size)
   claim run <= line.start(column + 1) - line.start(column) <= run + 1
 
-  share_is_inside(line, column)
-  prove every other in 0..257 { line.start(other) == other * stride.fixed_point / 65536 } by {
-    unfold line.start(other)
-  }
-
-  prove (column + 1 - first) * stride.fixed_point <= lanes << 16
+  prove every other in 0..257 { line.start(other) == other * stride.fixed_point / 65536 }
 }
 
 proof fn column_is_picked(
@@ -142,14 +118,7 @@ proof fn column_is_picked(
   (head, last) = (from - runs.at, to - 1 - runs.at)
   prove (start -% u8.wrap(runs.at)) % lanes == head
   prove (end -% 1 -% u8.wrap(runs.at)) % lanes == last
-  prove runs.is_in(head, top[head], bottom[head])
   depths_join(line, from, from + runs.length, to - 1, to)
-  unfold line.highest(to - 1, to)
-  unfold line.lowest(to - 1, to)
-  unfold line.high(column)
-  unfold line.low(column)
-  unfold line.last(column)
-  unfold picked(own, top, bottom, start, end, runs.at)
 }
 
 // The two samples on either side of a column are among the 33 that were loaded.
@@ -169,9 +138,6 @@ proof fn column_is_in_half(
     whole == min(place / parts, at + half - 1)
 
   claim at <= whole < at + half and 0 <= place - whole * parts <= parts
-
-  prove k * step <= (half - 1) * parts and place <= step * parts
-  prove first * step / parts <= place / parts <= first * step / parts + half - 1
 }
 
 // Moving by a share of the distance, up or down, rounds as signed division does.
@@ -185,10 +151,7 @@ proof fn distance_is_shared(before: i16, after: i16, part: u16, parts: Divisor, 
   rise = Int(after) - Int(before)
   distance = max(rise, -rise)
   share = distance * part / parts.value
-  prove u16.wrap(max(before, after) -% min(before, after)) == distance
-  prove moved == i16.wrap(share)
   prove rise * part / parts.value == if rise < 0 { -share } else { share }
-  part_is_smaller(distance, part, parts.value)
 }
 
 proof fn value_is_between(line: Line, column: Int, whole: Int, part: Int, before: i16, after: i16) {
@@ -203,11 +166,4 @@ proof fn value_is_between(line: Line, column: Int, whole: Int, part: Int, before
     whole >= step or after == line.sample(whole + 1)
 
   claim part_way(before, after, part, parts) == line.between(column)
-
-  prove column * step <= parts * step
-  prove whole + Int(part > 0) <= step
-  prove column * step / parts == whole + Int(part == parts)
-    and column * step % parts == if part == parts { 0 } else { part }
-  prove part < parts or part_way(before, after, part, parts) == after
-  unfold line.between(column)
 }

@@ -39,8 +39,6 @@ proof fn mask_keeps_the_rest(firsts: [u64], index: Int, rest: u64, from: Int) {
   require if rest == 0 { index * 64 >= from } else { rest == remaining(firsts, index, from) }
   claim 0 <= index < firsts.size
     and firsts[index] & (rest -% u64(rest == 0)) == remaining(firsts, index, from)
-
-  unfold remaining(firsts, index, from)
 }
 
 proof fn page_starts(firsts: [u64], occupied: u64, rest: u64, from: Int) {
@@ -55,24 +53,14 @@ proof fn page_starts(firsts: [u64], occupied: u64, rest: u64, from: Int) {
   spec words_left = occupied & (~is_spent <<% (from / 64 % page_words))
   claim is_page_at(firsts, first_word, words_left, rest -% is_spent, from)
 
-  skipped = from / 64 % page_words
-  prove first_word + skipped == from / 64
   prove every k in 0..64 {
     has_bit(words_left, k) == (remaining(firsts, first_word + k, from) != 0)
-  } by {
-    prove has_bit(words_left, k)
-      == (has_bit(occupied, k) and (k > skipped or k == skipped and rest != 0))
-    unfold remaining(firsts, first_word + k, from)
   }
 
   if words_left != 0 {
-    lowest_bit(words_left)
     index = first_word + words_left.trailing_zeros()
-    prove if rest == 0 { index > from / 64 } else { index == from / 64 }
     mask_keeps_the_rest(firsts, index, rest, from)
   }
-
-  unfold is_page_at(firsts, first_word, words_left, rest -% is_spent, from)
 }
 
 // No group starts before the first of the words that are left.
@@ -86,11 +74,6 @@ proof fn spent_words_are_empty(
   require is_page_at(firsts, first_word, words_left, bits_left, from)
   claim every place in from..(first_word + words_left.trailing_zeros()) * 64 {
     not has_place(firsts, place)
-  } by {
-    unfold is_page_at(firsts, first_word, words_left, bits_left, from)
-    prove not has_bit(words_left, place / 64 - first_word)
-    prove remaining(firsts, place / 64, from) == 0
-    prove not has_bit(remaining(firsts, place / 64, from), place % 64)
   }
 }
 
@@ -110,15 +93,11 @@ proof fn page_goes_on(firsts: [u64], first_word: Int, words_left: u64, bits_left
   claim every place in from..first { not has_place(firsts, place) }
   claim is_page_at(firsts, first_word, words_after, rest -% is_spent, first + 1)
 
-  unfold is_page_at(firsts, first_word, words_left, bits_left, from)
   spent_words_are_empty(firsts, first_word, words_left, bits_left, from)
   lowest_bit(words_left)
   prove word == remaining(firsts, index, from) and word != 0
-  lowest_bit(word)
   prove from <= first and has_place(firsts, first)
-  prove every place in max(from, index * 64)..first { not has_place(firsts, place) } by {
-    prove not has_bit(word, place - index * 64)
-  }
+  prove every place in max(from, index * 64)..first { not has_place(firsts, place) }
 
   prove every k in 0..64 {
     has_bit(rest, k) == (has_bit(word, k) and k > word.trailing_zeros())
@@ -138,11 +117,8 @@ proof fn page_goes_on(firsts: [u64], first_word: Int, words_left: u64, bits_left
   if words_after != 0 {
     lowest_bit(words_after)
     next = first_word + words_after.trailing_zeros()
-    prove if rest == 0 { next > index } else { next == index }
     mask_keeps_the_rest(firsts, next, rest, first + 1)
   }
-
-  unfold is_page_at(firsts, first_word, words_after, rest -% is_spent, first + 1)
 }
 
 proof fn lowest_bit_goes(word: u64, is_spent: u64, k: Int) {
@@ -159,9 +135,5 @@ proof fn places_are_read(words: [u64], index: Int, shift: Int, ahead: u64) {
   spec first = index * 64 + shift
   claim every place in first..first + 64 {
     has_place(words, place) == has_bit(ahead, place - first)
-  } by {
-    k = place - first
-    prove has_bit(ahead, k)
-      == (has_bit(words[index], k + shift) or has_bit(words[index + 1], k + shift - 64))
   }
 }

@@ -54,25 +54,6 @@ proof fn run_has_pixels(
       and row * 8 <= y < row * 8 + 8
       and has_bit(pixels(x - left), y - row * 8)
   })
-
-  start = row * panel.width + left
-  prove every x in 0..panel.width {
-    every y in 0..panel.rows * 8 {
-      is_in_run = left <= x < left + count and row * 8 <= y < row * 8 + 8
-      has_pixel(panel, after, x, y) == inked(
-        has_pixel(panel, before, x, y),
-        is_in_run and has_bit(pixels(x - left), y - row * 8),
-        ink,
-      )
-    }
-  } by {
-    at = y / 8 * panel.width + x
-    prove 0 <= at < before.size
-    prove (start <= at < start + count) == (y / 8 == row and left <= x < left + count)
-    prove y / 8 != row or at - start == x - left
-    unfold has_pixel(panel, after, x, y)
-    unfold has_pixel(panel, before, x, y)
-  }
 }
 
 // `rest` is what's left of a word once its first bytes are shifted out.
@@ -83,8 +64,6 @@ spec fn is_rest(rest: u64, word: u64, taken: Int) -> Bool {
 proof fn byte_is_taken(rest: u64, word: u64, taken: Int) {
   require taken >= 0, is_rest(rest, word, taken)
   claim is_rest(rest >> 8, word, taken + 1)
-
-  prove every k in 0..64 { has_bit(rest >> 8, k) == has_bit(rest, k + 8) }
 }
 
 // A byte of a tile's row.
@@ -107,9 +86,7 @@ spec fn tile_word(width: Int, column: u64, sides: u64) -> u64 {
 proof fn tile_word_has_bytes(width: Int, column: u64, sides: u64, k: Int) {
   require 1 <= width <= tile_width, 0 <= k < 8
   claim byte_of(tile_word(width, column, sides), k)
-      == if k < width { tile_byte(width, column, sides, k) } else { 0 } by {
-    cases width
-  }
+    == if k < width { tile_byte(width, column, sides, k) } else { 0 }
 }
 
 // The word may run past the end of its row, but it has no pixels there.
@@ -154,7 +131,6 @@ proof fn tile_row_is_painted(
       }
   } by {
     tile_word_has_bytes(tile.width, column, sides, at - start)
-    prove after[at] == inked_byte(before[at], byte_of(pixels, at - start), ink)
   }
 
   run_has_pixels(
@@ -167,8 +143,4 @@ proof fn tile_row_is_painted(
     tile.width,
     k => tile_byte(tile.width, column, sides, k),
   )
-}
-
-proof fn bits_join(a: u64, b: u64) {
-  claim every k in 0..64 { has_bit(a | b, k) == (has_bit(a, k) or has_bit(b, k)) }
 }

@@ -151,9 +151,6 @@ proof fn change_is_shown(round: Round, place: Int) {
   require round.is_sound(), round.layout.is_changed(place)
   claim round.layout.is_shown(place) and round.job.is_stale(round.layout.position(place))
   claim 0 <= round.layout.position(place) < round.job.wanted.size
-
-  unfold shows_job(round.layout, round.job)
-  grid.position_is_inside(round.layout, place)
 }
 
 proof fn window_is_in_group(round: Round, first: Int, last: Int) {
@@ -162,7 +159,6 @@ proof fn window_is_in_group(round: Round, first: Int, last: Int) {
   claim round.layout.row(last) == round.layout.row(first)
   claim round.cost_before(last + 1) == round.cost_before(first + 1) + last - first
 
-  unfold round.has_ends()
   grid.within_group(round.layout, first, last, round.layout.reach())
 }
 
@@ -180,10 +176,7 @@ proof fn window_has_patch(round: Round, first: Int, last: Int) {
     and round.layout.position(last) == start + last - first
 
   window_is_in_group(round, first, last)
-  change_is_shown(round, first)
   change_is_shown(round, last)
-  prove round.layout.position(last) == start + last - first
-  unfold round.patch(first, last)
 }
 
 proof fn window_is_tight(round: Round, first: Int, last: Int) {
@@ -193,21 +186,12 @@ proof fn window_is_tight(round: Round, first: Int, last: Int) {
   layout = round.layout
   start = layout.position(first)
   window_is_in_group(round, first, last)
-  window_has_patch(round, first, last)
   change_is_shown(round, first)
   change_is_shown(round, last)
   prove every at in start..start + last + 1 - first {
     round.job.has_stale(max(at - layout.panel.window_cost, start), at + 1)
   } by {
     next = first + at - start + 1
-    if next <= last {
-      grid.joined_place_is_bridged(layout, next, layout.reach())
-      nearest = next - layout.behind(next)
-      prove first <= nearest and layout.row(nearest) == layout.row(first)
-      change_is_shown(round, nearest)
-      prove layout.position(nearest) == start + nearest - first
-    }
+    if next <= last { grid.joined_place_is_bridged(layout, next, layout.reach()) }
   }
-
-  unfold round.job.is_tight(round.patch(first, last))
 }

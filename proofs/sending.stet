@@ -21,10 +21,6 @@ proof fn gap_is_empty(round: Round, now: Progress, to: Int) {
   claim if round.is_joined(now.here) { to == now.here }
   claim if now.has_wrapped { to < round.start }
 
-  unfold round.has_reached(now)
-  unfold round.has_ends()
-  grid.next_place_joins(round.layout, 0, round.layout.reach())
-  prove round.start == 0 or has_place(round.firsts, round.start)
   if not round.is_joined(now.here) {
     grid.between_groups(round.layout, now.here, to, round.layout.reach())
   }
@@ -37,14 +33,10 @@ proof fn next_change_is_beyond(round: Round, now: Progress, next: Int, toll: Int
   claim round.frontier(now, toll) <= round.layout.on_track(next, toll)
 
   layout = round.layout
-  unfold round.has_reached(now)
-  change_is_shown(round, next)
   if round.is_fresh(now) {
-    if now.here > 0 { change_is_shown(round, now.here) }
     grid.track_is_in_order(layout, now.here, next, toll)
   } else {
     change_is_shown(round, now.here - 1)
-    grid.track_is_in_order(layout, now.here - 1, next, toll)
     if layout.row(now.here - 1) == layout.row(next) and next - now.here < layout.reach() {
       grid.close_changes_are_joined(layout, now.here - 1, next, layout.reach())
     }
@@ -60,8 +52,6 @@ proof fn window_is_added(round: Round, now: Progress, first: Int, last: Int) {
   claim round.spent(next) == round.spent(now) + round.job.panel.window_cost + last + 1 - first
   claim next.stream.size == now.stream.size + header_size + last + 1 - first
 
-  unfold round.has_reached(now)
-  unfold round.has_good_windows(now)
   window_has_patch(round, first, last)
   meaning.patch_is_appended(now.stream, round.patch(first, last))
 }
@@ -90,11 +80,7 @@ proof fn round_falls_short(round: Round, now: Progress) {
   claim round.layout.row(last) < round.layout.row(round.start) or round.start - last > toll + 1
 
   layout = round.layout
-  if round.start <= now.here {
-    grid.cost_grows(layout, round.start, now.here, layout.reach())
-  }
 
-  prove now.here < round.start
   if layout.row(last) == layout.row(round.start) and round.start - last <= layout.reach() {
     grid.close_changes_are_joined(layout, last, round.start, layout.reach())
     grid.within_group(layout, last, round.start - 1, layout.reach())
@@ -110,8 +96,6 @@ proof fn window_is_on_track(round: Round, now: Progress, first: Int, last: Int) 
   unfold round.has_reached(now)
   window_is_in_group(round, first, last)
   window_is_added(round, now, first, last)
-  change_is_shown(round, first)
-  change_is_shown(round, last)
   next_change_is_beyond(round, now, first, toll)
   next_change_is_beyond(round, now, first, header_size)
   grid.track_is_in_order(layout, first, last, toll)
@@ -119,7 +103,6 @@ proof fn window_is_on_track(round: Round, now: Progress, first: Int, last: Int) 
   if now.has_wrapped {
     window_is_paid(round, now, first, last)
     round_falls_short(round, round.after(now, first, last))
-    change_is_shown(round, round.start)
     grid.track_is_in_order(layout, last, round.start, toll)
   }
 }
@@ -131,36 +114,20 @@ proof fn window_is_served(round: Round, now: Progress, first: Int, last: Int) {
   claim round.has_served(next)
 
   layout = round.layout
-  patch = round.patch(first, last)
   unfold round.has_reached(now)
   gap_is_empty(round, now, first)
   window_has_patch(round, first, last)
   window_is_added(round, now, first, last)
-  change_is_shown(round, first)
   change_is_shown(round, last)
   prove every at in 0..round.job.wanted.size {
     round.job.is_served(next.stream, at, round.has_passed(next, layout.place(at)))
   } by {
     place = layout.place(at)
     grid.positions_are_in_order(layout, place, first)
-    grid.positions_are_in_order(layout, last, place)
-    prove layout.is_changed(place) == round.job.is_stale(at) by {
-      unfold shows_job(layout, round.job)
-    }
+    prove layout.is_changed(place) == round.job.is_stale(at)
 
-    prove round.job.is_served(now.stream, at, round.has_passed(now, place)) by {
-      unfold round.has_served(now)
-    }
-
-    prove delivered(layout.panel, patches(now.stream) + [patch], at)
-      == if first <= place <= last {
-        round.job.wanted.get(at)
-      } else {
-        delivered(layout.panel, patches(now.stream), at)
-      }
+    prove round.job.is_served(now.stream, at, round.has_passed(now, place))
   }
-
-  unfold round.has_served(next)
 }
 
 proof fn window_is_good(round: Round, now: Progress, first: Int, last: Int) {
@@ -172,20 +139,14 @@ proof fn window_is_good(round: Round, now: Progress, first: Int, last: Int) {
   layout = round.layout
   toll = layout.panel.window_cost
   patch = round.patch(first, last)
-  unfold round.has_reached(now)
   window_is_in_group(round, first, last)
   window_has_patch(round, first, last)
   window_is_added(round, now, first, last)
   window_is_tight(round, first, last)
   window_is_on_track(round, now, first, last)
   next_change_is_beyond(round, now, first, toll)
-  prove track_start(layout.panel, patch) == layout.on_track(first, toll) by {
-    unfold layout.on_track(first, toll)
-  }
 
-  prove track_end(layout.panel, patch) == round.frontier(next, toll) by {
-    unfold layout.on_track(last, toll)
-  }
+  prove track_end(layout.panel, patch) == round.frontier(next, toll)
 
   later_window_is_good(round, now, next, patch)
 }
@@ -208,13 +169,7 @@ proof fn later_window_is_good(round: Round, now: Progress, next: Progress, patch
   claim round.has_good_windows(next)
 
   unfold round.has_good_windows(now)
-  prove are_apart(panel, patches(next.stream)) by {
-    unfold are_apart(panel, patches(now.stream))
-    unfold are_apart(panel, patches(next.stream))
-  }
-
-  prove every window in patches(next.stream) { round.is_behind(next, window) }
-  unfold round.has_good_windows(next)
+  prove are_apart(panel, patches(next.stream))
 }
 
 proof fn window_is_sent(round: Round, now: Progress, first: Int, last: Int) {
@@ -224,11 +179,9 @@ proof fn window_is_sent(round: Round, now: Progress, first: Int, last: Int) {
   claim round.has_reached(next)
   claim round.spent(next) == round.spent(now) + round.job.panel.window_cost + last + 1 - first
 
-  unfold round.has_reached(now)
   window_is_added(round, now, first, last)
   window_is_paid(round, now, first, last)
   window_is_on_track(round, now, first, last)
   window_is_served(round, now, first, last)
   window_is_good(round, now, first, last)
-  unfold round.has_reached(next)
 }

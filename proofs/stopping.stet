@@ -34,20 +34,6 @@ spec fn Round.is_due(self, now: Progress, first: Int, last: Int) -> Bool {
   is_next(@firsts, now.here, first) and is_next(@lasts, first, last)
 }
 
-proof fn round_starts(round: Round) {
-  require round.is_sound()
-
-  spec now = Progress { here: round.start, has_wrapped: false, stream: [] }
-  claim round.is_ready(now, round.job.allowance)
-
-  prove patches(now.stream).size == 0 and is_whole(now.stream)
-  unfold are_apart(round.job.panel, patches(now.stream))
-  unfold round.has_served(now)
-  unfold round.has_good_windows(now)
-  unfold round.has_reached(now)
-  unfold round.is_ready(now, round.job.allowance)
-}
-
 // A group ends in its own row, so a search for its end stays within the grid.
 proof fn group_ends(round: Round, first: Int) {
   require round.is_sound(), round.layout.is_changed(first)
@@ -56,7 +42,6 @@ proof fn group_ends(round: Round, first: Int) {
   claim not has_none(round.lasts, first, row_end)
   claim row_end <= min(first + 256, round.layout.size())
 
-  unfold round.has_ends()
   if has_none(round.lasts, first, row_end) {
     grid.within_group(round.layout, first, row_end, round.layout.reach())
   }
@@ -71,11 +56,8 @@ proof fn all_groups_end(round: Round) {
       not has_none(round.lasts, first, min(first + 256, round.firsts.size * 64))
     }
   } by {
-    unfold round.has_ends()
     group_ends(round, first)
   }
-
-  unfold every_group_ends(round.firsts, round.lasts)
 }
 
 proof fn group_is_window(round: Round, now: Progress, first: Int, last: Int) {
@@ -83,9 +65,6 @@ proof fn group_is_window(round: Round, now: Progress, first: Int, last: Int) {
   claim round.is_window(first, last) and not round.is_joined(last + 1)
   claim is_next(round.firsts, now.here, first)
 
-  unfold round.has_reached(now)
-  unfold round.is_due(now, first, last)
-  unfold round.has_ends()
   group_ends(round, first)
 }
 
@@ -108,16 +87,9 @@ proof fn window_can_be_written(round: Round, now: Progress, first: Int, last: In
   claim round.can_write(now, first, last)
 
   layout = round.layout
-  unfold round.has_reached(now)
   window_has_patch(round, first, last)
-  window_is_added(round, now, first, last)
   window_is_on_track(round, now, first, last)
-  change_is_shown(round, first)
-  change_is_shown(round, last)
-  if round.start > 0 { change_is_shown(round, round.start) }
   grid.track_is_in_order(layout, min(last, round.start), max(last, round.start), header_size)
-  prove round.after(now, first, last).stream.size <= layout.track_length(header_size) + header_size
-  unfold layout.track_length(header_size)
 }
 
 proof fn group_is_sent(round: Round, now: Progress, budget: Int, first: Int, last: Int) {
@@ -126,18 +98,10 @@ proof fn group_is_sent(round: Round, now: Progress, budget: Int, first: Int, las
   claim round.can_write(now, first, last) and has_none(round.firsts, first + 1, last + 1)
   claim round.is_ready(round.after(now, first, last), budget - (last + 1 - first))
 
-  next = round.after(now, first, last)
-  unfold round.is_ready(now, budget + round.job.panel.window_cost)
   group_is_window(round, now, first, last)
   window_can_be_written(round, now, first, last)
   window_is_sent(round, now, first, last)
-  unfold round.is_ready(next, budget - (last + 1 - first))
-  prove has_none(round.firsts, first + 1, last + 1) by {
-    unfold round.has_reached(now)
-    unfold round.has_reached(next)
-    unfold round.has_ends()
-    window_is_in_group(round, first, last)
-  }
+  prove has_none(round.firsts, first + 1, last + 1) by { window_is_in_group(round, first, last) }
 }
 
 // A group that the budget can't pay for shows that everything together doesn't fit.
@@ -146,25 +110,16 @@ proof fn group_is_too_dear(round: Round, now: Progress, budget: Int, first: Int,
   require last - first >= budget
   claim round.layout.cost() > round.job.allowance
 
-  unfold round.is_ready(now, budget + round.job.panel.window_cost)
-  unfold round.has_reached(now)
   group_is_window(round, now, first, last)
   gap_is_empty(round, now, first)
   window_is_in_group(round, first, last)
   grid.next_place_joins(round.layout, 0, round.layout.reach())
-  unfold round.layout.cost_before(first + 1, round.layout.reach())
-  grid.cost_grows(round.layout, last + 1, round.layout.size(), round.layout.reach())
 }
 
 proof fn place_is_on_track(layout: Grid, place: Int) {
   require layout.is_shown(place)
   claim on_track(layout.panel, layout.position(place))
     == layout.on_track(place, layout.panel.window_cost)
-
-  prove layout.position(place) / layout.panel.width == layout.row(place)
-
-  unfold on_track(layout.panel, layout.position(place))
-  unfold layout.on_track(place, layout.panel.window_cost)
 }
 
 proof fn round_stops(round: Round, now: Progress, cursor: Int, next: Int) {
@@ -186,32 +141,19 @@ proof fn round_stops(round: Round, now: Progress, cursor: Int, next: Int) {
   unfold round.starts_from(cursor)
   change_is_shown(round, next)
   grid.positions_are_in_order(layout, next, cursor)
-  prove (next < cursor) == (now.has_wrapped or round.start < cursor)
   prove every at in 0..round.job.wanted.size {
     round.job.is_served(now.stream, at, is_passed(at, from, to))
   } by {
     place = layout.place(at)
-    grid.positions_are_in_order(layout, place, cursor)
-    grid.positions_are_in_order(layout, place, next)
-    prove is_passed(at, from, to) == is_passed(place, cursor, next)
-    prove layout.is_changed(place) == round.job.is_stale(at) by {
-      unfold shows_job(layout, round.job)
-    }
+    prove layout.is_changed(place) == round.job.is_stale(at)
 
-    prove round.job.is_served(now.stream, at, round.has_passed(now, place)) by {
-      unfold round.has_served(now)
-    }
+    prove round.job.is_served(now.stream, at, round.has_passed(now, place))
   }
 
   prove round.job.may_stop(now.stream, from, to) by {
-    if round.start > 0 { change_is_shown(round, round.start) }
     grid.track_is_in_order(layout, cursor, max(cursor, round.start), toll)
     place_is_on_track(layout, cursor)
-    place_is_on_track(layout, next)
-    unfold layout.track_length(toll)
   }
-
-  unfold stops_at(layout, round.job, now.stream, cursor, next)
 }
 
 proof fn group_waits(round: Round, now: Progress, budget: Int, first: Int, last: Int, cursor: Int) {
@@ -219,8 +161,6 @@ proof fn group_waits(round: Round, now: Progress, budget: Int, first: Int, last:
   require budget <= 0, round.layout.cost() <= round.job.allowance or round.starts_from(cursor)
   claim stops_at(round.layout, round.job, now.stream, cursor, first)
 
-  unfold round.is_ready(now, budget + round.job.panel.window_cost)
-  group_is_window(round, now, first, last)
   group_is_too_dear(round, now, budget, first, last)
   gap_is_empty(round, now, first)
   next_change_is_beyond(round, now, first, round.job.panel.window_cost)
@@ -231,7 +171,6 @@ proof fn group_has_changes(round: Round, now: Progress, budget: Int, first: Int,
   require round.is_ready(now, budget), round.is_due(now, first, last)
   claim round.layout.is_changed(first) and round.layout.is_changed(last)
 
-  unfold round.is_ready(now, budget)
   group_is_window(round, now, first, last)
 }
 
@@ -256,10 +195,6 @@ proof fn group_is_cut(
   claim stops_at(round.layout, round.job, done.stream, cursor, next)
 
   layout = round.layout
-  unfold round.is_ready(now, budget + round.job.panel.window_cost)
-  prove round.is_sound() and now.here >= if now.has_wrapped { 0 } else { round.start } by {
-    unfold round.has_reached(now)
-  }
 
   group_is_window(round, now, first, last)
   group_is_too_dear(round, now, budget, first, last)
@@ -268,15 +203,8 @@ proof fn group_is_cut(
   window_is_in_group(round, first, last)
   grid.joined_place_is_bridged(layout, cut + 1, layout.reach())
   prove layout.behind(cut + 1) == 1
-  if now.has_wrapped {
-    unfold round.has_reached(done)
-    round_falls_short(round, done)
-    prove next < round.start
-  }
+  if now.has_wrapped { round_falls_short(round, done) }
 
-  change_is_shown(round, cut)
-  change_is_shown(round, next)
-  grid.track_is_in_order(layout, cut, next, layout.panel.window_cost)
   round_stops(round, done, cursor, next)
 }
 
@@ -293,47 +221,20 @@ proof fn round_ends_or_wraps(round: Round, now: Progress, budget: Int) {
 
   layout = round.layout
   toll = layout.panel.window_cost
-  unfold round.is_ready(now, budget)
   unfold round.has_reached(now)
   gap_is_empty(round, now, layout.size())
-  grid.next_place_joins(layout, 0, layout.reach())
   prove not now.has_wrapped
   prove every at in 0..round.job.wanted.size {
     round.job.is_served(now.stream, at, layout.place(at) >= round.start)
-  } by {
-    place = layout.place(at)
-    prove layout.is_changed(place) == round.job.is_stale(at) by {
-      unfold shows_job(layout, round.job)
-    }
-
-    prove round.job.is_served(now.stream, at, round.has_passed(now, place)) by {
-      unfold round.has_served(now)
-    }
   }
 
   unfold round.has_good_windows(now)
-  if layout.cost() <= round.job.allowance {
-    unfold sends_all(round.job, now.stream)
-  } else {
-    prove round.start > 0
+  if layout.cost() > round.job.allowance {
     latest = if round.is_fresh(now) { now.here } else { now.here - 1 }
-    change_is_shown(round, round.start)
     change_is_shown(round, latest)
     grid.track_is_in_order(layout, round.start, latest, toll)
-    grid.track_is_in_order(layout, round.start, latest, header_size)
     prove round.is_paid(next) and round.is_on_track(next)
-    prove round.has_served(next) by { unfold round.has_served(next) }
-    prove round.has_good_windows(next) by { unfold round.has_good_windows(next) }
-    unfold round.has_reached(next)
-    unfold round.is_ready(next, budget)
+    prove round.has_served(next)
+    prove round.has_good_windows(next)
   }
-}
-
-// A round that has gone back to the top meets its start before it could pass it.
-proof fn round_is_unfinished(round: Round, now: Progress, budget: Int, from: Int) {
-  require round.is_ready(now, budget), has_none(round.firsts, now.here, from)
-  claim not now.has_wrapped or from < round.start
-
-  unfold round.is_ready(now, budget)
-  gap_is_empty(round, now, max(from, now.here))
 }

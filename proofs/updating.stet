@@ -69,13 +69,9 @@ proof fn tick_is_right(
   claim has_recorded(before, after, stream) and has_progressed(before, after, job)
 
   (from, to) = (before.turn(), after.turn())
-  prove every at in 0..job.wanted.size { spoiled.belief(at) == before.belief(at) }
-  prove every at in 0..job.wanted.size { job.is_stale(at) == (before.belief(at) != job.wanted[at]) }
   prove every at in 0..job.wanted.size {
     job.is_served(stream, at, is_finished or is_passed(at, from, to))
   }
 
-  grid.position_is_inside(before.changes.grid(), before.cursor)
-  grid.position_is_inside(after.changes.grid(), after.cursor)
   rules.distance_is_within_a_lap(job.panel, from, to)
 }

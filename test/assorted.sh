@@ -1,6 +1,6 @@
 #!/bin/sh
-# The proofs are about the source, and other tests run vector code a lane at a time, as a --dev build
-# does. This checks that the real vector instructions give the same answers, on panels of any shape.
+# The proofs are about the source, and other tests run vector code a lane at a time, as a --dev
+# build does. This checks that the real vector instructions give the same answers on any panel.
 set -eu
 
 stet build bench/assorted.stet --dev -o tmp/assorted-dev
