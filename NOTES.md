@@ -16,7 +16,7 @@
 4. The wire isn't wasted. Unchanged bytes are resent only when that's no dearer than another window,
    and no other windows would send the same changes for less.
 5. Drawing changes just the pixels that it should, even when a shape hangs off the screen.
-6. Drawing and ticking never allocate memory, so they can't stall the sound.
+6. Drawing and ticking never allocate memory or panic, so they can't stall or stop the sound.
 
 ## Other rules
 - A panel's height is a multiple of eight pixels.

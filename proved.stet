@@ -73,20 +73,21 @@ spec fn as_patches(windows: [(u8, u8, List<u8>)]) -> [Patch] {
   windows.map(((row, column, bytes)) => Patch { row, column, bytes })
 }
 
-// Wherever the updater knows what the display has, it's right. That's so of any display when an
-// updater is new, and after `resend_all`, since it then knows nothing.
+// Wherever the updater knows what the display has, it's right.
 spec fn is_in_step(updater: Updater, display: Display) -> Bool {
   updater.panel == display.screen.panel and every at in 0..updater.panel.size() {
     updater.belief(at) is none or updater.belief(at) == display.screen.bytes[at]
   }
 }
 
+// A new updater is in step with any display.
 pub fn switch_on(display: Display) -> Updater {
   claim is_in_step(result, display)
 
   Updater.new(display.screen.panel)
 }
 
+// So is one that has been told to resend, whatever was lost before.
 pub fn recover(edit updater: Updater, _display: Display) {
   proved require updater.panel == _display.screen.panel
   claim is_in_step(updater, _display)
