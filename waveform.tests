@@ -38,6 +38,28 @@ test "a click of one sample shows, wherever it is" {
   }
 }
 
+test "a click reaches the top, even with fewer samples than columns" {
+  count = each(3, 32, 64, 96, 127)
+  for click in 0..count {
+    var canvas = Canvas.new(Panel { width: 128, rows: 8 })
+    samples = List.filled_by(count, at => if at == click { i16(32767) } else { 0 })
+    canvas.waveform(Rect { x: 0, y: 0, width: 128, height: 64 }, samples)
+    expect canvas.bytes[..128].any(byte => byte & 1 == 1)
+  }
+}
+
+test "a peak that falls between two columns keeps its height" {
+  expect scope(6, [-32768, 32767, -32768]) == """
+    ..##..
+    ..#.#.
+    ..#.#.
+    ..#.#.
+    .#..#.
+    .#...#
+    #....#
+    """
+}
+
 // The values that a column shows.
 fn plain_values(samples: [i16], column: Int, width: Int) -> List<Int> {
   if samples.size >= width {
