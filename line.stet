@@ -92,3 +92,21 @@ spec fn part_way(before: i16, after: i16, part: Int, parts: Int) -> i16 {
 
   i16.wrap(Int(before) + (Int(after) - Int(before)) * part / parts)
 }
+
+// The rest is what a viewer relies on, whatever rule the columns follow.
+
+// Every sample is on the line, at its own height and its own place, so no peak is ever lost.
+pub proof fn no_sample_is_missed(area: Rect, samples: [i16], at: Int) {
+  require area.width > 0, area.height > 0, 0 <= at < samples.size
+
+  spec y = area.y + (32767 - Int(samples[at])) * area.height / 65536
+  claim any column in 0..area.width {
+    is_over(column, area.width, at, samples.size)
+      and is_in_waveform(area, samples, area.x + column, y)
+  }
+}
+
+// Whether a column touches a sample's part of the width, if each sample has an equal one.
+spec fn is_over(column: Int, width: Int, at: Int, count: Int) -> Bool {
+  column * count <= (at + 1) * width and at * width <= (column + 1) * count
+}
