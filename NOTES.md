@@ -27,5 +27,6 @@
 - Positions, lengths and a window's cost have to fit in 32 bits with a sign.
 - Text is one line. Any character that isn't printable ASCII, even a newline, is drawn as a box.
 - A meter rounds down, shows nothing at or below 0, and stays full above its full scale.
-- A waveform's top is 32767 and its bottom is -32768. With no samples, nothing is drawn.
+- A waveform's top is 32767 and its bottom is -32768. With no samples, nothing is drawn. With fewer
+  samples than columns, each is moved to its nearest column, or shown in both if two are as near.
 - The simulated display starts with junk on it. It refuses a malformed stream whole.

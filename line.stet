@@ -79,12 +79,19 @@ spec fn Line.lowest(self, from: Int, to: Int) -> i16 {
   if to <= from + 1 { @sample(from) } else { min(@lowest(from, to - 1), @sample(to - 1)) }
 }
 
-// A column's value, on the straight line between the samples on either side of it.
+// A column's value, on the straight line between the samples on either side of it. If one of them
+// is within half a column, it's that sample.
 spec fn Line.between(self, column: Int) -> i16 {
   opaque
 
-  (place, parts) = (column * (@samples.size - 1), max(@area.width - 1, 1))
-  part_way(@sample(place / parts), @sample(place / parts + 1), place % parts, parts)
+  (step, parts) = (@samples.size - 1, max(@area.width - 1, 1))
+  (whole, part) = (column * step / parts, column * step % parts)
+  part_way(@sample(whole), @sample(whole + 1), snapped(part, step, parts), parts)
+}
+
+// Two samples are `parts` apart, and two columns are `step` apart.
+spec fn snapped(part: Int, step: Int, parts: Int) -> Int {
+  if 2 * part <= step { 0 } else if 2 * (parts - part) <= step { parts } else { part }
 }
 
 spec fn part_way(before: i16, after: i16, part: Int, parts: Int) -> i16 {
@@ -104,6 +111,11 @@ pub proof fn no_sample_is_missed(area: Rect, samples: [i16], at: Int) {
     is_over(column, area.width, at, samples.size)
       and is_in_waveform(area, samples, area.x + column, y)
   }
+
+  line = Line { area, samples }
+  own = if line.has_shares() { owning_column(line, at) } else { nearest_column(line, at) }
+  prove line.top(own) <= y <= line.bottom(own)
+  prove is_in_waveform(area, samples, area.x + own, y)
 }
 
 // Whether a column touches a sample's part of the width, if each sample has an equal one.

@@ -384,6 +384,7 @@ inline fn interpolate_half(
   for k in 0..half { befores[k] = samples[Int(at) + k] }
   for k in 0..half { afters[k] = samples[Int(at) + k + 1] }
 
+  near = u16(step) / 2  // A sample this close to a column is shown as it is.
   var values = [i16(0); half]
   for k in 0..half {
     invariant every done in 0..min(k, line.area.width - first) {
@@ -393,7 +394,8 @@ inline fn interpolate_half(
     // The last sample may count as all of the way from the one before it.
     place = (u16(first) + u16(k)) * u16(step)
     whole = min(parts.quotient(place), at + half - 1)
-    part = place -% whole *% parts.value
+    past = place -% whole *% parts.value
+    part = if past <= near { 0 } else if parts.value -% past <= near { parts.value } else { past }
     before = befores[Int((whole -% at) % half)]
     after = afters[Int((whole -% at) % half)]
     moved = i16.wrap(parts.share_of(u16.wrap(max(before, after) -% min(before, after)), part))
@@ -402,7 +404,7 @@ inline fn interpolate_half(
       column_is_in_half(first, k, step, parts.value, samples.size, at, whole)
       prove before == samples[whole] and after == samples[whole + 1]
       distance_is_shared(before, after, part, parts, moved)
-      value_is_between(line, first + k, whole, part, before, after)
+      value_is_between(line, first + k, whole, past, before, after)
     }
   }
 

@@ -7,7 +7,8 @@ data Stretch { low: i16, high: i16, last: i16 }
 
 // Draws the samples as an unbroken line across the area, whose top is the highest i16 and whose
 // bottom is the lowest. With more samples than columns, each column covers all of its share, so
-// that even a click of one sample shows. With fewer, the line runs straight from one to the next.
+// that even a click of one sample shows. With fewer, each is shown in its nearest column, and the
+// line runs straight from one to the next.
 pub fn Canvas.waveform(edit self, area: Rect, samples: [i16], ink: Ink = :on) {
   claim is_drawn(old self, self, ink, (x, y) => is_in_waveform(area, samples, x, y))
   claim never panics
@@ -140,14 +141,19 @@ inline fn extremes(share: [i16]) -> Stretch {
 inline fn interpolate(samples: [i16], position: Position) -> i16 {
   proved require position.part < position.parts
     and position.whole + Int(position.part > 0) < samples.size
-  spec after = samples.get(position.whole + 1) else 0
-  claim result == part_way(samples[position.whole], after, position.part, position.parts)
+  spec part = snapped(position.part, position.part_step, position.parts)
+  spec next = samples.get(position.whole + 1) else 0
+  claim result == part_way(samples[position.whole], next, part, position.parts)
   claim never panics
 
+  // A sample within half a column is shown as it is, or the columns would step over its peak.
   before = samples[position.whole]
-  if position.part == 0 { return before }
+  if 2 * position.part <= position.part_step { return before }
 
-  rise = Int(samples[position.whole + 1]) - Int(before)
+  after = samples[position.whole + 1]
+  if 2 * (position.parts - position.part) <= position.part_step { return after }
+
+  rise = Int(after) - Int(before)
   i16(Int(before) + rise * position.part / position.parts)
 }
 

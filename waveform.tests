@@ -68,9 +68,13 @@ fn plain_values(samples: [i16], column: Int, width: Int) -> List<Int> {
     )
   }
 
-  at = column * (samples.size - 1) / (width - 1)
-  if at == samples.size - 1 { return [Int(samples[at])] }
-  beyond = column * (samples.size - 1) - at * (width - 1)
+  place = column * (samples.size - 1)
+  at = place / (width - 1)
+  for near in [at, at + 1] {
+    if 2 * (near * (width - 1) - place).abs() <= samples.size - 1 { return [Int(samples[near])] }
+  }
+
+  beyond = place - at * (width - 1)
   [Int(samples[at]) + (Int(samples[at + 1]) - Int(samples[at])) * beyond / (width - 1)]
 }
 

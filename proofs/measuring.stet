@@ -165,5 +165,5 @@ proof fn value_is_between(line: Line, column: Int, whole: Int, part: Int, before
   require whole > step or before == line.sample(whole),
     whole >= step or after == line.sample(whole + 1)
 
-  claim part_way(before, after, part, parts) == line.between(column)
+  claim part_way(before, after, snapped(part, step, parts), parts) == line.between(column)
 }

@@ -58,3 +58,43 @@ proof fn position_is_start(line: Line, position: Position, column: Int) {
     line.area.width > 0
   claim position.whole == line.start(column)
 }
+
+spec fn Line.shows(self, column: Int, at: Int) -> Bool {
+  0 <= column < @area.width
+    and is_over(column, @area.width, at, @samples.size)
+    and @low(column) <= @sample(at) <= @high(column)
+}
+
+// The column whose share has a sample.
+spec fn owning_column(line: Line, at: Int) -> Int {
+  opaque
+
+  require line.has_shares(), line.area.width > 0, 0 <= at < line.samples.size
+  claim line.shows(result, at)
+
+  column = ((at + 1) * line.area.width - 1) / line.samples.size
+  prove line.start(column) <= at < line.start(column + 1)
+  column
+}
+
+// The column that's nearest to a sample, where there are more columns than samples.
+spec fn nearest_column(line: Line, at: Int) -> Int {
+  opaque
+
+  require not line.has_shares(), 0 <= at < line.samples.size
+  claim line.shows(result, at)
+
+  (step, parts) = (line.samples.size - 1, line.area.width - 1)
+  column = if step == 0 { 0 } else { (2 * at * parts + step) / (2 * step) }
+  beyond = column * step - at * parts
+  prove 0 <= column <= parts and -step <= 2 * beyond <= step
+  prove is_over(column, line.area.width, at, line.samples.size)
+  proof if beyond >= 0 {
+    value_is_between(line, column, at, beyond, line.sample(at), line.sample(at + 1))
+  } else {
+    value_is_between(line, column, at - 1, beyond + parts, line.sample(at - 1), line.sample(at))
+  }
+
+  prove line.between(column) == line.sample(at)
+  column
+}

@@ -1,10 +1,10 @@
 #!/bin/sh
 # Other tests run vector code a lane at a time. This checks what the built code sends, with and
-# without the widest vectors. The digests are from the package's first version, before any tuning.
+# without the widest vectors. The digests are from an untuned version that draws the same pixels.
 set -eu
 
-expected='32591444 bytes, with the digest b60e9192cf2854ff
-5204741 bytes, with the digest d2e42bb6a028cf85'
+expected='32745587 bytes, with the digest 969a54115fd47588
+5208723 bytes, with the digest 6886d7db2ccebcbb'
 
 stet build bench/load.stet -o tmp/load
 test "$(tmp/load 300000)" = "$expected"
