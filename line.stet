@@ -118,6 +118,23 @@ pub proof fn no_sample_is_missed(area: Rect, samples: [i16], at: Int) {
   prove is_in_waveform(area, samples, area.x + own, y)
 }
 
+// The line is unbroken. A column's pixels are one run, which touches the run before it.
+pub proof fn line_is_unbroken(area: Rect, samples: [i16], x: Int) {
+  require area.height > 0, samples.size > 0, area.x < x < area.x + area.width
+
+  claim any y in area.y..area.y + area.height {
+    is_in_waveform(area, samples, x - 1, y)
+      and any near in y - 1..y + 2 { is_in_waveform(area, samples, x, near) }
+  }
+
+  (line, column) = (Line { area, samples }, x - area.x)
+  last_is_shown(line, column - 1)
+  column_is_in_order(line, column)
+  left_at = line.y(line.last(column - 1))
+  prove is_in_waveform(area, samples, x - 1, left_at)
+  prove is_in_waveform(area, samples, x, left_at.clamp(line.top(column), line.bottom(column)))
+}
+
 // Whether a column touches a sample's part of the width, if each sample has an equal one.
 spec fn is_over(column: Int, width: Int, at: Int, count: Int) -> Bool {
   column * count <= (at + 1) * width and at * width <= (column + 1) * count
