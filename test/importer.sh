@@ -11,20 +11,42 @@ stet new "$scratch/synth" tool empty
 cd "$scratch/synth"
 stet add "$package" synth/tinydisplay
 cat > src/main.stet <<'END'
-import synth/tinydisplay { Canvas, Panel, Updater }
+import synth/tinydisplay { Canvas, Meter, Panel, Rect, Updater, each_window }
+
+fn draw(edit canvas: Canvas, area: Rect, meter: Meter, text: Str, samples: [i16]) {
+  claim canvas.panel == old canvas.panel
+  claim never allocates
+  claim never panics
+
+  canvas.clear()
+  canvas.pixel(area.x, area.y)
+  canvas.fill(area)
+  canvas.outline(area)
+  canvas.meter(area, meter)
+  canvas.strip(area.x, area.y, text)
+  canvas.waveform(area, samples)
+  _ = canvas.text(area.x, area.y, text)
+  _ = canvas.number(area.x, area.y, meter.level)
+}
 
 fn send(edit updater: Updater, canvas: Canvas, edit wire: [u8; 64]) {
   require canvas.panel == updater.panel
+  claim never allocates
   claim never panics
+  claim terminates
 
+  if updater.is_settled(canvas) { updater.resend_all() }
   stream = updater.tick(canvas, 64)
   wire[..stream.size].copy_from(stream)
+  each_window(stream, window => wire[0] = window.row)
 }
 
 fn main() {
   panel = Panel { width: 128, rows: 8 }
-  var updater = Updater.new(panel), wire = [u8(0); 64]
-  send(edit updater, Canvas.new(panel), edit wire)
+  var canvas = Canvas.new(panel), updater = Updater.new(panel), wire = [u8(0); 64]
+  area = Rect { x: 0, y: 0, width: 64, height: 32 }
+  draw(edit canvas, area, Meter { level: 1, full_scale: 2 }, "VCO", [0, 1])
+  send(edit updater, canvas, edit wire)
   Console.print("{wire[0]}")
 }
 END
