@@ -285,6 +285,7 @@ fn Changes.join_across_long_gaps(edit self) -> Int {
   claim identical(@grid(), layout)
   claim layout.has_firsts(@firsts, layout.reach()) and layout.has_lasts(@lasts, layout.reach())
   claim result == layout.cost_before(layout.size(), short_reach) - layout.cost()
+  claim 0 <= result <= 1 << 41  // An importer needs this, to prove that a tick never panics.
   claim never panics
 
   var saved = 0, previous: Place? = none
