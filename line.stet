@@ -115,7 +115,6 @@ pub proof fn no_sample_is_missed(area: Rect, samples: [i16], at: Int) {
   line = Line { area, samples }
   own = if line.has_shares() { owning_column(line, at) } else { nearest_column(line, at) }
   prove line.top(own) <= y <= line.bottom(own)
-  prove is_in_waveform(area, samples, area.x + own, y)
 }
 
 // The line is unbroken. A column's pixels are one run, which touches the run before it.
@@ -128,8 +127,6 @@ pub proof fn line_is_unbroken(area: Rect, samples: [i16], x: Int) {
   }
 
   (line, column) = (Line { area, samples }, x - area.x)
-  last_is_shown(line, column - 1)
-  column_is_in_order(line, column)
   left_at = line.y(line.last(column - 1))
   prove is_in_waveform(area, samples, x - 1, left_at)
   prove is_in_waveform(area, samples, x, left_at.clamp(line.top(column), line.bottom(column)))

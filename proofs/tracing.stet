@@ -98,10 +98,3 @@ spec fn nearest_column(line: Line, at: Int) -> Int {
   prove line.between(column) == line.sample(at)
   column
 }
-
-proof fn last_is_shown(line: Line, column: Int) {
-  require 0 <= column < line.area.width
-  claim line.y(line.high(column)) <= line.y(line.last(column)) <= line.y(line.low(column))
-
-  prove not line.has_shares() or line.start(column) < line.start(column + 1)
-}
