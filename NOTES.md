@@ -8,11 +8,16 @@
 - **What if the allowance can't pay for one window of one byte?** Then two of the spec's rules clash.
   The allowance wins: that tick sends nothing, and the changes wait for a larger one. A window isn't
   split over two ticks, since another device may use the wire between them.
+- **Is a blink that's never seen "starved"?** Here it isn't, since only a byte that differs at its
+  turn is sent. But while the wire is behind, a steady blink can fall in step with the turns, and
+  stay hidden for good. On a busy screen of 128 by 64 pixels at 32 bytes a tick, that happens to a
+  light that's on for 9 ticks and off for 9. The alternative is to remember each missed change and
+  send it late, which takes more of the wire and shows something that's out of date.
 
 ## Rules that must always hold
 1. No tick takes more of the wire than its allowance.
 2. Once drawing stops, the display ends up matching the buffer exactly, and the wire goes quiet.
-3. A busy meter never starves another change: each one is sent within a known number of ticks.
+3. A busy meter never starves another change: one that lasts is sent within a known number of ticks.
 4. The wire isn't wasted. Unchanged bytes are resent only when that's no dearer than another window,
    and no other windows would send the same changes for less.
 5. Drawing changes just the pixels that it should, even when a shape hangs off the screen.

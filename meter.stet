@@ -48,7 +48,7 @@ fn Canvas.any_meter(
   if peak > bar { @fill_along(area, direction, peak - 1, peak, ink) }
 }
 
-// This rounds down, so that a full meter always means that the level has reached full scale.
+// This rounds down, so that a full bar always means that the level has reached full scale.
 inline fn bar_length(level: Int, full_scale: Int, length: Length) -> Length {
   require full_scale > 0
   claim result == filled_length(level, full_scale, length)
