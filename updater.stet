@@ -12,16 +12,16 @@ import ./meaning { delivered, patches, wire_cost }
 import ./panel { Panel }
 import ./planner { longest_stream, sends_all, shows_job, stops_at, write_windows }
 import ./rules { Job, is_passed, track_distance }
+import ./shadow { Shadow }
 import ./wire
 
 pub type Updater {
   pub readonly panel: Panel,
-  sent: List<u8>,  // What the display holds, once it has had every stream so far.
+  sent: Shadow,
   cursor: Place,
-  unknown: Size,  // `sent` can't be trusted for this many bytes, from the cursor onward and round.
   changes: Changes,  // This and the stream are worked out anew on each tick.
   stream: List<u8>,
-} where sent.size == panel.size(), unknown <= sent.size
+} where sent.bytes.size == panel.size()
   claim @changes.panel == @panel and @changes.grid().is_shown(@cursor)
   claim @stream.size == longest_stream(@panel) + wire.chunk_size
 
@@ -29,10 +29,7 @@ pub type Updater {
 spec fn Updater.turn(self) -> Int { @changes.grid().position(@cursor) }
 
 // What the updater takes the display to have at a position, or none if it doesn't know.
-internal spec fn Updater.belief(self, at: Int) -> u8? {
-  ahead = at - @turn() + if at < @turn() { @sent.size } else { 0 }
-  if ahead < @unknown { none } else { @sent.get(at) }
-}
+internal spec fn Updater.belief(self, at: Int) -> u8? { @sent.belief(at) }
 
 // How far the cursor has to go along the track, before it's this byte's turn.
 internal spec fn Updater.distance_to(self, at: Int) -> Int {
@@ -75,9 +72,8 @@ pub fn Updater.new(panel: Panel) -> Updater {
 
   Updater {
     panel,
-    sent: List.filled(panel.size(), u8(0)),
+    sent: Shadow.new(panel.size()),
     cursor: 0,
-    unknown: panel.size(),
     changes: Changes.new(panel),
     stream: List.filled(longest_stream(panel) + wire.chunk_size, u8(0)),
   }
@@ -105,72 +101,43 @@ simd fn Updater.write_stream(edit self, canvas: Canvas, allowance: Size) -> Size
   claim terminates
 
   wanted = canvas.bytes[..]
-  if @unknown > 0 { @spoil_unknown(wanted) }
-  prove every at in 0..wanted.size { job.is_stale(at) == (wanted[at] != @sent[at]) }
-  if not @changes.compare(wanted, @sent) {
+  @sent.spoil_owed(wanted)
+  prove every at in 0..wanted.size { job.is_stale(at) == (wanted[at] != @sent.bytes[at]) }
+  if not @changes.compare(wanted, @sent.bytes) {
     @cursor = 0
     proof idle_tick_is_right(old self, self, canvas, allowance, @stream[..0])
     return 0
   }
 
   written = write_windows(edit @stream, edit @changes, wanted, @cursor, allowance, proof_only(job))
-
-  spec spoiled = self
   @move_cursor(written.first_unsent, wanted)
-  proof tick_is_right(
-    old self,
-    spoiled,
-    self,
-    job,
-    @stream[..written.size],
-    written.first_unsent is none,
-  )
+  proof tick_is_right(old self, self, job, @stream[..written.size], written.first_unsent is none)
   written.size
 }
 
 // The display now has every byte that the cursor passes. With nothing left unsent, that's all of
 // them.
 inline fn Updater.move_cursor(edit self, first_unsent: Place?, wanted: [u8]) {
-  require wanted.size == @sent.size
+  require wanted.size == @panel.size()
   proved require if first_unsent is some(unsent) { @changes.grid().is_shown(unsent) }
-  claim identical(self, Updater {
-    ..old self,
-    sent: @sent,
-    cursor: first_unsent else 0,
-    unknown: @unknown,
-  })
-
+  claim identical(self, Updater { ..old self, sent: @sent, cursor: first_unsent else 0 })
   claim has_moved(old self, self, wanted, first_unsent is none)
 
   unsent = first_unsent else {
-    @sent.copy_from(wanted)
-    (@cursor, @unknown) = (0, 0)
+    @sent.record(0, wanted.size, wanted)
+    @cursor = 0
     return
   }
 
   (from, to) = (@changes.position(@cursor), @changes.position(unsent))
   if from <= to {
-    @sent[from..to].copy_from(wanted[from..to])
+    @sent.record(from, to, wanted)
   } else {
-    @sent[from..].copy_from(wanted[from..])
-    @sent[..to].copy_from(wanted[..to])
+    @sent.record(from, wanted.size, wanted)
+    @sent.record(0, to, wanted)
   }
 
-  passed = if from <= to { to - from } else { to + wanted.size - from }
-  (@cursor, @unknown) = (unsent, max(@unknown - passed, 0))
-}
-
-// Makes each byte of `sent` that can't be trusted differ from what's wanted, so that it's sent.
-fn Updater.spoil_unknown(edit self, wanted: [u8]) {
-  proved require wanted.size == @sent.size
-  claim identical(self, Updater { ..old self, sent: @sent })
-  claim is_spoiled(old self, @sent, wanted)
-  claim never panics
-
-  start = @changes.position(@cursor)
-  before_end = min(@unknown, @sent.size - start)
-  for at in start..start + before_end { @sent[at] = ~wanted[at] }
-  for at in 0..@unknown - before_end { @sent[at] = ~wanted[at] }
+  @cursor = unsent
 }
 
 // Has the next ticks send every byte again. Call it if the display was reset, or a stream was lost.
@@ -184,7 +151,7 @@ pub fn Updater.resend_all(edit self) {
   claim never allocates
 
   // The cursor stays where it is, or frequent calls would starve the bottom of the display.
-  @unknown = @sent.size
+  @sent.forget_all()
 }
 
 // Whether the display will match the canvas without another tick.
@@ -194,6 +161,5 @@ pub fn Updater.is_settled(self, canvas: Canvas) -> Bool {
   claim never panics
   claim never allocates
 
-  prove 0 <= @turn() < @sent.size and (@unknown == 0 or @belief(@turn()) is none)
-  @unknown == 0 and @sent == canvas.bytes
+  @sent.matches(canvas.bytes)
 }

@@ -101,6 +101,15 @@ fn main() {
       name = copy player.name
       bench.time(name, ticks, _ => player.tick())
     }
+
+    for panel in [synth.panel, largest] {
+      var updater = Updater.new(panel)
+      dark = Canvas.new(panel)
+      bench.time("tick, resending {panel.size()} bytes", ticks, _ => {
+        if updater.is_settled(dark) { updater.resend_all() }
+        updater.tick(dark, 64).size
+      })
+    }
   })
 
   Console.print(report.text())
