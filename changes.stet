@@ -73,6 +73,11 @@ pub inline fn Changes.position(self, place: Place) -> Size {
   Int(@row(place)) * @panel.width + @column(place)
 }
 
+// The place of the byte at a position.
+pub inline fn Changes.place(self, at: Size) -> Place {
+  ((at / @panel.width) << @row_shift) + at % @panel.width
+}
+
 // Marks just the bytes that differ, and returns whether there are any.
 pub inline fn Changes.compare(edit self, wanted: [u8], sent: [u8]) -> Bool {
   require wanted.size == sent.size

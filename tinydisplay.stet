@@ -6,6 +6,7 @@ pub module
 // A panic would stop the sound, so each index, sum and conversion has to be proved safe.
 must only panic explicitly
 
+import ./areas
 import ./canvas
 import ./display
 import ./font
@@ -27,6 +28,7 @@ pub type Meter = canvas.Meter
 pub type Direction = canvas.Direction
 
 pub type Updater = updater.Updater
+pub type BadAreas = areas.BadAreas
 pub type Display = display.Display
 pub type Window = wire.Window
 pub type BadStream = wire.BadStream

@@ -1,29 +1,40 @@
 // Remembers what was sent, and sends what has changed since.
 //
 // A cursor goes round the display in reading order, and each tick carries on from where the last
-// one ran out. So a byte is never sent twice while another change waits.
+// one ran out. So a byte is never sent twice while another change waits. With urgent areas marked,
+// that's so of the ordinary changes, and turns.stet decides what goes ahead of them.
 
 part proofs/updating
 
-import ./canvas { Canvas }
+import ./areas { Areas, BadAreas, ordinary }
+import ./canvas { Canvas, Rect }
 import ./changes { Changes, Place }
 import ./grid
 import ./meaning { delivered, patches, wire_cost }
 import ./panel { Panel }
-import ./planner { longest_stream, sends_all, shows_job, stops_at, write_windows }
+import ./plan { Plan }
+import ./planner { sends_all, shows_job, stops_at, write_windows }
 import ./rules { Job, is_passed, track_distance }
 import ./shadow { Shadow }
+import ./turns { Turns }
 import ./wire
 
 pub type Updater {
   pub readonly panel: Panel,
   sent: Shadow,
   cursor: Place,
-  changes: Changes,  // This and the stream are worked out anew on each tick.
+  areas: Areas,
+  turns: Turns,
+  changes: Changes,  // This, the plan and the stream are worked out anew on each tick.
+  plan: Plan,
   stream: List<u8>,
 } where sent.bytes.size == panel.size()
   claim @changes.panel == @panel and @changes.grid().is_shown(@cursor)
-  claim @stream.size == longest_stream(@panel) + wire.chunk_size
+  claim @stream.size == stream_capacity(@panel)
+
+fn stream_capacity(panel: Panel) -> Size {
+  max(planner.longest_stream(panel), plan.longest_stream(panel)) + wire.chunk_size
+}
 
 // The position of the byte whose turn is next.
 spec fn Updater.turn(self) -> Int { @changes.grid().position(@cursor) }
@@ -74,9 +85,19 @@ pub fn Updater.new(panel: Panel) -> Updater {
     panel,
     sent: Shadow.new(panel.size()),
     cursor: 0,
+    areas: Areas.new(panel),
+    turns: Turns.new(),
     changes: Changes.new(panel),
-    stream: List.filled(longest_stream(panel) + wire.chunk_size, u8(0)),
+    plan: Plan.new(panel),
+    stream: List.filled(stream_capacity(panel), u8(0)),
   }
+}
+
+// Replaces the list of urgent areas, whose changes go first, and go whole if a tick can pay for
+// that. If there are more than eight, or two share a byte, it fails and the old list stays. Giving
+// the same list again does nothing.
+pub fn Updater.mark_urgent(edit self, areas: [Rect]) fails BadAreas {
+  if @areas.replace(areas) { @turns.restart_areas() }
 }
 
 // Returns the commands that bring the display closer to the canvas, at a cost of at most
@@ -100,10 +121,21 @@ simd fn Updater.write_stream(edit self, canvas: Canvas, allowance: Size) -> Size
   claim never allocates
   claim terminates
 
+  // A tick that's too small to send anything neither counts nor uses up a turn.
+  can_send = allowance > @panel.window_cost
+  if @areas.count > 0 and not can_send { return 0 }
+
   wanted = canvas.bytes[..]
   @sent.spoil_owed(wanted)
   prove every at in 0..wanted.size { job.is_stale(at) == (wanted[at] != @sent.bytes[at]) }
-  if not @changes.compare(wanted, @sent.bytes) {
+  has_changes = @changes.compare(wanted, @sent.bytes)
+  if has_changes and @areas.count > 0 and not fits(edit @changes, allowance) {
+    return @write_by_turns(wanted, allowance)
+  }
+
+  // Nothing will wait behind an urgent area, since there are none or everything fits.
+  if can_send { @turns = Turns.new() }
+  if not has_changes {
     @cursor = 0
     proof idle_tick_is_right(old self, self, canvas, allowance, @stream[..0])
     return 0
@@ -113,6 +145,17 @@ simd fn Updater.write_stream(edit self, canvas: Canvas, allowance: Size) -> Size
   @move_cursor(written.first_unsent, wanted)
   proof tick_is_right(old self, self, job, @stream[..written.size], written.first_unsent is none)
   written.size
+}
+
+simd fn fits(edit changes: Changes, allowance: Size) -> Bool { changes.group() <= allowance }
+
+// Shares out an allowance that can't pay for every change, and returns the size of the stream.
+fn Updater.write_by_turns(edit self, wanted: [u8], allowance: Size) -> Size {
+  cursor = @changes.position(@cursor)
+  @plan.start(@areas, wanted, @sent.bytes, allowance)
+  @turns.share(edit @plan, @areas, cursor)
+  @cursor = @changes.place(@plan.next_waiting(ordinary, cursor) else 0)
+  @plan.write(edit @stream, edit @sent, wanted)
 }
 
 // The display now has every byte that the cursor passes. With nothing left unsent, that's all of

@@ -1,0 +1,170 @@
+// What ticks send when areas are marked urgent, on a display of 128 by 64 pixels.
+
+import tinydisplay { Canvas, Panel, Rect, Updater, each_window }
+
+const panel = Panel { width: 128, rows: 8 }
+const top_row = Rect { x: 0, y: 0, width: 128, height: 8 }
+const r = Rect { x: 0, y: 56, width: 24, height: 8 }
+const s = Rect { x: 60, y: 56, width: 24, height: 8 }
+
+// A window's row, first column and last column.
+type Sent = (Int, Int, Int)
+const all_of_r: Sent = (7, 0, 23)
+const all_of_s: Sent = (7, 60, 83)
+
+type Screen { canvas: Canvas, updater: Updater }
+
+fn switched_on() -> Screen {
+  Screen { canvas: Canvas.new(panel), updater: Updater.new(panel) }
+}
+
+// A screen that was settled, and then had these areas marked.
+fn marked(areas: [Rect]) -> Screen {
+  var screen = switched_on()
+  _ = screen.tick(9999)
+  screen.updater.mark_urgent(areas)
+  screen
+}
+
+fn Screen.change(edit self, areas: [Rect]) {
+  for area in areas {
+    for row in area.y / 8..(area.y + area.height).ceil_div(8) {
+      for x in area.x..area.x + area.width {
+        @canvas.overwrite(row, x, [@canvas.bytes[row * 128 + x] +% 1])
+      }
+    }
+  }
+}
+
+fn Screen.tick(edit self, allowance: Size) -> List<Sent> {
+  var windows = List<Sent>()
+  each_window(@updater.tick(@canvas, allowance), window => {
+    windows.push((window.row, window.column, window.column + window.bytes.size - 1))
+  })
+
+  windows.sorted()
+}
+
+test "an area goes first, and ordinary changes get what's left" {
+  var screen = marked([r])
+  screen.change([r, top_row])
+  expect screen.tick(40) == [(0, 0, 9), all_of_r]
+}
+
+test "an area's bytes go first when they're owed, and only once" {
+  var screen = switched_on()
+  screen.updater.mark_urgent([r])
+  expect screen.tick(27) == [all_of_r]
+  expect screen.tick(27) == [(0, 0, 23)]
+  screen.updater.resend_all()
+  expect screen.tick(40) == [(0, 24, 33), all_of_r]
+  screen.updater.mark_urgent([])
+  rest = screen.tick(9999)
+  expect rest.first_items(2) == [(0, 0, 23), (0, 34, 127)] and rest.last() == (7, 24, 127)
+}
+
+test "areas that don't all fit take turns, even if the list is given again" {
+  var screen = marked([r, s])
+  screen.change([r, s, top_row])
+  expect screen.tick(40) == [(0, 0, 9), all_of_r]
+  screen.change([r])
+  screen.updater.mark_urgent([r, s])
+  expect screen.tick(40) == [(0, 10, 19), all_of_s]
+}
+
+test "ordinary changes go first on every fourth tick, not counting those that are too small" {
+  small_ticks = each(0, 1, 3)
+  var screen = marked([r])
+  screen.change([top_row])
+  for sent in [
+    all_of_r,
+    all_of_r,
+    all_of_r,
+    (0, 0, 23),
+    all_of_r,
+    all_of_r,
+    all_of_r,
+    (0, 24, 47),
+  ] {
+    for _ in 0..small_ticks { expect screen.tick(3) == [] }
+    screen.change([r])
+    for _ in 0..small_ticks { expect screen.tick(3) == [] }
+    expect screen.tick(27) == [sent]
+  }
+}
+
+test "an area that costs more than the allowance goes in pieces" {
+  var screen = marked([r])
+  screen.change([r, top_row])
+  for sent in [(7, 0, 12), (7, 13, 23), (0, 0, 12)] { expect screen.tick(16) == [sent] }
+}
+
+test "urgent and ordinary changes share a window" {
+  var screen = marked([r])
+  screen.change([r, Rect { ..r, x: 26, width: 102 }])
+  expect screen.tick(40) == [(7, 0, 36)]
+}
+
+test "no window carries along a part of an area that's waiting to go whole" {
+  t = Rect { x: 10, y: 4, width: 1, height: 8 }
+  var screen = marked([r, t])
+  screen.change([r, t, Rect { ..top_row, x: 9, width: 1 }, Rect { ..top_row, x: 11, width: 1 }])
+  expect screen.tick(33) == [(0, 9, 9), all_of_r]
+  expect screen.tick(33) == [(0, 10, 11), (1, 10, 10)]
+  expect screen.updater.is_settled(screen.canvas)
+}
+
+test "a list that's refused leaves the old one" {
+  var screen = marked([r])
+  nine = List.filled_by(9, x => Rect { ..top_row, x, width: 1 })
+  expect screen.updater.mark_urgent(nine) fails :too_many(9)
+  expect screen.updater.mark_urgent([Rect { ..r, y: 2 }, Rect { ..r, y: 11 }]) fails :overlapping(
+    0,
+    1,
+  )
+  screen.change([r, top_row])
+  expect screen.tick(40) == [(0, 0, 9), all_of_r]
+}
+
+test "an area only covers what's on the screen" {
+  var screen = marked([
+    Rect { ..r, x: 200 },
+    Rect { ..r, width: 0 },
+    Rect { x: -6, y: 60, width: 30, height: 20 },
+  ])
+  screen.change([r, top_row])
+  expect screen.tick(40) == [(0, 0, 9), all_of_r]
+}
+
+test "an area doesn't lose its turn to ordinary changes" {
+  areas = [0, 30, 60, 90].map(x => Rect { ..r, x })
+  var screen = marked(areas)
+  for (row, x) in [(7, 0), (7, 30), (7, 60), (0, 0), (7, 90), (7, 0)] {
+    screen.change(areas + [top_row])
+    expect screen.tick(27) == [(row, x, x + 23)]
+  }
+}
+
+test "a busy area's pieces go round it" {
+  var screen = marked([r])
+  for x in [0, 8, 16, 0] {
+    screen.change([r])
+    expect screen.tick(11) == [(7, x, x + 7)]
+  }
+}
+
+test "a list that changes on every tick doesn't starve ordinary changes" {
+  var screen = marked([])
+  for tick, sent in [all_of_r, all_of_s, all_of_r, (0, 0, 23)] {
+    screen.updater.mark_urgent(if tick % 2 == 0 { [r, s] } else { [s, r] })
+    screen.change([r, s, top_row])
+    expect screen.tick(27) == [sent]
+  }
+}
+
+test "areas all go if they fit together, though they wouldn't one at a time" {
+  areas = [8, 11, 9, 10].map(x => Rect { ..r, x, width: 1 })
+  var screen = marked(areas)
+  screen.change(areas + [top_row])
+  expect screen.tick(8) == [(7, 8, 11)]
+}
