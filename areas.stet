@@ -93,3 +93,16 @@ fn fill_area(edit zones: [u8], panel: Panel, area: Area, zone: u8) {
     zones[start + area.left..start + area.right].fill(zone)
   }
 }
+
+// Picture a zone's bytes laid out along a track, with a window's cost of spare length wherever a
+// window may have to end. This is the track's length.
+pub fn Areas.track_length(self, zone: Zone) -> Size {
+  var length = 0
+  for at, own in @zones {
+    if own != zone { continue }
+    is_at_edge = (at + 1) % @panel.width == 0 or @zones.get(at + 1) != own
+    length += if is_at_edge { 1 + @panel.window_cost } else { 1 }
+  }
+
+  length
+}

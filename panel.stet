@@ -26,6 +26,7 @@ pub fn Panel.size(self) -> Size { @width * @rows }
 
 // The most ticks that any change can take to reach the display, however busy the rest of it is, if
 // each has at least this allowance. Returns none if that can't pay for a window of one byte.
+// This is with no urgent areas, and `Updater.longest_wait` allows for them.
 pub fn Panel.longest_wait(self, allowance: Size) -> Int? {
   claim (result is none) == (allowance <= @window_cost)
 

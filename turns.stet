@@ -90,3 +90,18 @@ fn Turns.move_on(edit self, plan: Plan, areas: Areas, leader: Zone, first: Zone?
     @cursors[zone] = plan.next_waiting(zone, @cursors[zone]) else 0
   }
 }
+
+// The most ticks that any change can take to arrive, if each has at least this allowance.
+pub fn longest_wait(areas: Areas, allowance: Size) -> Int? {
+  gain = allowance - areas.panel.window_cost
+  if areas.count == 0 or gain <= 0 { return areas.panel.longest_wait(allowance) }
+
+  // Each time that a zone leads, its cursor gets at least `gain` further along its track.
+  var longest = areas.track_length(ordinary).ceil_div(gain) * (patience + 1)
+  for zone in 0..areas.count {
+    turns = areas.track_length(zone).ceil_div(gain) * areas.count
+    longest = max(longest, turns + turns.ceil_div(patience))
+  }
+
+  longest
+}

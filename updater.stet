@@ -100,6 +100,10 @@ pub fn Updater.mark_urgent(edit self, areas: [Rect]) fails BadAreas {
   if @areas.replace(areas) { @turns.restart_areas() }
 }
 
+// The most ticks that any change can take to reach the display, while the same areas are marked and
+// each tick has at least this allowance. Returns none if that can't pay for a window of one byte.
+pub fn Updater.longest_wait(self, allowance: Size) -> Int? { turns.longest_wait(@areas, allowance) }
+
 // Returns the commands that bring the display closer to the canvas, at a cost of at most
 // `allowance` bytes of the wire. They count as sent, so send them all before the next tick's.
 pub fn Updater.tick(edit self, canvas: Canvas, allowance: Size) -> edit [u8] {

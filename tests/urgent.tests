@@ -1,6 +1,7 @@
 // What ticks send when areas are marked urgent, on a display of 128 by 64 pixels.
 
-import tinydisplay { Canvas, Panel, Rect, Updater, each_window }
+import random
+import tinydisplay { Canvas, Display, Panel, Rect, Updater, each_window }
 
 const panel = Panel { width: 128, rows: 8 }
 const top_row = Rect { x: 0, y: 0, width: 128, height: 8 }
@@ -167,4 +168,34 @@ test "areas all go if they fit together, though they wouldn't one at a time" {
   var screen = marked(areas)
   screen.change(areas + [top_row])
   expect screen.tick(8) == [(7, 8, 11)]
+}
+
+const readout = Rect { x: 0, y: 52, width: 24, height: 8 }
+
+test "a readout beside a noisy scope is right after every tick" {
+  set_time_limit(120s)
+  var screen = switched_on(), display = Display.new(panel), rng = random.new(1)
+  _ = display.receive(screen.updater.tick(screen.canvas, 9999))
+  screen.updater.mark_urgent([readout])
+  for tick in 0..4000 {
+    noise = List.filled_by(108, _ => i16(rng.below(65_536) - 32_768))
+    screen.canvas.clear()
+    screen.canvas.waveform(Rect { x: 0, y: 10, width: 108, height: 38 }, noise)
+    _ = screen.canvas.number(readout.x, readout.y, 1000 + tick / 97 * 1237 % 9000)
+    expect display.receive(screen.updater.tick(screen.canvas, 64)) <= 64
+    for start in [6 * 128, 7 * 128] {
+      expect display.screen.bytes[start..start + 24] == screen.canvas.bytes[start..start + 24]
+    }
+  }
+}
+
+test "the stated wait allows for the areas that are marked" {
+  var screen = marked([readout])
+  expect screen.updater.longest_wait(64) == 68
+  expect screen.updater.longest_wait(3) is none
+  screen.updater.mark_urgent([])
+  expect screen.updater.longest_wait(64) == 18
+  expect screen.updater.longest_wait(3) is none
+  screen.updater.mark_urgent([Rect { ..r, width: 0 }])
+  expect screen.updater.longest_wait(64) == 18
 }
