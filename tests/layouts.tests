@@ -1,0 +1,41 @@
+// Random panels and urgent areas, for other tests.
+
+import random
+import tinydisplay { Canvas, Panel, Rect }
+
+pub fn small_panel(edit rng: random.Rng) -> Panel {
+  Panel {
+    width: [1, 2, 5, 7, 12, 20, 65][rng.below(7)],
+    rows: 1 + rng.below(3),
+    window_cost: [3, 3, 4, 9, 70][rng.below(5)],
+  }
+}
+
+// The positions of the bytes that hold an area's pixels.
+pub fn bytes_of(area: Rect, panel: Panel) -> List<Int> {
+  var canvas = Canvas.new(panel)
+  canvas.fill(area)
+  List.filled_by(panel.size(), at => at).filter(at => canvas.bytes[at] != 0)
+}
+
+// Up to eight areas that share no byte. Many are narrow enough to lie in a gap that could be
+// resent.
+pub fn any_areas(panel: Panel, edit rng: random.Rng) -> List<Rect> {
+  var areas = List<Rect>(), taken = List<Int>()
+  for _ in 0..rng.below(16) {
+    area = Rect {
+      x: rng.below(panel.width + 1) - 1,
+      y: rng.below(panel.height() + 4) - 4,
+      width: 1 + rng.below([1, 3, panel.width][rng.below(3)]),
+      height: rng.below(20),
+    }
+
+    bytes = bytes_of(area, panel)
+    if areas.size < 8 and not bytes.any(at => taken.has(at)) {
+      areas.push(area)
+      taken.extend(bytes)
+    }
+  }
+
+  areas
+}

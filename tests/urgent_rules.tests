@@ -1,0 +1,148 @@
+// Checks the rules for urgent areas from outside, on random screens. A Referee sees only the
+// canvas, the areas and the simulated display, and knows nothing of how the updater decides.
+
+import random
+import tinydisplay { Canvas, Display, Panel, Rect, Updater }
+import ./layouts { any_areas, bytes_of, small_panel }
+
+type Referee {
+  canvas: Canvas,
+  updater: Updater,
+  display: Display,
+  areas: List<List<Int>> = [],  // The positions of each area's bytes.
+  waited: List<Int>,  // For each byte, the ticks for which it has been wrong without a break.
+}
+
+// Starts with a display that's up to date.
+fn Referee.new(panel: Panel) -> Referee {
+  var updater = Updater.new(panel), display = Display.new(panel)
+  canvas = Canvas.new(panel)
+  _ = display.receive(updater.tick(canvas, 1 << 40))
+  Referee { canvas, updater, display, waited: List.filled(panel.size(), 0) }
+}
+
+fn Referee.mark(edit self, areas: [Rect]) {
+  @updater.mark_urgent(areas)
+  @areas = areas.map(area => bytes_of(area, @canvas.panel))
+}
+
+// Makes a byte differ from what the display has.
+fn Referee.change(edit self, at: Int) {
+  width = @canvas.panel.width
+  @canvas.overwrite(at / width, at % width, [~@display.screen.bytes[at]])
+}
+
+fn Referee.wrong_bytes(self) -> List<Int> {
+  List
+    .filled_by(@waited.size, at => at)
+    .filter(at => @display.screen.bytes[at] != @canvas.bytes[at])
+}
+
+// The least that any windows could cost that have these positions, and none of the `barred` ones.
+// For each position it tries every window that ends there, and makes no use of a rule about gaps.
+fn cheapest_cost(panel: Panel, positions: [Int], barred: [Int]) -> Int {
+  var best: List<Int> = [0]
+  for last, end in positions {
+    earliest = max(end - end % panel.width, (barred.last_where(at => at < end) else -1) + 1)
+    var least = Int.max_value()
+    for first in reverse 0..last + 1 {
+      if positions[first] < earliest { break }
+      least = min(least, best[first] + panel.window_cost + end - positions[first] + 1)
+    }
+
+    best.push(least)
+  }
+
+  best[positions.size]
+}
+
+// Runs a tick, and checks all that can be said of one.
+fn Referee.tick(edit self, allowance: Size) {
+  panel = @canvas.panel
+  wrong_before = @wrong_bytes()
+  cost = @display.receive(@updater.tick(@canvas, allowance))
+  wrong = @wrong_bytes()
+  expect cost <= allowance
+  expect wrong.all(at => wrong_before.has(at))
+  expect cost == cheapest_cost(panel, wrong_before.filter(at => not wrong.has(at)), wrong)
+  expect @updater.is_settled(@canvas) == wrong.is_empty()
+  expect wrong.is_empty() == (cheapest_cost(panel, wrong_before, []) <= allowance)
+
+  var waiting_to_go_whole = 0
+  for area in @areas {
+    changes = area.filter(at => wrong_before.has(at))
+    unsent = changes.count(at => wrong.has(at))
+    if cheapest_cost(panel, changes, []) <= allowance {
+      expect unsent == 0 or unsent == changes.size
+      waiting_to_go_whole += unsent
+    }
+  }
+
+  expect wrong.size == waiting_to_go_whole or allowance - cost <= panel.window_cost
+
+  for at, edit ticks in @waited {
+    ticks = if wrong.has(at) { ticks + 1 } else { 0 }
+  }
+}
+
+test "every pattern of changes among narrow areas, at every allowance" {
+  set_time_limit(120s)
+  panel = Panel { width: 4, rows: 2 }
+  var ready = Referee.new(panel)
+  columns: List<Int> = each([1], [1, 2], [0, 3, 1, 2])
+  ready.mark(columns.map(x => Rect { x, y: 0, width: 1, height: 16 }))
+  for pattern in 0..1 << panel.size() {
+    for allowance in 3..=13 {
+      var referee = copy ready
+
+      // The fourth tick may be one on which ordinary changes go first.
+      for _ in 0..4 {
+        for at in 0..panel.size() {
+          if (pattern >> at) & 1 == 1 { referee.change(at) }
+        }
+
+        referee.tick(allowance)
+      }
+    }
+  }
+}
+
+test "the rules hold as the areas, drawing and allowance vary, and the display catches up" (
+  seed: u32,
+) {
+  set_time_limit(120s)
+  var rng = random.new(Int(seed))
+  panel = small_panel(edit rng)
+  var referee = Referee.new(panel)
+  for tick in 0..30 {
+    if tick % 10 == 0 { referee.mark(any_areas(panel, edit rng)) }
+    for _ in 0..rng.below([3, 12, 80][rng.below(3)]) { referee.change(rng.below(panel.size())) }
+    referee.tick(rng.below(panel.window_cost * [2, 5, 12][rng.below(3)]))
+  }
+
+  steady = panel.window_cost + 1 + rng.below(30)
+  for _ in 0..(referee.updater.longest_wait(steady) else panic("it can send")) {
+    referee.tick(steady)
+  }
+
+  expect referee.wrong_bytes() == []
+}
+
+test "however busy the areas and the rest are, nothing waits longer than is stated" (seed: u32) {
+  set_time_limit(120s)
+  var rng = random.new(Int(seed))
+  panel = Panel { width: 1 + rng.below(12), rows: 1 + rng.below(3), window_cost: 3 + rng.below(3) }
+  var referee = Referee.new(panel)
+  referee.mark(any_areas(panel, edit rng))
+  least = panel.window_cost + 1 + rng.below(12)
+  limit = referee.updater.longest_wait(least) else panic("it can send")
+  (sparseness, spread) = (1 + rng.below(2), [1, 1, 9][rng.below(3)])
+  for _ in 0..limit + 20 {
+    for at in 0..panel.size() {
+      if rng.below(sparseness) == 0 { referee.change(at) }
+    }
+
+    referee.tick(least + rng.below(spread))
+    expect referee.waited.all(ticks => ticks < limit)
+  }
+}
