@@ -31,6 +31,8 @@ pub fn longest_stream(panel: Panel) -> Size { 2 * (panel.size() + panel.rows) }
 
 // Starts a tick, with no windows. Each byte that differs from what was sent is waiting.
 pub fn Plan.start(edit self, areas: Areas, wanted: [u8], sent: [u8], allowance: Size) {
+  require areas.panel == @panel, wanted.size == @panel.size(), sent.size == @panel.size()
+
   mark_changes(edit @marks, areas.zones, wanted, sent)
   (@allowance, @cost) = (allowance, 0)
   for zone in 0..max_areas { @goes_whole[zone] = zone >= areas.count or @fits_alone(zone) }
@@ -153,6 +155,8 @@ inline fn Plan.may_carry(self, at: Size) -> Bool {
 
 // Writes the windows in reading order, records them as sent, and returns the stream's size.
 pub fn Plan.write(self, edit stream: [u8], edit sent: Shadow, wanted: [u8]) -> Size {
+  require wanted.size == @panel.size(), sent.bytes.size == @panel.size()
+
   var size: Size = 0, end: Size = 0
   while @find_mark(in_window, end, @marks.size) is some(start) {
     end = @window_end(start)
