@@ -1,0 +1,169 @@
+// Ticks with urgent areas, as they would be done with no thought for speed. This picks a set of
+// changes, and works out their cost afresh after each pick. The real updater has to agree exactly.
+
+import random
+import tinydisplay { Canvas, Panel, Rect, Updater }
+import ./layouts { any_areas, bytes_of, small_panel }
+
+type Tick {
+  panel: Panel,
+  allowance: Int,
+  all_or_none: Set<Int> = Set(),  // The changes of the areas that the allowance could pay for.
+  picked: Set<Int> = Set(),
+}
+
+// Each window is the positions of its first byte and its last.
+fn Tick.windows(self) -> List<(Int, Int)> {
+  var windows = List<(Int, Int)>()
+  for at in @picked.keys().sorted() {
+    if windows.last() is some((first, last))
+        and last / @panel.width == at / @panel.width
+        and at - last - 1 <= @panel.window_cost
+        and not @all_or_none.any(other => last < other < at) {
+      windows[windows.size - 1] = (first, at)
+    } else {
+      windows.push((at, at))
+    }
+  }
+
+  windows
+}
+
+// Picks all of these changes if they fit, and returns whether they did.
+fn Tick.pick(edit self, changes: [Int]) -> Bool {
+  var tried = copy self
+  tried.picked.extend(changes)
+  cost = tried.windows().sum(((first, last)) => @panel.window_cost + last + 1 - first)
+  if cost <= @allowance { self = tried }
+  cost <= @allowance
+}
+
+fn Tick.unsent(self, changes: [Int]) -> List<Int> {
+  windows = @windows()
+  changes.filter(at => not windows.any(((first, last)) => first <= at <= last))
+}
+
+// Serves each queue of changes in order, and starts again whenever one goes whole.
+fn Tick.serve(edit self, queues: [List<Int>]) {
+  for queue in queues {
+    if @unsent(queue).any(at => @all_or_none.has(at)) {
+      if @pick(queue) { return @serve(queues) }
+    } else {
+      for at in queue {
+        if not @pick([at]) { break }
+      }
+    }
+  }
+}
+
+// An area's bytes, or the ordinary ones.
+type Part { bytes: List<Int>, cursor: Int = 0 }
+
+// Its changes in reading order, from its cursor and round.
+fn Part.queue(self, changes: [Int]) -> List<Int> {
+  changes.filter(at => @bytes.has(at)).sorted_by(at => (at < @cursor, at))
+}
+
+// `sent` has none for a byte that the display may have lost.
+type PlainUpdater {
+  panel: Panel,
+  sent: List<u8?>,
+  areas: List<Part> = [],
+  rest: Part = Part { bytes: [] },
+  turn: Int = 0,
+  streak: Int = 0,
+}
+
+fn PlainUpdater.mark(edit self, rects: [Rect]) {
+  covered = rects.map(rect => bytes_of(rect, @panel)).filter(bytes => not bytes.is_empty())
+  @rest.bytes =
+    List.filled_by(@sent.size, at => at).filter(at => not covered.any(bytes => bytes.has(at)))
+  if covered == @areas.map(area => area.bytes) { return }
+  (@areas, @turn) = (covered.map(bytes => Part { bytes }), 0)
+}
+
+fn PlainUpdater.choose(edit self, changes: [Int], allowance: Int) -> Tick {
+  empty = Tick { panel: @panel, allowance }
+  line = List
+    .filled_by(@areas.size, nth => (@turn + nth) % @areas.size)
+    .filter(area => not @areas[area].queue(changes).is_empty())
+  urgent = line.map(area => @areas[area].queue(changes))
+  (all_urgent, ordinary) = (urgent.flat_map(queue => queue), @rest.queue(changes))
+  ahead: List<Int> = if @streak == 3 { ordinary } else { [] }
+
+  var tick = copy empty
+  if not tick.pick(changes) {
+    for queue in urgent {
+      var alone = copy empty
+      if alone.pick(queue) { tick.all_or_none.extend(queue) }
+    }
+
+    tick.serve([ahead])
+    _ = tick.pick(all_urgent)
+    tick.serve([ahead] + urgent + [ordinary])
+  }
+
+  has_area_led = ahead.is_empty() and not line.is_empty()
+  @streak = if has_area_led and not tick.unsent(ordinary).is_empty() { @streak + 1 } else { 0 }
+  if tick.unsent(all_urgent).is_empty() {
+    @turn = 0
+  } else if has_area_led or tick.unsent(urgent[0]).is_empty() {
+    @turn = line[0] + 1
+  }
+
+  tick
+}
+
+fn PlainUpdater.tick(edit self, canvas: Canvas, allowance: Int) -> List<u8> {
+  changes = List.filled_by(@sent.size, at => at).filter(at => @sent[at] != canvas.bytes[at])
+  if allowance <= @panel.window_cost {
+    // With no areas, even such a tick moves the cursor up to the next change.
+    if @areas.is_empty() { @rest.cursor = @rest.queue(changes).first() else 0 }
+    return []
+  }
+
+  tick = @choose(changes, allowance)
+
+  // With no areas, a tick that runs out has its windows in order from the cursor.
+  start = if @areas.is_empty() and not tick.unsent(changes).is_empty() { @rest.cursor } else { 0 }
+  windows = tick.windows().sorted_by(((first, _)) => (first < start, first))
+  @rest.cursor = tick.unsent(@rest.queue(changes)).first() else 0
+  for edit area in @areas {
+    area.cursor = tick.unsent(area.queue(changes)).first() else 0
+  }
+
+  var stream = List<u8>()
+  for (first, last) in windows {
+    stream.extend([u8(first / @panel.width), u8(first % @panel.width), u8(last % @panel.width)])
+    for at in first..=last {
+      stream.push(canvas.bytes[at])
+      @sent[at] = canvas.bytes[at]
+    }
+  }
+
+  stream
+}
+
+test "every stream is the plain updater's, as areas come and go" (seed: u32) {
+  set_time_limit(120s)
+  var rng = random.new(Int(seed))
+  panel = small_panel(edit rng)
+  var canvas = Canvas.new(panel), updater = Updater.new(panel), areas = any_areas(panel, edit rng)
+  var plain = PlainUpdater { panel, sent: List<u8?>.filled(panel.size(), none) }
+  for _ in 0..40 {
+    for _ in 0..rng.below([3, 12, 80][rng.below(3)]) {
+      canvas.pixel(rng.below(panel.width), rng.below(panel.height()), :invert)
+    }
+
+    if rng.below(15) == 0 { areas = any_areas(panel, edit rng) }
+    updater.mark_urgent(areas)
+    plain.mark(areas)
+    if rng.below(15) == 0 {
+      updater.resend_all()
+      plain.sent.fill(none)
+    }
+
+    allowance = rng.below(panel.window_cost * [2, 5, 5, 12][rng.below(4)])
+    expect updater.tick(canvas, allowance) == plain.tick(canvas, allowance)
+  }
+}
