@@ -14,12 +14,18 @@ fn main() -> u8 {
 
   var canvas = Canvas.new(synth.panel), updater = Updater.new(synth.panel)
   var display = Display.new(synth.panel)
-  var tick = 0, total_cost = 0, highest_cost = 0
+
+  // The readout now goes ahead of the scope and the meters.
+  updater.mark_urgent([synth.readout])
+
+  var tick = 0, total_cost = 0, highest_cost = 0, readout_delay = 0, longest_delay = 0
   while tick < playing_ticks or not updater.is_settled(canvas) {
     if tick < playing_ticks { synth.draw(edit canvas, tick, synth.sound(tick)) }
     cost = display.receive(updater.tick(canvas, allowance))
     total_cost += cost
     highest_cost = max(highest_cost, cost)
+    readout_delay = if shows_readout(display.screen, canvas) { 0 } else { readout_delay + 1 }
+    longest_delay = max(longest_delay, readout_delay)
     tick += 1
     if tick == 10 { show("After 10 ticks:", display.screen) }
   }
@@ -31,7 +37,22 @@ fn main() -> u8 {
   Console.print(
     "In all {total_cost} bytes were sent. Whole frames would have taken {whole_frames}."
   )
+
+  // An area is never half sent if the allowance pays for a window across each row that it touches.
+  // The readout lies in one row.
+  keeps_whole = synth.panel.window_cost + synth.readout.width
+  delay = longest_delay.with_noun("tick", "ticks")
+  Console.print(
+    "The cutoff's readout is marked urgent, and was behind for at most {delay} running."
+  )
+  Console.print("An allowance of {keeps_whole} bytes or more always keeps it whole.")
   0
+}
+
+fn shows_readout(screen: Canvas, canvas: Canvas) -> Bool {
+  start = synth.readout.y / 8 * synth.panel.width + synth.readout.x
+  end = start + synth.readout.width
+  screen.bytes[start..end] == canvas.bytes[start..end]
 }
 
 fn read_allowance() -> Size? {

@@ -19,6 +19,12 @@ test "the display catches up, on the usual wire and on the slowest" {
   expect output.contains("The dearest tick cost {allowance} of its {allowance} bytes.")
 }
 
+test "on the usual wire, the readout only waits while ordinary changes have their tick" {
+  (_, output) = run([])
+  expect output.contains("was behind for at most 1 tick running")
+  expect output.contains("An allowance of 45 bytes or more always keeps it whole.")
+}
+
 test "an allowance that could never send anything is refused" {
   expect run([each("3", "-1", "many")]) == (2, "")
 }

@@ -7,6 +7,9 @@ import tinydisplay { Canvas, Meter, Panel, Rect, text_width }
 pub const panel = Panel { width: 128, rows: 8 }
 pub const block_size = 256
 
+// The cutoff's number and its unit, which is up to seven characters.
+pub const readout = Rect { x: 0, y: 56, width: 42, height: 8 }
+
 // The sound of one tick: a sawtooth, through a filter that opens and closes.
 pub fn sound(tick: Int) -> List<i16> {
   harmonics = F64(cutoff_hz(tick)) / 220.0
@@ -42,8 +45,8 @@ pub fn draw(edit canvas: Canvas, tick: Int, samples: [i16]) {
   }
 
   cutoff = cutoff_hz(tick)
-  after_number = canvas.number(0, 56, cutoff)
-  _ = canvas.text(after_number, 56, " Hz")
+  after_number = canvas.number(readout.x, readout.y, cutoff)
+  _ = canvas.text(after_number, readout.y, " Hz")
   canvas.outline(Rect { x: 46, y: 56, width: 62, height: 7 })
   canvas.meter(
     Rect { x: 48, y: 58, width: 58, height: 3 },
