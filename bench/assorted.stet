@@ -5,6 +5,8 @@ import random
 import tinydisplay { Canvas, Direction, Ink, Meter, Panel, Rect, Updater }
 
 const panel_count = 1024
+
+// Each panel has this many frames with no urgent areas, and then as many with some.
 const frames_each = 40
 
 fn any_of(choices: [Int], edit rng: random.Rng) -> Int { choices[rng.below(choices.size)] }
@@ -29,6 +31,15 @@ fn any_area(panel: Panel, edit rng: random.Rng) -> Rect {
   (x, width) = any_extent(panel.width, edit rng)
   (y, height) = any_extent(panel.height(), edit rng)
   Rect { x, y, width, height }
+}
+
+// Up to eight areas, side by side.
+fn any_urgent(panel: Panel, edit rng: random.Rng) -> List<Rect> {
+  count = 1 + rng.below(8)
+  share = panel.width.ceil_div(count)
+  List.filled_by(count, nth => {
+    Rect { ..any_area(panel, edit rng), x: nth * share, width: 1 + rng.below(share) }
+  })
 }
 
 // A sound that's smooth in some stretches, and jumps between the extremes in others.
@@ -73,7 +84,11 @@ fn main() {
   for nth in 0..panel_count {
     panel = nth_panel(nth, edit rng)
     var canvas = Canvas.new(panel), updater = Updater.new(panel), drawn = u64(1), sent = u64(1)
-    for _ in 0..frames_each {
+    for frame in 0..2 * frames_each {
+      if frame >= frames_each and frame % 10 == 0 {
+        updater.mark_urgent(any_urgent(panel, edit rng))
+      }
+
       for _ in 0..rng.below(4) { scribble(edit canvas, sound, edit rng) }
       if rng.below(20) == 0 { updater.resend_all() }
       allowance = rng.below(panel.window_cost * any_of([2, 6, 40, 200, 100_000], edit rng))

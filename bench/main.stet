@@ -1,6 +1,6 @@
 // Times drawing and ticking. It has to be an optimized build for the figures to mean anything.
 
-import tinydisplay { Canvas, Panel, Rect, Updater }
+import tinydisplay { Canvas, Length, Panel, Rect, Updater }
 import extra/timing
 import ../demo/synth
 
@@ -19,11 +19,27 @@ fn differing(panel: Panel, nth: Int) -> List<Canvas> {
   [Canvas.new(panel), changed]
 }
 
+// Eight areas of a panel's full height, evenly spaced.
+fn stripes(panel: Panel, width: Length) -> List<Rect> {
+  var areas = List<Rect>()
+  for nth in 0..8 {
+    areas.push(Rect { x: nth * panel.width / 8, y: 0, width, height: panel.height() })
+  }
+
+  areas
+}
+
 // Shows the frames in turn, with a tick for each.
 type Player { name: Text, frames: List<Canvas>, allowance: Size, updater: Updater, next: Size = 0 }
 
-fn Player.new(name: Str, take frames: List<Canvas>, allowance: Size) -> Player {
-  updater = Updater.new(frames[0].panel)
+fn Player.new(
+  name: Str,
+  take frames: List<Canvas>,
+  allowance: Size,
+  urgent: [Rect] = [],
+) -> Player {
+  var updater = Updater.new(frames[0].panel)
+  updater.mark_urgent(urgent)
   Player { name, frames, allowance, updater }
 }
 
@@ -55,6 +71,13 @@ fn main() {
     Player("tick, 2 by 2048 pixels", differing(thin, 5), 64),
     Player("tick, 2 by 2048, nothing changed", [Canvas.new(thin)], 64),
     Player("tick, windows cost 100", differing(Panel { ..synth.panel, window_cost: 100 }, 70), 600),
+    Player("urgent readout, nothing changed", [copy canvas], 64, [synth.readout]),
+    Player("urgent readout, demo, 64 bytes", frames, 64, [synth.readout]),
+    Player("urgent readout, demo, 16 bytes", frames, 16, [synth.readout]),
+    Player("8 areas, 64 bytes", differing(synth.panel, 1), 64, stripes(synth.panel, 2)),
+    Player("8 areas, 1000 bytes", differing(synth.panel, 1), 1000, stripes(synth.panel, 15)),
+    Player("8 areas, largest panel, 64 bytes", differing(largest, 1), 64, stripes(largest, 31)),
+    Player("8 areas, largest panel, 40 KB", differing(largest, 1), 40_000, stripes(largest, 31)),
   ]
 
   scope = Rect { x: 0, y: 0, width: 128, height: 64 }
