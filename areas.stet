@@ -3,6 +3,8 @@
 // They divide the display into zones. Each area is a zone, and so is all the rest, which is
 // ordinary.
 
+part proofs/zoning
+
 import ./canvas { Rect }
 import ./panel { Panel }
 
@@ -24,13 +26,41 @@ BadAreas is Shown {
   }
 }
 
+// Whether the byte at a position holds one of a rectangle's pixels.
+pub spec fn covers(panel: Panel, rect: Rect, at: Int) -> Bool {
+  opaque
+
+  (row, x) = (at / panel.width, at % panel.width)
+  rect.x <= x < rect.x + rect.width
+    and any y in row * 8..row * 8 + 8 { rect.y <= y < rect.y + rect.height }
+}
+
+pub spec fn overlap(panel: Panel, first: Rect, second: Rect) -> Bool {
+  opaque
+
+  any at in 0..panel.size() { covers(panel, first, at) and covers(panel, second, at) }
+}
+
+pub spec fn is_good_list(panel: Panel, rects: [Rect]) -> Bool {
+  rects.size <= 8 and every second in 0..rects.size {
+    every first in 0..second { not overlap(panel, rects[first], rects[second]) }
+  }
+}
+
 type Edge = Int where 0 <= it <= 256
 
 // The bytes in columns left..right of rows top..bottom.
 pub data Area { top: Edge = 0, bottom: Edge = 0, left: Edge = 0, right: Edge = 0 }
 
+fn Area.meets(self, other: Area) -> Bool {
+  max(@top, other.top) < min(@bottom, other.bottom)
+    and max(@left, other.left) < min(@right, other.right)
+}
+
 // The bytes that hold any of a rectangle's pixels, or none if no pixel is on the screen.
 fn covered_by(rect: Rect, panel: Panel) -> Area? {
+  claim if result is some(area) { area.is_on(panel) }
+
   (left, right) = (max(rect.x, 0), min(rect.x + rect.width, panel.width))
   (top, bottom) = (max(rect.y, 0), min(rect.y + rect.height, panel.height()))
   if left >= right or top >= bottom { return none }
@@ -38,13 +68,15 @@ fn covered_by(rect: Rect, panel: Panel) -> Area? {
 }
 
 fn share_a_byte(first: Rect, second: Rect, panel: Panel) -> Bool {
-  covered_by(first, panel) is some(a)
-    and covered_by(second, panel) is some(b)
-    and max(a.top, b.top) < min(a.bottom, b.bottom)
-    and max(a.left, b.left) < min(a.right, b.right)
+  claim result == overlap(panel, first, second)
+
+  proof overlap_is_of_areas(panel, first, second)
+  covered_by(first, panel) is some(a) and covered_by(second, panel) is some(b) and a.meets(b)
 }
 
 fn check(rects: [Rect], panel: Panel) fails BadAreas {
+  claim succeeds == is_good_list(panel, rects)
+
   if rects.size > max_areas { fail :too_many(rects.size) }
   for second in 0..rects.size {
     for first in 0..second {
@@ -59,8 +91,25 @@ pub type Areas {
   pub readonly list: [Area; max_areas],  // Those from `count` on are empty.
   pub readonly zones: List<u8>,          // The zone of each byte of the display.
 } where zones.size == panel.size()
+  claim is_list(@panel, @list, @count) and is_zoned(@panel, @list, @count, @zones)
+
+pub spec fn Areas.zone(self, at: Int) -> Int { Int(@zones.get(at) else u8(ordinary)) }
+
+// A rectangle covers no byte, or else just the bytes of one area.
+pub spec fn Areas.has(self, rect: Rect) -> Bool {
+  (every at in 0..@zones.size { not covers(@panel, rect, at) })
+    or any zone in 0..@count { @is_zone_of(zone, rect) }
+}
+
+pub spec fn Areas.is_zone_of(self, zone: Int, rect: Rect) -> Bool {
+  opaque
+
+  every at in 0..@zones.size { (@zone(at) == zone) == covers(@panel, rect, at) }
+}
 
 pub fn Areas.new(panel: Panel) -> Areas {
+  claim result.panel == panel and result.count == 0
+
   Areas {
     panel,
     count: 0,
@@ -71,36 +120,129 @@ pub fn Areas.new(panel: Panel) -> Areas {
 
 // Returns whether the new areas differ from the old ones. A list that's refused changes nothing.
 pub fn Areas.replace(edit self, rects: [Rect]) -> Bool fails BadAreas {
-  check(rects, @panel)
+  claim succeeds == is_good_list(@panel, rects) and @panel == old @panel
+  claim if succeeds {
+    @count <= rects.size and every rect in rects { @has(rect) }
+  }
 
-  var list = [Area {}; max_areas], count = 0
-  for rect in rects {
-    list[count] = covered_by(rect, @panel) else continue
+  claim if fails or not result { identical(self, old self) }
+  claim never panics
+
+  check(rects, @panel)
+  (list, count) = list_areas(rects, @panel)
+  is_new = list != @list
+  if is_new {
+    (@list, @count) = (list, count)
+    fill_zones(edit @zones, @panel, list, count)
+  }
+
+  prove @count == count
+  prove every rect in rects { @has(rect) } by { listed_rect_is_marked(self, rect) }
+  is_new
+}
+
+// The areas that cover any bytes, and how many there are.
+fn list_areas(rects: [Rect], panel: Panel) -> ([Area; max_areas], Zone) {
+  require rects.size <= max_areas
+  proved require is_good_list(panel, rects)
+  claim is_list(panel, result.0, result.1) and result.1 <= rects.size
+  claim every rect in rects { is_listed(panel, result.0, result.1, rect) }
+  claim never panics
+
+  var list = [Area {}; max_areas], count: Zone = 0
+  for done, rect in rects {
+    invariant count <= done and is_list(panel, list, count)
+    invariant every earlier in 0..done { is_listed(panel, list, count, rects[earlier]) }
+    invariant every later in done..rects.size {
+      every zone in 0..count {
+        not list[zone].meets(covered_by(rects[later], panel) else Area {})
+      }
+    }
+
+    area = covered_by(rect, panel) else continue
+    prove every later in done + 1..rects.size {
+      not area.meets(covered_by(rects[later], panel) else Area {})
+    } by {
+      overlap_is_of_areas(panel, rect, rects[later])
+    }
+
+    list[count] = area
     count += 1
   }
 
-  if list == @list { return false }
+  (list, count)
+}
 
-  (@list, @count) = (list, count)
-  @zones.fill(u8(ordinary))
-  for zone in 0..count { fill_area(edit @zones, @panel, list[zone], u8(zone)) }
-  true
+fn fill_zones(edit zones: [u8], panel: Panel, list: [Area; max_areas], count: Zone) {
+  proved require zones.size == panel.size() and is_list(panel, list, count)
+  claim is_zoned(panel, list, count, zones)
+  claim never panics
+
+  zones.fill(u8(ordinary))
+  for zone in 0..count {
+    invariant is_zoned(panel, list, zone, zones)
+
+    fill_area(edit zones, panel, list[zone], u8(zone))
+  }
 }
 
 fn fill_area(edit zones: [u8], panel: Panel, area: Area, zone: u8) {
+  proved require zones.size == panel.size() and area.is_on(panel)
+  claim every at in 0..zones.size {
+    zones[at] == if area.has(panel, at) { zone } else { (old zones)[at] }
+  }
+
+  claim never panics
+
   for row in area.top..area.bottom {
+    invariant every at in 0..zones.size {
+      zones[at]
+        == if area.has(panel, at) and at < row * panel.width { zone } else { (old zones)[at] }
+    }
+
     start = row * panel.width
+    proof area_has_row(panel, area, row)
     zones[start + area.left..start + area.right].fill(zone)
   }
 }
 
 // Picture a zone's bytes laid out along a track, with a window's cost of spare length wherever a
-// window may have to end. This is the track's length.
+// window may have to end. This is how much of the track comes before a position.
+pub spec fn Areas.on_track(self, zone: Int, at: Int) -> Int {
+  opaque
+
+  decreases max(at, 0)
+  claim result >= 0 and (at > 0 or result == 0)
+
+  if at <= 0 { return 0 }
+  earlier = @on_track(zone, at - 1)
+  if @zone(at - 1) != zone { return earlier }
+  earlier + if @is_at_edge(at - 1) { 1 + @panel.window_cost } else { 1 }
+}
+
+pub spec fn Areas.is_at_edge(self, at: Int) -> Bool {
+  at + 1 == @panel.start_of_row(at) + @panel.width or @zone(at + 1) != @zone(at)
+}
+
+// How far it is from a cursor to a byte along that byte's track, going round if need be.
+pub spec fn Areas.distance(self, cursor: Int, at: Int) -> Int {
+  zone = @zone(at)
+  @on_track(zone, at)
+    - @on_track(zone, cursor)
+    + if at < cursor { @on_track(zone, @zones.size) } else { 0 }
+}
+
 pub fn Areas.track_length(self, zone: Zone) -> Size {
+  claim result == @on_track(zone, @zones.size) and result <= 1 << 47
+  claim never panics
+
   var length = 0
   for at, own in @zones {
+    invariant length == @on_track(zone, at) and 0 <= length <= at << 31
+
+    proof unfold @panel.start_of_row(at)
     if own != zone { continue }
-    is_at_edge = (at + 1) % @panel.width == 0 or @zones.get(at + 1) != own
+    is_at_edge = at % @panel.width == @panel.width - 1 or @zones.get(at + 1) != own
     length += if is_at_edge { 1 + @panel.window_cost } else { 1 }
   }
 

@@ -24,6 +24,23 @@ pub fn Panel.height(self) -> Int { @rows * 8 }
 // The number of bytes in the display's memory.
 pub fn Panel.size(self) -> Size { @width * @rows }
 
+// The position of the first byte in the same row as this one.
+internal spec fn Panel.start_of_row(self, at: Int) -> Int {
+  opaque
+
+  claim if at >= 0 { 0 <= result <= at < result + @width }
+  claim if 0 <= at < @size() { result + @width <= @size() }
+
+  at - at % @width
+}
+
+proof fn rows_are_apart(panel: Panel, a: Int, b: Int) {
+  about panel.start_of_row(a), panel.start_of_row(b)
+  claim if a >= 0 and b >= 0 and panel.start_of_row(a) < panel.start_of_row(b) {
+    panel.start_of_row(a) + panel.width <= panel.start_of_row(b)
+  }
+}
+
 // The most ticks that any change can take to reach the display, however busy the rest of it is, if
 // each has at least this allowance. Returns none if that can't pay for a window of one byte.
 // This is with no urgent areas, and `Updater.longest_wait` allows for them.

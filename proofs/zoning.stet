@@ -1,0 +1,140 @@
+// Why each area's zone is just the bytes that its rectangle covers, and what follows for its track.
+
+part of areas
+
+spec fn Area.has(self, panel: Panel, at: Int) -> Bool {
+  opaque
+
+  @top <= at / panel.width < @bottom and @left <= at % panel.width < @right
+}
+
+spec fn Area.is_on(self, panel: Panel) -> Bool {
+  @top < @bottom <= panel.rows and @left < @right <= panel.width
+}
+
+// The first `count` areas are on the screen and apart, and the rest are empty.
+spec fn is_list(panel: Panel, list: [Area; max_areas], count: Int) -> Bool {
+  (every zone in 0..max_areas {
+    if zone < count { list[zone].is_on(panel) } else { list[zone] == Area {} }
+  })
+    and every second in 0..max_areas {
+      every first in 0..second { not list[first].meets(list[second]) }
+    }
+}
+
+spec fn is_listed(panel: Panel, list: [Area; max_areas], count: Zone, rect: Rect) -> Bool {
+  if covered_by(rect, panel) is some(area) {
+    any zone in 0..count { list[zone] == area }
+  } else {
+    true
+  }
+}
+
+spec fn is_zoned(panel: Panel, list: [Area; max_areas], count: Zone, zones: [u8]) -> Bool {
+  opaque
+
+  every at in 0..zones.size {
+    (zones[at] < count or zones[at] == ordinary)
+      and every zone in 0..count { (zones[at] == zone) == list[zone].has(panel, at) }
+  }
+}
+
+proof fn area_is_covered(panel: Panel, rect: Rect, at: Int) {
+  require 0 <= at < panel.size()
+  claim covers(panel, rect, at) == (covered_by(rect, panel) is some(area) and area.has(panel, at))
+
+  row = at / panel.width
+  y = max(row * 8, rect.y)
+  prove 0 <= row < panel.rows
+  prove covers(panel, rect, at)
+    == (rect.x <= at % panel.width < rect.x + rect.width
+      and y < row * 8 + 8
+      and y < rect.y + rect.height)
+}
+
+proof fn area_has_row(panel: Panel, area: Area, row: Int) {
+  require area.is_on(panel), area.top <= row < area.bottom
+
+  spec start = row * panel.width
+  claim 0 <= start and start + panel.width <= panel.size()
+  claim every at in start..start + panel.width {
+    area.has(panel, at) == (start + area.left <= at < start + area.right)
+  } by {
+    prove at / panel.width == row
+  }
+}
+
+proof fn overlap_is_of_areas(panel: Panel, first: Rect, second: Rect) {
+  spec a = covered_by(first, panel) else Area {}
+  spec b = covered_by(second, panel) else Area {}
+  claim overlap(panel, first, second) == a.meets(b)
+
+  prove every at in 0..panel.size() {
+    (covers(panel, first, at) and covers(panel, second, at))
+      == (a.has(panel, at) and b.has(panel, at))
+  } by {
+    area_is_covered(panel, first, at)
+    area_is_covered(panel, second, at)
+  }
+
+  if a.meets(b) {
+    row = max(a.top, b.top)
+    corner = row * panel.width + max(a.left, b.left)
+    area_has_row(panel, a, row)
+    area_has_row(panel, b, row)
+    prove a.has(panel, corner) and b.has(panel, corner)
+    prove covers(panel, first, corner) and covers(panel, second, corner)
+  }
+}
+
+proof fn listed_rect_is_marked(areas: Areas, rect: Rect) {
+  require is_listed(areas.panel, areas.list, areas.count, rect)
+  claim areas.has(rect)
+
+  area = covered_by(rect, areas.panel) else Area {}
+  prove every at in 0..areas.zones.size {
+    covers(areas.panel, rect, at) == area.has(areas.panel, at)
+  } by {
+    area_is_covered(areas.panel, rect, at)
+  }
+
+  prove every zone in 0..areas.count {
+    if areas.list[zone] == area { areas.is_zone_of(zone, rect) }
+  }
+}
+
+pub proof fn zone_is_known(areas: Areas, at: Int) {
+  claim 0 <= areas.zone(at) < areas.count or areas.zone(at) == ordinary
+}
+
+// An area has no holes.
+pub proof fn area_is_solid(areas: Areas, first: Int, last: Int) {
+  require 0 <= first <= last, areas.zone(first) == areas.zone(last), areas.zone(first) != ordinary
+  require areas.panel.start_of_row(first) == areas.panel.start_of_row(last)
+  claim every at in first..last { areas.zone(at) == areas.zone(first) } by {
+    panel = areas.panel
+    zone_is_known(areas, first)
+    area = areas.list[areas.zone(first)]
+    prove area.has(panel, first) and area.has(panel, last)
+    prove panel.start_of_row(first) == first / panel.width * panel.width
+    area_has_row(panel, area, first / panel.width)
+    prove area.has(panel, at)
+  }
+}
+
+pub proof fn track_goes_forward(areas: Areas, zone: Int, from: Int, to: Int) {
+  require 0 <= from <= to
+  decreases to - from
+  claim areas.on_track(zone, from) + Int(from < to and areas.zone(from) == zone)
+    <= areas.on_track(zone, to)
+
+  if from < to { track_goes_forward(areas, zone, from, to - 1) }
+}
+
+pub proof fn distance_is_within_a_lap(areas: Areas, cursor: Int, at: Int) {
+  require 0 <= cursor <= areas.zones.size, 0 <= at < areas.zones.size
+  claim 0 <= areas.distance(cursor, at) < areas.on_track(areas.zone(at), areas.zones.size)
+
+  track_goes_forward(areas, areas.zone(at), min(cursor, at), max(cursor, at))
+  track_goes_forward(areas, areas.zone(at), max(cursor, at), areas.zones.size)
+}
