@@ -1,12 +1,19 @@
 // The spec's rules for one tick's stream, as claims state them. None of this runs.
 
-part proofs/cheapest
+part proofs/cheapest, proofs/covering, proofs/needs
 
+import ./areas { Areas, ordinary }
 import ./meaning { Patch, delivered, is_valid, patches, wire_cost }
-import ./panel { Panel }
+import ./panel { Panel, row_starts_at }
 
 // What a tick is given. A byte is stale if the display isn't known to have what's wanted there.
-pub spec data Job { panel: Panel, wanted: List<u8>, stale: List<Bool>, allowance: Int }
+pub spec data Job {
+  panel: Panel,
+  wanted: List<u8>,
+  stale: List<Bool>,
+  allowance: Int,
+  areas: Areas,
+}
 
 pub spec fn Job.is_stale(self, at: Int) -> Bool { 0 <= at < @stale.size and @stale[at] }
 
@@ -110,6 +117,97 @@ pub spec fn Job.is_rival(self, others: [Patch], stream: [u8]) -> Bool {
   (every patch in others { patch.fits(@panel) }) and every at in 0..@stale.size {
     if @is_stale(at) and delivered(@panel, patches(stream), at) is not none {
       delivered(@panel, others, at) is not none
+    }
+  }
+}
+
+// Some windows fit the display, and have just the stale bytes that the stream has.
+pub spec fn Job.sends_the_same(self, others: [Patch], stream: [u8]) -> Bool {
+  (every patch in others { patch.fits(@panel) }) and every at in 0..@stale.size {
+    if @is_stale(at) {
+      (delivered(@panel, others, at) is none) == (delivered(@panel, patches(stream), at) is none)
+    }
+  }
+}
+
+// The display accepts the stream, the allowance pays for it, and no windows would send just the
+// same changes for less. Unlike `allows`, this lets two windows keep clear of a change between
+// them.
+pub spec fn Job.is_thrifty(self, stream: [u8]) -> Bool {
+  is_valid(@panel, stream)
+    and wire_cost(@panel, patches(stream)) <= @allowance
+    and (every patch in patches(stream) { @is_tight(patch) })
+    and @is_cheapest(stream)
+}
+
+pub spec fn Job.is_cheapest(self, stream: [u8]) -> Bool {
+  opaque
+
+  every others: List<Patch> {
+    if @sends_the_same(others, stream) {
+      wire_cost(@panel, patches(stream)) <= wire_cost(@panel, others)
+    }
+  }
+}
+
+pub spec fn Job.is_change_of(self, zone: Int, at: Int) -> Bool {
+  @is_stale(at) and @areas.zone(at) == zone
+}
+
+// Some windows have all of a zone's changes.
+pub spec fn Job.has_all_of(self, windows: [Patch], zone: Int) -> Bool {
+  every at in 0..@stale.size {
+    if @is_change_of(zone, at) { delivered(@panel, windows, at) is not none }
+  }
+}
+
+pub spec fn Job.has_none_of(self, windows: [Patch], zone: Int) -> Bool {
+  every at in 0..@stale.size {
+    if @is_change_of(zone, at) { delivered(@panel, windows, at) is none }
+  }
+}
+
+// Some windows fit the display, and the allowance would pay for them.
+pub spec fn Job.can_afford(self, windows: [Patch]) -> Bool {
+  (every patch in windows { patch.fits(@panel) }) and wire_cost(@panel, windows) <= @allowance
+}
+
+// What it costs to send a zone's changes in from..end, if nothing else is sent.
+pub spec fn Job.need(self, zone: Int, from: Int, end: Int) -> Int {
+  opaque
+
+  decreases max(end - from, 0)
+  claim result >= 0 and (end > from or result == 0)
+
+  if end <= from { return 0 }
+  @need(zone, from, end - 1)
+    + if @is_change_of(zone, end - 1) { @price(zone, from, end - 1) } else { 0 }
+}
+
+// What one of those adds: the bytes since the change before it, or else a window of its own.
+pub spec fn Job.price(self, zone: Int, from: Int, at: Int) -> Int {
+  opaque
+
+  decreases max(at - from, 0)
+  claim 1 <= result <= @panel.window_cost + 1
+
+  alone = @panel.window_cost + 1
+  if at <= from or @areas.zone(at - 1) != zone or @areas.is_at_edge(at - 1) { return alone }
+  if @is_stale(at - 1) { 1 } else { min(@price(zone, from, at - 1) + 1, alone) }
+}
+
+// A zone is an urgent area, and the whole allowance could pay for its changes alone.
+pub spec fn Job.goes_whole(self, zone: Int) -> Bool {
+  0 <= zone < @areas.count and @need(zone, 0, @wanted.size) <= @allowance
+}
+
+// The stream has all of each such area's changes, or none.
+pub spec fn Job.keeps_areas_whole(self, stream: [u8]) -> Bool {
+  opaque
+
+  every zone in 0..@areas.count {
+    if @goes_whole(zone) {
+      @has_all_of(patches(stream), zone) or @has_none_of(patches(stream), zone)
     }
   }
 }

@@ -55,7 +55,7 @@ internal spec fn Updater.distance_to(self, at: Int) -> Int {
 // What a tick would have to do.
 internal spec fn Updater.job(self, canvas: Canvas, allowance: Int) -> Job {
   stale = range_list(0, canvas.bytes.size).map(at => @belief(at) != canvas.bytes.get(at))
-  Job { panel: @panel, wanted: canvas.bytes, stale, allowance }
+  Job { panel: @panel, wanted: canvas.bytes, stale, allowance, areas: @areas }
 }
 
 // What's recorded as sent is just what the stream leaves on the display.
