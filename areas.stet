@@ -107,6 +107,10 @@ pub spec fn Areas.is_zone_of(self, zone: Int, rect: Rect) -> Bool {
   every at in 0..@zones.size { (@zone(at) == zone) == covers(@panel, rect, at) }
 }
 
+pub spec fn Areas.are_made_from(self, rects: [Rect]) -> Bool {
+  @list[..@count] == rects.filter_map(rect => covered_by(rect, @panel))
+}
+
 pub fn Areas.new(panel: Panel) -> Areas {
   claim result.panel == panel and result.count == 0
 
@@ -123,6 +127,10 @@ pub fn Areas.replace(edit self, rects: [Rect]) -> Bool fails BadAreas {
   claim succeeds == is_good_list(@panel, rects) and @panel == old @panel
   claim if succeeds {
     @count <= rects.size and every rect in rects { @has(rect) }
+  }
+
+  claim if succeeds {
+    @are_made_from(rects) and result != (old self).are_made_from(rects)
   }
 
   claim if fails or not result { identical(self, old self) }
@@ -146,12 +154,14 @@ fn list_areas(rects: [Rect], panel: Panel) -> ([Area; max_areas], Zone) {
   require rects.size <= max_areas
   proved require is_good_list(panel, rects)
   claim is_list(panel, result.0, result.1) and result.1 <= rects.size
+  claim result.0[..result.1] == rects.filter_map(rect => covered_by(rect, panel))
   claim every rect in rects { is_listed(panel, result.0, result.1, rect) }
   claim never panics
 
   var list = [Area {}; max_areas], count: Zone = 0
   for done, rect in rects {
     invariant count <= done and is_list(panel, list, count)
+    invariant list[..count] == rects[..done].filter_map(earlier => covered_by(earlier, panel))
     invariant every earlier in 0..done { is_listed(panel, list, count, rects[earlier]) }
     invariant every later in done..rects.size {
       every zone in 0..count {

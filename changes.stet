@@ -75,6 +75,10 @@ pub inline fn Changes.position(self, place: Place) -> Size {
 
 // The place of the byte at a position.
 pub inline fn Changes.place(self, at: Size) -> Place {
+  proved require at < @panel.size()
+  claim result == @grid().place(at)
+
+  proof unfold @grid().place(at)
   ((at / @panel.width) << @row_shift) + at % @panel.width
 }
 

@@ -63,6 +63,7 @@ pub inline fn write_windows(
   proved require stream.size >= longest_stream(job.panel) + chunk_size
   claim identical(changes.grid(), layout)
   claim result.size <= allowance
+  claim if layout.cost() <= allowance { result.first_unsent is none }
   claim result.size <= stream.size and match result.first_unsent {
     none => sends_all(job, stream[..result.size])
     some(unsent) => stops_at(layout, job, stream[..result.size], cursor, unsent)
@@ -104,6 +105,7 @@ pub inline fn write_windows(
       spec last = first + count - 1
       budget -= window_cost
       if count > budget {
+        proof group_is_too_dear(round, now, budget, first, last)
         if budget <= 0 {
           proof group_waits(round, now, budget, first, last, cursor)
           return Written { size, first_unsent: first }

@@ -1,13 +1,13 @@
 // This file is only here for its proofs. `tick` returns a part of its updater, so it can't have
 // claims of its own, and they're made of calls to it instead.
 
-import ./canvas { Canvas }
+import ./areas { covers }
+import ./canvas { Canvas, Rect }
 import ./display { Display }
-import ./meaning { Patch, is_whole, patches, wire_cost }
-import ./panel { Panel }
-import ./rules
+import ./meaning { Patch, delivered, is_whole, patches, wire_cost }
+import ./rules { Job }
 import ./tinydisplay { each_window }
-import ./updater { Updater, has_progressed }
+import ./updater { Updater, has_progressed, tick_counts_down, wait_is_long_enough }
 
 pub fn stream_size(edit updater: Updater, canvas: Canvas, allowance: Size) -> Size {
   require canvas.panel == updater.panel
@@ -27,17 +27,23 @@ pub fn next_stream(edit updater: Updater, canvas: Canvas, allowance: Size) -> Li
   // Unchanged bytes are only resent when that's no dearer than another window.
   claim every patch in patches(result) { job.is_tight(patch) }
 
-  // No other windows would send the same changes for less.
+  // No other windows would send just the same changes for less.
+  claim job.is_cheapest(result)
+
+  // With no urgent areas, nor would any that send more.
   claim every others: List<Patch> {
-    if job.is_rival(others, result) {
+    if job.areas.count == 0 and job.is_rival(others, result) {
       wire_cost(job.panel, patches(result)) <= wire_cost(job.panel, others)
     }
   } by {
     rules.allowed_stream_is_cheapest(job, result, others)
   }
 
-  // A change only waits if what's left of the allowance can't pay for a window of one byte.
-  claim updater.panel == canvas.panel and (updater.is_settled(canvas) or job.is_spent(result))
+  // A change only waits if what's left of the allowance can't pay for a window of one byte, or its
+  // area is waiting to go whole.
+  claim updater.panel == canvas.panel
+    and (updater.only_holds_back_areas(job) or job.is_spent(result))
+  claim if job.areas.count == 0 { updater.is_settled(canvas) or job.is_spent(result) }
 
   copy updater.tick(canvas, allowance)
 }
@@ -95,6 +101,31 @@ pub fn recover(edit updater: Updater, _display: Display) {
   updater.resend_all()
 }
 
+// Marking keeps it so, whether or not the list is refused.
+pub fn remark(edit updater: Updater, _display: Display, urgent: [Rect]) {
+  proved require is_in_step(updater, _display)
+  claim is_in_step(updater, _display)
+
+  updater.mark_urgent(urgent)
+}
+
+// Giving the same list again does nothing, even after a tick.
+pub fn mark_again(
+  edit updater: Updater,
+  canvas: Canvas,
+  allowance: Size,
+  urgent: [Rect],
+) -> ProofOnly<Bool> {
+  require canvas.panel == updater.panel
+  claim if succeeds { result }
+
+  updater.mark_urgent(urgent)
+  _ = updater.tick(canvas, allowance).size
+  spec before = updater
+  updater.mark_urgent(urgent)
+  proof_only(identical(updater, before))
+}
+
 // Gives one tick's stream to the display, and returns what the display charged for it.
 pub fn send(edit updater: Updater, edit display: Display, canvas: Canvas, allowance: Size) -> Int {
   require canvas.panel == updater.panel
@@ -110,10 +141,87 @@ pub fn send(edit updater: Updater, edit display: Display, canvas: Canvas, allowa
   display.receive(updater.tick(canvas, allowance))
 }
 
+// A tick that could pay for an urgent area's changes never leaves them half sent. `mark_urgent`
+// claims that the updater has each area that it was given.
+pub fn arrive_whole(
+  edit updater: Updater,
+  edit display: Display,
+  canvas: Canvas,
+  allowance: Size,
+  _area: Rect,
+) {
+  require canvas.panel == updater.panel
+  proved require is_in_step(updater, display) and updater.areas.has(_area)
+  spec job = (old updater).job(canvas, allowance)
+  claim succeeds and updater.areas.has(_area)
+  claim every windows: List<Patch> {
+    if job.can_afford(windows) and have_changes_in(_area, job, windows) {
+      agree_in(_area, display.screen, canvas) or agree_in(_area, display.screen, old display.screen)
+    }
+  }
+
+  stream = updater.tick(canvas, allowance)
+  _ = display.receive(stream)
+  prove is_updated(job, stream, old display.screen, display.screen)
+  prove every windows: List<Patch> {
+    every zone in 0..job.areas.count {
+      if job.can_afford(windows)
+          and have_changes_in(_area, job, windows)
+          and job.areas.is_zone_of(zone, _area) {
+        agree_in(_area, display.screen, canvas)
+          or agree_in(_area, display.screen, old display.screen)
+      }
+    }
+  } by {
+    rules.affordable_area_goes_whole(job, zone, windows)
+    prove job.has_all_of(patches(stream), zone) or job.has_none_of(patches(stream), zone)
+    area_is_updated(job, stream, old display.screen, display.screen, canvas, zone, _area)
+  }
+}
+
+spec fn have_changes_in(area: Rect, job: Job, windows: [Patch]) -> Bool {
+  every at in 0..job.panel.size() {
+    if covers(job.panel, area, at) and job.is_stale(at) {
+      delivered(job.panel, windows, at) is not none
+    }
+  }
+}
+
+spec fn agree_in(area: Rect, a: Canvas, b: Canvas) -> Bool {
+  every at in 0..a.bytes.size {
+    if covers(a.panel, area, at) { a.bytes[at] == b.bytes.get(at) }
+  }
+}
+
+spec fn is_updated(job: Job, stream: [u8], before: Canvas, after: Canvas) -> Bool {
+  every at in 0..job.wanted.size {
+    is_left = job.is_stale(at) and delivered(job.panel, patches(stream), at) is none
+    after.bytes.get(at) == if is_left { before.bytes.get(at) } else { job.wanted.get(at) }
+  }
+}
+
+proof fn area_is_updated(
+  job: Job,
+  stream: [u8],
+  before: Canvas,
+  after: Canvas,
+  wanted: Canvas,
+  zone: Int,
+  area: Rect,
+) {
+  require job.is_consistent(), before.panel == after.panel == job.panel, wanted.bytes == job.wanted
+  require is_updated(job, stream, before, after), job.areas.is_zone_of(zone, area)
+  require every at in 0..job.wanted.size { job.is_stale(at) or before.bytes[at] == job.wanted[at] }
+  claim if job.has_all_of(patches(stream), zone) { agree_in(area, after, wanted) }
+  claim if job.has_none_of(patches(stream), zone) { agree_in(area, after, before) }
+
+  unfold job.areas.is_zone_of(zone, area)
+}
+
 // What's on the canvas at a tick, the tick's allowance, and whether `resend_all` comes first.
 pub data Frame { canvas: Canvas, allowance: Size, resends: Bool }
 
-// Nothing is starved. Whatever is drawn, each byte matches its canvas after one of any
+// Nothing is starved. Whatever is marked and drawn, each byte matches its canvas after one of any
 // `longest_wait` ticks in a row.
 pub fn has_its_turn(
   edit updater: Updater,
@@ -125,18 +233,22 @@ pub fn has_its_turn(
   spec panel = old updater.panel
   proved require is_in_step(updater, display) and at < panel.size()
   proved require every frame in frames { frame.canvas.panel == panel and frame.allowance >= least }
-  proved require panel.longest_wait(least) == frames.size
+  proved require updater.longest_wait(least) == frames.size
   claim succeeds and result
   claim never panics except [Display.receive]
 
+  proof wait_is_long_enough(updater, at, least)
   for done, frame in frames {
-    // The cursor was less than a lap from the byte, and each tick has brought it closer.
-    invariant updater.distance_to(at)
-      < rules.track_length(panel) - done * (least - panel.window_cost)
+    // Each tick brings the byte's turn closer.
+    invariant 1 <= updater.ticks_left(at, least) <= frames.size - done
 
     if frame.resends { updater.resend_all() }
+    spec before = updater
+    prove before.ticks_left(at, least) <= frames.size - done
     _ = send(edit updater, edit display, frame.canvas, frame.allowance)
     if display.screen.bytes[at] == frame.canvas.bytes[at] { return true }
+    proof tick_counts_down(before, updater, before.job(frame.canvas, frame.allowance), at, least)
+    proof wait_is_long_enough(updater, at, least)
   }
 
   false
@@ -153,21 +265,31 @@ pub fn catch_up(
   spec panel = canvas.panel
   proved require is_in_step(updater, display) and updater.panel == panel
   proved require every allowance in allowances { allowance >= _least }
-  proved require panel.longest_wait(_least) is some(wait) and allowances.size >= wait
+  proved require updater.longest_wait(_least) is some(wait) and allowances.size >= wait
   claim succeeds and display.screen.bytes == canvas.bytes
   claim updater.panel == panel and updater.is_settled(canvas)
   claim never panics except [Display.receive]
 
+  prove every at in 0..panel.size() { 1 <= updater.ticks_left(at, _least) <= allowances.size } by {
+    wait_is_long_enough(updater, at, _least)
+  }
+
   for done, allowance in allowances {
     invariant every at in 0..panel.size() {
       updater.belief(at) == canvas.bytes[at]
-        or updater.distance_to(at) < rules.track_length(panel) - done * (_least - panel.window_cost)
+        or 1 <= updater.ticks_left(at, _least) <= allowances.size - done
     }
 
+    spec before = updater
     _ = send(edit updater, edit display, canvas, allowance)
+    prove every at in 0..panel.size() {
+      updater.belief(at) == canvas.bytes[at]
+        or 1 <= updater.ticks_left(at, _least) < before.ticks_left(at, _least)
+    } by {
+      tick_counts_down(before, updater, before.job(canvas, allowance), at, _least)
+      wait_is_long_enough(updater, at, _least)
+    }
   }
-
-  proof wait_covers_a_lap(panel, _least, allowances.size)
 }
 
 // An updater only says that it's settled if the display matches.
@@ -185,9 +307,4 @@ pub fn idle(edit updater: Updater, canvas: Canvas, allowance: Size) -> Size {
   stream = updater.tick(canvas, allowance)
   proof if stream.size > 0 { unfold job.is_tight(patches(stream)[0]) }
   stream.size
-}
-
-proof fn wait_covers_a_lap(panel: Panel, allowance: Size, ticks: Int) {
-  require panel.longest_wait(allowance) is some(wait) and ticks >= wait
-  claim ticks * (allowance - panel.window_cost) >= rules.track_length(panel)
 }

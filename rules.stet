@@ -95,6 +95,13 @@ pub spec fn Job.is_served(self, stream: [u8], at: Int, is_due: Bool) -> Bool {
   }
 }
 
+// Each byte that the stream has is as it's wanted.
+pub spec fn Job.is_faithful(self, stream: [u8]) -> Bool {
+  every at in 0..@wanted.size {
+    (delivered(@panel, patches(stream), at) else @wanted[at]) == @wanted[at]
+  }
+}
+
 // What's left of the allowance can't pay for a window of one byte.
 pub spec fn Job.is_spent(self, stream: [u8]) -> Bool {
   @allowance - wire_cost(@panel, patches(stream)) <= @panel.window_cost

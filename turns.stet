@@ -1,7 +1,12 @@
 // Which zones go first, on a tick that can't pay for every change.
 
-import ./areas { Areas, Zone, max_areas, ordinary }
+part proofs/waiting
+
+import ./areas {
+  Areas, Zone, distance_is_within_a_lap, max_areas, ordinary, track_goes_forward, zone_is_known,
+}
 import ./plan { Plan }
+import ./rules { is_passed }
 
 // Ordinary changes go first after they've waited behind urgent ones for this many ticks running.
 const patience = 3
@@ -12,13 +17,31 @@ pub type Turns {
   cursors: [Size; max_areas] = [0; max_areas],  // Where each area's next piece starts.
 }
 
+pub spec fn Turns.suits(self, areas: Areas) -> Bool {
+  @next_area <= areas.count and every cursor in @cursors { cursor < areas.panel.size() }
+}
+
 pub inline fn Turns.new() -> Turns { Turns {} }
 
 // Ordinary changes keep their count, or a list that changed on every frame would starve them.
 pub fn Turns.restart_areas(edit self) { self = Turns { times_passed_over: @times_passed_over } }
 
-// Fills a plan that has just been started. Ordinary changes carry on from the cursor.
-pub fn Turns.share(edit self, edit plan: Plan, areas: Areas, cursor: Size) {
+// Fills a plan that has just been started. Ordinary changes carry on from the cursor, and it
+// returns where they stop.
+pub fn Turns.share(edit self, edit plan: Plan, areas: Areas, cursor: Size) -> Size {
+  proved require @can_fill(plan, areas, cursor) and plan.spent() == 0
+  spec gain = (old plan).job.allowance - areas.panel.window_cost
+  claim @can_fill(plan, areas, result) and plan.extends(old plan)
+  claim every zone in 0..max_areas + 1 { is_served(plan, zone) }
+  claim every at in 0..areas.panel.size() {
+    if plan.is_waiting(at) {
+      @standing(areas, result, at).is_ahead_of((old self).standing(areas, cursor, at), gain)
+    }
+  }
+
+  claim never panics
+  claim terminates
+
   first = @first_waiting(plan, areas)
   is_overdue = @times_passed_over == patience and plan.has_waiting(ordinary)
   leader = if is_overdue { ordinary } else { first else ordinary }
@@ -26,17 +49,55 @@ pub fn Turns.share(edit self, edit plan: Plan, areas: Areas, cursor: Size) {
   add_areas_together(edit plan, areas)
 
   // An area that goes whole is no longer in any window's way, so earlier zones get another chance.
-  while @serve_in_turn(edit plan, areas, leader, cursor) {}
+  spec led = plan
+  for pass in 0..max_areas + 1 {
+    invariant plan.is_ready() and plan.extends(led) and waiting_areas(plan) <= max_areas - pass
+
+    if not @serve_in_turn(edit plan, areas, leader, cursor) { break }
+  }
 
   @move_on(plan, areas, leader, first)
+  next_cursor = move_cursor(plan, ordinary, cursor)
+  prove every at in 0..areas.panel.size() {
+    if plan.is_waiting(at) {
+      @standing(areas, next_cursor, at).is_ahead_of((old self).standing(areas, cursor, at), gain)
+    }
+  } by {
+    zone_is_known(areas, at)
+    prove plan.waits_in(areas.zone(at)) and (old plan).waits_in(areas.zone(at))
+    cursor_gets_closer(
+      plan,
+      areas,
+      (old self).cursor_of(areas.zone(at), cursor),
+      @cursor_of(areas.zone(at), next_cursor),
+      at,
+      gain,
+    )
+  }
+
+  next_cursor
 }
 
 fn Turns.nth_area(self, areas: Areas, nth: Size) -> Zone {
+  proved require @suits(areas) and nth < areas.count
+
   if @next_area + nth < areas.count { @next_area + nth } else { @next_area + nth - areas.count }
 }
 
 fn Turns.first_waiting(self, plan: Plan, areas: Areas) -> Zone? {
+  proved require @suits(areas) and plan.is_ready()
+  claim if result is some(first) { first < areas.count and plan.waits_in(first) }
+  claim every zone in 0..areas.count {
+    if plan.waits_in(zone) {
+      result is some(first) and @rank(areas, first) <= @rank(areas, zone)
+    }
+  }
+
   for nth in 0..areas.count {
+    invariant every earlier in 0..areas.count {
+      @rank(areas, earlier) >= nth or not plan.waits_in(earlier)
+    }
+
     zone = @nth_area(areas, nth)
     if plan.has_waiting(zone) { return zone }
   }
@@ -44,18 +105,40 @@ fn Turns.first_waiting(self, plan: Plan, areas: Areas) -> Zone? {
   none
 }
 
+fn Turns.cursor_of(self, zone: Zone, ordinary_cursor: Size) -> Size {
+  if zone == ordinary { ordinary_cursor } else { @cursors[zone] }
+}
+
 // Adds what it can of a zone's changes, and returns whether it added an area whole.
 fn Turns.serve(self, edit plan: Plan, zone: Zone, cursor: Size) -> Bool {
+  proved require plan.is_ready() and @cursor_of(zone, cursor) < plan.panel.size()
+  claim plan.is_ready() and plan.extends(old plan) and is_served(plan, zone)
+  claim if result {
+    zone != ordinary and (old plan).waits_in(zone) and not plan.waits_in(zone)
+  } else {
+    plan.spent() >= (old plan).spent()
+  }
+
+  claim if (old plan).spent() == 0 {
+    plan.has_cleared(zone, @cursor_of(zone, cursor), plan.job.allowance - plan.panel.window_cost)
+  }
+
+  claim never panics
+
   if plan.is_all_or_none(zone) {
     return plan.has_waiting(zone) and plan.add_whole(zone, zone + 1)
   }
 
-  plan.add_in_order(zone, if zone == ordinary { cursor } else { @cursors[zone] })
+  plan.add_in_order(zone, @cursor_of(zone, cursor))
   false
 }
 
 // Narrow areas side by side may all fit in one window, when none would fit without the others.
 fn add_areas_together(edit plan: Plan, areas: Areas) {
+  proved require plan.is_ready()
+  claim plan.is_ready() and plan.extends(old plan)
+  claim never panics
+
   for zone in 0..areas.count {
     if not plan.is_all_or_none(zone) { return }
   }
@@ -65,9 +148,29 @@ fn add_areas_together(edit plan: Plan, areas: Areas) {
 
 // Serves each zone, unless an area is added whole. Then it stops there, and returns true.
 fn Turns.serve_in_turn(self, edit plan: Plan, areas: Areas, leader: Zone, cursor: Size) -> Bool {
+  proved require @can_fill(plan, areas, cursor)
+  claim plan.is_ready() and plan.extends(old plan)
+  claim if result {
+    any zone in 0..max_areas { (old plan).waits_in(zone) and not plan.waits_in(zone) }
+  }
+
+  claim if result { waiting_areas(plan) < waiting_areas(old plan) } by {
+    fewer_areas_wait(old plan, plan)
+  }
+
+  claim result or every zone in 0..max_areas + 1 { is_served(plan, zone) }
+  claim never panics
+
   if @serve(edit plan, leader, cursor) { return true }
   for nth in 0..areas.count {
+    invariant plan.is_ready() and plan.extends(old plan)
+    invariant every zone in 0..areas.count { @rank(areas, zone) >= nth or is_served(plan, zone) }
+
     if @serve(edit plan, @nth_area(areas, nth), cursor) { return true }
+  }
+
+  prove every at in 0..areas.panel.size() { not (areas.count <= areas.zone(at) < ordinary) } by {
+    zone_is_known(areas, at)
   }
 
   @serve(edit plan, ordinary, cursor)
@@ -75,6 +178,18 @@ fn Turns.serve_in_turn(self, edit plan: Plan, areas: Areas, leader: Zone, cursor
 
 // Gets ready for the next tick. `first` is the area that was first in line on this one.
 fn Turns.move_on(edit self, plan: Plan, areas: Areas, leader: Zone, first: Zone?) {
+  proved require @can_fill(plan, areas, 0) and (first else -1) < areas.count
+  proved require leader == ordinary or @times_passed_over < patience or not plan.waits_in(ordinary)
+  claim @suits(areas)
+  claim @times_passed_over
+    == if leader != ordinary and plan.waits_in(ordinary) { old @times_passed_over + 1 } else { 0 }
+  claim if first is some(zone) and (any other in 0..areas.count { plan.waits_in(other) }) {
+    @next_area == if zone == leader or not plan.waits_in(zone) { zone + 1 } else { old @next_area }
+  }
+
+  claim every zone in 0..areas.count { has_moved(plan, zone, (old @cursors)[zone], @cursors[zone]) }
+  claim never panics
+
   is_passed_over = leader != ordinary and plan.has_waiting(ordinary)
   @times_passed_over = if is_passed_over { @times_passed_over + 1 } else { 0 }
 
@@ -86,19 +201,36 @@ fn Turns.move_on(edit self, plan: Plan, areas: Areas, leader: Zone, first: Zone?
     @next_area = zone + 1
   }
 
-  for zone in 0..areas.count {
-    @cursors[zone] = plan.next_waiting(zone, @cursors[zone]) else 0
-  }
+  for zone in 0..areas.count { @cursors[zone] = move_cursor(plan, zone, @cursors[zone]) }
+}
+
+// A zone carries on from its first change that had to wait, or else starts again from the top.
+fn move_cursor(plan: Plan, zone: Zone, cursor: Size) -> Size {
+  proved require plan.is_ready() and cursor < plan.panel.size()
+  claim result < plan.panel.size() and has_moved(plan, zone, cursor, result)
+
+  plan.next_waiting(zone, cursor) else 0
 }
 
 // The most ticks that any change can take to arrive, if each has at least this allowance.
 pub fn longest_wait(areas: Areas, allowance: Size) -> Int? {
+  claim (result is none) == (allowance <= areas.panel.window_cost)
+  claim if areas.count == 0 { result == areas.panel.longest_wait(allowance) }
+  claim if areas.count > 0 and result is some(wait) {
+    is_long_enough(areas, allowance - areas.panel.window_cost, wait)
+  }
+
+  claim never panics
+
   gain = allowance - areas.panel.window_cost
   if areas.count == 0 or gain <= 0 { return areas.panel.longest_wait(allowance) }
 
   // Each time that a zone leads, its cursor gets at least `gain` further along its track.
   var longest = areas.track_length(ordinary).ceil_div(gain) * (patience + 1)
   for zone in 0..areas.count {
+    invariant every earlier in 0..zone { area_wait(areas, earlier, gain) <= longest }
+
+    proof unfold area_wait(areas, zone, gain)
     turns = areas.track_length(zone).ceil_div(gain) * areas.count
     longest = max(longest, turns + turns.ceil_div(patience))
   }

@@ -6,7 +6,7 @@
 
 part proofs/updating
 
-import ./areas { Areas, BadAreas, ordinary }
+import ./areas { Areas, BadAreas, is_good_list, zone_is_known }
 import ./canvas { Canvas, Rect }
 import ./changes { Changes, Place }
 import ./grid
@@ -23,13 +23,14 @@ pub type Updater {
   pub readonly panel: Panel,
   sent: Shadow,
   cursor: Place,
-  areas: Areas,
+  internal readonly areas: Areas,
   turns: Turns,
   changes: Changes,  // This, the plan and the stream are worked out anew on each tick.
   plan: Plan,
   stream: List<u8>,
 } where sent.bytes.size == panel.size()
   claim @changes.panel == @panel and @changes.grid().is_shown(@cursor)
+  claim @areas.panel == @panel and @plan.panel == @panel and @turns.suits(@areas)
   claim @stream.size == stream_capacity(@panel)
 
 fn stream_capacity(panel: Panel) -> Size {
@@ -52,6 +53,16 @@ internal spec fn Updater.distance_to(self, at: Int) -> Int {
   track_distance(@panel, @turn(), at)
 }
 
+// The most ticks that a change at a position could still wait, if each has at least this allowance.
+internal spec fn Updater.ticks_left(self, at: Int, allowance: Int) -> Int {
+  opaque
+
+  gain = max(allowance - @panel.window_cost, 1)
+  if @areas.count == 0 { @distance_to(at) / gain + 1 } else { @standing(at).ticks_left(gain) }
+}
+
+spec fn Updater.standing(self, at: Int) -> turns.Standing { @turns.standing(@areas, @turn(), at) }
+
 // What a tick would have to do.
 internal spec fn Updater.job(self, canvas: Canvas, allowance: Int) -> Job {
   stale = range_list(0, canvas.bytes.size).map(at => @belief(at) != canvas.bytes.get(at))
@@ -65,13 +76,25 @@ internal spec fn has_recorded(before: Updater, after: Updater, stream: [u8]) -> 
   }
 }
 
-// Each byte is up to date, or else it was stale before and the cursor has got closer to it, by at
-// least the allowance less a window's cost.
+// Each byte is up to date, or else it was stale before and its turn has got closer. With no areas,
+// the cursor is closer to it by at least the allowance less a window's cost.
 internal spec fn has_progressed(before: Updater, after: Updater, job: Job) -> Bool {
   gain = max(job.allowance - job.panel.window_cost, 0)
   every at in 0..job.wanted.size {
     after.belief(at) == job.wanted[at]
-      or job.is_stale(at) and after.distance_to(at) <= before.distance_to(at) - gain
+      or job.is_stale(at)
+        and if job.areas.count == 0 {
+          after.distance_to(at) <= before.distance_to(at) - gain
+        } else {
+          gain == 0 or after.standing(at).is_ahead_of(before.standing(at), gain)
+        }
+  }
+}
+
+// Any change that's still waiting is in an area that has to go whole.
+internal spec fn Updater.only_holds_back_areas(self, job: Job) -> Bool {
+  every at in 0..job.wanted.size {
+    @belief(at) == job.wanted[at] or job.goes_whole(job.areas.zone(at))
   }
 }
 
@@ -79,16 +102,18 @@ internal spec fn has_progressed(before: Updater, after: Updater, job: Job) -> Bo
 // byte. Nothing that's done with it afterward allocates.
 pub fn Updater.new(panel: Panel) -> Updater {
   claim result.panel == panel and every at in 0..panel.size() { result.belief(at) is none }
+  claim result.areas.count == 0
   claim never panics
 
+  no_areas = Areas.new(panel)
   Updater {
     panel,
     sent: Shadow.new(panel.size()),
     cursor: 0,
-    areas: Areas.new(panel),
+    areas: no_areas,
     turns: Turns.new(),
     changes: Changes.new(panel),
-    plan: Plan.new(panel),
+    plan: Plan.new(no_areas),
     stream: List.filled(stream_capacity(panel), u8(0)),
   }
 }
@@ -97,12 +122,33 @@ pub fn Updater.new(panel: Panel) -> Updater {
 // that. If there are more than eight, or two share a byte, it fails and the old list stays. Giving
 // the same list again does nothing.
 pub fn Updater.mark_urgent(edit self, areas: [Rect]) fails BadAreas {
+  claim succeeds == is_good_list(@panel, areas)
+  claim if succeeds {
+    @areas.count <= areas.size and every area in areas { @areas.has(area) }
+  }
+
+  claim if succeeds { @areas.are_made_from(areas) }
+  claim if fails or (old @areas).are_made_from(areas) { identical(self, old self) }
+
+  // Marking makes no change, and loses none.
+  claim @panel == old @panel
+    and every at in 0..@panel.size() { @belief(at) == (old self).belief(at) }
+  claim never panics
+  claim never allocates
+
   if @areas.replace(areas) { @turns.restart_areas() }
 }
 
 // The most ticks that any change can take to reach the display, while the same areas are marked and
 // each tick has at least this allowance. Returns none if that can't pay for a window of one byte.
-pub fn Updater.longest_wait(self, allowance: Size) -> Int? { turns.longest_wait(@areas, allowance) }
+pub fn Updater.longest_wait(self, allowance: Size) -> Int? {
+  claim (result is none) == (allowance <= @panel.window_cost)
+  claim if @areas.count == 0 { result == @panel.longest_wait(allowance) }
+  claim never panics
+  claim never allocates
+
+  turns.longest_wait(@areas, allowance)
+}
 
 // Returns the commands that bring the display closer to the canvas, at a cost of at most
 // `allowance` bytes of the wire. They count as sent, so send them all before the next tick's.
@@ -118,8 +164,10 @@ simd fn Updater.write_stream(edit self, canvas: Canvas, allowance: Size) -> Size
   require canvas.panel == @panel
   spec job = (old self).job(canvas, allowance)
   claim result <= allowance and result <= @stream.size and @panel == old @panel
-  claim job.allows(@stream[..result])
-  claim @is_settled(canvas) or job.is_spent(@stream[..result])
+  claim job.is_faithful(@stream[..result])
+  claim job.is_thrifty(@stream[..result]) and job.keeps_areas_whole(@stream[..result])
+  claim @areas.count > 0 or job.allows(@stream[..result])
+  claim @only_holds_back_areas(job) or job.is_spent(@stream[..result])
   claim has_recorded(old self, self, @stream[..result]) and has_progressed(old self, self, job)
   claim never panics
   claim never allocates
@@ -127,21 +175,25 @@ simd fn Updater.write_stream(edit self, canvas: Canvas, allowance: Size) -> Size
 
   // A tick that's too small to send anything neither counts nor uses up a turn.
   can_send = allowance > @panel.window_cost
-  if @areas.count > 0 and not can_send { return 0 }
+  if @areas.count > 0 and not can_send {
+    proof empty_stream_is_right(job, @stream[..0])
+    return 0
+  }
 
   wanted = canvas.bytes[..]
   @sent.spoil_owed(wanted)
   prove every at in 0..wanted.size { job.is_stale(at) == (wanted[at] != @sent.bytes[at]) }
   has_changes = @changes.compare(wanted, @sent.bytes)
   if has_changes and @areas.count > 0 and not fits(edit @changes, allowance) {
-    return @write_by_turns(wanted, allowance)
+    prove @job(canvas, allowance).stale == job.stale
+    return @write_by_turns(canvas, allowance)
   }
 
   // Nothing will wait behind an urgent area, since there are none or everything fits.
   if can_send { @turns = Turns.new() }
   if not has_changes {
     @cursor = 0
-    proof idle_tick_is_right(old self, self, canvas, allowance, @stream[..0])
+    proof empty_stream_is_right(job, @stream[..0])
     return 0
   }
 
@@ -151,15 +203,44 @@ simd fn Updater.write_stream(edit self, canvas: Canvas, allowance: Size) -> Size
   written.size
 }
 
-simd fn fits(edit changes: Changes, allowance: Size) -> Bool { changes.group() <= allowance }
+simd fn fits(edit changes: Changes, allowance: Size) -> Bool {
+  claim identical(changes.grid(), (old changes).grid())
+    and result == (changes.grid().cost() <= allowance)
+  claim never panics
+
+  changes.group() <= allowance
+}
 
 // Shares out an allowance that can't pay for every change, and returns the size of the stream.
-fn Updater.write_by_turns(edit self, wanted: [u8], allowance: Size) -> Size {
-  cursor = @changes.position(@cursor)
-  @plan.start(@areas, wanted, @sent.bytes, allowance)
-  @turns.share(edit @plan, @areas, cursor)
-  @cursor = @changes.place(@plan.next_waiting(ordinary, cursor) else 0)
-  @plan.write(edit @stream, edit @sent, wanted)
+fn Updater.write_by_turns(edit self, canvas: Canvas, allowance: Size) -> Size {
+  require canvas.panel == @panel
+  spec job = (old self).job(canvas, allowance)
+  proved require @areas.count > 0 and allowance > @panel.window_cost
+  proved require every at in 0..@panel.size() {
+    job.is_stale(at) == (canvas.bytes[at] != @sent.bytes[at])
+  }
+
+  claim result <= allowance and result <= @stream.size and @panel == old @panel
+  claim job.is_faithful(@stream[..result])
+  claim job.is_thrifty(@stream[..result]) and job.keeps_areas_whole(@stream[..result])
+  claim @only_holds_back_areas(job) or job.is_spent(@stream[..result])
+  claim has_recorded(old self, self, @stream[..result]) and has_progressed(old self, self, job)
+  claim never panics
+
+  @plan.start(@areas, canvas.bytes, @sent.bytes, allowance)
+  prove @plan.job.stale == job.stale
+  @cursor = @changes.place(@turns.share(edit @plan, @areas, @changes.position(@cursor)))
+  size = @plan.write(edit @stream, edit @sent, canvas.bytes)
+  prove every at in 0..@panel.size() { @plan.is_waiting(at) == (@belief(at) != canvas.bytes[at]) }
+  prove every at in 0..@panel.size() {
+    not @plan.is_waiting(at) or @plan.is_spent() or job.goes_whole(@areas.zone(at))
+  } by {
+    zone_is_known(@areas, at)
+    prove turns.is_served(@plan, @areas.zone(at))
+  }
+
+  proof plan.written_areas_are_whole(@plan, @stream[..size])
+  size
 }
 
 // The display now has every byte that the cursor passes. With nothing left unsent, that's all of
@@ -193,6 +274,8 @@ pub fn Updater.resend_all(edit self) {
   claim every at in 0..@panel.size() {
     @belief(at) is none and @distance_to(at) == (old self).distance_to(at)
   }
+
+  claim identical(self, Updater { ..old self, sent: @sent })
 
   claim never panics
   claim never allocates

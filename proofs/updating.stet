@@ -15,27 +15,20 @@ spec fn has_moved(before: Updater, after: Updater, wanted: [u8], is_finished: Bo
   }
 }
 
-proof fn idle_tick_is_right(
-  before: Updater,
-  after: Updater,
-  canvas: Canvas,
-  allowance: Size,
-  stream: [u8],
-) {
-  require canvas.panel == before.panel, after.panel == before.panel
-  require after.is_settled(canvas), before.is_settled(canvas), stream.size == 0
-
-  spec job = before.job(canvas, allowance)
-  claim job.allows(stream)
-    and has_recorded(before, after, stream)
-    and has_progressed(before, after, job)
+proof fn empty_stream_is_right(job: Job, stream: [u8]) {
+  require job.allowance >= 0, stream.size == 0
+  claim job.allows(stream) and job.is_thrifty(stream) and job.keeps_areas_whole(stream)
+  claim patches(stream).size == 0
 
   prove patches(stream).size == 0
+
   unfold rules.are_apart(job.panel, patches(stream))
+  rules.allowed_stream_is_thrifty(job, stream)
 }
 
 proof fn tick_is_right(before: Updater, after: Updater, job: Job, stream: [u8], is_finished: Bool) {
   require before.panel == job.panel, after.panel == job.panel, job.wanted.size == job.panel.size()
+  require job.is_consistent(), job.allows(stream), is_finished or job.areas.count == 0
   require has_moved(before, after, job.wanted, is_finished)
   require every at in 0..job.wanted.size {
     job.is_stale(at) == (before.belief(at) != job.wanted[at])
@@ -49,11 +42,52 @@ proof fn tick_is_right(before: Updater, after: Updater, job: Job, stream: [u8], 
   }
 
   claim has_recorded(before, after, stream) and has_progressed(before, after, job)
+  claim job.is_faithful(stream) and job.is_thrifty(stream) and job.keeps_areas_whole(stream)
 
   (from, to) = (before.turn(), after.turn())
   prove every at in 0..job.wanted.size {
     job.is_served(stream, at, is_finished or is_passed(at, from, to))
   }
 
+  rules.allowed_stream_is_thrifty(job, stream)
   rules.distance_is_within_a_lap(job.panel, from, to)
+}
+
+internal proof fn wait_is_long_enough(updater: Updater, at: Int, least: Size) {
+  require 0 <= at < updater.panel.size(), least > updater.panel.window_cost
+  claim updater.longest_wait(least) is some(wait) and 1 <= updater.ticks_left(at, least) <= wait
+
+  gain = least - updater.panel.window_cost
+  unfold updater.ticks_left(at, least)
+  if updater.areas.count == 0 {
+    turns.lap_takes_longer(updater.distance_to(at), rules.track_length(updater.panel), gain)
+  } else if updater.longest_wait(least) is some(wait) {
+    grid.position_is_inside(updater.changes.grid(), updater.cursor)
+    turns.standing_is_within_wait(updater.turns, updater.areas, updater.turn(), at, gain, wait)
+  }
+}
+
+internal proof fn tick_counts_down(
+  before: Updater,
+  after: Updater,
+  job: Job,
+  at: Int,
+  least: Size,
+) {
+  require has_progressed(before, after, job), job.panel.window_cost < least <= job.allowance
+  require identical(before.areas, job.areas), identical(after.areas, job.areas)
+  require job.is_consistent(), 0 <= at < job.wanted.size
+  claim after.belief(at) == job.wanted[at]
+    or after.ticks_left(at, least) < before.ticks_left(at, least)
+
+  gain = least - job.panel.window_cost
+  unfold before.ticks_left(at, least)
+  unfold after.ticks_left(at, least)
+  if after.belief(at) != job.wanted[at] {
+    if job.areas.count == 0 {
+      turns.quotient_falls(before.distance_to(at), after.distance_to(at), gain)
+    } else {
+      turns.better_standing_waits_less(before.standing(at), after.standing(at), gain)
+    }
+  }
 }

@@ -29,6 +29,16 @@ fn draw(edit canvas: Canvas, area: Rect, meter: Meter, text: Str, samples: [i16]
   _ = canvas.number(area.x, area.y, meter.level)
 }
 
+fn mark(edit updater: Updater, areas: [Rect]) -> Int? {
+  claim updater.panel == old updater.panel
+  claim never allocates
+  claim never panics
+  claim terminates
+
+  updater.mark_urgent(areas) catch _ { return none }
+  updater.longest_wait(64)
+}
+
 fn send(edit updater: Updater, canvas: Canvas, edit wire: [u8; 64]) {
   require canvas.panel == updater.panel
   claim never allocates
@@ -46,6 +56,7 @@ fn main() {
   var canvas = Canvas.new(panel), updater = Updater.new(panel), wire = [u8(0); 64]
   area = Rect { x: 0, y: 0, width: 64, height: 32 }
   draw(edit canvas, area, Meter { level: 1, full_scale: 2 }, "VCO", [0, 1])
+  _ = mark(edit updater, [area])
   send(edit updater, canvas, edit wire)
   Console.print("{wire[0]}")
 }
