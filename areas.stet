@@ -160,14 +160,7 @@ fn list_areas(rects: [Rect], panel: Panel) -> ([Area; max_areas], Zone) {
 
   var list = [Area {}; max_areas], count: Zone = 0
   for done, rect in rects {
-    invariant count <= done and is_list(panel, list, count)
     invariant list[..count] == rects[..done].filter_map(earlier => covered_by(earlier, panel))
-    invariant every earlier in 0..done { is_listed(panel, list, count, rects[earlier]) }
-    invariant every later in done..rects.size {
-      every zone in 0..count {
-        not list[zone].meets(covered_by(rects[later], panel) else Area {})
-      }
-    }
 
     area = covered_by(rect, panel) else continue
     prove every later in done + 1..rects.size {
@@ -189,11 +182,7 @@ fn fill_zones(edit zones: [u8], panel: Panel, list: [Area; max_areas], count: Zo
   claim never panics
 
   zones.fill(u8(ordinary))
-  for zone in 0..count {
-    invariant is_zoned(panel, list, zone, zones)
-
-    fill_area(edit zones, panel, list[zone], u8(zone))
-  }
+  for zone in 0..count { fill_area(edit zones, panel, list[zone], u8(zone)) }
 }
 
 fn fill_area(edit zones: [u8], panel: Panel, area: Area, zone: u8) {
@@ -205,13 +194,7 @@ fn fill_area(edit zones: [u8], panel: Panel, area: Area, zone: u8) {
   claim never panics
 
   for row in area.top..area.bottom {
-    invariant every at in 0..zones.size {
-      zones[at]
-        == if area.has(panel, at) and at < row * panel.width { zone } else { (old zones)[at] }
-    }
-
     start = row * panel.width
-    proof area_has_row(panel, area, row)
     zones[start + area.left..start + area.right].fill(zone)
   }
 }
@@ -250,7 +233,6 @@ pub fn Areas.track_length(self, zone: Zone) -> Size {
   for at, own in @zones {
     invariant length == @on_track(zone, at) and 0 <= length <= at << 31
 
-    proof unfold @panel.start_of_row(at)
     if own != zone { continue }
     is_at_edge = at % @panel.width == @panel.width - 1 or @zones.get(at + 1) != own
     length += if is_at_edge { 1 + @panel.window_cost } else { 1 }

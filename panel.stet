@@ -41,11 +41,6 @@ proof fn rows_are_apart(panel: Panel, a: Int, b: Int) {
   }
 }
 
-internal proof fn row_starts_at(panel: Panel, row: Int, at: Int) {
-  require 0 <= row, 0 <= at - row * panel.width < panel.width
-  claim panel.start_of_row(at) == row * panel.width
-}
-
 // The most ticks that any change can take to reach the display, however busy the rest of it is, if
 // each has at least this allowance. Returns none if that can't pay for a window of one byte.
 // This is with no urgent areas, and `Updater.longest_wait` allows for them.

@@ -5,11 +5,9 @@
 
 part proofs/adding, proofs/writing
 
-import ./areas {
-  Areas, Zone, area_is_solid, max_areas, ordinary, track_goes_forward, zone_is_known,
-}
+import ./areas { Areas, Zone, area_is_solid, max_areas, ordinary, zone_is_known }
 import ./meaning { Patch, delivered, is_valid, patches, wire_cost }
-import ./panel { Panel, row_starts_at }
+import ./panel { Panel }
 import ./rules { Job, cover_cost, is_in, is_open }
 import ./shadow { Shadow }
 import ./wire { Span, write_window }
@@ -88,12 +86,7 @@ pub fn Plan.start(edit self, areas: Areas, wanted: [u8], sent: [u8], allowance: 
 
   mark_changes(edit @marks, areas.zones, wanted, sent)
   (@allowance, @cost, @job) = (allowance, 0, proof_only(job))
-  prove @is_fresh()
-  for zone in 0..max_areas {
-    invariant every earlier in 0..zone { @goes_whole[earlier] == job.goes_whole(earlier) }
-
-    @goes_whole[zone] = zone < areas.count and @fits_alone(zone)
-  }
+  for zone in 0..max_areas { @goes_whole[zone] = zone < areas.count and @fits_alone(zone) }
 
   proof fresh_plan_is_ready(self)
 }
@@ -119,7 +112,6 @@ fn Plan.fits_alone(self, zone: Zone) -> Bool {
   lone_cost = @panel.window_cost + 1
   var cost = 0, from: Size = 0
   while @find_mark(u8(zone), from, @marks.size) is some(at) {
-    invariant from <= @marks.size and (from == 0 or @job.is_change_of(zone, from - 1))
     invariant cost == @job.need(zone, 0, from) and cost <= @allowance
 
     proof next_change_is_priced(@job, zone, from, at)
@@ -129,7 +121,6 @@ fn Plan.fits_alone(self, zone: Zone) -> Bool {
     from = at + 1
   }
 
-  proof rules.need_grows(@job, zone, 0, from, @marks.size)
   true
 }
 
@@ -186,14 +177,12 @@ pub fn Plan.add_in_order(edit self, zone: Zone, cursor: Size) {
   claim @has_cleared(zone, cursor, @job.allowance - (old self).spent() - @panel.window_cost)
   claim never panics
 
-  proof unfold @is_ready()
   if @add_between(zone, cursor, @marks.size, @allowance) {
     _ = @add_between(zone, 0, cursor, @allowance)
   }
 
   proof grown_plan_is_ready(old self, self, zone, zone + 1)
   proof marks_show_waiting(self, zone)
-  prove every at in 0..@marks.size { @job.areas.on_track(zone, at) >= 0 }
 }
 
 // Adds every change of the zones from..to, or none if they don't all fit. Returns whether they did.
@@ -209,7 +198,6 @@ pub fn Plan.add_whole(edit self, from: Zone, to: Zone) -> Bool {
   claim if (old self).spent() == 0 and to == from + 1 and @job.goes_whole(from) { result }
   claim never panics
 
-  proof unfold @is_ready()
   @saved_marks.copy_from(@marks)
   saved_cost = @cost
 
@@ -219,7 +207,6 @@ pub fn Plan.add_whole(edit self, from: Zone, to: Zone) -> Bool {
     invariant @is_sound() and @has_grown(old self, from, to) and @saved_marks == old @marks
     invariant every at in 0..@marks.size { not (from <= @mark(at) < zone) }
     invariant if zone == from { @cost == saved_cost }
-    invariant if zone == from + 1 { @cost <= saved_cost + @job.need(from, 0, @marks.size) }
 
     _ = @add_between(zone, 0, @marks.size, limit: none)
   }
@@ -228,7 +215,6 @@ pub fn Plan.add_whole(edit self, from: Zone, to: Zone) -> Bool {
   if not fits {
     @marks.copy_from(@saved_marks)
     @cost = saved_cost
-    prove identical(@draft(), (old self).draft())
   }
 
   proof grown_plan_is_ready(old self, self, from, if fits { to } else { from })
@@ -268,8 +254,6 @@ fn Plan.add_between(edit self, zone: Zone, from: Size, to: Size, limit: Size?) -
     invariant from <= next <= to and @is_sound() and @has_grown(old self, zone, zone + 1)
     invariant every passed in from..next { @mark(passed) != zone }
     invariant @cost <= old @cost + job.need(zone, from, next)
-    invariant job.goes_whole(zone) or @cost >= old @cost
-    invariant if limit is some(most) { @cost <= max(most, old @cost) }
     invariant @draft().is_gap_after(next - 1, gap_end)
       or every passed in next..gap_end { @mark(passed) == in_window }
     decreases to - next
@@ -281,7 +265,6 @@ fn Plan.add_between(edit self, zone: Zone, from: Size, to: Size, limit: Size?) -
     if limit is some(most) and @cost + addition.price > most {
       prove every later in at..to + 1 { most <= job.areas.on_track(zone, later) - origin } by {
         rules.need_is_within_track(job, zone, from, at)
-        track_goes_forward(job.areas, zone, at, later)
       }
 
       return false
@@ -297,8 +280,6 @@ fn Plan.add_between(edit self, zone: Zone, from: Size, to: Size, limit: Size?) -
 
   proof rules.need_grows(job, zone, from, next, to)
   proof rules.need_is_within_track(job, zone, from, to)
-  proof rules.low_price_is_a_distance(job, zone, from, to)
-  proof row_starts_at(@panel, @panel.rows, @marks.size)
   true
 }
 
@@ -372,11 +353,8 @@ pub fn Plan.write(self, edit stream: [u8], edit sent: Shadow, wanted: [u8]) -> S
   claim never panics
 
   var size: Size = 0, end: Size = 0
-  proof unfold @is_ready()
   proof writing_starts(@draft(), stream[..0])
   while @find_mark(in_window, end, @marks.size) is some(start) {
-    invariant size <= stream.size and end <= wanted.size and sent.bytes.size == wanted.size
-    invariant @draft().is_written_to(end, stream[..size])
     invariant every at in 0..wanted.size {
       sent.belief(at)
         == if at < end and @mark(at) == in_window { wanted.get(at) } else { (old sent).belief(at) }

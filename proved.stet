@@ -1,6 +1,8 @@
 // This file is only here for its proofs. `tick` returns a part of its updater, so it can't have
 // claims of its own, and they're made of calls to it instead.
 
+part proofs/arriving
+
 import ./areas { covers }
 import ./canvas { Canvas, Rect }
 import ./display { Display }
@@ -162,7 +164,6 @@ pub fn arrive_whole(
 
   stream = updater.tick(canvas, allowance)
   _ = display.receive(stream)
-  prove is_updated(job, stream, old display.screen, display.screen)
   prove every windows: List<Patch> {
     every zone in 0..job.areas.count {
       if job.can_afford(windows)
@@ -174,7 +175,6 @@ pub fn arrive_whole(
     }
   } by {
     rules.affordable_area_goes_whole(job, zone, windows)
-    prove job.has_all_of(patches(stream), zone) or job.has_none_of(patches(stream), zone)
     area_is_updated(job, stream, old display.screen, display.screen, canvas, zone, _area)
   }
 }
@@ -191,31 +191,6 @@ spec fn agree_in(area: Rect, a: Canvas, b: Canvas) -> Bool {
   every at in 0..a.bytes.size {
     if covers(a.panel, area, at) { a.bytes[at] == b.bytes.get(at) }
   }
-}
-
-spec fn is_updated(job: Job, stream: [u8], before: Canvas, after: Canvas) -> Bool {
-  every at in 0..job.wanted.size {
-    is_left = job.is_stale(at) and delivered(job.panel, patches(stream), at) is none
-    after.bytes.get(at) == if is_left { before.bytes.get(at) } else { job.wanted.get(at) }
-  }
-}
-
-proof fn area_is_updated(
-  job: Job,
-  stream: [u8],
-  before: Canvas,
-  after: Canvas,
-  wanted: Canvas,
-  zone: Int,
-  area: Rect,
-) {
-  require job.is_consistent(), before.panel == after.panel == job.panel, wanted.bytes == job.wanted
-  require is_updated(job, stream, before, after), job.areas.is_zone_of(zone, area)
-  require every at in 0..job.wanted.size { job.is_stale(at) or before.bytes[at] == job.wanted[at] }
-  claim if job.has_all_of(patches(stream), zone) { agree_in(area, after, wanted) }
-  claim if job.has_none_of(patches(stream), zone) { agree_in(area, after, before) }
-
-  unfold job.areas.is_zone_of(zone, area)
 }
 
 // What's on the canvas at a tick, the tick's allowance, and whether `resend_all` comes first.
@@ -244,11 +219,9 @@ pub fn has_its_turn(
 
     if frame.resends { updater.resend_all() }
     spec before = updater
-    prove before.ticks_left(at, least) <= frames.size - done
     _ = send(edit updater, edit display, frame.canvas, frame.allowance)
     if display.screen.bytes[at] == frame.canvas.bytes[at] { return true }
     proof tick_counts_down(before, updater, before.job(frame.canvas, frame.allowance), at, least)
-    proof wait_is_long_enough(updater, at, least)
   }
 
   false
@@ -269,10 +242,6 @@ pub fn catch_up(
   claim succeeds and display.screen.bytes == canvas.bytes
   claim updater.panel == panel and updater.is_settled(canvas)
   claim never panics except [Display.receive]
-
-  prove every at in 0..panel.size() { 1 <= updater.ticks_left(at, _least) <= allowances.size } by {
-    wait_is_long_enough(updater, at, _least)
-  }
 
   for done, allowance in allowances {
     invariant every at in 0..panel.size() {

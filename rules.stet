@@ -4,7 +4,7 @@ part proofs/cheapest, proofs/covering, proofs/needs
 
 import ./areas { Areas, ordinary }
 import ./meaning { Patch, delivered, is_valid, patches, wire_cost }
-import ./panel { Panel, row_starts_at }
+import ./panel { Panel }
 
 // What a tick is given. A byte is stale if the display isn't known to have what's wanted there.
 pub spec data Job {

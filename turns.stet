@@ -2,9 +2,7 @@
 
 part proofs/waiting
 
-import ./areas {
-  Areas, Zone, distance_is_within_a_lap, max_areas, ordinary, track_goes_forward, zone_is_known,
-}
+import ./areas { Areas, Zone, distance_is_within_a_lap, max_areas, ordinary, zone_is_known }
 import ./plan { Plan }
 import ./rules { is_passed }
 
@@ -163,14 +161,9 @@ fn Turns.serve_in_turn(self, edit plan: Plan, areas: Areas, leader: Zone, cursor
 
   if @serve(edit plan, leader, cursor) { return true }
   for nth in 0..areas.count {
-    invariant plan.is_ready() and plan.extends(old plan)
     invariant every zone in 0..areas.count { @rank(areas, zone) >= nth or is_served(plan, zone) }
 
     if @serve(edit plan, @nth_area(areas, nth), cursor) { return true }
-  }
-
-  prove every at in 0..areas.panel.size() { not (areas.count <= areas.zone(at) < ordinary) } by {
-    zone_is_known(areas, at)
   }
 
   @serve(edit plan, ordinary, cursor)
@@ -230,7 +223,6 @@ pub fn longest_wait(areas: Areas, allowance: Size) -> Int? {
   for zone in 0..areas.count {
     invariant every earlier in 0..zone { area_wait(areas, earlier, gain) <= longest }
 
-    proof unfold area_wait(areas, zone, gain)
     turns = areas.track_length(zone).ceil_div(gain) * areas.count
     longest = max(longest, turns + turns.ceil_div(patience))
   }

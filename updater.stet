@@ -175,10 +175,7 @@ simd fn Updater.write_stream(edit self, canvas: Canvas, allowance: Size) -> Size
 
   // A tick that's too small to send anything neither counts nor uses up a turn.
   can_send = allowance > @panel.window_cost
-  if @areas.count > 0 and not can_send {
-    proof empty_stream_is_right(job, @stream[..0])
-    return 0
-  }
+  if @areas.count > 0 and not can_send { return 0 }
 
   wanted = canvas.bytes[..]
   @sent.spoil_owed(wanted)
@@ -193,7 +190,6 @@ simd fn Updater.write_stream(edit self, canvas: Canvas, allowance: Size) -> Size
   if can_send { @turns = Turns.new() }
   if not has_changes {
     @cursor = 0
-    proof empty_stream_is_right(job, @stream[..0])
     return 0
   }
 
@@ -235,7 +231,6 @@ fn Updater.write_by_turns(edit self, canvas: Canvas, allowance: Size) -> Size {
   prove every at in 0..@panel.size() {
     not @plan.is_waiting(at) or @plan.is_spent() or job.goes_whole(@areas.zone(at))
   } by {
-    zone_is_known(@areas, at)
     prove turns.is_served(@plan, @areas.zone(at))
   }
 

@@ -117,14 +117,11 @@ proof fn next_change_is_priced(job: Job, zone: Int, from: Int, at: Int) {
   claim job.need(zone, 0, at + 1) <= job.need(zone, 0, job.wanted.size)
 
   rules.need_grows(job, zone, 0, from, at)
-  rules.need_grows(job, zone, 0, at + 1, job.wanted.size)
   rules.low_price_is_a_distance(job, zone, 0, at)
   if from > job.panel.start_of_row(at) {
     area_is_solid(job.areas, from - 1, at)
     rules.price_is_within_distance(job, zone, from - 1, at)
   }
-
-  unfold job.need(zone, 0, at + 1)
 }
 
 proof fn fresh_plan_is_ready(plan: Plan) {
@@ -132,14 +129,10 @@ proof fn fresh_plan_is_ready(plan: Plan) {
   claim plan.is_ready()
 
   draft = plan.draft()
-  prove every at in 0..plan.marks.size { not draft.has(at) } by {
-    zone_is_known(plan.job.areas, at)
-  }
+  prove every at in 0..plan.marks.size { not draft.has(at) }
 
   rules.gap_costs_nothing(plan.panel, draft.cover(), 0, plan.marks.size)
   prove draft.is_tight()
-  prove draft.is_joined()
-  prove draft.is_sound()
 }
 
 proof fn marks_show_waiting(plan: Plan, zone: Zone) {
@@ -147,10 +140,6 @@ proof fn marks_show_waiting(plan: Plan, zone: Zone) {
   claim every at in 0..plan.marks.size {
     (plan.mark(at) == zone) == (plan.is_waiting(at) and plan.job.areas.zone(at) == zone)
   }
-
-  prove plan.draft().is_sound()
-
-  unfold plan.draft().is_sound()
 }
 
 proof fn grown_plan_is_ready(before: Plan, after: Plan, from: Int, to: Int) {
@@ -164,11 +153,7 @@ proof fn grown_plan_is_ready(before: Plan, after: Plan, from: Int, to: Int) {
 
   claim after.is_ready() and after.extends(before)
 
-  prove every zone in 0..max_areas { after.is_unsplit(zone) } by {
-    prove before.is_unsplit(zone)
-    unfold before.is_unsplit(zone)
-    unfold after.is_unsplit(zone)
-  }
+  prove every zone in 0..max_areas { after.is_unsplit(zone) } by { prove before.is_unsplit(zone) }
 }
 
 // The bytes after `at` and before `end` could be resent.
@@ -245,13 +230,8 @@ proof fn addition_is_cheap(
   claim job.need(zone, from, next) <= job.need(zone, from, at)
   claim job.need(zone, from, at + 1) == job.need(zone, from, at) + job.price(zone, from, at)
 
-  unfold draft.is_sound()
   prove end >= draft.marks.size or not draft.could_join(start, end)
-  unfold draft.could_join(start, end)
-  rules.need_grows(job, zone, from, next, at)
   rules.low_price_is_a_distance(job, zone, from, at)
-  prove job.price(zone, from, at) > job.panel.window_cost
-    or draft.has(at - job.price(zone, from, at))
 }
 
 proof fn addition_has_its_price(draft: Draft, at: Int, start: Int, end: Int, addition: Addition) {
@@ -259,7 +239,6 @@ proof fn addition_has_its_price(draft: Draft, at: Int, start: Int, end: Int, add
   claim draft.cost + addition.price
     == cover_cost(draft.job.panel, draft.cover_with(addition), draft.marks.size)
 
-  unfold draft.is_sound()
   rules.gain_has_a_price(
     draft.job.panel,
     draft.cover(),
@@ -292,10 +271,7 @@ proof fn addition_is_tight(
   }
 
   prove every other in 0..after.marks.size { after.is_tight_at(other) } by {
-    prove before.is_tight_at(other)
     rules.gap_follows_a_change(before.job, other)
-    unfold before.is_tight_at(other)
-    unfold after.is_tight_at(other)
   }
 }
 
@@ -310,13 +286,10 @@ proof fn addition_is_joined(
   require before.may_add(at, start, end, addition), after.has_added(before, addition)
   claim after.is_joined()
 
-  prove before.is_joined()
   prove every to in 0..after.marks.size {
     every from in 0..to { not after.could_join(from, to) }
   } by {
     prove not before.could_join(from, to)
-    unfold before.could_join(from, to)
-    unfold after.could_join(from, to)
   }
 }
 
@@ -335,5 +308,4 @@ proof fn addition_is_sound(
   addition_is_tight(before, after, at, start, end, addition)
   addition_is_joined(before, after, at, start, end, addition)
   prove after.cover() == before.cover_with(addition)
-  unfold before.is_sound()
 }

@@ -110,11 +110,8 @@ proof fn windows_pay_for_cover(panel: Panel, windows: [Patch]) {
 
   if windows.last() is some(last) {
     earlier = windows[..windows.size - 1]
-    prove windows == earlier + [last]
     windows_pay_for_cover(panel, earlier)
     (from, to) = (last.start(panel), last.start(panel) + last.bytes.size)
-    prove 0 <= from and to <= panel.size()
-    if from < to { row_starts_at(panel, last.row, from) }
     gain_costs_at_most_a_window(
       panel,
       cover_of(panel, earlier),
@@ -200,10 +197,6 @@ proof fn neat_cover_keeps_ahead(job: Job, neat: [Bool], other: [Bool], end: Int)
     neat_cover_keeps_ahead(job, neat, other, end - 1)
     unfold job.is_neat_at(neat, end - 1)
     unfold job.is_neat_at(neat, end - 2)
-    unfold job.gap(end)
-    unfold job.gap(end - 1)
-    unfold cover_cost(panel, other, end)
-    unfold cover_cost(panel, neat, end)
   }
 }
 
@@ -220,7 +213,6 @@ pub proof fn neat_stream_is_cheapest(job: Job, cover: [Bool], stream: [u8]) {
 
   claim job.is_cheapest(stream)
 
-  row_starts_at(panel, panel.rows, panel.size())
   prove every others: List<Patch> {
     if job.sends_the_same(others, stream) {
       wire_cost(panel, patches(stream)) <= wire_cost(panel, others)

@@ -44,10 +44,7 @@ pub proof fn need_is_within_track(job: Job, zone: Int, from: Int, at: Int) {
   claim job.need(zone, from, at) + job.price(zone, from, at)
     <= job.areas.on_track(zone, at) - job.areas.on_track(zone, from) + job.panel.window_cost + 1
 
-  if from < at {
-    need_is_within_track(job, zone, from, at - 1)
-    low_price_is_a_distance(job, zone, from, at - 1)
-  }
+  if from < at { need_is_within_track(job, zone, from, at - 1) }
 }
 
 // A cover that's open on its way to a byte of the area has already paid most of that byte's price.
@@ -68,15 +65,9 @@ proof fn cover_pays_for_need(job: Job, zone: Int, cover: [Bool], end: Int, ahead
   if end > 0 {
     cover_pays_for_need(job, zone, cover, end - 1, ahead)
     cover_pays_for_need(job, zone, cover, end - 1, end - 1)
-    low_price_is_a_distance(job, zone, 0, end - 1)
     if is_on_its_way and job.areas.zone(end - 1) == zone {
       areas.area_is_solid(job.areas, end - 1, ahead)
-      prove job.areas.zone(end) == zone
     }
-
-    unfold cover_cost(panel, cover, end)
-    unfold job.need(zone, 0, end)
-    unfold job.price(zone, 0, end)
   }
 }
 

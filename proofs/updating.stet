@@ -15,17 +15,6 @@ spec fn has_moved(before: Updater, after: Updater, wanted: [u8], is_finished: Bo
   }
 }
 
-proof fn empty_stream_is_right(job: Job, stream: [u8]) {
-  require job.allowance >= 0, stream.size == 0
-  claim job.allows(stream) and job.is_thrifty(stream) and job.keeps_areas_whole(stream)
-  claim patches(stream).size == 0
-
-  prove patches(stream).size == 0
-
-  unfold rules.are_apart(job.panel, patches(stream))
-  rules.allowed_stream_is_thrifty(job, stream)
-}
-
 proof fn tick_is_right(before: Updater, after: Updater, job: Job, stream: [u8], is_finished: Bool) {
   require before.panel == job.panel, after.panel == job.panel, job.wanted.size == job.panel.size()
   require job.is_consistent(), job.allows(stream), is_finished or job.areas.count == 0
@@ -45,9 +34,6 @@ proof fn tick_is_right(before: Updater, after: Updater, job: Job, stream: [u8], 
   claim job.is_faithful(stream) and job.is_thrifty(stream) and job.keeps_areas_whole(stream)
 
   (from, to) = (before.turn(), after.turn())
-  prove every at in 0..job.wanted.size {
-    job.is_served(stream, at, is_finished or is_passed(at, from, to))
-  }
 
   rules.allowed_stream_is_thrifty(job, stream)
   rules.distance_is_within_a_lap(job.panel, from, to)
@@ -58,11 +44,9 @@ internal proof fn wait_is_long_enough(updater: Updater, at: Int, least: Size) {
   claim updater.longest_wait(least) is some(wait) and 1 <= updater.ticks_left(at, least) <= wait
 
   gain = least - updater.panel.window_cost
-  unfold updater.ticks_left(at, least)
   if updater.areas.count == 0 {
     turns.lap_takes_longer(updater.distance_to(at), rules.track_length(updater.panel), gain)
   } else if updater.longest_wait(least) is some(wait) {
-    grid.position_is_inside(updater.changes.grid(), updater.cursor)
     turns.standing_is_within_wait(updater.turns, updater.areas, updater.turn(), at, gain, wait)
   }
 }
@@ -81,8 +65,6 @@ internal proof fn tick_counts_down(
     or after.ticks_left(at, least) < before.ticks_left(at, least)
 
   gain = least - job.panel.window_cost
-  unfold before.ticks_left(at, least)
-  unfold after.ticks_left(at, least)
   if after.belief(at) != job.wanted[at] {
     if job.areas.count == 0 {
       turns.quotient_falls(before.distance_to(at), after.distance_to(at), gain)

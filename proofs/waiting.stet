@@ -105,11 +105,6 @@ proof fn cursor_gets_closer(plan: Plan, areas: Areas, from: Size, to: Size, at: 
   claim if plan.has_cleared(areas.zone(at), from, gain) {
     areas.distance(to, at) <= areas.distance(from, at) - gain
   }
-
-  prove plan.is_waiting(to) and areas.zone(to) == areas.zone(at) and not is_passed(at, from, to)
-
-  distance_is_within_a_lap(areas, to, at)
-  distance_is_within_a_lap(areas, from, to)
 }
 
 // The ticks in which an area leads often enough for a lap of its track.
@@ -138,8 +133,6 @@ pub proof fn quotient_falls(before: Int, after: Int, gain: Int) {
 pub proof fn better_standing_waits_less(before: Standing, after: Standing, gain: Int) {
   require gain > 0, after.is_ahead_of(before, gain)
   claim after.ticks_left(gain) < before.ticks_left(gain)
-
-  quotient_falls(before.distance, after.distance, gain)
 }
 
 pub proof fn standing_is_within_wait(

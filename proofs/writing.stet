@@ -41,16 +41,11 @@ proof fn room_grows(panel: Panel, from: Int, to: Int) {
 
   spec new_row = if to >= panel.start_of_row(from) + panel.width { 2 } else { 0 }
   claim room_before(panel, from) + 2 * (to - from) + new_row <= room_before(panel, to)
-
-  prove panel.start_of_row(from) == from / panel.width * panel.width
-  prove from / panel.width + new_row / 2 <= to / panel.width
 }
 
 proof fn writing_starts(draft: Draft, stream: [u8]) {
   require stream.size == 0
   claim draft.is_written_to(0, stream)
-
-  prove patches(stream).size == 0
 }
 
 proof fn run_is_tight(draft: Draft, start: Int, end: Int, patch: Patch) {
@@ -65,14 +60,10 @@ proof fn run_is_tight(draft: Draft, start: Int, end: Int, patch: Patch) {
   claim job.is_tight(patch)
 
   prove draft.is_tight()
-  prove draft.has(start) and draft.has(end - 1)
   prove draft.is_tight_at(start) and draft.is_tight_at(end - 1)
-  prove job.is_stale(start) and job.is_stale(end - 1)
   prove every at in start..end {
     job.has_stale(max(at - job.panel.window_cost, start), at + 1)
   } by {
-    prove draft.has(at) and draft.is_tight_at(at)
-    unfold draft.is_tight_at(at)
     rules.gap_follows_a_change(job, at)
   }
 }
@@ -120,11 +111,7 @@ proof fn unchanged_tail_is_left_out(draft: Draft, from: Int, to: Int) {
   decreases to - from
   claim every at in from..to { not draft.has(at) }
 
-  if from + 1 < to {
-    unchanged_tail_is_left_out(draft, from + 1, to)
-    prove draft.is_tight_at(from)
-    unfold draft.is_tight_at(from)
-  }
+  if from + 1 < to { unchanged_tail_is_left_out(draft, from + 1, to) }
 }
 
 proof fn sound_draft_is_neat(draft: Draft, at: Int) {
@@ -134,14 +121,10 @@ proof fn sound_draft_is_neat(draft: Draft, at: Int) {
   (job, cover) = (draft.job, draft.cover())
   prove draft.is_tight() and draft.is_joined() and draft.is_marked()
   prove draft.is_tight_at(at)
-  prove job.is_tight_at(cover, at)
   if is_in(cover, at) and job.is_in_reach(cover, at) and not is_open(job.panel, cover, at) {
     from = at - job.gap(at)
     rules.gap_follows_a_change(job, at)
     unchanged_tail_is_left_out(draft, from, at)
-    prove every passed in from..at { draft.mark(passed) == unchanged }
-    prove draft.could_join(from, at)
-    prove not draft.is_joined()
   }
 }
 
@@ -156,7 +139,6 @@ proof fn writing_ends(plan: Plan, end: Int, stream: [u8]) {
     and stream.size <= plan.job.allowance
 
   unfold plan.is_ready()
-  unfold draft.is_written_to(end, stream)
   rules.gap_costs_nothing(plan.panel, draft.cover(), end, plan.marks.size)
   prove every at in 0..plan.marks.size { plan.job.is_neat_at(draft.cover(), at) } by {
     sound_draft_is_neat(draft, at)
@@ -177,8 +159,6 @@ pub proof fn written_areas_are_whole(plan: Plan, stream: [u8]) {
       job.has_all_of(patches(stream), zone) or job.has_none_of(patches(stream), zone)
     }
   } by {
-    prove plan.is_unsplit(zone)
-    unfold plan.is_unsplit(zone)
     marks_show_waiting(plan, zone)
   }
 }

@@ -39,31 +39,6 @@ spec fn is_zoned(panel: Panel, list: [Area; max_areas], count: Zone, zones: [u8]
   }
 }
 
-proof fn area_is_covered(panel: Panel, rect: Rect, at: Int) {
-  require 0 <= at < panel.size()
-  claim covers(panel, rect, at) == (covered_by(rect, panel) is some(area) and area.has(panel, at))
-
-  row = at / panel.width
-  y = max(row * 8, rect.y)
-  prove 0 <= row < panel.rows
-  prove covers(panel, rect, at)
-    == (rect.x <= at % panel.width < rect.x + rect.width
-      and y < row * 8 + 8
-      and y < rect.y + rect.height)
-}
-
-proof fn area_has_row(panel: Panel, area: Area, row: Int) {
-  require area.is_on(panel), area.top <= row < area.bottom
-
-  spec start = row * panel.width
-  claim 0 <= start and start + panel.width <= panel.size()
-  claim every at in start..start + panel.width {
-    area.has(panel, at) == (start + area.left <= at < start + area.right)
-  } by {
-    prove at / panel.width == row
-  }
-}
-
 proof fn overlap_is_of_areas(panel: Panel, first: Rect, second: Rect) {
   spec a = covered_by(first, panel) else Area {}
   spec b = covered_by(second, panel) else Area {}
@@ -72,18 +47,12 @@ proof fn overlap_is_of_areas(panel: Panel, first: Rect, second: Rect) {
   prove every at in 0..panel.size() {
     (covers(panel, first, at) and covers(panel, second, at))
       == (a.has(panel, at) and b.has(panel, at))
-  } by {
-    area_is_covered(panel, first, at)
-    area_is_covered(panel, second, at)
   }
 
   if a.meets(b) {
     row = max(a.top, b.top)
     corner = row * panel.width + max(a.left, b.left)
-    area_has_row(panel, a, row)
-    area_has_row(panel, b, row)
     prove a.has(panel, corner) and b.has(panel, corner)
-    prove covers(panel, first, corner) and covers(panel, second, corner)
   }
 }
 
@@ -94,12 +63,6 @@ proof fn listed_rect_is_marked(areas: Areas, rect: Rect) {
   area = covered_by(rect, areas.panel) else Area {}
   prove every at in 0..areas.zones.size {
     covers(areas.panel, rect, at) == area.has(areas.panel, at)
-  } by {
-    area_is_covered(areas.panel, rect, at)
-  }
-
-  prove every zone in 0..areas.count {
-    if areas.list[zone] == area { areas.is_zone_of(zone, rect) }
   }
 }
 
@@ -113,28 +76,12 @@ pub proof fn area_is_solid(areas: Areas, first: Int, last: Int) {
   require areas.panel.start_of_row(first) == areas.panel.start_of_row(last)
   claim every at in first..last { areas.zone(at) == areas.zone(first) } by {
     panel = areas.panel
-    zone_is_known(areas, first)
     area = areas.list[areas.zone(first)]
     prove area.has(panel, first) and area.has(panel, last)
-    prove panel.start_of_row(first) == first / panel.width * panel.width
-    area_has_row(panel, area, first / panel.width)
-    prove area.has(panel, at)
   }
-}
-
-pub proof fn track_goes_forward(areas: Areas, zone: Int, from: Int, to: Int) {
-  require 0 <= from <= to
-  decreases to - from
-  claim areas.on_track(zone, from) + Int(from < to and areas.zone(from) == zone)
-    <= areas.on_track(zone, to)
-
-  if from < to { track_goes_forward(areas, zone, from, to - 1) }
 }
 
 pub proof fn distance_is_within_a_lap(areas: Areas, cursor: Int, at: Int) {
   require 0 <= cursor <= areas.zones.size, 0 <= at < areas.zones.size
   claim 0 <= areas.distance(cursor, at) < areas.on_track(areas.zone(at), areas.zones.size)
-
-  track_goes_forward(areas, areas.zone(at), min(cursor, at), max(cursor, at))
-  track_goes_forward(areas, areas.zone(at), max(cursor, at), areas.zones.size)
 }
