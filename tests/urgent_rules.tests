@@ -146,3 +146,29 @@ test "however busy the areas and the rest are, nothing waits longer than is stat
     expect referee.waited.all(ticks => ticks < limit)
   }
 }
+
+test "the largest display, with eight areas that split its windows" {
+  set_time_limit(120s)
+  panel = Panel { width: 256, rows: 256, window_cost: each(3, (1 << 31) - 1) }
+  var canvas = Canvas.new(panel), updater = Updater.new(panel), display = Display.new(panel)
+  updater.mark_urgent(List.filled_by(8, nth => Rect {
+    x: 1 + 30 * nth,
+    y: 0,
+    width: 1,
+    height: 2048,
+  }))
+
+  // This is a byte less than the whole display costs.
+  allowance = 256 * (256 + panel.window_cost) - 1
+  for tick in 1..=4 {
+    for row in 0..256 { canvas.overwrite(row, 0, [u8(tick); 256]) }
+    cost = display.receive(updater.tick(canvas, allowance))
+    expect allowance - panel.window_cost <= cost <= allowance
+  }
+
+  for _ in 0..(updater.longest_wait(allowance) else panic("it can send")) {
+    expect display.receive(updater.tick(canvas, allowance)) <= allowance
+  }
+
+  expect updater.is_settled(canvas) and display.screen.bytes == canvas.bytes
+}
