@@ -7,12 +7,13 @@ None.
 1. No tick takes more of the wire than its allowance, whatever is marked.
 2. Once drawing stops, the display ends up matching the buffer exactly, and the wire goes quiet.
 3. A busy meter or urgent area never starves another change, or a part of itself. One that lasts is
-   sent within the stated wait, while the list of areas stays the same.
+   sent within the stated wait, which allows for rests, while the list of areas stays the same.
 4. The wire isn't wasted. Unchanged bytes are resent only when that's no dearer than another window,
    and no other windows would send just the same changes for less.
 5. Drawing changes just the pixels that it should, even when a shape hangs off the screen.
 6. Drawing, marking and ticking never allocate memory or panic, so they can't stall or stop the sound.
 7. A tick that could pay for an urgent area's changes never leaves them half sent.
+8. No tick sends a change of an area that's resting.
 
 ## Other rules
 - A window lies in one row. Its header is three bytes, and the caller may raise its cost.
@@ -25,15 +26,20 @@ None.
 - A byte is sent as it is when its turn comes. While the wire is behind, the display can show parts
   of different frames.
 - An area that covers no byte counts toward the limit of eight, and has no other effect. Two lists are
-  the same if their other areas cover the same bytes, in the same order.
+  the same if their other areas cover the same bytes, in the same order, with the same rests.
+- A rest is 0 to 10,000 ticks, and every tick counts. It starts after a tick that sends some of an
+  area's changes and leaves none waiting, even if they were only owed, or went along in a gap. An area
+  whose last pieces are undone before they're sent doesn't rest.
+- A new list ends every rest, even if it only differs in one area's rest. So does resending everything.
 - The areas' turns start again from the first one when the list changes, or a tick leaves no area
-  waiting. An area with no changes is passed over. A tick on which ordinary changes go first only
-  uses up an area's turn if it sends all of that area too.
+  waiting. An area that's resting or has no changes is passed over, and doesn't count as waiting. A
+  tick on which ordinary changes go first only uses up an area's turn if it sends all of that area too.
 - A new list doesn't restart the count of three ticks, so changing it often can't starve ordinary
   changes.
 - An area that goes in pieces carries on in reading order from its last piece. When it follows
   another, it takes what's left before the areas after it do.
-- A change in a gap that's resent goes early, unless its area is waiting to go whole.
+- A change in a gap that's resent goes early, unless its area is resting or waiting to go whole. A
+  resting area's unchanged bytes may be resent in a gap, which doesn't affect its rest.
 - Positions, lengths and a window's cost have to fit in 32 bits with a sign.
 - Text is one line. Any character that isn't printable ASCII, even a newline, is drawn as a box.
 - A meter rounds down, shows nothing at or below 0, and stays full above its full scale.
