@@ -14,6 +14,11 @@ pub const max_areas = 8
 pub type Zone = Int where 0 <= it <= max_areas
 pub const ordinary = max_areas
 
+// The ticks for which an area's changes are held back, after it's brought up to date.
+pub type Rest = Int where 0 <= it <= 10_000
+
+pub data UrgentArea { rect: Rect, rest: Rest = 0 }
+
 // The length of a list that's too long, or the positions in it of two areas that share a byte.
 pub type BadAreas = too_many(Size) | overlapping(Size, Size)
 
@@ -41,16 +46,16 @@ pub spec fn overlap(panel: Panel, first: Rect, second: Rect) -> Bool {
   any at in 0..panel.size() { covers(panel, first, at) and covers(panel, second, at) }
 }
 
-pub spec fn is_good_list(panel: Panel, rects: [Rect]) -> Bool {
-  rects.size <= 8 and every second in 0..rects.size {
-    every first in 0..second { not overlap(panel, rects[first], rects[second]) }
+pub spec fn is_good_list(panel: Panel, given: [UrgentArea]) -> Bool {
+  given.size <= 8 and every second in 0..given.size {
+    every first in 0..second { not overlap(panel, given[first].rect, given[second].rect) }
   }
 }
 
 type Edge = Int where 0 <= it <= 256
 
-// The bytes in columns left..right of rows top..bottom.
-pub data Area { top: Edge = 0, bottom: Edge = 0, left: Edge = 0, right: Edge = 0 }
+// The bytes in columns left..right of rows top..bottom, and how long they rest.
+pub data Area { top: Edge = 0, bottom: Edge = 0, left: Edge = 0, right: Edge = 0, rest: Rest = 0 }
 
 fn Area.meets(self, other: Area) -> Bool {
   max(@top, other.top) < min(@bottom, other.bottom)
@@ -67,6 +72,10 @@ fn covered_by(rect: Rect, panel: Panel) -> Area? {
   Area { top: top / 8, bottom: (bottom + 7) / 8, left, right }
 }
 
+fn UrgentArea.on(self, panel: Panel) -> Area? {
+  Area { ..(try covered_by(@rect, panel)), rest: @rest }
+}
+
 fn share_a_byte(first: Rect, second: Rect, panel: Panel) -> Bool {
   claim result == overlap(panel, first, second)
 
@@ -74,13 +83,15 @@ fn share_a_byte(first: Rect, second: Rect, panel: Panel) -> Bool {
   covered_by(first, panel) is some(a) and covered_by(second, panel) is some(b) and a.meets(b)
 }
 
-fn check(rects: [Rect], panel: Panel) fails BadAreas {
-  claim succeeds == is_good_list(panel, rects)
+fn check(given: [UrgentArea], panel: Panel) fails BadAreas {
+  claim succeeds == is_good_list(panel, given)
 
-  if rects.size > max_areas { fail :too_many(rects.size) }
-  for second in 0..rects.size {
+  if given.size > max_areas { fail :too_many(given.size) }
+  for second in 0..given.size {
     for first in 0..second {
-      if share_a_byte(rects[first], rects[second], panel) { fail :overlapping(first, second) }
+      if share_a_byte(given[first].rect, given[second].rect, panel) {
+        fail :overlapping(first, second)
+      }
     }
   }
 }
@@ -95,10 +106,13 @@ pub type Areas {
 
 pub spec fn Areas.zone(self, at: Int) -> Int { Int(@zones.get(at) else u8(ordinary)) }
 
-// A rectangle covers no byte, or else just the bytes of one area.
-pub spec fn Areas.has(self, rect: Rect) -> Bool {
-  (every at in 0..@zones.size { not covers(@panel, rect, at) })
-    or any zone in 0..@count { @is_zone_of(zone, rect) }
+pub spec fn Areas.rest(self, zone: Int) -> Int { @list.get(zone)?.rest else 0 }
+
+// Its rectangle covers no byte, or else just the bytes of one area, which has its rest.
+pub spec fn Areas.has(self, urgent: UrgentArea) -> Bool {
+  (every at in 0..@zones.size { not covers(@panel, urgent.rect, at) }) or any zone in 0..@count {
+    @is_zone_of(zone, urgent.rect) and @rest(zone) == urgent.rest
+  }
 }
 
 pub spec fn Areas.is_zone_of(self, zone: Int, rect: Rect) -> Bool {
@@ -107,8 +121,8 @@ pub spec fn Areas.is_zone_of(self, zone: Int, rect: Rect) -> Bool {
   every at in 0..@zones.size { (@zone(at) == zone) == covers(@panel, rect, at) }
 }
 
-pub spec fn Areas.are_made_from(self, rects: [Rect]) -> Bool {
-  @list[..@count] == rects.filter_map(rect => covered_by(rect, @panel))
+pub spec fn Areas.are_made_from(self, given: [UrgentArea]) -> Bool {
+  @list[..@count] == given.filter_map(urgent => urgent.on(@panel))
 }
 
 pub fn Areas.new(panel: Panel) -> Areas {
@@ -123,21 +137,21 @@ pub fn Areas.new(panel: Panel) -> Areas {
 }
 
 // Returns whether the new areas differ from the old ones. A list that's refused changes nothing.
-pub fn Areas.replace(edit self, rects: [Rect]) -> Bool fails BadAreas {
-  claim succeeds == is_good_list(@panel, rects) and @panel == old @panel
+pub fn Areas.replace(edit self, given: [UrgentArea]) -> Bool fails BadAreas {
+  claim succeeds == is_good_list(@panel, given) and @panel == old @panel
   claim if succeeds {
-    @count <= rects.size and every rect in rects { @has(rect) }
+    @count <= given.size and every urgent in given { @has(urgent) }
   }
 
   claim if succeeds {
-    @are_made_from(rects) and result != (old self).are_made_from(rects)
+    @are_made_from(given) and result != (old self).are_made_from(given)
   }
 
   claim if fails or not result { identical(self, old self) }
   claim never panics
 
-  check(rects, @panel)
-  (list, count) = list_areas(rects, @panel)
+  check(given, @panel)
+  (list, count) = list_areas(given, @panel)
   is_new = list != @list
   if is_new {
     (@list, @count) = (list, count)
@@ -145,28 +159,28 @@ pub fn Areas.replace(edit self, rects: [Rect]) -> Bool fails BadAreas {
   }
 
   prove @count == count
-  prove every rect in rects { @has(rect) } by { listed_rect_is_marked(self, rect) }
+  prove every urgent in given { @has(urgent) } by { listed_rect_is_marked(self, urgent) }
   is_new
 }
 
 // The areas that cover any bytes, and how many there are.
-fn list_areas(rects: [Rect], panel: Panel) -> ([Area; max_areas], Zone) {
-  require rects.size <= max_areas
-  proved require is_good_list(panel, rects)
-  claim is_list(panel, result.0, result.1) and result.1 <= rects.size
-  claim result.0[..result.1] == rects.filter_map(rect => covered_by(rect, panel))
-  claim every rect in rects { is_listed(panel, result.0, result.1, rect) }
+fn list_areas(given: [UrgentArea], panel: Panel) -> ([Area; max_areas], Zone) {
+  require given.size <= max_areas
+  proved require is_good_list(panel, given)
+  claim is_list(panel, result.0, result.1) and result.1 <= given.size
+  claim result.0[..result.1] == given.filter_map(urgent => urgent.on(panel))
+  claim every urgent in given { is_listed(panel, result.0, result.1, urgent) }
   claim never panics
 
   var list = [Area {}; max_areas], count: Zone = 0
-  for done, rect in rects {
-    invariant list[..count] == rects[..done].filter_map(earlier => covered_by(earlier, panel))
+  for done, urgent in given {
+    invariant list[..count] == given[..done].filter_map(earlier => earlier.on(panel))
 
-    area = covered_by(rect, panel) else continue
-    prove every later in done + 1..rects.size {
-      not area.meets(covered_by(rects[later], panel) else Area {})
+    area = urgent.on(panel) else continue
+    prove every later in done + 1..given.size {
+      not area.meets(covered_by(given[later].rect, panel) else Area {})
     } by {
-      overlap_is_of_areas(panel, rect, rects[later])
+      overlap_is_of_areas(panel, urgent.rect, given[later].rect)
     }
 
     list[count] = area

@@ -9,7 +9,7 @@ fn columns(from: Int, to: Int, rows: Int = 1) -> Rect {
 // A plan with a change waiting at each of these positions.
 fn started(rects: [Rect], positions: [Int], allowance: Size) -> Plan {
   var marked = Areas.new(two_rows), plan = Plan.new(marked)
-  _ = marked.replace(rects)
+  _ = marked.replace(rects.map(rect => areas.UrgentArea { rect }))
   plan.start(marked, List.filled_by(32, at => u8(positions.has(at))), [0; 32], allowance)
   plan
 }

@@ -3,7 +3,7 @@
 
 part proofs/arriving
 
-import ./areas { covers }
+import ./areas { UrgentArea, covers }
 import ./canvas { Canvas, Rect }
 import ./display { Display }
 import ./meaning { Patch, delivered, is_whole, patches, wire_cost }
@@ -150,15 +150,16 @@ pub fn arrive_whole(
   edit display: Display,
   canvas: Canvas,
   allowance: Size,
-  _area: Rect,
+  _area: UrgentArea,
 ) {
   require canvas.panel == updater.panel
   proved require is_in_step(updater, display) and updater.areas.has(_area)
   spec job = (old updater).job(canvas, allowance)
   claim succeeds and updater.areas.has(_area)
   claim every windows: List<Patch> {
-    if job.can_afford(windows) and have_changes_in(_area, job, windows) {
-      agree_in(_area, display.screen, canvas) or agree_in(_area, display.screen, old display.screen)
+    if job.can_afford(windows) and have_changes_in(_area.rect, job, windows) {
+      agree_in(_area.rect, display.screen, canvas)
+        or agree_in(_area.rect, display.screen, old display.screen)
     }
   }
 
@@ -167,15 +168,15 @@ pub fn arrive_whole(
   prove every windows: List<Patch> {
     every zone in 0..job.areas.count {
       if job.can_afford(windows)
-          and have_changes_in(_area, job, windows)
-          and job.areas.is_zone_of(zone, _area) {
-        agree_in(_area, display.screen, canvas)
-          or agree_in(_area, display.screen, old display.screen)
+          and have_changes_in(_area.rect, job, windows)
+          and job.areas.is_zone_of(zone, _area.rect) {
+        agree_in(_area.rect, display.screen, canvas)
+          or agree_in(_area.rect, display.screen, old display.screen)
       }
     }
   } by {
     rules.affordable_area_goes_whole(job, zone, windows)
-    area_is_updated(job, stream, old display.screen, display.screen, canvas, zone, _area)
+    area_is_updated(job, stream, old display.screen, display.screen, canvas, zone, _area.rect)
   }
 }
 

@@ -6,7 +6,7 @@
 
 part proofs/updating
 
-import ./areas { Areas, BadAreas, is_good_list, zone_is_known }
+import ./areas { Areas, BadAreas, UrgentArea, is_good_list, max_areas, zone_is_known }
 import ./canvas { Canvas, Rect }
 import ./changes { Changes, Place }
 import ./grid
@@ -122,13 +122,14 @@ pub fn Updater.new(panel: Panel) -> Updater {
 // that. If there are more than eight, or two share a byte, it fails and the old list stays. Giving
 // the same list again does nothing.
 pub fn Updater.mark_urgent(edit self, areas: [Rect]) fails BadAreas {
-  claim succeeds == is_good_list(@panel, areas)
+  spec given = areas.map(rect => UrgentArea { rect })
+  claim succeeds == is_good_list(@panel, given)
   claim if succeeds {
-    @areas.count <= areas.size and every area in areas { @areas.has(area) }
+    @areas.count <= given.size and every area in given { @areas.has(area) }
   }
 
-  claim if succeeds { @areas.are_made_from(areas) }
-  claim if fails or (old @areas).are_made_from(areas) { identical(self, old self) }
+  claim if succeeds { @areas.are_made_from(given) }
+  claim if fails or (old @areas).are_made_from(given) { identical(self, old self) }
 
   // Marking makes no change, and loses none.
   claim @panel == old @panel
@@ -136,7 +137,10 @@ pub fn Updater.mark_urgent(edit self, areas: [Rect]) fails BadAreas {
   claim never panics
   claim never allocates
 
-  if @areas.replace(areas) { @turns.restart_areas() }
+  if areas.size > max_areas { fail :too_many(areas.size) }
+  var list = [UrgentArea { rect: Rect { x: 0, y: 0, width: 0, height: 0 } }; max_areas]
+  for nth, rect in areas { list[nth] = UrgentArea { rect } }
+  if @areas.replace(list[..areas.size]) { @turns.restart_areas() }
 }
 
 // The most ticks that any change can take to reach the display, while the same areas are marked and

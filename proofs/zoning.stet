@@ -22,8 +22,8 @@ spec fn is_list(panel: Panel, list: [Area; max_areas], count: Int) -> Bool {
     }
 }
 
-spec fn is_listed(panel: Panel, list: [Area; max_areas], count: Zone, rect: Rect) -> Bool {
-  if covered_by(rect, panel) is some(area) {
+spec fn is_listed(panel: Panel, list: [Area; max_areas], count: Zone, urgent: UrgentArea) -> Bool {
+  if urgent.on(panel) is some(area) {
     any zone in 0..count { list[zone] == area }
   } else {
     true
@@ -56,13 +56,13 @@ proof fn overlap_is_of_areas(panel: Panel, first: Rect, second: Rect) {
   }
 }
 
-proof fn listed_rect_is_marked(areas: Areas, rect: Rect) {
-  require is_listed(areas.panel, areas.list, areas.count, rect)
-  claim areas.has(rect)
+proof fn listed_rect_is_marked(areas: Areas, urgent: UrgentArea) {
+  require is_listed(areas.panel, areas.list, areas.count, urgent)
+  claim areas.has(urgent)
 
-  area = covered_by(rect, areas.panel) else Area {}
+  area = urgent.on(areas.panel) else Area {}
   prove every at in 0..areas.zones.size {
-    covers(areas.panel, rect, at) == area.has(areas.panel, at)
+    covers(areas.panel, urgent.rect, at) == area.has(areas.panel, at)
   }
 }
 
