@@ -8,11 +8,13 @@ part proofs/adding, proofs/writing
 import ./areas { Areas, Zone, area_is_solid, max_areas, ordinary, zone_is_known }
 import ./meaning { Patch, delivered, is_valid, patches, wire_cost }
 import ./panel { Panel }
+import ./rests { Rests }
 import ./rules { Job, cover_cost, is_in, is_open }
 import ./shadow { Shadow }
 import ./wire { Span, write_window }
 
-// A byte's mark is one of these, or else it's a change that's waiting, and its mark is its zone.
+// A byte's mark is one of these, or else it's a change that's in no window, and its mark is its
+// zone.
 const unchanged: u8 = 254
 const in_window: u8 = 255
 
@@ -22,19 +24,22 @@ pub type Plan {
   cost: Size = 0,
   marks: List<u8>,
   saved_marks: List<u8>,  // For taking back areas that turn out not to fit.
-  goes_whole: [Bool; max_areas] = [false; max_areas],
+  all_or_none: [Bool; max_areas] = [false; max_areas],
+  rests: Rests,
   pub readonly job: ProofOnly<Job>,
 } where marks.size == panel.size(), saved_marks.size == marks.size
 
-// Whether a byte is a change that's in no window.
-pub spec fn Plan.is_waiting(self, at: Int) -> Bool { @job.is_stale(at) and @mark(at) != in_window }
+// Whether a byte is a change that's in no window. One whose area is resting doesn't count.
+pub spec fn Plan.is_waiting(self, at: Int) -> Bool {
+  @job.is_stale(at) and @mark(at) != in_window and not @job.rests.is_resting(@job.areas.zone(at))
+}
 
 pub spec fn Plan.waits_in(self, zone: Int) -> Bool {
   any at in 0..@marks.size { @is_waiting(at) and @job.areas.zone(at) == zone }
 }
 
 // The windows so far waste nothing, fit the allowance, and have no part of an area that goes whole
-// without the rest.
+// without the others, nor any change of one that's resting.
 pub spec fn Plan.is_ready(self) -> Bool {
   opaque
 
@@ -69,24 +74,34 @@ pub fn Plan.new(areas: Areas) -> Plan {
 
   panel = areas.panel
   marks = List.filled(panel.size(), unchanged)
-  spec job = Job { panel, wanted: [], stale: [], allowance: 0, areas }
-  Plan { panel, marks, saved_marks: marks, job: proof_only(job) }
+  no_rests = Rests.new()
+  spec job = Job { panel, wanted: [], stale: [], allowance: 0, areas, rests: no_rests }
+  Plan { panel, marks, saved_marks: marks, rests: no_rests, job: proof_only(job) }
 }
 
 // No plan's stream is longer than one that has a window for every second byte of each row.
 pub fn longest_stream(panel: Panel) -> Size { 2 * (panel.size() + panel.rows) }
 
-// Starts a tick, with no windows. Each byte that differs from what was sent is waiting.
-pub fn Plan.start(edit self, areas: Areas, wanted: [u8], sent: [u8], allowance: Size) {
+// Starts a tick, with no windows. Each byte that differs from what was sent is a change.
+pub fn Plan.start(
+  edit self,
+  areas: Areas,
+  rests: Rests,
+  wanted: [u8],
+  sent: [u8],
+  allowance: Size,
+) {
   require areas.panel == @panel, wanted.size == @panel.size(), sent.size == @panel.size()
   spec stale = range_list(0, wanted.size).map(at => wanted.get(at) != sent.get(at))
-  spec job = Job { panel: areas.panel, wanted, stale, allowance, areas }
+  spec job = Job { panel: areas.panel, wanted, stale, allowance, areas, rests }
   claim identical(@job, job) and @is_ready() and @spent() == 0
   claim never panics
 
   mark_changes(edit @marks, areas.zones, wanted, sent)
-  (@allowance, @cost, @job) = (allowance, 0, proof_only(job))
-  for zone in 0..max_areas { @goes_whole[zone] = zone < areas.count and @fits_alone(zone) }
+  (@allowance, @cost, @rests, @job) = (allowance, 0, rests, proof_only(job))
+  for zone in 0..max_areas {
+    @all_or_none[zone] = rests.is_resting(zone) or zone < areas.count and @fits_alone(zone)
+  }
 
   proof fresh_plan_is_ready(self)
 }
@@ -142,9 +157,9 @@ inline fn Plan.row_start(self, at: Size) -> Size {
 
 // Whether this tick has to send all of a zone's changes, or none.
 pub fn Plan.is_all_or_none(self, zone: Int) -> Bool {
-  claim if @is_ready() { result == @job.goes_whole(zone) }
+  claim if @is_ready() { result == @job.is_all_or_none(zone) }
 
-  0 <= zone < max_areas and @goes_whole[zone]
+  0 <= zone < max_areas and @all_or_none[zone]
 }
 
 pub fn Plan.has_waiting(self, zone: Zone) -> Bool {
@@ -165,13 +180,14 @@ pub fn Plan.next_waiting(self, zone: Zone, cursor: Size) -> Size? {
     if @is_waiting(at) and @job.areas.zone(at) == zone { not rules.is_passed(at, cursor, result) }
   }
 
+  if @rests.is_resting(zone) { return none }
   proof marks_show_waiting(self, zone)
   @find_mark(u8(zone), cursor, @marks.size) else @find_mark(u8(zone), 0, cursor)
 }
 
 // Adds a zone's changes in reading order from a cursor, until one can't be paid for.
 pub fn Plan.add_in_order(edit self, zone: Zone, cursor: Size) {
-  proved require @is_ready() and not @job.goes_whole(zone) and cursor < @panel.size()
+  proved require @is_ready() and not @job.is_all_or_none(zone) and cursor < @panel.size()
   claim @is_ready() and @extends(old self) and @spent() >= (old self).spent()
   claim @is_spent() or not @waits_in(zone)
   claim @has_cleared(zone, cursor, @job.allowance - (old self).spent() - @panel.window_cost)
@@ -185,7 +201,8 @@ pub fn Plan.add_in_order(edit self, zone: Zone, cursor: Size) {
   proof marks_show_waiting(self, zone)
 }
 
-// Adds every change of the zones from..to, or none if they don't all fit. Returns whether they did.
+// Adds every waiting change of the zones from..to, or none if they don't all fit. Returns whether
+// they did.
 pub fn Plan.add_whole(edit self, from: Zone, to: Zone) -> Bool {
   proved require @is_ready()
   claim @is_ready() and @extends(old self)
@@ -195,7 +212,7 @@ pub fn Plan.add_whole(edit self, from: Zone, to: Zone) -> Bool {
     @spent() == (old self).spent()
   }
 
-  claim if (old self).spent() == 0 and to == from + 1 and @job.goes_whole(from) { result }
+  claim if (old self).spent() == 0 and to == from + 1 and @job.is_all_or_none(from) { result }
   claim never panics
 
   @saved_marks.copy_from(@marks)
@@ -205,10 +222,13 @@ pub fn Plan.add_whole(edit self, from: Zone, to: Zone) -> Bool {
   // keep clear of it.
   for zone in from..to {
     invariant @is_sound() and @has_grown(old self, from, to) and @saved_marks == old @marks
-    invariant every at in 0..@marks.size { not (from <= @mark(at) < zone) }
+    invariant every at in 0..@marks.size {
+      not (from <= @mark(at) < zone) or @rests.is_resting(@mark(at))
+    }
+
     invariant if zone == from { @cost == saved_cost }
 
-    _ = @add_between(zone, 0, @marks.size, limit: none)
+    if not @rests.is_resting(zone) { _ = @add_between(zone, 0, @marks.size, limit: none) }
   }
 
   fits = @cost <= @allowance
@@ -232,7 +252,7 @@ fn Plan.add_between(edit self, zone: Zone, from: Size, to: Size, limit: Size?) -
   spec job = old @job
   spec origin = job.areas.on_track(zone, from) - old @cost - job.panel.window_cost
   claim @is_sound() and @has_grown(old self, zone, zone + 1) and @saved_marks == old @saved_marks
-  claim job.goes_whole(zone) or @cost >= old @cost
+  claim job.is_all_or_none(zone) or @cost >= old @cost
   claim if limit is some(most) { @cost <= max(most, old @cost) }
   claim if result {
     (every at in from..to { @mark(at) != zone })

@@ -7,10 +7,11 @@ fn columns(from: Int, to: Int, rows: Int = 1) -> Rect {
 }
 
 // A plan with a change waiting at each of these positions.
-fn started(rects: [Rect], positions: [Int], allowance: Size) -> Plan {
-  var marked = Areas.new(two_rows), plan = Plan.new(marked)
+fn started(rects: [Rect], positions: [Int], allowance: Size, resting: [Zone] = []) -> Plan {
+  var marked = Areas.new(two_rows), plan = Plan.new(marked), under_way = Rests.new()
   _ = marked.replace(rects.map(rect => areas.UrgentArea { rect }))
-  plan.start(marked, List.filled_by(32, at => u8(positions.has(at))), [0; 32], allowance)
+  for zone in resting { under_way.start(zone, 1) }
+  plan.start(marked, under_way, List.filled_by(32, at => u8(positions.has(at))), [0; 32], allowance)
   plan
 }
 
@@ -64,4 +65,17 @@ test "an area fits if what its last row saves pays for its first" {
   plan.add_in_order(ordinary, 0)
   expect plan.add_whole(0, 1)
   expect plan.windows() == [(4, 4), (19, 21)]
+}
+
+test "windows keep clear of a resting area's changes, however much is left" {
+  var plan = started([columns(4, 5), columns(9, 10)], [3, 4, 5, 9], 99, resting: [0])
+  expect not plan.has_waiting(0) and plan.add_whole(0, 2)
+  plan.add_in_order(ordinary, 0)
+  expect plan.windows() == [(3, 3), (5, 9)]
+}
+
+test "a gap may have a resting area's unchanged bytes" {
+  var plan = started([columns(4, 5, 2)], [3, 5, 20], 99, resting: [0])
+  plan.add_in_order(ordinary, 0)
+  expect plan.windows() == [(3, 5)]
 }

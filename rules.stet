@@ -5,6 +5,7 @@ part proofs/cheapest, proofs/covering, proofs/needs
 import ./areas { Areas, ordinary }
 import ./meaning { Patch, delivered, is_valid, patches, wire_cost }
 import ./panel { Panel }
+import ./rests { Rests }
 
 // What a tick is given. A byte is stale if the display isn't known to have what's wanted there.
 pub spec data Job {
@@ -13,6 +14,7 @@ pub spec data Job {
   stale: List<Bool>,
   allowance: Int,
   areas: Areas,
+  rests: Rests,
 }
 
 pub spec fn Job.is_stale(self, at: Int) -> Bool { 0 <= at < @stale.size and @stale[at] }
@@ -217,4 +219,9 @@ pub spec fn Job.keeps_areas_whole(self, stream: [u8]) -> Bool {
       @has_all_of(patches(stream), zone) or @has_none_of(patches(stream), zone)
     }
   }
+}
+
+// The tick mustn't send just some of a zone's changes.
+pub spec fn Job.is_all_or_none(self, zone: Int) -> Bool {
+  @goes_whole(zone) or @rests.is_resting(zone)
 }

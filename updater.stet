@@ -14,6 +14,7 @@ import ./meaning { delivered, patches, wire_cost }
 import ./panel { Panel }
 import ./plan { Plan }
 import ./planner { sends_all, shows_job, stops_at, write_windows }
+import ./rests { Rests }
 import ./rules { Job, is_passed, track_distance }
 import ./shadow { Shadow }
 import ./turns { Turns }
@@ -66,7 +67,7 @@ spec fn Updater.standing(self, at: Int) -> turns.Standing { @turns.standing(@are
 // What a tick would have to do.
 internal spec fn Updater.job(self, canvas: Canvas, allowance: Int) -> Job {
   stale = range_list(0, canvas.bytes.size).map(at => @belief(at) != canvas.bytes.get(at))
-  Job { panel: @panel, wanted: canvas.bytes, stale, allowance, areas: @areas }
+  Job { panel: @panel, wanted: canvas.bytes, stale, allowance, areas: @areas, rests: Rests.new() }
 }
 
 // What's recorded as sent is just what the stream leaves on the display.
@@ -227,7 +228,7 @@ fn Updater.write_by_turns(edit self, canvas: Canvas, allowance: Size) -> Size {
   claim has_recorded(old self, self, @stream[..result]) and has_progressed(old self, self, job)
   claim never panics
 
-  @plan.start(@areas, canvas.bytes, @sent.bytes, allowance)
+  @plan.start(@areas, Rests.new(), canvas.bytes, @sent.bytes, allowance)
   prove @plan.job.stale == job.stale
   @cursor = @changes.place(@turns.share(edit @plan, @areas, @changes.position(@cursor)))
   size = @plan.write(edit @stream, edit @sent, canvas.bytes)

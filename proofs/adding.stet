@@ -9,7 +9,11 @@ spec fn Plan.draft(self) -> Draft { Draft { job: @job, marks: @marks, cost: @cos
 spec fn Plan.mark(self, at: Int) -> u8 { @marks.get(at) else unchanged }
 spec fn Draft.mark(self, at: Int) -> u8 { @marks.get(at) else unchanged }
 spec fn Draft.has(self, at: Int) -> Bool { @mark(at) == in_window }
-spec fn Draft.may_carry(self, at: Int) -> Bool { not @has(at) and not @job.goes_whole(@mark(at)) }
+
+spec fn Draft.may_carry(self, at: Int) -> Bool {
+  not @has(at) and not @job.is_all_or_none(@mark(at))
+}
+
 spec fn Draft.row_start(self, at: Int) -> Int { @job.panel.start_of_row(at) }
 spec fn Draft.row_end(self, at: Int) -> Int { @row_start(at) + @job.panel.width }
 
@@ -81,7 +85,7 @@ spec fn Plan.is_fresh(self) -> Bool {
 }
 
 spec fn Plan.is_measured(self) -> Bool {
-  every zone in 0..max_areas { @goes_whole[zone] == @job.goes_whole(zone) }
+  every zone in 0..max_areas { @all_or_none[zone] == @job.is_all_or_none(zone) }
 }
 
 spec fn Plan.is_sound(self) -> Bool { @has_job() and @is_measured() and @draft().is_sound() }
@@ -89,7 +93,7 @@ spec fn Plan.is_sound(self) -> Bool { @has_job() and @is_measured() and @draft()
 spec fn Plan.is_unsplit(self, zone: Int) -> Bool {
   opaque
 
-  not @job.goes_whole(zone)
+  not @job.is_all_or_none(zone)
     or (every at in 0..@marks.size { @mark(at) != zone })
     or every at in 0..@marks.size {
       if @job.is_change_of(zone, at) { @mark(at) != in_window }
@@ -101,7 +105,7 @@ spec fn Plan.has_grown(self, earlier: Plan, from: Int, to: Int) -> Bool {
   @panel == earlier.panel and identical(@job, earlier.job) and every at in 0..@marks.size {
     @mark(at) == earlier.mark(at)
       or @mark(at) == in_window
-        and (from <= earlier.mark(at) < to or not @job.goes_whole(earlier.mark(at)))
+        and (from <= earlier.mark(at) < to or not @job.is_all_or_none(earlier.mark(at)))
   }
 }
 
@@ -148,7 +152,7 @@ proof fn grown_plan_is_ready(before: Plan, after: Plan, from: Int, to: Int) {
     after.has_grown(before, from, to),
     after.cost <= after.allowance
   require every at in 0..after.marks.size {
-    not (from <= after.mark(at) < to and after.job.goes_whole(after.mark(at)))
+    not (from <= after.mark(at) < to and after.job.is_all_or_none(after.mark(at)))
   }
 
   claim after.is_ready() and after.extends(before)
@@ -226,7 +230,7 @@ proof fn addition_is_cheap(
     draft.is_addition(at, start, end, addition)
 
   claim job.is_stale(at) and addition.price <= job.price(zone, from, at)
-  claim job.goes_whole(zone) or addition.price > 0
+  claim job.is_all_or_none(zone) or addition.price > 0
   claim job.need(zone, from, next) <= job.need(zone, from, at)
   claim job.need(zone, from, at + 1) == job.need(zone, from, at) + job.price(zone, from, at)
 

@@ -67,7 +67,7 @@ pub spec fn Standing.ticks_left(self, gain: Int) -> Int {
 
 // Nothing more of a zone is owed on this tick.
 pub spec fn is_served(plan: Plan, zone: Int) -> Bool {
-  plan.job.goes_whole(zone) or plan.is_spent() or not plan.waits_in(zone)
+  plan.job.is_all_or_none(zone) or plan.is_spent() or not plan.waits_in(zone)
 }
 
 spec fn waiting_areas(plan: Plan) -> Int {
