@@ -136,6 +136,8 @@ pub fn Areas.new(panel: Panel) -> Areas {
   }
 }
 
+pub inline fn Areas.has_rests(self) -> Bool { @list.any(area => area.rest > 0) }
+
 // Returns whether the new areas differ from the old ones. A list that's refused changes nothing.
 pub fn Areas.replace(edit self, given: [UrgentArea]) -> Bool fails BadAreas {
   claim succeeds == is_good_list(@panel, given) and @panel == old @panel

@@ -28,6 +28,8 @@ pub type Meter = canvas.Meter
 pub type Direction = canvas.Direction
 
 pub type Updater = updater.Updater
+pub type UrgentArea = areas.UrgentArea
+pub type Rest = areas.Rest
 pub type BadAreas = areas.BadAreas
 pub type Display = display.Display
 pub type Window = wire.Window

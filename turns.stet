@@ -1,4 +1,5 @@
-// Which zones go first, on a tick that can't pay for every change.
+// Which zones go first, on a tick that can't pay for every change. A resting area has nothing
+// waiting, so it's passed over.
 
 part proofs/waiting
 
@@ -218,13 +219,16 @@ pub fn longest_wait(areas: Areas, allowance: Size) -> Int? {
   gain = allowance - areas.panel.window_cost
   if areas.count == 0 or gain <= 0 { return areas.panel.longest_wait(allowance) }
 
-  // Each time that a zone leads, its cursor gets at least `gain` further along its track.
+  // Each time that a zone leads, its cursor gets at least `gain` further along its track. An
+  // area's change may first have to sit out a rest, but no other can start while it waits.
   var longest = areas.track_length(ordinary).ceil_div(gain) * (patience + 1)
   for zone in 0..areas.count {
-    invariant every earlier in 0..zone { area_wait(areas, earlier, gain) <= longest }
+    invariant every earlier in 0..zone {
+      areas.rest(earlier) + area_wait(areas, earlier, gain) <= longest
+    }
 
     turns = areas.track_length(zone).ceil_div(gain) * areas.count
-    longest = max(longest, turns + turns.ceil_div(patience))
+    longest = max(longest, areas.list[zone].rest + turns + turns.ceil_div(patience))
   }
 
   longest

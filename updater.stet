@@ -26,6 +26,7 @@ pub type Updater {
   cursor: Place,
   internal readonly areas: Areas,
   turns: Turns,
+  internal readonly rests: Rests,
   changes: Changes,  // This, the plan and the stream are worked out anew on each tick.
   plan: Plan,
   stream: List<u8>,
@@ -67,7 +68,7 @@ spec fn Updater.standing(self, at: Int) -> turns.Standing { @turns.standing(@are
 // What a tick would have to do.
 internal spec fn Updater.job(self, canvas: Canvas, allowance: Int) -> Job {
   stale = range_list(0, canvas.bytes.size).map(at => @belief(at) != canvas.bytes.get(at))
-  Job { panel: @panel, wanted: canvas.bytes, stale, allowance, areas: @areas, rests: Rests.new() }
+  Job { panel: @panel, wanted: canvas.bytes, stale, allowance, areas: @areas, rests: @rests }
 }
 
 // What's recorded as sent is just what the stream leaves on the display.
@@ -113,6 +114,7 @@ pub fn Updater.new(panel: Panel) -> Updater {
     cursor: 0,
     areas: no_areas,
     turns: Turns.new(),
+    rests: Rests.new(),
     changes: Changes.new(panel),
     plan: Plan.new(no_areas),
     stream: List.filled(stream_capacity(panel), u8(0)),
@@ -121,7 +123,7 @@ pub fn Updater.new(panel: Panel) -> Updater {
 
 // Replaces the list of urgent areas, whose changes go first, and go whole if a tick can pay for
 // that. If there are more than eight, or two share a byte, it fails and the old list stays. Giving
-// the same list again does nothing.
+// the same list again does nothing. Each area has a rest of 0.
 pub fn Updater.mark_urgent(edit self, areas: [Rect]) fails BadAreas {
   spec given = areas.map(rect => UrgentArea { rect })
   claim succeeds == is_good_list(@panel, given)
@@ -141,7 +143,33 @@ pub fn Updater.mark_urgent(edit self, areas: [Rect]) fails BadAreas {
   if areas.size > max_areas { fail :too_many(areas.size) }
   var list = [UrgentArea { rect: Rect { x: 0, y: 0, width: 0, height: 0 } }; max_areas]
   for nth, rect in areas { list[nth] = UrgentArea { rect } }
-  if @areas.replace(list[..areas.size]) { @turns.restart_areas() }
+  @mark_urgent_with_rests(list[..areas.size])
+}
+
+// Like `mark_urgent`, but each area may have a rest. Once a tick has sent the last of an area's
+// changes, that many ticks send no more of them. A new list ends every rest that's under way.
+pub fn Updater.mark_urgent_with_rests(edit self, areas: [UrgentArea]) fails BadAreas {
+  claim succeeds == is_good_list(@panel, areas)
+  claim if succeeds {
+    @areas.count <= areas.size and every area in areas { @areas.has(area) }
+  }
+
+  claim if succeeds { @areas.are_made_from(areas) }
+  claim if fails or (old @areas).are_made_from(areas) {
+    identical(self, old self)
+  } else {
+    @rests == Rests.new()
+  }
+
+  claim @panel == old @panel
+    and every at in 0..@panel.size() { @belief(at) == (old self).belief(at) }
+  claim never panics
+  claim never allocates
+
+  if @areas.replace(areas) {
+    @turns.restart_areas()
+    @rests = Rests.new()
+  }
 }
 
 // The most ticks that any change can take to reach the display, while the same areas are marked and
@@ -178,15 +206,20 @@ simd fn Updater.write_stream(edit self, canvas: Canvas, allowance: Size) -> Size
   claim never allocates
   claim terminates
 
-  // A tick that's too small to send anything neither counts nor uses up a turn.
+  // A tick that's too small to send anything only counts toward the rests.
   can_send = allowance > @panel.window_cost
-  if @areas.count > 0 and not can_send { return 0 }
+  if @areas.count > 0 and not can_send {
+    @rests.count_tick()
+    return 0
+  }
 
   wanted = canvas.bytes[..]
   @sent.spoil_owed(wanted)
   prove every at in 0..wanted.size { job.is_stale(at) == (wanted[at] != @sent.bytes[at]) }
   has_changes = @changes.compare(wanted, @sent.bytes)
-  if has_changes and @areas.count > 0 and not fits(edit @changes, allowance) {
+  if has_changes
+      and @areas.count > 0
+      and (@areas.has_rests() or not fits(edit @changes, allowance)) {
     prove @job(canvas, allowance).stale == job.stale
     return @write_by_turns(canvas, allowance)
   }
@@ -195,6 +228,7 @@ simd fn Updater.write_stream(edit self, canvas: Canvas, allowance: Size) -> Size
   if can_send { @turns = Turns.new() }
   if not has_changes {
     @cursor = 0
+    @rests.count_tick()
     return 0
   }
 
@@ -212,7 +246,8 @@ simd fn fits(edit changes: Changes, allowance: Size) -> Bool {
   changes.group() <= allowance
 }
 
-// Shares out an allowance that can't pay for every change, and returns the size of the stream.
+// Shares out an allowance, if it can't pay for every change or there are rests to keep. Returns the
+// size of the stream.
 fn Updater.write_by_turns(edit self, canvas: Canvas, allowance: Size) -> Size {
   require canvas.panel == @panel
   spec job = (old self).job(canvas, allowance)
@@ -228,9 +263,21 @@ fn Updater.write_by_turns(edit self, canvas: Canvas, allowance: Size) -> Size {
   claim has_recorded(old self, self, @stream[..result]) and has_progressed(old self, self, job)
   claim never panics
 
-  @plan.start(@areas, Rests.new(), canvas.bytes, @sent.bytes, allowance)
+  @plan.start(@areas, @rests, canvas.bytes, @sent.bytes, allowance)
   prove @plan.job.stale == job.stale
+  var may_rest = [false; max_areas]
+  for zone in 0..@areas.count {
+    may_rest[zone] = @areas.list[zone].rest > 0 and @plan.has_waiting(zone)
+  }
+
   @cursor = @changes.place(@turns.share(edit @plan, @areas, @changes.position(@cursor)))
+
+  // An area starts its rest if it had changes waiting, and now has none.
+  @rests.count_tick()
+  for zone in 0..@areas.count {
+    if may_rest[zone] and not @plan.has_waiting(zone) { @rests.start(zone, @areas.list[zone].rest) }
+  }
+
   size = @plan.write(edit @stream, edit @sent, canvas.bytes)
   prove every at in 0..@panel.size() { @plan.is_waiting(at) == (@belief(at) != canvas.bytes[at]) }
   prove every at in 0..@panel.size() {
@@ -268,20 +315,22 @@ inline fn Updater.move_cursor(edit self, first_unsent: Place?, wanted: [u8]) {
   @cursor = unsent
 }
 
-// Has the next ticks send every byte again. Call it if the display was reset, or a stream was lost.
+// Has the next ticks send every byte again, and ends every rest. Call it if the display was reset,
+// or a stream was lost.
 pub fn Updater.resend_all(edit self) {
   claim @panel == old @panel
   claim every at in 0..@panel.size() {
     @belief(at) is none and @distance_to(at) == (old self).distance_to(at)
   }
 
-  claim identical(self, Updater { ..old self, sent: @sent })
+  claim identical(self, Updater { ..old self, sent: @sent, rests: Rests.new() })
 
   claim never panics
   claim never allocates
 
   // The cursor stays where it is, or frequent calls would starve the bottom of the display.
   @sent.forget_all()
+  @rests = Rests.new()
 }
 
 // Whether the display will match the canvas without another tick.

@@ -117,7 +117,7 @@ spec fn area_wait(areas: Areas, zone: Int, gain: Int) -> Int {
 
 pub spec fn is_long_enough(areas: Areas, gain: Int, wait: Int) -> Bool {
   areas.on_track(ordinary, areas.zones.size).ceil_div(max(gain, 1)) * (patience + 1) <= wait
-    and every zone in 0..areas.count { area_wait(areas, zone, gain) <= wait }
+    and every zone in 0..areas.count { areas.rest(zone) + area_wait(areas, zone, gain) <= wait }
 }
 
 pub proof fn lap_takes_longer(distance: Int, length: Int, gain: Int) {

@@ -1,50 +1,8 @@
 // What ticks send when areas are marked urgent, on a display of 128 by 64 pixels.
 
 import random
-import tinydisplay { Canvas, Display, Panel, Rect, Updater, each_window }
-
-const panel = Panel { width: 128, rows: 8 }
-const top_row = Rect { x: 0, y: 0, width: 128, height: 8 }
-const r = Rect { x: 0, y: 56, width: 24, height: 8 }
-const s = Rect { x: 60, y: 56, width: 24, height: 8 }
-
-// A window's row, first column and last column.
-type Sent = (Int, Int, Int)
-const all_of_r: Sent = (7, 0, 23)
-const all_of_s: Sent = (7, 60, 83)
-
-type Screen { canvas: Canvas, updater: Updater }
-
-fn switched_on() -> Screen {
-  Screen { canvas: Canvas.new(panel), updater: Updater.new(panel) }
-}
-
-// A screen that was settled, and then had these areas marked.
-fn marked(areas: [Rect]) -> Screen {
-  var screen = switched_on()
-  _ = screen.tick(9999)
-  screen.updater.mark_urgent(areas)
-  screen
-}
-
-fn Screen.change(edit self, areas: [Rect]) {
-  for area in areas {
-    for row in area.y / 8..(area.y + area.height).ceil_div(8) {
-      for x in area.x..area.x + area.width {
-        @canvas.overwrite(row, x, [@canvas.bytes[row * 128 + x] +% 1])
-      }
-    }
-  }
-}
-
-fn Screen.tick(edit self, allowance: Size) -> List<Sent> {
-  var windows = List<Sent>()
-  each_window(@updater.tick(@canvas, allowance), window => {
-    windows.push((window.row, window.column, window.column + window.bytes.size - 1))
-  })
-
-  windows.sorted()
-}
+import tinydisplay { Display, Rect }
+import ./screens { all_of_r, all_of_s, marked, panel, r, s, switched_on, top_row }
 
 test "an area goes first, and ordinary changes get what's left" {
   var screen = marked([r])

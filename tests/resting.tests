@@ -1,0 +1,159 @@
+// What ticks send when urgent areas have rests, on a display of 128 by 64 pixels.
+
+import tinydisplay { Display, Rect, Rest, UrgentArea }
+import ./screens { Screen, Sent, all_of_r, all_of_s, marked, panel, r, s, switched_on, top_row }
+
+fn Screen.mark(edit self, areas: [(Rect, Rest)]) {
+  @updater.mark_urgent_with_rests(areas.map(((rect, rest)) => UrgentArea { rect, rest }))
+}
+
+// A screen that was settled, and then had these areas marked with these rests.
+fn with_rests(areas: [(Rect, Rest)]) -> Screen {
+  var screen = marked([])
+  screen.mark(areas)
+  screen
+}
+
+// A screen that has just sent R, which has changed again since.
+fn resting(rest: Rest) -> Screen {
+  var screen = with_rests([(r, rest)])
+  screen.change([r])
+  expect screen.tick(27) == [all_of_r]
+  screen.change([r])
+  screen
+}
+
+test "a busy area is sent as it's drawn after each rest, even if the list is given again" {
+  marks_again = each(false, true)
+  var screen = with_rests([(r, 3)]), display = Display.new(panel)
+  for tick in 1..=9 {
+    if marks_again { screen.mark([(r, 3)]) }
+    screen.change([r])
+    cost = display.receive(screen.updater.tick(screen.canvas, 1000))
+    if tick is 1 | 5 | 9 {
+      expect cost == 27 and display.screen.bytes[7 * 128..][..24] == [u8(tick); 24]
+    } else {
+      expect cost == 0
+    }
+  }
+}
+
+test "ordinary changes have the wire while an area rests" {
+  var screen = with_rests([(r, 2)])
+  screen.change([top_row])
+  for sent in [all_of_r, (0, 0, 23), (0, 24, 47), all_of_r, (0, 48, 71)] {
+    screen.change([r])
+    expect screen.tick(27) == [sent]
+  }
+}
+
+test "an area that's given no rest goes on every tick" {
+  var screen = marked([])
+  screen.updater.mark_urgent_with_rests([UrgentArea { rect: r, rest: 3 }, UrgentArea { rect: s }])
+  for tick in 1..=5 {
+    screen.change([r, s])
+    sent: List<Sent> = if tick is 1 | 5 { [all_of_r, all_of_s] } else { [all_of_s] }
+    expect screen.tick(64) == sent
+  }
+}
+
+test "ticks that are idle or too small count toward a rest" {
+  var screen = with_rests([(r, 3)])
+  screen.change([r])
+  expect screen.tick(64) == [all_of_r]
+  for allowance in [64, 0, 3] { expect screen.tick(allowance) == [] }
+  screen.change([r])
+  expect screen.tick(64) == [all_of_r]
+}
+
+test "an area that goes in pieces only rests after the last" {
+  var screen = with_rests([(r, 2)])
+  screen.change([r])
+  for sent in [(7, 0, 12), (7, 13, 23)] { expect screen.tick(16) == [sent] }
+  screen.change([r])
+  for _ in 3..=4 { expect screen.tick(16) == [] }
+  expect screen.tick(16) == [(7, 0, 12)]
+}
+
+test "a change that's undone during a rest is never sent, and starts no other rest" {
+  var screen = with_rests([(r, 3)])
+  screen.change([r])
+  expect screen.tick(64) == [all_of_r]
+  as_sent = copy screen.canvas
+  screen.change([r])
+  expect screen.tick(64) == []
+  screen.canvas = as_sent
+  for _ in 3..=5 { expect screen.tick(64) == [] }
+  screen.change([r, r])
+  expect screen.tick(64) == [all_of_r]
+}
+
+test "resending everything ends a rest" {
+  var screen = resting(3)
+  screen.updater.resend_all()
+  expect screen.tick(27) == [all_of_r]
+}
+
+test "a new list ends a rest, even if that area is as it was" {
+  var screen = resting(3)
+  areas: List<(Rect, Rest)> = each([(r, 2)], [(r, 3), (s, 0)])
+  screen.mark(areas)
+  expect screen.tick(27) == [all_of_r]
+}
+
+test "marking a plain rectangle takes its rest away" {
+  var screen = resting(3)
+  screen.updater.mark_urgent([r])
+  for _ in 0..2 {
+    expect screen.tick(27) == [all_of_r]
+    screen.change([r])
+  }
+}
+
+test "a list that's refused doesn't end a rest" {
+  var screen = resting(3)
+  nine = List.filled_by(9, x => Rect { ..top_row, x, width: 1 })
+  expect screen.updater.mark_urgent(nine) fails :too_many(9)
+  expect screen.mark(nine.map(rect => (rect, 1))) fails :too_many(9)
+  expect screen.mark([(r, 1), (r, 2)]) fails :overlapping(0, 1)
+  expect screen.tick(27) == []
+}
+
+test "sending bytes that were only owed starts a rest" {
+  var screen = switched_on()
+  screen.mark([(r, 1)])
+  expect screen.tick(9999).size == 8
+  screen.change([r])
+  expect screen.tick(9999) == []
+  expect screen.tick(9999) == [all_of_r]
+}
+
+test "no window carries along a resting area's change, though that would be cheaper" {
+  var screen = with_rests([(Rect { ..top_row, x: 10, width: 1 }, 1)])
+  around = Rect { ..top_row, x: 9, width: 3 }
+  screen.change([around])
+  expect screen.tick(99) == [(0, 9, 11)]
+  screen.change([around])
+  expect screen.tick(99) == [(0, 9, 9), (0, 11, 11)]
+  expect screen.tick(99) == [(0, 10, 10)]
+}
+
+test "the longest rest is kept in full, and the updater isn't settled until it's over" {
+  set_time_limit(120s)
+  expect Rest.of(-1) is none and Rest.of(10_001) is none
+  var screen = resting(10_000)
+  for tick in 1..=10_000 {
+    expect screen.tick(if tick % 100 == 0 { 64 } else { 0 }) == []
+  }
+
+  expect not screen.updater.is_settled(screen.canvas)
+  expect screen.tick(64) == [all_of_r]
+  expect screen.updater.is_settled(screen.canvas)
+}
+
+test "the stated wait allows for a rest" {
+  (rest, wait) = each((0, 68), (3, 68), (100, 102), (10_000, 10_002))
+  screen = with_rests([(r, rest)])
+  expect screen.updater.longest_wait(64) == wait
+  expect screen.updater.longest_wait(3) is none
+}

@@ -1,0 +1,46 @@
+// A display of 128 by 64 pixels and some areas of it, for other tests.
+
+import tinydisplay { Canvas, Panel, Rect, Updater, each_window }
+
+pub const panel = Panel { width: 128, rows: 8 }
+pub const top_row = Rect { x: 0, y: 0, width: 128, height: 8 }
+pub const r = Rect { x: 0, y: 56, width: 24, height: 8 }
+pub const s = Rect { x: 60, y: 56, width: 24, height: 8 }
+
+// A window's row, first column and last column.
+pub type Sent = (Int, Int, Int)
+pub const all_of_r: Sent = (7, 0, 23)
+pub const all_of_s: Sent = (7, 60, 83)
+
+pub data Screen { canvas: Canvas, updater: Updater }
+
+pub fn switched_on() -> Screen {
+  Screen { canvas: Canvas.new(panel), updater: Updater.new(panel) }
+}
+
+// A screen that was settled, and then had these areas marked.
+pub fn marked(areas: [Rect]) -> Screen {
+  var screen = switched_on()
+  _ = screen.tick(9999)
+  screen.updater.mark_urgent(areas)
+  screen
+}
+
+pub fn Screen.change(edit self, areas: [Rect]) {
+  for area in areas {
+    for row in area.y / 8..(area.y + area.height).ceil_div(8) {
+      for x in area.x..area.x + area.width {
+        @canvas.overwrite(row, x, [@canvas.bytes[row * 128 + x] +% 1])
+      }
+    }
+  }
+}
+
+pub fn Screen.tick(edit self, allowance: Size) -> List<Sent> {
+  var windows = List<Sent>()
+  each_window(@updater.tick(@canvas, allowance), window => {
+    windows.push((window.row, window.column, window.column + window.bytes.size - 1))
+  })
+
+  windows.sorted()
+}
