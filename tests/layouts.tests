@@ -1,7 +1,7 @@
 // Random panels and urgent areas, for other tests.
 
 import random
-import tinydisplay { Canvas, Panel, Rect }
+import tinydisplay { Canvas, Panel, Rect, UrgentArea }
 
 pub fn small_panel(edit rng: random.Rng) -> Panel {
   Panel {
@@ -38,4 +38,9 @@ pub fn any_areas(panel: Panel, edit rng: random.Rng) -> List<Rect> {
   }
 
   areas
+}
+
+// Gives each area a rest of up to this many ticks.
+pub fn with_any_rests(rects: [Rect], longest: Int, edit rng: random.Rng) -> List<UrgentArea> {
+  rects.map(rect => UrgentArea { rect, rest: rng.below(longest + 1) })
 }

@@ -2,13 +2,14 @@
 // changes, and works out their cost afresh after each pick. The real updater has to agree exactly.
 
 import random
-import tinydisplay { Canvas, Panel, Rect, Updater }
-import ./layouts { any_areas, bytes_of, small_panel }
+import tinydisplay { Canvas, Panel, Updater, UrgentArea }
+import ./layouts { any_areas, bytes_of, small_panel, with_any_rests }
 
 type Tick {
   panel: Panel,
   allowance: Int,
   all_or_none: Set<Int> = Set(),  // The changes of the areas that the allowance could pay for.
+  resting: Set<Int> = Set(),      // The changes of the areas that are resting.
   picked: Set<Int> = Set(),
 }
 
@@ -19,7 +20,8 @@ fn Tick.windows(self) -> List<(Int, Int)> {
     if windows.last() is some((first, last))
         and last / @panel.width == at / @panel.width
         and at - last - 1 <= @panel.window_cost
-        and not @all_or_none.any(other => last < other < at) {
+        and not @all_or_none.any(other => last < other < at)
+        and not @resting.any(other => last < other < at) {
       windows[windows.size - 1] = (first, at)
     } else {
       windows.push((at, at))
@@ -56,8 +58,8 @@ fn Tick.serve(edit self, queues: [List<Int>]) {
   }
 }
 
-// An area's bytes, or the ordinary ones.
-type Part { bytes: List<Int>, cursor: Int = 0 }
+// An area's bytes, or the ordinary ones. `rests_until` is the number of its rest's last tick.
+type Part { bytes: List<Int>, cursor: Int = 0, rest: Int = 0, rests_until: Int = 0 }
 
 // Its changes in reading order, from its cursor and round.
 fn Part.queue(self, changes: [Int]) -> List<Int> {
@@ -69,26 +71,38 @@ type PlainUpdater {
   panel: Panel,
   sent: List<u8?>,
   areas: List<Part> = [],
-  rest: Part = Part { bytes: [] },
+  ordinary: Part = Part { bytes: [] },
   turn: Int = 0,
   streak: Int = 0,
+  now: Int = 0,
 }
 
-fn PlainUpdater.mark(edit self, rects: [Rect]) {
-  covered = rects.map(rect => bytes_of(rect, @panel)).filter(bytes => not bytes.is_empty())
-  @rest.bytes =
-    List.filled_by(@sent.size, at => at).filter(at => not covered.any(bytes => bytes.has(at)))
-  if covered == @areas.map(area => area.bytes) { return }
-  (@areas, @turn) = (covered.map(bytes => Part { bytes }), 0)
+fn PlainUpdater.mark(edit self, given: [UrgentArea]) {
+  parts = given
+    .map(area => Part { bytes: bytes_of(area.rect, @panel), rest: area.rest })
+    .filter(area => not area.bytes.is_empty())
+  @ordinary.bytes =
+    List.filled_by(@sent.size, at => at).filter(at => not parts.any(area => area.bytes.has(at)))
+  if parts == @areas.map(area => Part { bytes: area.bytes, rest: area.rest }) { return }
+  (@areas, @turn) = (parts, 0)
 }
 
-fn PlainUpdater.choose(edit self, changes: [Int], allowance: Int) -> Tick {
-  empty = Tick { panel: @panel, allowance }
+fn PlainUpdater.resend_all(edit self) {
+  @sent.fill(none)
+  for edit area in @areas { area.rests_until = 0 }
+}
+
+fn PlainUpdater.is_resting(self, at: Int) -> Bool {
+  @areas.any(area => @now <= area.rests_until and area.bytes.has(at))
+}
+
+fn PlainUpdater.choose(edit self, changes: [Int], resting: [Int], allowance: Int) -> Tick {
+  empty = Tick { panel: @panel, allowance, resting: Set.of(resting) }
   line = List
     .filled_by(@areas.size, nth => (@turn + nth) % @areas.size)
     .filter(area => not @areas[area].queue(changes).is_empty())
   urgent = line.map(area => @areas[area].queue(changes))
-  (all_urgent, ordinary) = (urgent.flat_map(queue => queue), @rest.queue(changes))
+  (all_urgent, ordinary) = (urgent.flat_map(queue => queue), @ordinary.queue(changes))
   ahead: List<Int> = if @streak == 3 { ordinary } else { [] }
 
   var tick = copy empty
@@ -115,21 +129,31 @@ fn PlainUpdater.choose(edit self, changes: [Int], allowance: Int) -> Tick {
 }
 
 fn PlainUpdater.tick(edit self, canvas: Canvas, allowance: Int) -> List<u8> {
-  changes = List.filled_by(@sent.size, at => at).filter(at => @sent[at] != canvas.bytes[at])
+  @now += 1
+  stale = List.filled_by(@sent.size, at => at).filter(at => @sent[at] != canvas.bytes[at])
+  changes = stale.filter(at => not @is_resting(at))
   if allowance <= @panel.window_cost {
     // With no areas, even such a tick moves the cursor up to the next change.
-    if @areas.is_empty() { @rest.cursor = @rest.queue(changes).first() else 0 }
+    if @areas.is_empty() { @ordinary.cursor = @ordinary.queue(changes).first() else 0 }
     return []
   }
 
-  tick = @choose(changes, allowance)
+  tick = @choose(changes, stale.filter(at => @is_resting(at)), allowance)
 
   // With no areas, a tick that runs out has its windows in order from the cursor.
-  start = if @areas.is_empty() and not tick.unsent(changes).is_empty() { @rest.cursor } else { 0 }
+  start = if @areas.is_empty() and not tick.unsent(changes).is_empty() {
+    @ordinary.cursor
+  } else {
+    0
+  }
+
   windows = tick.windows().sorted_by(((first, _)) => (first < start, first))
-  @rest.cursor = tick.unsent(@rest.queue(changes)).first() else 0
+  @ordinary.cursor = tick.unsent(@ordinary.queue(changes)).first() else 0
   for edit area in @areas {
-    area.cursor = tick.unsent(area.queue(changes)).first() else 0
+    queue = area.queue(changes)
+    unsent = tick.unsent(queue)
+    area.cursor = unsent.first() else 0
+    if unsent.is_empty() and not queue.is_empty() { area.rests_until = @now + area.rest }
   }
 
   var stream = List<u8>()
@@ -148,19 +172,31 @@ test "every stream is the plain updater's, as areas come and go" (seed: u32) {
   set_time_limit(120s)
   var rng = random.new(Int(seed))
   panel = small_panel(edit rng)
-  var canvas = Canvas.new(panel), updater = Updater.new(panel), areas = any_areas(panel, edit rng)
+  longest_rest = each(0, 4)
+  var canvas = Canvas.new(panel), updater = Updater.new(panel)
+  var areas = with_any_rests(any_areas(panel, edit rng), longest_rest, edit rng)
   var plain = PlainUpdater { panel, sent: List<u8?>.filled(panel.size(), none) }
   for _ in 0..40 {
     for _ in 0..rng.below([3, 12, 80][rng.below(3)]) {
       canvas.pixel(rng.below(panel.width), rng.below(panel.height()), :invert)
     }
 
-    if rng.below(15) == 0 { areas = any_areas(panel, edit rng) }
-    updater.mark_urgent(areas)
+    if rng.below(15) == 0 {
+      areas = with_any_rests(any_areas(panel, edit rng), longest_rest, edit rng)
+    }
+
+    rects = areas.map(area => area.rect)
+    if rng.below(15) == 0 { areas = with_any_rests(rects, longest_rest, edit rng) }
+    if longest_rest == 0 {
+      updater.mark_urgent(rects)
+    } else {
+      updater.mark_urgent_with_rests(areas)
+    }
+
     plain.mark(areas)
     if rng.below(15) == 0 {
       updater.resend_all()
-      plain.sent.fill(none)
+      plain.resend_all()
     }
 
     allowance = rng.below(panel.window_cost * [2, 5, 5, 12][rng.below(4)])
