@@ -2,14 +2,17 @@
 // canvas, the areas and the simulated display, and knows nothing of how the updater decides.
 
 import random
-import tinydisplay { Canvas, Display, Panel, Rect, Updater }
-import ./layouts { any_areas, bytes_of, small_panel }
+import tinydisplay { Canvas, Display, Panel, Rect, Updater, UrgentArea }
+import ./layouts { any_areas, bytes_of, small_panel, with_any_rests }
+
+// The positions of an area's bytes, its rest, and the ticks that are left of one that's under way.
+type Watched { bytes: List<Int>, rest: Int, rest_left: Int = 0 }
 
 type Referee {
   canvas: Canvas,
   updater: Updater,
   display: Display,
-  areas: List<List<Int>> = [],  // The positions of each area's bytes.
+  areas: List<Watched> = [],
   waited: List<Int>,  // For each byte, the ticks for which it has been wrong without a break.
 }
 
@@ -21,9 +24,12 @@ fn Referee.new(panel: Panel) -> Referee {
   Referee { canvas, updater, display, waited: List.filled(panel.size(), 0) }
 }
 
-fn Referee.mark(edit self, areas: [Rect]) {
-  @updater.mark_urgent(areas)
-  @areas = areas.map(area => bytes_of(area, @canvas.panel))
+fn Referee.mark(edit self, areas: [UrgentArea]) {
+  @updater.mark_urgent_with_rests(areas)
+  marked = areas
+    .map(area => Watched { bytes: bytes_of(area.rect, @canvas.panel), rest: area.rest })
+    .filter(area => not area.bytes.is_empty())
+  if marked != @areas.map(area => Watched { ..area, rest_left: 0 }) { @areas = marked }
 }
 
 // Makes a byte differ from what the display has.
@@ -66,19 +72,26 @@ fn Referee.tick(edit self, allowance: Size) {
   expect wrong.all(at => wrong_before.has(at))
   expect cost == cheapest_cost(panel, wrong_before.filter(at => not wrong.has(at)), wrong)
   expect @updater.is_settled(@canvas) == wrong.is_empty()
-  expect wrong.is_empty() == (cheapest_cost(panel, wrong_before, []) <= allowance)
+
+  resting = wrong_before.filter(at => @areas.any(area => area.rest_left > 0 and area.bytes.has(at)))
+  due = wrong_before.filter(at => not resting.has(at))
+  expect resting.all(at => wrong.has(at))
+  expect (wrong == resting) == (cheapest_cost(panel, due, resting) <= allowance)
 
   var waiting_to_go_whole = 0
-  for area in @areas {
-    changes = area.filter(at => wrong_before.has(at))
+  for edit area in @areas {
+    changes = area.bytes.filter(at => due.has(at))
     unsent = changes.count(at => wrong.has(at))
     if cheapest_cost(panel, changes, []) <= allowance {
       expect unsent == 0 or unsent == changes.size
       waiting_to_go_whole += unsent
     }
+
+    is_finished = unsent == 0 and not changes.is_empty()
+    area.rest_left = if is_finished { area.rest } else { max(area.rest_left - 1, 0) }
   }
 
-  expect wrong.size == waiting_to_go_whole or allowance - cost <= panel.window_cost
+  expect wrong.size == resting.size + waiting_to_go_whole or allowance - cost <= panel.window_cost
 
   for at, edit ticks in @waited {
     ticks = if wrong.has(at) { ticks + 1 } else { 0 }
@@ -90,7 +103,8 @@ test "every pattern of changes among narrow areas, at every allowance" {
   panel = Panel { width: 4, rows: 2 }
   var ready = Referee.new(panel)
   columns: List<Int> = each([1], [1, 2], [0, 3, 1, 2])
-  ready.mark(columns.map(x => Rect { x, y: 0, width: 1, height: 16 }))
+  rest = each(0, 1)
+  ready.mark(columns.map(x => UrgentArea { rect: Rect { x, y: 0, width: 1, height: 16 }, rest }))
   for pattern in 0..1 << panel.size() {
     for allowance in 3..=13 {
       var referee = copy ready
@@ -114,8 +128,12 @@ test "the rules hold as the areas, drawing and allowance vary, and the display c
   var rng = random.new(Int(seed))
   panel = small_panel(edit rng)
   var referee = Referee.new(panel)
+  longest_rest = each(0, 6)
   for tick in 0..30 {
-    if tick % 10 == 0 { referee.mark(any_areas(panel, edit rng)) }
+    if tick % 10 == 0 {
+      referee.mark(with_any_rests(any_areas(panel, edit rng), longest_rest, edit rng))
+    }
+
     for _ in 0..rng.below([3, 12, 80][rng.below(3)]) { referee.change(rng.below(panel.size())) }
     referee.tick(rng.below(panel.window_cost * [2, 5, 12][rng.below(3)]))
   }
@@ -133,7 +151,7 @@ test "however busy the areas and the rest are, nothing waits longer than is stat
   var rng = random.new(Int(seed))
   panel = Panel { width: 1 + rng.below(12), rows: 1 + rng.below(3), window_cost: 3 + rng.below(3) }
   var referee = Referee.new(panel)
-  referee.mark(any_areas(panel, edit rng))
+  referee.mark(with_any_rests(any_areas(panel, edit rng), each(0, 30), edit rng))
   least = panel.window_cost + 1 + rng.below(12)
   limit = referee.updater.longest_wait(least) else panic("it can send")
   (sparseness, spread) = (1 + rng.below(2), [1, 1, 9][rng.below(3)])
@@ -170,5 +188,20 @@ test "the largest display, with eight areas that split its windows" {
     expect display.receive(updater.tick(canvas, allowance)) <= allowance
   }
 
+  expect updater.is_settled(canvas) and display.screen.bytes == canvas.bytes
+}
+
+test "the largest display, with eight resting areas that split every row" {
+  set_time_limit(120s)
+  panel = Panel { width: 256, rows: 256, window_cost: each(3, (1 << 31) - 1) }
+  var canvas = Canvas.new(panel), updater = Updater.new(panel), display = Display.new(panel)
+  stripes = List.filled_by(8, nth => Rect { x: 1 + 30 * nth, y: 0, width: 1, height: 2048 })
+  updater.mark_urgent_with_rests(stripes.map(rect => UrgentArea { rect, rest: 1 }))
+  _ = display.receive(updater.tick(canvas, 1 << 56))
+  for row in 0..256 { canvas.overwrite(row, 0, [1; 256]) }
+  around_stripes = 248 + 9 * panel.window_cost
+  expect display.receive(updater.tick(canvas, 1 << 56)) == 256 * around_stripes
+  (apart, joined) = (8 * (1 + panel.window_cost), 211 + panel.window_cost)
+  expect display.receive(updater.tick(canvas, 1 << 56)) == 256 * min(apart, joined)
   expect updater.is_settled(canvas) and display.screen.bytes == canvas.bytes
 }
