@@ -1,7 +1,7 @@
 // Plays a synthesizer's screen over a slow wire, and prints what the display at the far end shows.
 // The one argument is each tick's allowance in bytes, which is 64 if it's left out.
 
-import tinydisplay { Canvas, Display, Updater }
+import tinydisplay { Canvas, Display, Updater, UrgentArea }
 import ./synth
 
 const playing_ticks = 70
@@ -15,8 +15,9 @@ fn main() -> u8 {
   var canvas = Canvas.new(synth.panel), updater = Updater.new(synth.panel)
   var display = Display.new(synth.panel)
 
-  // The readout now goes ahead of the scope and the meters.
-  updater.mark_urgent([synth.readout])
+  // The readout now goes ahead of the scope and the meters, and leaves them the wire for a few
+  // ticks after each update.
+  updater.mark_urgent_with_rests([UrgentArea { rect: synth.readout, rest: synth.readout_rest }])
 
   var tick = 0, total_cost = 0, highest_cost = 0, readout_delay = 0, longest_delay = 0
   while tick < playing_ticks or not updater.is_settled(canvas) {
@@ -42,9 +43,8 @@ fn main() -> u8 {
   // The readout lies in one row.
   keeps_whole = synth.panel.window_cost + synth.readout.width
   delay = longest_delay.with_noun("tick", "ticks")
-  Console.print(
-    "The cutoff's readout is marked urgent, and was behind for at most {delay} running."
-  )
+  Console.print("The cutoff's readout is marked urgent, with a rest of {synth.readout_rest} ticks.")
+  Console.print("It was behind for at most {delay} running.")
   Console.print("An allowance of {keeps_whole} bytes or more always keeps it whole.")
   0
 }

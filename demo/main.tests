@@ -19,9 +19,10 @@ test "the display catches up, on the usual wire and on the slowest" {
   expect output.contains("The dearest tick cost {allowance} of its {allowance} bytes.")
 }
 
-test "on the usual wire, the readout only waits while ordinary changes have their tick" {
+test "on the usual wire, the readout only waits while it rests" {
   (_, output) = run([])
-  expect output.contains("was behind for at most 1 tick running")
+  expect output.contains("with a rest of 3 ticks")
+  expect output.contains("was behind for at most 3 ticks running")
   expect output.contains("An allowance of 45 bytes or more always keeps it whole.")
 }
 

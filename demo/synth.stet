@@ -10,6 +10,9 @@ pub const block_size = 256
 // The cutoff's number and its unit, which is up to seven characters.
 pub const readout = Rect { x: 0, y: 56, width: 42, height: 8 }
 
+// The number changes on every tick, which is faster than anyone can read.
+pub const readout_rest = 3
+
 // The sound of one tick: a sawtooth, through a filter that opens and closes.
 pub fn sound(tick: Int) -> List<i16> {
   harmonics = F64(cutoff_hz(tick)) / 220.0
