@@ -2,11 +2,11 @@
 // two builds can be compared. It aims at the places where the vector code changes its course.
 
 import random
-import tinydisplay { Canvas, Direction, Ink, Meter, Panel, Rect, Updater }
+import tinydisplay { Canvas, Direction, Ink, Meter, Panel, Rect, Updater, UrgentArea }
 
 const panel_count = 1024
 
-// Each panel has this many frames with no urgent areas, and then as many with some.
+// Each panel has this many frames with no urgent areas, as many with some, and as many with rests.
 const frames_each = 40
 
 fn any_of(choices: [Int], edit rng: random.Rng) -> Int { choices[rng.below(choices.size)] }
@@ -34,11 +34,12 @@ fn any_area(panel: Panel, edit rng: random.Rng) -> Rect {
 }
 
 // Up to eight areas, side by side.
-fn any_urgent(panel: Panel, edit rng: random.Rng) -> List<Rect> {
+fn any_urgent(panel: Panel, longest_rest: Int, edit rng: random.Rng) -> List<UrgentArea> {
   count = 1 + rng.below(8)
   share = panel.width.ceil_div(count)
   List.filled_by(count, nth => {
-    Rect { ..any_area(panel, edit rng), x: nth * share, width: 1 + rng.below(share) }
+    rect = Rect { ..any_area(panel, edit rng), x: nth * share, width: 1 + rng.below(share) }
+    UrgentArea { rect, rest: rng.below(longest_rest + 1) }
   })
 }
 
@@ -84,9 +85,10 @@ fn main() {
   for nth in 0..panel_count {
     panel = nth_panel(nth, edit rng)
     var canvas = Canvas.new(panel), updater = Updater.new(panel), drawn = u64(1), sent = u64(1)
-    for frame in 0..2 * frames_each {
+    for frame in 0..3 * frames_each {
       if frame >= frames_each and frame % 10 == 0 {
-        updater.mark_urgent(any_urgent(panel, edit rng))
+        longest_rest = if frame < 2 * frames_each { 0 } else { 3 }
+        updater.mark_urgent_with_rests(any_urgent(panel, longest_rest, edit rng))
       }
 
       for _ in 0..rng.below(4) { scribble(edit canvas, sound, edit rng) }

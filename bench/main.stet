@@ -1,6 +1,6 @@
 // Times drawing and ticking. It has to be an optimized build for the figures to mean anything.
 
-import tinydisplay { Canvas, Length, Panel, Rect, Updater }
+import tinydisplay { Canvas, Length, Panel, Rect, Rest, Updater, UrgentArea }
 import extra/timing
 import ../demo/synth
 
@@ -37,9 +37,10 @@ fn Player.new(
   take frames: List<Canvas>,
   allowance: Size,
   urgent: [Rect] = [],
+  rest: Rest = 0,
 ) -> Player {
   var updater = Updater.new(frames[0].panel)
-  updater.mark_urgent(urgent)
+  updater.mark_urgent_with_rests(urgent.map(rect => UrgentArea { rect, rest }))
   Player { name, frames, allowance, updater }
 }
 
@@ -78,6 +79,15 @@ fn main() {
     Player("8 areas, 1000 bytes", differing(synth.panel, 1), 1000, stripes(synth.panel, 15)),
     Player("8 areas, largest panel, 64 bytes", differing(largest, 1), 64, stripes(largest, 31)),
     Player("8 areas, largest panel, 40 KB", differing(largest, 1), 40_000, stripes(largest, 31)),
+    Player("resting readout, demo, 64 bytes", frames, 64, [synth.readout], rest: 3),
+    Player("resting readout, every byte", differing(synth.panel, 1), 1 << 20, [synth.readout], 2),
+    Player(
+      "8 resting areas, largest panel",
+      differing(largest, 1),
+      1 << 20,
+      stripes(largest, 2),
+      2,
+    ),
   ]
 
   scope = Rect { x: 0, y: 0, width: 128, height: 64 }
