@@ -95,6 +95,7 @@ pub fn Plan.start(
   spec stale = range_list(0, wanted.size).map(at => wanted.get(at) != sent.get(at))
   spec job = Job { panel: areas.panel, wanted, stale, allowance, areas, rests }
   claim identical(@job, job) and @is_ready() and @spent() == 0
+  claim every zone in 0..max_areas { @waits_in(zone) == job.is_due(zone) }
   claim never panics
 
   mark_changes(edit @marks, areas.zones, wanted, sent)
@@ -248,7 +249,7 @@ pub fn Plan.add_whole(edit self, from: Zone, to: Zone) -> Bool {
 // Adds a zone's changes in from..to, and returns false at one that would take the cost past a
 // limit.
 fn Plan.add_between(edit self, zone: Zone, from: Size, to: Size, limit: Size?) -> Bool {
-  proved require @is_sound() and from <= to <= @marks.size
+  proved require @is_sound() and from <= to <= @marks.size and not @job.rests.is_resting(zone)
   spec job = old @job
   spec origin = job.areas.on_track(zone, from) - old @cost - job.panel.window_cost
   claim @is_sound() and @has_grown(old self, zone, zone + 1) and @saved_marks == old @saved_marks

@@ -9,7 +9,9 @@ import ./display { Display }
 import ./meaning { Patch, delivered, is_whole, patches, wire_cost }
 import ./rules { Job }
 import ./tinydisplay { each_window }
-import ./updater { Updater, has_progressed, tick_counts_down, wait_is_long_enough }
+import ./updater {
+  Updater, ending_rests_adds_no_wait, has_progressed, tick_counts_down, wait_is_long_enough,
+}
 
 pub fn stream_size(edit updater: Updater, canvas: Canvas, allowance: Size) -> Size {
   require canvas.panel == updater.panel
@@ -42,10 +44,13 @@ pub fn next_stream(edit updater: Updater, canvas: Canvas, allowance: Size) -> Li
   }
 
   // A change only waits if what's left of the allowance can't pay for a window of one byte, or its
-  // area is waiting to go whole.
+  // area is resting or waiting to go whole.
   claim updater.panel == canvas.panel
     and (updater.only_holds_back_areas(job) or job.is_spent(result))
   claim if job.areas.count == 0 { updater.is_settled(canvas) or job.is_spent(result) }
+  claim job.areas.has_rests() or job.is_spent(result) or every at in 0..job.wanted.size {
+    updater.belief(at) == job.wanted[at] or job.goes_whole(job.areas.zone(at))
+  }
 
   copy updater.tick(canvas, allowance)
 }
@@ -218,7 +223,9 @@ pub fn has_its_turn(
     // Each tick brings the byte's turn closer.
     invariant 1 <= updater.ticks_left(at, least) <= frames.size - done
 
+    spec earlier = updater
     if frame.resends { updater.resend_all() }
+    proof if frame.resends { ending_rests_adds_no_wait(earlier, updater, at, least) }
     spec before = updater
     _ = send(edit updater, edit display, frame.canvas, frame.allowance)
     if display.screen.bytes[at] == frame.canvas.bytes[at] { return true }

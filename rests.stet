@@ -1,9 +1,13 @@
 // The rests that are under way.
 
-import ./areas { Rest, Zone, max_areas }
+import ./areas { Areas, Rest, Zone, max_areas }
 
 // For each area, the ticks that still have to pass before it may be sent.
 pub type Rests { left: [Rest; max_areas] = [0; max_areas] }
+
+pub spec fn Rests.suit(self, areas: Areas) -> Bool {
+  every zone in 0..max_areas { @ticks_left(zone) <= areas.rest(zone) }
+}
 
 pub inline fn Rests.new() -> Rests { Rests {} }
 

@@ -225,3 +225,36 @@ pub spec fn Job.keeps_areas_whole(self, stream: [u8]) -> Bool {
 pub spec fn Job.is_all_or_none(self, zone: Int) -> Bool {
   @goes_whole(zone) or @rests.is_resting(zone)
 }
+
+// The stream has no change of an area that's resting.
+pub spec fn Job.keeps_rests(self, stream: [u8]) -> Bool {
+  every at in 0..@stale.size {
+    if @is_stale(at) and @rests.is_resting(@areas.zone(at)) {
+      delivered(@panel, patches(stream), at) is none
+    }
+  }
+}
+
+// A zone has changes, and isn't resting.
+pub spec fn Job.is_due(self, zone: Int) -> Bool {
+  not @rests.is_resting(zone) and any at in 0..@stale.size { @is_change_of(zone, at) }
+}
+
+// The stream has some of a zone's changes, and leaves none out.
+pub spec fn Job.finishes(self, stream: [u8], zone: Int) -> Bool {
+  opaque
+
+  @has_all_of(patches(stream), zone) and not @has_none_of(patches(stream), zone)
+}
+
+// Each area that the stream finishes starts its rest, and any other rest is a tick nearer its end.
+pub spec fn Job.leaves_rests(self, stream: [u8], after: Rests) -> Bool {
+  every zone in 0..@areas.count {
+    after.ticks_left(zone)
+      == if @finishes(stream, zone) {
+        @areas.rest(zone)
+      } else {
+        max(@rests.ticks_left(zone) - 1, 0)
+      }
+  }
+}

@@ -33,6 +33,7 @@ pub type Updater {
 } where sent.bytes.size == panel.size()
   claim @changes.panel == @panel and @changes.grid().is_shown(@cursor)
   claim @areas.panel == @panel and @plan.panel == @panel and @turns.suits(@areas)
+  claim @rests.suit(@areas)
   claim @stream.size == stream_capacity(@panel)
 
 fn stream_capacity(panel: Panel) -> Size {
@@ -60,8 +61,15 @@ internal spec fn Updater.ticks_left(self, at: Int, allowance: Int) -> Int {
   opaque
 
   gain = max(allowance - @panel.window_cost, 1)
+  zone = @areas.zone(at)
+  if @rests.is_resting(zone) {
+    return @rests.ticks_left(zone) + turns.area_wait(@areas, zone, gain)
+  }
+
   if @areas.count == 0 { @distance_to(at) / gain + 1 } else { @standing(at).ticks_left(gain) }
 }
+
+spec fn Updater.rest_left(self, at: Int) -> Int { @rests.ticks_left(@areas.zone(at)) }
 
 spec fn Updater.standing(self, at: Int) -> turns.Standing { @turns.standing(@areas, @turn(), at) }
 
@@ -85,18 +93,21 @@ internal spec fn has_progressed(before: Updater, after: Updater, job: Job) -> Bo
   every at in 0..job.wanted.size {
     after.belief(at) == job.wanted[at]
       or job.is_stale(at)
+        and after.rest_left(at) == max(before.rest_left(at) - 1, 0)
         and if job.areas.count == 0 {
           after.distance_to(at) <= before.distance_to(at) - gain
         } else {
-          gain == 0 or after.standing(at).is_ahead_of(before.standing(at), gain)
+          gain == 0
+            or before.rest_left(at) > 0
+            or after.standing(at).is_ahead_of(before.standing(at), gain)
         }
   }
 }
 
-// Any change that's still waiting is in an area that has to go whole.
+// Any change that's still waiting is in an area that has to go whole, or is resting.
 internal spec fn Updater.only_holds_back_areas(self, job: Job) -> Bool {
   every at in 0..job.wanted.size {
-    @belief(at) == job.wanted[at] or job.goes_whole(job.areas.zone(at))
+    @belief(at) == job.wanted[at] or job.is_all_or_none(job.areas.zone(at))
   }
 }
 
@@ -199,6 +210,7 @@ simd fn Updater.write_stream(edit self, canvas: Canvas, allowance: Size) -> Size
   claim result <= allowance and result <= @stream.size and @panel == old @panel
   claim job.is_faithful(@stream[..result])
   claim job.is_thrifty(@stream[..result]) and job.keeps_areas_whole(@stream[..result])
+  claim job.keeps_rests(@stream[..result]) and job.leaves_rests(@stream[..result], @rests)
   claim @areas.count > 0 or job.allows(@stream[..result])
   claim @only_holds_back_areas(job) or job.is_spent(@stream[..result])
   claim has_recorded(old self, self, @stream[..result]) and has_progressed(old self, self, job)
@@ -259,35 +271,92 @@ fn Updater.write_by_turns(edit self, canvas: Canvas, allowance: Size) -> Size {
   claim result <= allowance and result <= @stream.size and @panel == old @panel
   claim job.is_faithful(@stream[..result])
   claim job.is_thrifty(@stream[..result]) and job.keeps_areas_whole(@stream[..result])
+  claim job.keeps_rests(@stream[..result]) and job.leaves_rests(@stream[..result], @rests)
   claim @only_holds_back_areas(job) or job.is_spent(@stream[..result])
   claim has_recorded(old self, self, @stream[..result]) and has_progressed(old self, self, job)
   claim never panics
 
   @plan.start(@areas, @rests, canvas.bytes, @sent.bytes, allowance)
   prove @plan.job.stale == job.stale
-  var may_rest = [false; max_areas]
-  for zone in 0..@areas.count {
-    may_rest[zone] = @areas.list[zone].rest > 0 and @plan.has_waiting(zone)
-  }
-
-  @cursor = @changes.place(@turns.share(edit @plan, @areas, @changes.position(@cursor)))
-
-  // An area starts its rest if it had changes waiting, and now has none.
-  @rests.count_tick()
-  for zone in 0..@areas.count {
-    if may_rest[zone] and not @plan.has_waiting(zone) { @rests.start(zone, @areas.list[zone].rest) }
-  }
-
+  @fill_plan()
   size = @plan.write(edit @stream, edit @sent, canvas.bytes)
-  prove every at in 0..@panel.size() { @plan.is_waiting(at) == (@belief(at) != canvas.bytes[at]) }
   prove every at in 0..@panel.size() {
-    not @plan.is_waiting(at) or @plan.is_spent() or job.goes_whole(@areas.zone(at))
+    @plan.is_waiting(at)
+      == (@belief(at) != canvas.bytes[at] and not job.rests.is_resting(@areas.zone(at)))
+  }
+
+  prove every at in 0..@panel.size() {
+    not @plan.is_waiting(at) or @plan.is_spent() or job.is_all_or_none(@areas.zone(at))
   } by {
     prove turns.is_served(@plan, @areas.zone(at))
   }
 
   proof plan.written_areas_are_whole(@plan, @stream[..size])
+  proof plan.written_rests_are_kept(@plan, @stream[..size])
+  prove every zone in 0..@areas.count {
+    job.finishes(@stream[..size], zone) == (job.is_due(zone) and not @plan.waits_in(zone))
+  } by {
+    plan.written_area_is_finished(@plan, @stream[..size], zone)
+  }
+
   size
+}
+
+// Fills a plan that has just been started, and starts the rest of each area that it finishes.
+inline fn Updater.fill_plan(edit self) {
+  proved require @plan.is_ready() and @plan.spent() == 0 and identical(@plan.job.areas, @areas)
+  spec gain = (old @plan).job.allowance - (old @panel).window_cost
+  claim identical(self, Updater {
+    ..old self,
+    plan: @plan,
+    turns: @turns,
+    cursor: @cursor,
+    rests: @rests,
+  })
+
+  claim @plan.is_ready() and @plan.extends(old @plan)
+  claim every zone in 0..max_areas + 1 { turns.is_served(@plan, zone) }
+  claim every at in 0..@panel.size() {
+    if @plan.is_waiting(at) { @standing(at).is_ahead_of((old self).standing(at), gain) }
+  }
+
+  claim every zone in 0..@areas.count {
+    is_finished = (old @plan).waits_in(zone) and not @plan.waits_in(zone)
+    @rests.ticks_left(zone)
+      == if is_finished { @areas.rest(zone) } else { max((old @rests).ticks_left(zone) - 1, 0) }
+  }
+
+  claim never panics
+
+  had_waiting = waiting_with_rests(@plan, @areas)
+  @cursor = @changes.place(@turns.share(edit @plan, @areas, @changes.position(@cursor)))
+  @rests.count_tick()
+  for zone in 0..@areas.count {
+    invariant every other in 0..max_areas {
+      is_started = other < zone and had_waiting[other] and not @plan.waits_in(other)
+      @rests.ticks_left(other)
+        == if is_started { @areas.rest(other) } else { max((old @rests).ticks_left(other) - 1, 0) }
+    }
+
+    if had_waiting[zone] and not @plan.has_waiting(zone) {
+      @rests.start(zone, @areas.list[zone].rest)
+    }
+  }
+}
+
+// For each area, whether it was given a rest and has changes waiting.
+inline fn waiting_with_rests(plan: Plan, areas: Areas) -> [Bool; max_areas] {
+  proved require plan.is_ready()
+  claim every zone in 0..areas.count {
+    result[zone] == (areas.rest(zone) > 0 and plan.waits_in(zone))
+  }
+
+  var waiting = [false; max_areas]
+  for zone in 0..areas.count {
+    waiting[zone] = areas.list[zone].rest > 0 and plan.has_waiting(zone)
+  }
+
+  waiting
 }
 
 // The display now has every byte that the cursor passes. With nothing left unsent, that's all of

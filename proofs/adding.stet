@@ -77,7 +77,10 @@ spec fn Draft.is_sound(self) -> Bool {
 }
 
 spec fn Plan.has_job(self) -> Bool {
-  @job.is_consistent() and @job.panel == @panel and @job.allowance == @allowance
+  @job.is_consistent()
+    and @job.panel == @panel
+    and @job.allowance == @allowance
+    and @job.rests == @rests
 }
 
 spec fn Plan.is_fresh(self) -> Bool {
@@ -94,17 +97,19 @@ spec fn Plan.is_unsplit(self, zone: Int) -> Bool {
   opaque
 
   not @job.is_all_or_none(zone)
-    or (every at in 0..@marks.size { @mark(at) != zone })
+    or not @job.rests.is_resting(zone) and (every at in 0..@marks.size { @mark(at) != zone })
     or every at in 0..@marks.size {
       if @job.is_change_of(zone, at) { @mark(at) != in_window }
     }
 }
 
-// Windows have only grown, and not into an area that goes whole, unless it's one of from..to.
+// Windows have only grown, and not into a resting area's changes, nor those of one that goes whole
+// unless it's one of from..to.
 spec fn Plan.has_grown(self, earlier: Plan, from: Int, to: Int) -> Bool {
   @panel == earlier.panel and identical(@job, earlier.job) and every at in 0..@marks.size {
     @mark(at) == earlier.mark(at)
       or @mark(at) == in_window
+        and not @job.rests.is_resting(earlier.mark(at))
         and (from <= earlier.mark(at) < to or not @job.is_all_or_none(earlier.mark(at)))
   }
 }
@@ -142,7 +147,8 @@ proof fn fresh_plan_is_ready(plan: Plan) {
 proof fn marks_show_waiting(plan: Plan, zone: Zone) {
   require plan.is_sound() or plan.is_ready()
   claim every at in 0..plan.marks.size {
-    (plan.mark(at) == zone) == (plan.is_waiting(at) and plan.job.areas.zone(at) == zone)
+    (plan.mark(at) == zone and not plan.job.rests.is_resting(zone))
+      == (plan.is_waiting(at) and plan.job.areas.zone(at) == zone)
   }
 }
 
@@ -153,6 +159,7 @@ proof fn grown_plan_is_ready(before: Plan, after: Plan, from: Int, to: Int) {
     after.cost <= after.allowance
   require every at in 0..after.marks.size {
     not (from <= after.mark(at) < to and after.job.is_all_or_none(after.mark(at)))
+      or after.job.rests.is_resting(after.mark(at))
   }
 
   claim after.is_ready() and after.extends(before)

@@ -19,6 +19,7 @@ proof fn tick_is_right(before: Updater, after: Updater, job: Job, stream: [u8], 
   require before.panel == job.panel, after.panel == job.panel, job.wanted.size == job.panel.size()
   require job.is_consistent(), job.allows(stream), is_finished or job.areas.count == 0
   require has_moved(before, after, job.wanted, is_finished)
+  require every at in 0..job.wanted.size { before.rest_left(at) == after.rest_left(at) == 0 }
   require every at in 0..job.wanted.size {
     job.is_stale(at) == (before.belief(at) != job.wanted[at])
   }
@@ -68,8 +69,24 @@ internal proof fn tick_counts_down(
   if after.belief(at) != job.wanted[at] {
     if job.areas.count == 0 {
       turns.quotient_falls(before.distance_to(at), after.distance_to(at), gain)
+    } else if before.rest_left(at) > 0 {
+      if after.longest_wait(least) is some(wait) {
+        turns.standing_is_within_wait(after.turns, after.areas, after.turn(), at, gain, wait)
+      }
     } else {
       turns.better_standing_waits_less(before.standing(at), after.standing(at), gain)
     }
+  }
+}
+
+internal proof fn ending_rests_adds_no_wait(before: Updater, after: Updater, at: Int, least: Size) {
+  require 0 <= at < before.panel.size(), least > before.panel.window_cost
+  require after.panel == before.panel
+  require identical(after, Updater { ..before, sent: after.sent, rests: Rests.new() })
+  claim after.ticks_left(at, least) <= before.ticks_left(at, least)
+
+  gain = least - before.panel.window_cost
+  if before.rest_left(at) > 0 and after.longest_wait(least) is some(wait) {
+    turns.standing_is_within_wait(after.turns, after.areas, after.turn(), at, gain, wait)
   }
 }

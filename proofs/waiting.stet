@@ -108,7 +108,7 @@ proof fn cursor_gets_closer(plan: Plan, areas: Areas, from: Size, to: Size, at: 
 }
 
 // The ticks in which an area leads often enough for a lap of its track.
-spec fn area_wait(areas: Areas, zone: Int, gain: Int) -> Int {
+pub spec fn area_wait(areas: Areas, zone: Int, gain: Int) -> Int {
   opaque
 
   turns = areas.on_track(zone, areas.zones.size).ceil_div(max(gain, 1)) * areas.count
@@ -147,7 +147,10 @@ pub proof fn standing_is_within_wait(
   require 0 <= cursor < areas.panel.size(), 0 <= at < areas.panel.size()
   claim 1 <= turns.standing(areas, cursor, at).ticks_left(gain) <= wait
 
-  zone = areas.zone(at)
+  spec zone = areas.zone(at)
+  claim zone == ordinary
+    or turns.standing(areas, cursor, at).ticks_left(gain) <= area_wait(areas, zone, gain)
+
   zone_is_known(areas, at)
   distance_is_within_a_lap(areas, turns.cursor_of(zone, cursor), at)
   lap_takes_longer(
