@@ -1,9 +1,9 @@
 // This file is only here for its proofs. `tick` returns a part of its updater, so it can't have
 // claims of its own, and they're made of calls to it instead.
 
-part proofs/arriving
+part proofs/arriving, proofs/resting
 
-import ./areas { UrgentArea, covers }
+import ./areas { Areas, UrgentArea, covers }
 import ./canvas { Canvas, Rect }
 import ./display { Display }
 import ./meaning { Patch, delivered, is_whole, patches, wire_cost }
@@ -51,6 +51,16 @@ pub fn next_stream(edit updater: Updater, canvas: Canvas, allowance: Size) -> Li
   claim job.areas.has_rests() or job.is_spent(result) or every at in 0..job.wanted.size {
     updater.belief(at) == job.wanted[at] or job.goes_whole(job.areas.zone(at))
   }
+
+  copy updater.tick(canvas, allowance)
+}
+
+// No tick sends a change of an area that's resting. A rest starts just when a tick finishes its
+// area, and every tick counts toward it.
+pub fn keep_rests(edit updater: Updater, canvas: Canvas, allowance: Size) -> List<u8> {
+  require canvas.panel == updater.panel
+  spec job = (old updater).job(canvas, allowance)
+  claim job.keeps_rests(result) and job.leaves_rests(result, updater.rests)
 
   copy updater.tick(canvas, allowance)
 }
@@ -133,6 +143,23 @@ pub fn mark_again(
   proof_only(identical(updater, before))
 }
 
+// Nor does giving the same areas with the same rests.
+pub fn mark_rests_again(
+  edit updater: Updater,
+  canvas: Canvas,
+  allowance: Size,
+  urgent: [UrgentArea],
+) -> ProofOnly<Bool> {
+  require canvas.panel == updater.panel
+  claim if succeeds { result }
+
+  updater.mark_urgent_with_rests(urgent)
+  _ = updater.tick(canvas, allowance).size
+  spec before = updater
+  updater.mark_urgent_with_rests(urgent)
+  proof_only(identical(updater, before))
+}
+
 // Gives one tick's stream to the display, and returns what the display charged for it.
 pub fn send(edit updater: Updater, edit display: Display, canvas: Canvas, allowance: Size) -> Int {
   require canvas.panel == updater.panel
@@ -201,6 +228,55 @@ spec fn agree_in(area: Rect, a: Canvas, b: Canvas) -> Bool {
 
 // What's on the canvas at a tick, the tick's allowance, and whether `resend_all` comes first.
 pub data Frame { canvas: Canvas, allowance: Size, resends: Bool }
+
+// No byte is still owed from the start, or from a resend. Such a byte counts as a change even if
+// the display happens to have it, so an area could look up to date before its last piece was sent.
+spec fn owes_nothing(updater: Updater) -> Bool {
+  every at in 0..updater.panel.size() { updater.belief(at) is not none }
+}
+
+// A readout stays still for long enough to be read. If a tick brings an area up to date, the
+// display goes on showing that for the whole of its rest, whatever is drawn and however much is
+// allowed.
+pub fn stay_still(
+  edit updater: Updater,
+  edit display: Display,
+  canvas: Canvas,
+  allowance: Size,
+  later: [Frame],
+  area: UrgentArea,
+) -> ProofOnly<Bool> {
+  spec panel = canvas.panel
+  proved require is_in_step(updater, display) and updater.panel == panel and owes_nothing(updater)
+  proved require updater.areas.has(area) and not agree_in(area.rect, display.screen, canvas)
+  proved require later.size <= area.rest
+  proved require every frame in later { frame.canvas.panel == panel and not frame.resends }
+  claim succeeds and if result { agree_in(area.rect, display.screen, canvas) }
+  claim never panics except [Display.receive]
+
+  spec zone = zone_of(updater.areas, area)
+  send_to_area(edit updater, edit display, canvas, allowance, area.rect, proof_only(zone))
+  spec is_up_to_date = agree_in(area.rect, display.screen, canvas)
+  for done, frame in later {
+    invariant is_in_step(updater, display) and updater.panel == panel
+    invariant identical(updater.areas, old updater.areas)
+    invariant if is_up_to_date {
+      updater.rests.ticks_left(zone) == area.rest - done
+        and agree_in(area.rect, display.screen, canvas)
+    }
+
+    send_to_area(
+      edit updater,
+      edit display,
+      frame.canvas,
+      frame.allowance,
+      area.rect,
+      proof_only(zone),
+    )
+  }
+
+  proof_only(is_up_to_date)
+}
 
 // Nothing is starved. Whatever is marked and drawn, each byte matches its canvas after one of any
 // `longest_wait` ticks in a row.

@@ -11,7 +11,7 @@ stet new "$scratch/synth" tool empty
 cd "$scratch/synth"
 stet add "$package" synth/tinydisplay
 cat > src/main.stet <<'END'
-import synth/tinydisplay { Canvas, Meter, Panel, Rect, Updater, each_window }
+import synth/tinydisplay { Canvas, Meter, Panel, Rect, Updater, UrgentArea, each_window }
 
 fn draw(edit canvas: Canvas, area: Rect, meter: Meter, text: Str, samples: [i16]) {
   claim canvas.panel == old canvas.panel
@@ -29,13 +29,14 @@ fn draw(edit canvas: Canvas, area: Rect, meter: Meter, text: Str, samples: [i16]
   _ = canvas.number(area.x, area.y, meter.level)
 }
 
-fn mark(edit updater: Updater, areas: [Rect]) -> Int? {
+fn mark(edit updater: Updater, areas: [Rect], with_rests: [UrgentArea]) -> Int? {
   claim updater.panel == old updater.panel
   claim never allocates
   claim never panics
   claim terminates
 
   updater.mark_urgent(areas) catch _ { return none }
+  updater.mark_urgent_with_rests(with_rests) catch _ { return none }
   updater.longest_wait(64)
 }
 
@@ -56,7 +57,7 @@ fn main() {
   var canvas = Canvas.new(panel), updater = Updater.new(panel), wire = [u8(0); 64]
   area = Rect { x: 0, y: 0, width: 64, height: 32 }
   draw(edit canvas, area, Meter { level: 1, full_scale: 2 }, "VCO", [0, 1])
-  _ = mark(edit updater, [area])
+  _ = mark(edit updater, [area], [UrgentArea { rect: area, rest: 3 }])
   send(edit updater, canvas, edit wire)
   Console.print("{wire[0]}")
 }
