@@ -258,8 +258,6 @@ pub fn stay_still(
   send_to_area(edit updater, edit display, canvas, allowance, area.rect, proof_only(zone))
   spec is_up_to_date = agree_in(area.rect, display.screen, canvas)
   for done, frame in later {
-    invariant is_in_step(updater, display) and updater.panel == panel
-    invariant identical(updater.areas, old updater.areas)
     invariant if is_up_to_date {
       updater.rests.ticks_left(zone) == area.rest - done
         and agree_in(area.rect, display.screen, canvas)

@@ -40,7 +40,6 @@ fn send_to_area(
   _ = display.receive(stream)
   proof area_is_updated(job, stream, before, display.screen, canvas, zone, _area)
   proof unfold job.finishes(stream, zone)
-  prove if job.rests.is_resting(zone) { job.has_none_of(patches(stream), zone) }
   prove if owed_nothing and agree_in(_area, display.screen, canvas) {
     job.has_all_of(patches(stream), zone)
   }

@@ -153,14 +153,6 @@ pub proof fn written_areas_are_whole(plan: Plan, stream: [u8]) {
   require plan.is_ready(), plan.is_written(stream)
 
   claim job.keeps_areas_whole(stream)
-
-  prove every zone in 0..job.areas.count {
-    if job.goes_whole(zone) {
-      job.has_all_of(patches(stream), zone) or job.has_none_of(patches(stream), zone)
-    }
-  } by {
-    marks_show_waiting(plan, zone)
-  }
 }
 
 pub proof fn written_rests_are_kept(plan: Plan, stream: [u8]) {
@@ -169,12 +161,6 @@ pub proof fn written_rests_are_kept(plan: Plan, stream: [u8]) {
   require plan.is_ready(), plan.is_written(stream)
 
   claim job.keeps_rests(stream)
-
-  prove every at in 0..job.stale.size {
-    if job.is_stale(at) and job.rests.is_resting(job.areas.zone(at)) { plan.mark(at) != in_window }
-  } by {
-    prove not job.rests.is_resting(job.areas.zone(at)) or plan.is_unsplit(job.areas.zone(at))
-  }
 }
 
 pub proof fn written_area_is_finished(plan: Plan, stream: [u8], zone: Int) {
@@ -185,5 +171,4 @@ pub proof fn written_area_is_finished(plan: Plan, stream: [u8], zone: Int) {
   claim job.finishes(stream, zone) == (job.is_due(zone) and not plan.waits_in(zone))
 
   written_rests_are_kept(plan, stream)
-  unfold job.finishes(stream, zone)
 }

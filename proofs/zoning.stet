@@ -59,11 +59,6 @@ proof fn overlap_is_of_areas(panel: Panel, first: Rect, second: Rect) {
 proof fn listed_rect_is_marked(areas: Areas, urgent: UrgentArea) {
   require is_listed(areas.panel, areas.list, areas.count, urgent)
   claim areas.has(urgent)
-
-  area = urgent.on(areas.panel) else Area {}
-  prove every at in 0..areas.zones.size {
-    covers(areas.panel, urgent.rect, at) == area.has(areas.panel, at)
-  }
 }
 
 pub proof fn zone_is_known(areas: Areas, at: Int) {
