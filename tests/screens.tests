@@ -6,6 +6,10 @@ pub const panel = Panel { width: 128, rows: 8 }
 pub const top_row = Rect { x: 0, y: 0, width: 128, height: 8 }
 pub const r = Rect { x: 0, y: 56, width: 24, height: 8 }
 pub const s = Rect { x: 60, y: 56, width: 24, height: 8 }
+pub const light = Rect { x: 120, y: 56, width: 8, height: 8 }
+
+// A playhead that has moved this many times.
+pub fn playhead(moves: Int) -> Rect { Rect { ..top_row, x: moves % 100, width: 1 } }
 
 // A window's row, first column and last column.
 pub type Sent = (Int, Int, Int)

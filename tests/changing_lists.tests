@@ -1,0 +1,104 @@
+// What arrives while the list of urgent areas keeps changing, on a display of 128 by 64 pixels.
+
+import tinydisplay { Display, Rect, UrgentArea }
+import ./layouts { bytes_of }
+import ./screens { Screen, light, panel, playhead, r, switched_on, top_row }
+
+const scope = Rect { x: 0, y: 8, width: 108, height: 48 }
+const waveform = Rect { ..scope, height: 40 }
+const word = Rect { x: 0, y: 48, width: 24, height: 8 }
+
+// Fills a rectangle of a settled screen once, and returns the tick on which the last of it arrives.
+// `prepare` is called before each tick, with its number.
+fn arrival(lasting: Rect, allowance: Size, prepare: fn(edit Screen, Int)) -> Int {
+  var screen = switched_on(), display = Display.new(panel)
+  _ = display.receive(screen.updater.tick(screen.canvas, 9999)) catch e { panic("{e}") }
+  screen.canvas.fill(lasting)
+  bytes = bytes_of(lasting, panel)
+  for tick in 1..=250 {
+    prepare(edit screen, tick)
+    cost = display.receive(screen.updater.tick(screen.canvas, allowance)) catch e { panic("{e}") }
+    expect cost <= allowance
+    if bytes.all(at => display.screen.bytes[at] == 0xff) { return tick }
+  }
+
+  panic("it never arrived")
+}
+
+fn Screen.mark(edit self, areas: [Rect]) {
+  @updater.mark_urgent(areas) catch e { panic("{e}") }
+}
+
+test "a light comes on beside a busy readout and a moving playhead" {
+  tick = arrival(light, 32, (edit screen, now) => {
+    screen.mark([r, light, playhead(now - 1)])
+    screen.change([r])
+  })
+
+  expect tick <= 20
+}
+
+test "a light comes on though the list is emptied before each tick" {
+  tick = arrival(light, 32, (edit screen, _) => {
+    screen.mark([])
+    screen.mark([r, light])
+    screen.change([r])
+  })
+
+  expect tick <= 20
+}
+
+test "a light comes on though a busy readout's rest keeps changing" {
+  tick = arrival(light, 32, (edit screen, now) => {
+    areas = [
+      UrgentArea { rect: r, rest: if now % 2 == 1 { 3 } else { 4 } },
+      UrgentArea { rect: light },
+    ]
+    screen.updater.mark_urgent_with_rests(areas) catch e { panic("{e}") }
+    screen.change([r])
+  })
+
+  expect tick <= 20
+}
+
+test "a light comes on though it's only marked on every other tick" {
+  parity = each(0, 1)
+  tick = arrival(light, 27, (edit screen, now) => {
+    screen.change([r, top_row])
+    if now % 2 == parity { screen.mark([r, light]) } else { screen.mark([r]) }
+  })
+
+  expect tick <= 100
+}
+
+test "the bottom of a busy scope arrives beside a playhead" {
+  moves = each(false, true)
+  tick = arrival(word, 32, (edit screen, now) => {
+    screen.mark([scope, playhead(if moves { (now - 1) / 8 } else { 0 })])
+    screen.change([waveform])
+  })
+
+  expect if moves { tick <= 50 } else { tick == 20 }
+}
+
+test "the bottom of a busy scope arrives though the list is often emptied" {
+  tick = arrival(word, 32, (edit screen, now) => {
+    if now % 8 == 1 {
+      screen.mark([])
+      screen.mark([scope])
+    }
+
+    screen.change([waveform])
+  })
+
+  expect tick <= 200
+}
+
+test "the bottom of a busy scope arrives though its width keeps changing" {
+  tick = arrival(word, 32, (edit screen, now) => {
+    screen.mark([Rect { ..scope, width: if now % 2 == 1 { 108 } else { 109 } }])
+    screen.change([waveform])
+  })
+
+  expect tick <= 200
+}
