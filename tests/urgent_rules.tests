@@ -165,6 +165,34 @@ test "however busy the areas and the rest are, nothing waits longer than is stat
   }
 }
 
+// Lists that come round in a cycle can keep step with the updater's turns, as random ones wouldn't.
+test "however the list changes, and however busy the screen is, no change waits for good" (
+  seed: u32,
+) {
+  set_time_limit(120s)
+  var rng = random.new(Int(seed))
+  panel = Panel { width: 1 + rng.below(8), rows: 1 + rng.below(2), window_cost: 3 + rng.below(2) }
+  var referee = Referee.new(panel)
+  longest_rest = [0, 5][rng.below(2)]
+  lists = List.filled_by(2 + rng.below(3), _ => {
+    with_any_rests(any_areas(panel, edit rng), longest_rest, edit rng)
+  })
+
+  (period, empties_first) = ([1, 1, 2, 5][rng.below(4)], rng.below(3) == 0)
+  allowance = panel.window_cost + 1 + rng.below(6)
+  limit = longest_rest + 20 * panel.size()
+  for tick in 0..limit + 20 {
+    if tick % period == 0 {
+      if empties_first { referee.mark([]) }
+      referee.mark(lists[tick / period % lists.size])
+    }
+
+    for at in 0..panel.size() { referee.change(at) }
+    referee.tick(allowance)
+    expect referee.waited.all(ticks => ticks < limit)
+  }
+}
+
 test "the largest display, with eight areas that split its windows" {
   set_time_limit(120s)
   panel = Panel { width: 256, rows: 256, window_cost: each(3, (1 << 31) - 1) }
