@@ -31,11 +31,12 @@ None.
   area's changes and leaves none waiting, even if they were only owed, or went along in a gap. An area
   whose last pieces are undone before they're sent doesn't rest.
 - A new list ends every rest, even if it only differs in one area's rest. So does resending everything.
-- The areas' turns start again from the first one when the list changes, or a tick leaves no area
-  waiting. An area that's resting or has no changes is passed over, and doesn't count as waiting. A
-  tick on which ordinary changes go first only uses up an area's turn if it sends all of that area too.
-- A new list doesn't restart the count of three ticks, so changing it often can't starve ordinary
-  changes.
+- The areas' turns start again from the first one when a tick leaves no area waiting. An area that's
+  resting or has no changes is passed over, and doesn't count as waiting. A tick on which ordinary
+  changes go first only uses up an area's turn if it sends all of that area too.
+- A new list restarts neither the turns, nor an area's pieces, nor the count of three ticks. An area
+  takes over from an old one that it overlaps, or else from the one that had its place in the order,
+  even if the list was emptied in between.
 - An area that goes in pieces carries on in reading order from its last piece. When it follows
   another, it takes what's left before the areas after it do.
 - A change in a gap that's resent goes early, unless its area is resting or waiting to go whole. A

@@ -57,7 +57,7 @@ type Edge = Int where 0 <= it <= 256
 // The bytes in columns left..right of rows top..bottom, and how long they rest.
 pub data Area { top: Edge = 0, bottom: Edge = 0, left: Edge = 0, right: Edge = 0, rest: Rest = 0 }
 
-fn Area.meets(self, other: Area) -> Bool {
+pub fn Area.meets(self, other: Area) -> Bool {
   max(@top, other.top) < min(@bottom, other.bottom)
     and max(@left, other.left) < min(@right, other.right)
 }

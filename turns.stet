@@ -3,7 +3,7 @@
 
 part proofs/waiting
 
-import ./areas { Areas, Zone, distance_is_within_a_lap, max_areas, ordinary, zone_is_known }
+import ./areas { Area, Areas, Zone, distance_is_within_a_lap, max_areas, ordinary, zone_is_known }
 import ./plan { Plan }
 import ./rules { is_passed }
 
@@ -17,13 +17,30 @@ pub type Turns {
 }
 
 pub spec fn Turns.suits(self, areas: Areas) -> Bool {
-  @next_area <= areas.count and every cursor in @cursors { cursor < areas.panel.size() }
+  (areas.count == 0 or @next_area <= areas.count)
+    and every cursor in @cursors { cursor < areas.panel.size() }
 }
 
 pub inline fn Turns.new() -> Turns { Turns {} }
 
-// Ordinary changes keep their count, or a list that changed on every frame would starve them.
-pub fn Turns.restart_areas(edit self) { self = Turns { times_passed_over: @times_passed_over } }
+// Carries on with a new list. An area takes over from an old one that it overlaps, or else from
+// the one that had its place in the order. An empty list is skipped, as another may follow at once.
+pub fn Turns.follow(edit self, before: [Area; max_areas], areas: Areas) {
+  proved require every cursor in @cursors { cursor < areas.panel.size() }
+  claim @suits(areas)
+  claim never panics
+
+  if areas.count == 0 { return }
+  if @next_area > 0 {
+    last_to_lead = areas.list.find_where(area => area.meets(before[@next_area - 1]))
+    @next_area = min((last_to_lead else @next_area - 1) + 1, areas.count)
+  }
+
+  cursors = replace(edit @cursors, [0; max_areas])
+  for zone in 0..areas.count {
+    @cursors[zone] = cursors[before.find_where(area => area.meets(areas.list[zone])) else zone]
+  }
+}
 
 // Fills a plan that has just been started. Ordinary changes carry on from the cursor, and it
 // returns where they stop.

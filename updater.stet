@@ -177,8 +177,9 @@ pub fn Updater.mark_urgent_with_rests(edit self, areas: [UrgentArea]) fails BadA
   claim never panics
   claim never allocates
 
+  before = @areas.list
   if @areas.replace(areas) {
-    @turns.restart_areas()
+    @turns.follow(before, @areas)
     @rests = Rests.new()
   }
 }

@@ -2,7 +2,9 @@
 
 import tinydisplay { Display, Rect, UrgentArea }
 import ./layouts { bytes_of }
-import ./screens { Screen, light, panel, playhead, r, switched_on, top_row }
+import ./screens {
+  Screen, all_of_r, all_of_s, light, marked, panel, playhead, r, s, switched_on, top_row,
+}
 
 const scope = Rect { x: 0, y: 8, width: 108, height: 48 }
 const waveform = Rect { ..scope, height: 40 }
@@ -101,4 +103,22 @@ test "the bottom of a busy scope arrives though its width keeps changing" {
   })
 
   expect tick <= 200
+}
+
+test "busy areas go on taking turns when they swap places in the list" {
+  var screen = marked([])
+  for tick in 0..6 {
+    if tick % 2 == 0 { screen.mark([r, s]) } else { screen.mark([s, playhead(tick), r]) }
+    screen.change([r, s])
+    expect screen.tick(27) == [if tick % 2 == 0 { all_of_r } else { all_of_s }]
+  }
+}
+
+test "an area's pieces carry on when it moves in the list and on the screen" {
+  var screen = marked([r])
+  screen.change([r])
+  expect screen.tick(11) == [(7, 0, 7)]
+  screen.mark([light, Rect { ..r, x: 1 }])
+  screen.change([r])
+  expect screen.tick(11) == [(7, 8, 15)]
 }

@@ -61,6 +61,8 @@ fn Tick.serve(edit self, queues: [List<Int>]) {
 // An area's bytes, or the ordinary ones. `rests_until` is the number of its rest's last tick.
 type Part { bytes: List<Int>, cursor: Int = 0, rest: Int = 0, rests_until: Int = 0 }
 
+fn Part.overlaps(self, other: Part) -> Bool { @bytes.any(at => other.bytes.has(at)) }
+
 // Its changes in reading order, from its cursor and round.
 fn Part.queue(self, changes: [Int]) -> List<Int> {
   changes.filter(at => @bytes.has(at)).sorted_by(at => (at < @cursor, at))
@@ -72,19 +74,32 @@ type PlainUpdater {
   sent: List<u8?>,
   areas: List<Part> = [],
   ordinary: Part = Part { bytes: [] },
+  cursors: List<Int> = [],  // Those of the last list that had any areas, until the next tick.
   turn: Int = 0,
   streak: Int = 0,
   now: Int = 0,
 }
 
 fn PlainUpdater.mark(edit self, given: [UrgentArea]) {
-  parts = given
+  var parts = given
     .map(area => Part { bytes: bytes_of(area.rect, @panel), rest: area.rest })
     .filter(area => not area.bytes.is_empty())
   @ordinary.bytes =
     List.filled_by(@sent.size, at => at).filter(at => not parts.any(area => area.bytes.has(at)))
   if parts == @areas.map(area => Part { bytes: area.bytes, rest: area.rest }) { return }
-  (@areas, @turn) = (parts, 0)
+  if not @areas.is_empty() { @cursors = @areas.map(area => area.cursor) }
+  for nth, edit part in parts {
+    part.cursor =
+      @areas.first_where(area => area.overlaps(part))?.cursor else @cursors.get(nth) else 0
+  }
+
+  if @areas.get(@turn - 1) is some(led)
+      and parts.find_where(part => part.overlaps(led)) is some(nth) {
+    @turn = nth + 1
+  }
+
+  if not parts.is_empty() { @turn = min(@turn, parts.size) }
+  @areas = parts
 }
 
 fn PlainUpdater.resend_all(edit self) {
@@ -138,6 +153,7 @@ fn PlainUpdater.tick(edit self, canvas: Canvas, allowance: Int) -> List<u8> {
     return []
   }
 
+  @cursors.clear()
   tick = @choose(changes, stale.filter(at => @is_resting(at)), allowance)
 
   // With no areas, a tick that runs out has its windows in order from the cursor.
