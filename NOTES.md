@@ -37,6 +37,13 @@ None.
 - A new list restarts neither the turns, nor an area's pieces, nor the count of three ticks. An area
   takes over from an old one that it overlaps, or else from the one that had its place in the order,
   even if the list was emptied in between.
+- Replacing a list that had areas starts a sweep at the ordinary changes' cursor. It goes round the
+  display in reading order and stops at each change that's waiting, urgent or not. After four ticks
+  there, that change goes first on a tick with no area waiting, and after seven it does on any tick.
+  Such a tick doesn't add to the count of three, and only uses up an area's turn if it sends all of
+  that area. A tick with no areas starts from the sweep.
+- The sweep ends a lap after it was last started or renewed by such a list, or when a tick leaves
+  nothing waiting.
 - An area that goes in pieces carries on in reading order from its last piece. When it follows
   another, it takes what's left before the areas after it do.
 - A change in a gap that's resent goes early, unless its area is resting or waiting to go whole. A

@@ -6,6 +6,7 @@ part proofs/waiting
 import ./areas { Area, Areas, Zone, distance_is_within_a_lap, max_areas, ordinary, zone_is_known }
 import ./plan { Plan }
 import ./rules { is_passed }
+import ./sweep { Sweep, with_sweep }
 
 // Ordinary changes go first after they've waited behind urgent ones for this many ticks running.
 const patience = 3
@@ -44,8 +45,8 @@ pub fn Turns.follow(edit self, before: [Area; max_areas], areas: Areas) {
 
 // Fills a plan that has just been started. Ordinary changes carry on from the cursor, and it
 // returns where they stop.
-pub fn Turns.share(edit self, edit plan: Plan, areas: Areas, cursor: Size) -> Size {
-  proved require @can_fill(plan, areas, cursor) and plan.spent() == 0
+pub fn Turns.share(edit self, edit plan: Plan, areas: Areas, cursor: Size, lap: Sweep) -> Size {
+  proved require @can_fill(plan, areas, cursor) and plan.spent() == 0 and lap.suits(areas.panel)
   spec gain = (old plan).job.allowance - areas.panel.window_cost
   claim @can_fill(plan, areas, result) and plan.extends(old plan)
   claim every zone in 0..max_areas + 1 { is_served(plan, zone) }
@@ -60,8 +61,15 @@ pub fn Turns.share(edit self, edit plan: Plan, areas: Areas, cursor: Size) -> Si
 
   first = @first_waiting(plan, areas)
   is_overdue = @times_passed_over == patience and plan.has_waiting(ordinary)
-  leader = if is_overdue { ordinary } else { first else ordinary }
-  _ = @serve(edit plan, leader, cursor)
+  in_turn = if is_overdue { ordinary } else { first else ordinary }
+  is_swept = lap.leads(is_area_waiting: first is not none)
+  leader = if is_swept {
+    Start { zone: areas.zones[lap.at], at: lap.at }
+  } else {
+    @start_of(in_turn, cursor)
+  }
+
+  _ = serve(edit plan, leader)
   add_areas_together(edit plan, areas)
 
   // An area that goes whole is no longer in any window's way, so earlier zones get another chance.
@@ -72,7 +80,7 @@ pub fn Turns.share(edit self, edit plan: Plan, areas: Areas, cursor: Size) -> Si
     if not @serve_in_turn(edit plan, areas, leader, cursor) { break }
   }
 
-  @move_on(plan, areas, leader, first)
+  @move_on(plan, areas, if is_swept { none } else { in_turn }, first)
   next_cursor = move_cursor(plan, ordinary, cursor)
   prove every at in 0..areas.panel.size() {
     if plan.is_waiting(at) {
@@ -125,9 +133,17 @@ fn Turns.cursor_of(self, zone: Zone, ordinary_cursor: Size) -> Size {
   if zone == ordinary { ordinary_cursor } else { @cursors[zone] }
 }
 
+// A zone, and where to start in it if it goes in pieces.
+data Start { zone: Zone, at: Size }
+
+fn Turns.start_of(self, zone: Zone, ordinary_cursor: Size) -> Start {
+  Start { zone, at: @cursor_of(zone, ordinary_cursor) }
+}
+
 // Adds what it can of a zone's changes, and returns whether it added an area whole.
-fn Turns.serve(self, edit plan: Plan, zone: Zone, cursor: Size) -> Bool {
-  proved require plan.is_ready() and @cursor_of(zone, cursor) < plan.panel.size()
+fn serve(edit plan: Plan, start: Start) -> Bool {
+  proved require plan.is_ready() and start.at < plan.panel.size()
+  spec zone = start.zone
   claim plan.is_ready() and plan.extends(old plan) and is_served(plan, zone)
   claim if result {
     zone != ordinary and (old plan).waits_in(zone) and not plan.waits_in(zone)
@@ -136,16 +152,16 @@ fn Turns.serve(self, edit plan: Plan, zone: Zone, cursor: Size) -> Bool {
   }
 
   claim if (old plan).spent() == 0 {
-    plan.has_cleared(zone, @cursor_of(zone, cursor), plan.job.allowance - plan.panel.window_cost)
+    plan.has_cleared(zone, start.at, plan.job.allowance - plan.panel.window_cost)
   }
 
   claim never panics
 
-  if plan.is_all_or_none(zone) {
-    return plan.has_waiting(zone) and plan.add_whole(zone, zone + 1)
+  if plan.is_all_or_none(start.zone) {
+    return plan.has_waiting(start.zone) and plan.add_whole(start.zone, start.zone + 1)
   }
 
-  plan.add_in_order(zone, @cursor_of(zone, cursor))
+  plan.add_in_order(start.zone, start.at)
   false
 }
 
@@ -163,8 +179,8 @@ fn add_areas_together(edit plan: Plan, areas: Areas) {
 }
 
 // Serves each zone, unless an area is added whole. Then it stops there, and returns true.
-fn Turns.serve_in_turn(self, edit plan: Plan, areas: Areas, leader: Zone, cursor: Size) -> Bool {
-  proved require @can_fill(plan, areas, cursor)
+fn Turns.serve_in_turn(self, edit plan: Plan, areas: Areas, leader: Start, cursor: Size) -> Bool {
+  proved require @can_fill(plan, areas, cursor) and leader.at < plan.panel.size()
   claim plan.is_ready() and plan.extends(old plan)
   claim if result {
     any zone in 0..max_areas { (old plan).waits_in(zone) and not plan.waits_in(zone) }
@@ -177,23 +193,31 @@ fn Turns.serve_in_turn(self, edit plan: Plan, areas: Areas, leader: Zone, cursor
   claim result or every zone in 0..max_areas + 1 { is_served(plan, zone) }
   claim never panics
 
-  if @serve(edit plan, leader, cursor) { return true }
+  if serve(edit plan, leader) { return true }
   for nth in 0..areas.count {
     invariant every zone in 0..areas.count { @rank(areas, zone) >= nth or is_served(plan, zone) }
 
-    if @serve(edit plan, @nth_area(areas, nth), cursor) { return true }
+    if serve(edit plan, @start_of(@nth_area(areas, nth), cursor)) { return true }
   }
 
-  @serve(edit plan, ordinary, cursor)
+  serve(edit plan, @start_of(ordinary, cursor))
 }
 
-// Gets ready for the next tick. `first` is the area that was first in line on this one.
-fn Turns.move_on(edit self, plan: Plan, areas: Areas, leader: Zone, first: Zone?) {
+// Gets ready for the next tick. `first` is the area that was first in line on this one. There's no
+// leader if the sweep went first.
+fn Turns.move_on(edit self, plan: Plan, areas: Areas, leader: Zone?, first: Zone?) {
   proved require @can_fill(plan, areas, 0) and (first else -1) < areas.count
-  proved require leader == ordinary or @times_passed_over < patience or not plan.waits_in(ordinary)
+  proved require (leader else ordinary) == ordinary
+    or @times_passed_over < patience
+    or not plan.waits_in(ordinary)
   claim @suits(areas)
   claim @times_passed_over
-    == if leader != ordinary and plan.waits_in(ordinary) { old @times_passed_over + 1 } else { 0 }
+    == if leader != ordinary and plan.waits_in(ordinary) {
+      old @times_passed_over + Int(leader is not none)
+    } else {
+      0
+    }
+
   claim if first is some(zone) and (any other in 0..areas.count { plan.waits_in(other) }) {
     @next_area == if zone == leader or not plan.waits_in(zone) { zone + 1 } else { old @next_area }
   }
@@ -202,10 +226,10 @@ fn Turns.move_on(edit self, plan: Plan, areas: Areas, leader: Zone, first: Zone?
   claim never panics
 
   is_passed_over = leader != ordinary and plan.has_waiting(ordinary)
-  @times_passed_over = if is_passed_over { @times_passed_over + 1 } else { 0 }
+  @times_passed_over = if is_passed_over { @times_passed_over + Int(leader is not none) } else { 0 }
 
-  // An area keeps its turn if ordinary changes kept it waiting. Otherwise one of four busy areas
-  // would lose every turn to them.
+  // An area keeps its turn if ordinary changes or the sweep kept it waiting. Otherwise one of four
+  // busy areas would lose every turn to them.
   if @first_waiting(plan, areas) is none {
     @next_area = 0
   } else if first is some(zone) and (zone == leader or not plan.has_waiting(zone)) {
@@ -223,6 +247,19 @@ fn move_cursor(plan: Plan, zone: Zone, cursor: Size) -> Size {
   plan.next_waiting(zone, cursor) else 0
 }
 
+// The first change of any zone that the sweep has yet to pass, going round if need be.
+pub fn next_for_sweep(plan: Plan, lap: Sweep) -> Size? {
+  proved require plan.is_ready() and lap.suits(plan.panel)
+
+  var nearest: Size? = none
+  for zone in 0..max_areas + 1 {
+    at = plan.next_waiting(zone, lap.at) else continue
+    if lap.bytes_to(plan.panel, at) <= lap.bytes_to(plan.panel, nearest else at) { nearest = at }
+  }
+
+  nearest
+}
+
 // The most ticks that any change can take to arrive, if each has at least this allowance.
 pub fn longest_wait(areas: Areas, allowance: Size) -> Int? {
   claim (result is none) == (allowance <= areas.panel.window_cost)
@@ -238,14 +275,14 @@ pub fn longest_wait(areas: Areas, allowance: Size) -> Int? {
 
   // Each time that a zone leads, its cursor gets at least `gain` further along its track. An
   // area's change may first have to sit out a rest, but no other can start while it waits.
-  var longest = areas.track_length(ordinary).ceil_div(gain) * (patience + 1)
+  var longest = with_sweep(areas.track_length(ordinary).ceil_div(gain) * (patience + 1))
   for zone in 0..areas.count {
     invariant every earlier in 0..zone {
       areas.rest(earlier) + area_wait(areas, earlier, gain) <= longest
     }
 
     turns = areas.track_length(zone).ceil_div(gain) * areas.count
-    longest = max(longest, areas.list[zone].rest + turns + turns.ceil_div(patience))
+    longest = max(longest, areas.list[zone].rest + with_sweep(turns + turns.ceil_div(patience)))
   }
 
   longest

@@ -2,7 +2,8 @@
 //
 // A cursor goes round the display in reading order, and each tick carries on from where the last
 // one ran out. So a byte is never sent twice while another change waits. With urgent areas marked,
-// that's so of the ordinary changes, and turns.stet decides what goes ahead of them.
+// that's so of the ordinary changes, and turns.stet decides what goes ahead of them. After the
+// list of areas has changed, sweep.stet makes sure that nothing was missed.
 
 part proofs/updating
 
@@ -17,6 +18,7 @@ import ./planner { sends_all, shows_job, stops_at, write_windows }
 import ./rests { Rests }
 import ./rules { Job, is_passed, track_distance }
 import ./shadow { Shadow }
+import ./sweep { Sweep }
 import ./turns { Turns }
 import ./wire
 
@@ -26,6 +28,7 @@ pub type Updater {
   cursor: Place,
   internal readonly areas: Areas,
   turns: Turns,
+  sweep: Sweep,
   internal readonly rests: Rests,
   changes: Changes,  // This, the plan and the stream are worked out anew on each tick.
   plan: Plan,
@@ -33,7 +36,7 @@ pub type Updater {
 } where sent.bytes.size == panel.size()
   claim @changes.panel == @panel and @changes.grid().is_shown(@cursor)
   claim @areas.panel == @panel and @plan.panel == @panel and @turns.suits(@areas)
-  claim @rests.suit(@areas)
+  claim @rests.suit(@areas) and @sweep.suits(@panel)
   claim @stream.size == stream_capacity(@panel)
 
 fn stream_capacity(panel: Panel) -> Size {
@@ -125,6 +128,7 @@ pub fn Updater.new(panel: Panel) -> Updater {
     cursor: 0,
     areas: no_areas,
     turns: Turns.new(),
+    sweep: Sweep.new(),
     rests: Rests.new(),
     changes: Changes.new(panel),
     plan: Plan.new(no_areas),
@@ -177,9 +181,10 @@ pub fn Updater.mark_urgent_with_rests(edit self, areas: [UrgentArea]) fails BadA
   claim never panics
   claim never allocates
 
-  before = @areas.list
+  (before, had_areas) = (@areas.list, @areas.count > 0)
   if @areas.replace(areas) {
     @turns.follow(before, @areas)
+    if had_areas { @sweep.renew(@panel, @changes.position(@cursor)) }
     @rests = Rests.new()
   }
 }
@@ -240,13 +245,19 @@ simd fn Updater.write_stream(edit self, canvas: Canvas, allowance: Size) -> Size
   // Nothing will wait behind an urgent area, since there are none or everything fits.
   if can_send { @turns = Turns.new() }
   if not has_changes {
-    @cursor = 0
+    (@cursor, @sweep) = (0, Sweep.new())
     @rests.count_tick()
     return 0
   }
 
+  // With no areas the cursor stops at every change, so it does the sweep's work.
+  if @sweep.is_under_way() { @cursor = @changes.place(@sweep.at) }
   written = write_windows(edit @stream, edit @changes, wanted, @cursor, allowance, proof_only(job))
   @move_cursor(written.first_unsent, wanted)
+  if @sweep.is_under_way() {
+    @sweep.move_to(@panel, written.first_unsent.map(unsent => @changes.position(unsent)))
+  }
+
   proof tick_is_right(old self, self, job, @stream[..written.size], written.first_unsent is none)
   written.size
 }
@@ -311,6 +322,7 @@ inline fn Updater.fill_plan(edit self) {
     ..old self,
     plan: @plan,
     turns: @turns,
+    sweep: @sweep,
     cursor: @cursor,
     rests: @rests,
   })
@@ -330,7 +342,8 @@ inline fn Updater.fill_plan(edit self) {
   claim never panics
 
   had_waiting = waiting_with_rests(@plan, @areas)
-  @cursor = @changes.place(@turns.share(edit @plan, @areas, @changes.position(@cursor)))
+  @cursor = @changes.place(@turns.share(edit @plan, @areas, @changes.position(@cursor), @sweep))
+  if @sweep.is_under_way() { @sweep.move_to(@panel, turns.next_for_sweep(@plan, @sweep)) }
   @rests.count_tick()
   for zone in 0..@areas.count {
     invariant every other in 0..max_areas {

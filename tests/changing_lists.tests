@@ -122,3 +122,37 @@ test "an area's pieces carry on when it moves in the list and on the screen" {
   screen.change([r])
   expect screen.tick(11) == [(7, 8, 15)]
 }
+
+// The sweep reaches the light at the end of the first tick.
+test "a change that the sweep has waited at for seven ticks goes first on the next" {
+  var screen = marked([r, light])
+  screen.change([light])
+  for tick in 1..=10 {
+    if tick % 2 == 0 { screen.mark([r, light]) } else { screen.mark([r]) }
+    screen.change([r])
+    expect screen.tick(27).has((7, 120, 127)) == (tick == 9)
+  }
+}
+
+test "a readout that changes now and then is never late, though a playhead moves on a busy screen" {
+  period = each(4..=12)
+  var screen = marked([])
+  for tick in 0..40 {
+    screen.mark([r, playhead(tick)])
+    screen.change([waveform])
+    if tick % period == 0 { screen.change([r]) }
+    expect screen.tick(27).has(all_of_r) == (tick % period == 0)
+  }
+}
+
+test "once a new list has been kept for a while, a busy area has three ticks in four again" {
+  var screen = marked([s])
+  screen.mark([r])
+  var times_sent = 0
+  for tick in 0..120 {
+    screen.change([r, top_row])
+    if screen.tick(27) == [all_of_r] and tick >= 80 { times_sent += 1 }
+  }
+
+  expect times_sent == 30
+}

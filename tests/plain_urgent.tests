@@ -78,6 +78,8 @@ type PlainUpdater {
   turn: Int = 0,
   streak: Int = 0,
   now: Int = 0,
+  lap: List<Int> = [],  // The positions that the sweep has yet to pass, in order.
+  stopped_for: Int = 0,
 }
 
 fn PlainUpdater.mark(edit self, given: [UrgentArea]) {
@@ -98,6 +100,11 @@ fn PlainUpdater.mark(edit self, given: [UrgentArea]) {
     @turn = nth + 1
   }
 
+  if not @areas.is_empty() {
+    start = @lap.first() else @ordinary.cursor
+    @lap = List.filled_by(@sent.size, step => (start + step) % @sent.size)
+  }
+
   if not parts.is_empty() { @turn = min(@turn, parts.size) }
   @areas = parts
 }
@@ -111,6 +118,12 @@ fn PlainUpdater.is_resting(self, at: Int) -> Bool {
   @areas.any(area => @now <= area.rests_until and area.bytes.has(at))
 }
 
+fn PlainUpdater.sweep_up_to(edit self, unsent: [Int]) {
+  passed = @lap.find_where(at => unsent.has(at)) else @lap.size
+  @stopped_for = if passed == 0 and not @lap.is_empty() { @stopped_for + 1 } else { 0 }
+  @lap.remove_range(0, passed)
+}
+
 fn PlainUpdater.choose(edit self, changes: [Int], resting: [Int], allowance: Int) -> Tick {
   empty = Tick { panel: @panel, allowance, resting: Set.of(resting) }
   line = List
@@ -118,7 +131,12 @@ fn PlainUpdater.choose(edit self, changes: [Int], resting: [Int], allowance: Int
     .filter(area => not @areas[area].queue(changes).is_empty())
   urgent = line.map(area => @areas[area].queue(changes))
   (all_urgent, ordinary) = (urgent.flat_map(queue => queue), @ordinary.queue(changes))
-  ahead: List<Int> = if @streak == 3 { ordinary } else { [] }
+  var ahead: List<Int> = if @streak == 3 { ordinary } else { [] }
+  is_swept = @stopped_for >= if line.is_empty() { 4 } else { 7 }
+  if is_swept {
+    part = @areas.first_where(area => area.bytes.has(@lap[0])) else @ordinary
+    ahead = Part { ..part, cursor: @lap[0] }.queue(changes)
+  }
 
   var tick = copy empty
   if not tick.pick(changes) {
@@ -132,8 +150,10 @@ fn PlainUpdater.choose(edit self, changes: [Int], resting: [Int], allowance: Int
     tick.serve([ahead] + urgent + [ordinary])
   }
 
-  has_area_led = ahead.is_empty() and not line.is_empty()
-  @streak = if has_area_led and not tick.unsent(ordinary).is_empty() { @streak + 1 } else { 0 }
+  has_area_led = not is_swept and ahead.is_empty() and not line.is_empty()
+  is_behind =
+    (has_area_led or is_swept and not @areas.is_empty()) and not tick.unsent(ordinary).is_empty()
+  @streak = if is_behind { @streak + Int(has_area_led) } else { 0 }
   if tick.unsent(all_urgent).is_empty() {
     @turn = 0
   } else if has_area_led or tick.unsent(urgent[0]).is_empty() {
@@ -147,9 +167,14 @@ fn PlainUpdater.tick(edit self, canvas: Canvas, allowance: Int) -> List<u8> {
   @now += 1
   stale = List.filled_by(@sent.size, at => at).filter(at => @sent[at] != canvas.bytes[at])
   changes = stale.filter(at => not @is_resting(at))
+  if @areas.is_empty() and @lap.first() is some(at) { @ordinary.cursor = at }
   if allowance <= @panel.window_cost {
     // With no areas, even such a tick moves the cursor up to the next change.
-    if @areas.is_empty() { @ordinary.cursor = @ordinary.queue(changes).first() else 0 }
+    if @areas.is_empty() {
+      @ordinary.cursor = @ordinary.queue(changes).first() else 0
+      @sweep_up_to(changes)
+    }
+
     return []
   }
 
@@ -165,6 +190,7 @@ fn PlainUpdater.tick(edit self, canvas: Canvas, allowance: Int) -> List<u8> {
 
   windows = tick.windows().sorted_by(((first, _)) => (first < start, first))
   @ordinary.cursor = tick.unsent(@ordinary.queue(changes)).first() else 0
+  @sweep_up_to(tick.unsent(changes))
   for edit area in @areas {
     queue = area.queue(changes)
     unsent = tick.unsent(queue)
@@ -192,12 +218,13 @@ test "every stream is the plain updater's, as areas come and go" (seed: u32) {
   var canvas = Canvas.new(panel), updater = Updater.new(panel)
   var areas = with_any_rests(any_areas(panel, edit rng), longest_rest, edit rng)
   var plain = PlainUpdater { panel, sent: List<u8?>.filled(panel.size(), none) }
+  steadiness = [2, 15][rng.below(2)]
   for _ in 0..40 {
     for _ in 0..rng.below([3, 12, 80][rng.below(3)]) {
       canvas.pixel(rng.below(panel.width), rng.below(panel.height()), :invert)
     }
 
-    if rng.below(15) == 0 {
+    if rng.below(steadiness) == 0 {
       areas = with_any_rests(any_areas(panel, edit rng), longest_rest, edit rng)
     }
 

@@ -152,7 +152,7 @@ test "the longest rest is kept in full, and the updater isn't settled until it's
 }
 
 test "the stated wait allows for a rest" {
-  (rest, wait) = each((0, 68), (3, 68), (100, 102), (10_000, 10_002))
+  (rest, wait) = each((0, 85), (3, 85), (100, 103), (10_000, 10_003))
   screen = with_rests([(r, rest)])
   expect screen.updater.longest_wait(64) == wait
   expect screen.updater.longest_wait(3) is none

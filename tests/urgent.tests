@@ -149,7 +149,7 @@ test "a readout beside a noisy scope is right after every tick" {
 
 test "the stated wait allows for the areas that are marked" {
   var screen = marked([readout])
-  expect screen.updater.longest_wait(64) == 68
+  expect screen.updater.longest_wait(64) == 85
   expect screen.updater.longest_wait(3) is none
   screen.updater.mark_urgent([])
   expect screen.updater.longest_wait(64) == 18
