@@ -7,7 +7,7 @@ None.
 1. No tick takes more of the wire than its allowance, whatever is marked.
 2. Once drawing stops, the display ends up matching the buffer exactly, and the wire goes quiet.
 3. A busy meter or urgent area never starves another change, or a part of itself. One that lasts is
-   sent within the stated wait, which allows for rests, while the list of areas stays the same.
+   sent within a stated wait, which allows for rests, however the list of areas changes.
 4. The wire isn't wasted. Unchanged bytes are resent only when that's no dearer than another window,
    and no other windows would send just the same changes for less.
 5. Drawing changes just the pixels that it should, even when a shape hangs off the screen.

@@ -52,3 +52,6 @@ pub fn Sweep.bytes_to(self, panel: Panel, at: Size) -> Int {
 
 // How long some ticks of the usual turns can take, with the sweep's own among them.
 pub fn with_sweep(ticks: Size) -> Int { ticks + ticks.ceil_div(shortest_stop) }
+
+// The most ticks that a lap can take, which is if it has to stop at every byte.
+pub fn longest_lap(panel: Panel) -> Int { panel.size() * (longest_stop + 1) }

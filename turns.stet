@@ -3,7 +3,10 @@
 
 part proofs/waiting
 
-import ./areas { Area, Areas, Zone, distance_is_within_a_lap, max_areas, ordinary, zone_is_known }
+import ./areas {
+  Area, Areas, Rest, Zone, distance_is_within_a_lap, max_areas, ordinary, zone_is_known,
+}
+import ./panel { Panel }
 import ./plan { Plan }
 import ./rules { is_passed }
 import ./sweep { Sweep, with_sweep }
@@ -281,9 +284,31 @@ pub fn longest_wait(areas: Areas, allowance: Size) -> Int? {
       areas.rest(earlier) + area_wait(areas, earlier, gain) <= longest
     }
 
-    turns = areas.track_length(zone).ceil_div(gain) * areas.count
-    longest = max(longest, areas.list[zone].rest + with_sweep(turns + turns.ceil_div(patience)))
+    leads = areas.track_length(zone).ceil_div(gain)
+    longest = max(longest, areas.list[zone].rest + ticks_for_turns(leads * areas.count))
   }
 
   longest
+}
+
+// How long the areas can take to have this many turns, with other changes going first in between.
+fn ticks_for_turns(turns: Size) -> Int { with_sweep(turns + turns.ceil_div(patience)) }
+
+// Like `longest_wait`, but however the list changes.
+pub fn longest_wait_with_any_areas(panel: Panel, allowance: Size, longest_rest: Rest) -> Int? {
+  claim (result is none) == (allowance <= panel.window_cost)
+  claim never panics
+
+  // At worst a change sits out a rest, and nearly has its turn with no areas, and then with one
+  // list. The list after that starts the sweep.
+  with_no_areas = try panel.longest_wait(allowance)
+  with_one_list = longest_for_any_list(panel, allowance - panel.window_cost)
+  longest_rest + with_no_areas + with_one_list + sweep.longest_lap(panel)
+}
+
+// No list's own wait is longer than this, apart from its rests. It allows a window for each byte.
+fn longest_for_any_list(panel: Panel, gain: Size) -> Int {
+  proved require gain > 0
+
+  ticks_for_turns((panel.size() * (panel.window_cost + 1)).ceil_div(gain) * max_areas)
 }

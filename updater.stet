@@ -7,7 +7,7 @@
 
 part proofs/updating
 
-import ./areas { Areas, BadAreas, UrgentArea, is_good_list, max_areas, zone_is_known }
+import ./areas { Areas, BadAreas, Rest, UrgentArea, is_good_list, max_areas, zone_is_known }
 import ./canvas { Canvas, Rect }
 import ./changes { Changes, Place }
 import ./grid
@@ -198,6 +198,16 @@ pub fn Updater.longest_wait(self, allowance: Size) -> Int? {
   claim never allocates
 
   turns.longest_wait(@areas, allowance)
+}
+
+// The same, however often the list of areas changes, if no area's rest is longer than this one. It
+// doesn't depend on what's marked now.
+pub fn Updater.longest_wait_with_any_areas(self, allowance: Size, longest_rest: Rest) -> Int? {
+  claim (result is none) == (allowance <= @panel.window_cost)
+  claim never panics
+  claim never allocates
+
+  turns.longest_wait_with_any_areas(@panel, allowance, longest_rest)
 }
 
 // Returns the commands that bring the display closer to the canvas, at a cost of at most

@@ -37,6 +37,7 @@ fn mark(edit updater: Updater, areas: [Rect], with_rests: [UrgentArea]) -> Int? 
 
   updater.mark_urgent(areas) catch _ { return none }
   updater.mark_urgent_with_rests(with_rests) catch _ { return none }
+  _ = try updater.longest_wait_with_any_areas(64, longest_rest: 3)
   updater.longest_wait(64)
 }
 

@@ -180,7 +180,11 @@ test "however the list changes, and however busy the screen is, no change waits 
 
   (period, empties_first) = ([1, 1, 2, 5][rng.below(4)], rng.below(3) == 0)
   allowance = panel.window_cost + 1 + rng.below(6)
-  limit = longest_rest + 20 * panel.size()
+  stated =
+    referee.updater.longest_wait_with_any_areas(allowance, longest_rest) else panic("it can send")
+
+  // The stated wait allows for lists that are kept far longer than these.
+  limit = min(stated, longest_rest + 20 * panel.size())
   for tick in 0..limit + 20 {
     if tick % period == 0 {
       if empties_first { referee.mark([]) }
