@@ -1,7 +1,9 @@
 // What ticks send when urgent areas have rests, on a display of 128 by 64 pixels.
 
 import tinydisplay { Display, Rect, Rest, UrgentArea }
-import ./screens { Screen, Sent, all_of_r, all_of_s, marked, panel, r, s, switched_on, top_row }
+import ./screens {
+  Screen, Sent, all_of_r, all_of_s, light, marked, panel, playhead, r, s, switched_on, top_row,
+}
 
 fn Screen.mark(edit self, areas: [(Rect, Rest)]) {
   @updater.mark_urgent_with_rests(areas.map(((rect, rest)) => UrgentArea { rect, rest }))
@@ -94,10 +96,41 @@ test "resending everything ends a rest" {
   expect screen.tick(27) == [all_of_r]
 }
 
-test "a new list ends a rest, even if that area is as it was" {
+test "a busy area keeps its rests beside a moving playhead, wherever it comes in the list" {
+  swaps = each(false, true)
+  var screen = marked([]), display = Display.new(panel)
+  for tick in 1..=9 {
+    var areas: List<(Rect, Rest)> = [(r, 3), (playhead(tick - 1), 0)]
+    if swaps and tick % 2 == 0 { areas.reverse() }
+    screen.mark(areas)
+    screen.change([r])
+    cost = display.receive(screen.updater.tick(screen.canvas, 32))
+    if tick is 1 | 5 | 9 {
+      expect cost == 27 and display.screen.bytes[7 * 128..][..24] == [u8(tick); 24]
+    } else {
+      expect cost == 0
+    }
+  }
+}
+
+test "a new list keeps the rest of an area that has the same bytes and the same rest" {
   var screen = resting(3)
-  areas: List<(Rect, Rest)> = each([(r, 2)], [(r, 3), (s, 0)])
+  screen.mark([(each(r, Rect { ..r, y: 60, height: 1 }), 3), (light, 0)])
+  for _ in 0..3 { expect screen.tick(27) == [] }
+  expect screen.tick(27) == [all_of_r]
+}
+
+test "a new list ends a rest if it gives the area another rest or other bytes, or leaves it out" {
+  var screen = resting(3)
+  areas: List<(Rect, Rest)> = each([(r, 2)], [(r, 4)], [(Rect { ..r, width: 25 }, 3)], [(s, 3)])
   screen.mark(areas)
+  expect screen.tick(27) == [all_of_r]
+}
+
+test "emptying the list ends a rest, even if the area is marked again at once" {
+  var screen = resting(3)
+  screen.mark([])
+  screen.mark([(r, 3)])
   expect screen.tick(27) == [all_of_r]
 }
 
