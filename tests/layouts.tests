@@ -44,3 +44,19 @@ pub fn any_areas(panel: Panel, edit rng: random.Rng) -> List<Rect> {
 pub fn with_any_rests(rects: [Rect], longest: Int, edit rng: random.Rng) -> List<UrgentArea> {
   rects.map(rect => UrgentArea { rect, rest: rng.below(longest + 1) })
 }
+
+// The same areas in any order, but a few may be left out, narrower or given a shorter rest.
+pub fn varied(areas: [UrgentArea], edit rng: random.Rng) -> List<UrgentArea> {
+  var list = List<UrgentArea>()
+  for area in areas {
+    match rng.below(10) {
+      0 => {}
+      1 => list.push(UrgentArea { ..area, rect: Rect { ..area.rect, width: area.rect.width / 2 } })
+      2 => list.push(UrgentArea { ..area, rest: area.rest / 2 })
+      else => list.push(area)
+    }
+  }
+
+  rng.shuffle(edit list)
+  list
+}

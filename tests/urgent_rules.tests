@@ -3,7 +3,7 @@
 
 import random
 import tinydisplay { Canvas, Display, Panel, Rect, Updater, UrgentArea }
-import ./layouts { any_areas, bytes_of, small_panel, with_any_rests }
+import ./layouts { any_areas, bytes_of, small_panel, varied, with_any_rests }
 
 // The positions of an area's bytes, its rest, and the ticks that are left of one that's under way.
 type Watched { bytes: List<Int>, rest: Int, rest_left: Int = 0 }
@@ -26,10 +26,10 @@ fn Referee.new(panel: Panel) -> Referee {
 
 fn Referee.mark(edit self, areas: [UrgentArea]) {
   @updater.mark_urgent_with_rests(areas)
-  marked = areas
-    .map(area => Watched { bytes: bytes_of(area.rect, @canvas.panel), rest: area.rest })
-    .filter(area => not area.bytes.is_empty())
-  if marked != @areas.map(area => Watched { ..area, rest_left: 0 }) { @areas = marked }
+  @areas = areas.map(area => {
+    marked = Watched { bytes: bytes_of(area.rect, @canvas.panel), rest: area.rest }
+    @areas.first_where(earlier => Watched { ..earlier, rest_left: 0 } == marked) else marked
+  })
 }
 
 // Makes a byte differ from what the display has.
@@ -129,9 +129,13 @@ test "the rules hold as the areas, drawing and allowance vary, and the display c
   panel = small_panel(edit rng)
   var referee = Referee.new(panel)
   longest_rest = each(0, 6)
+  var areas = List<UrgentArea>()
   for tick in 0..30 {
     if tick % 10 == 0 {
-      referee.mark(with_any_rests(any_areas(panel, edit rng), longest_rest, edit rng))
+      areas = with_any_rests(any_areas(panel, edit rng), longest_rest, edit rng)
+      referee.mark(areas)
+    } else if rng.below(3) == 0 {
+      referee.mark(varied(areas, edit rng))
     }
 
     for _ in 0..rng.below([3, 12, 80][rng.below(3)]) { referee.change(rng.below(panel.size())) }
