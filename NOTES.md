@@ -13,7 +13,7 @@ None.
 5. Drawing changes just the pixels that it should, even when a shape hangs off the screen.
 6. Drawing, marking and ticking never allocate memory or panic, so they can't stall or stop the sound.
 7. A tick that could pay for an urgent area's changes never leaves them half sent.
-8. No tick sends a change of an area that's resting.
+8. No tick sends a change of an area that's resting, however the other areas change.
 
 ## Other rules
 - A window lies in one row. Its header is three bytes, and the caller may raise its cost.
@@ -30,7 +30,6 @@ None.
 - A rest is 0 to 10,000 ticks, and every tick counts. It starts after a tick that sends some of an
   area's changes and leaves none waiting, even if they were only owed, or went along in a gap. An area
   whose last pieces are undone before they're sent doesn't rest.
-- A new list ends every rest, even if it only differs in one area's rest. So does resending everything.
 - The areas' turns start again from the first one when a tick leaves no area waiting. An area that's
   resting or has no changes is passed over, and doesn't count as waiting. A tick on which ordinary
   changes go first only uses up an area's turn if it sends all of that area too.

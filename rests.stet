@@ -1,6 +1,6 @@
 // The rests that are under way.
 
-import ./areas { Areas, Rest, Zone, max_areas }
+import ./areas { Area, Areas, Rest, Zone, max_areas }
 
 // For each area, the ticks that still have to pass before it may be sent.
 pub type Rests { left: [Rest; max_areas] = [0; max_areas] }
@@ -19,6 +19,14 @@ pub fn Rests.start(edit self, zone: Zone, rest: Rest) {
   proved require zone < max_areas
 
   @left[zone] = rest
+}
+
+// Carries on with a new list. Only an area with the same bytes and the same rest keeps its own.
+pub fn Rests.follow(edit self, before: [Area; max_areas], areas: Areas) {
+  left = @left
+  for zone, area in areas.list {
+    @left[zone] = if before.find(area) is some(earlier) { left[earlier] } else { 0 }
+  }
 }
 
 pub inline fn Rests.count_tick(edit self) {

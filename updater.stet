@@ -162,7 +162,8 @@ pub fn Updater.mark_urgent(edit self, areas: [Rect]) fails BadAreas {
 }
 
 // Like `mark_urgent`, but each area may have a rest. Once a tick has sent the last of an area's
-// changes, that many ticks send no more of them. A new list ends every rest that's under way.
+// changes, that many ticks send no more of them. A rest that's under way goes on if the new
+// list has its area with the same bytes and the same rest, and otherwise it ends.
 pub fn Updater.mark_urgent_with_rests(edit self, areas: [UrgentArea]) fails BadAreas {
   claim succeeds == is_good_list(@panel, areas)
   claim if succeeds {
@@ -170,10 +171,10 @@ pub fn Updater.mark_urgent_with_rests(edit self, areas: [UrgentArea]) fails BadA
   }
 
   claim if succeeds { @areas.are_made_from(areas) }
-  claim if fails or (old @areas).are_made_from(areas) {
-    identical(self, old self)
-  } else {
-    @rests == Rests.new()
+  claim if fails or (old @areas).are_made_from(areas) { identical(self, old self) }
+  claim every zone in 0..@areas.count {
+    earlier = (old @areas).list.find(@areas.list[zone])
+    @rests.ticks_left(zone) == if earlier is some(same) { (old @rests).ticks_left(same) } else { 0 }
   }
 
   claim @panel == old @panel
@@ -185,7 +186,7 @@ pub fn Updater.mark_urgent_with_rests(edit self, areas: [UrgentArea]) fails BadA
   if @areas.replace(areas) {
     @turns.follow(before, @areas)
     if had_areas { @sweep.renew(@panel, @changes.position(@cursor)) }
-    @rests = Rests.new()
+    @rests.follow(before, @areas)
   }
 }
 

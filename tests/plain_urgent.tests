@@ -3,7 +3,7 @@
 
 import random
 import tinydisplay { Canvas, Panel, Updater, UrgentArea }
-import ./layouts { any_areas, bytes_of, small_panel, with_any_rests }
+import ./layouts { any_areas, bytes_of, small_panel, varied, with_any_rests }
 
 type Tick {
   panel: Panel,
@@ -91,6 +91,8 @@ fn PlainUpdater.mark(edit self, given: [UrgentArea]) {
   if parts == @areas.map(area => Part { bytes: area.bytes, rest: area.rest }) { return }
   if not @areas.is_empty() { @cursors = @areas.map(area => area.cursor) }
   for nth, edit part in parts {
+    same = @areas.first_where(area => area.bytes == part.bytes and area.rest == part.rest)
+    part.rests_until = same?.rests_until else 0
     part.cursor =
       @areas.first_where(area => area.overlaps(part))?.cursor else @cursors.get(nth) else 0
   }
@@ -230,13 +232,14 @@ test "every stream is the plain updater's, as areas come and go" (seed: u32) {
 
     rects = areas.map(area => area.rect)
     if rng.below(15) == 0 { areas = with_any_rests(rects, longest_rest, edit rng) }
+    given = if rng.below(steadiness) == 0 { varied(areas, edit rng) } else { copy areas }
     if longest_rest == 0 {
-      updater.mark_urgent(rects)
+      updater.mark_urgent(given.map(area => area.rect))
     } else {
-      updater.mark_urgent_with_rests(areas)
+      updater.mark_urgent_with_rests(given)
     }
 
-    plain.mark(areas)
+    plain.mark(given)
     if rng.below(15) == 0 {
       updater.resend_all()
       plain.resend_all()
