@@ -19,6 +19,16 @@ fn differing(panel: Panel, nth: Int) -> List<Canvas> {
   [Canvas.new(panel), changed]
 }
 
+// Canvases in which every byte has a value that it hasn't had for 250 frames. With just two, half
+// of the bytes that had to wait would be right again on the next tick.
+fn ever_new(panel: Panel) -> List<Canvas> {
+  List.filled_by(256, value => {
+    var frame = Canvas.new(panel)
+    for row in 0..panel.rows { frame.overwrite(row, 0, List.filled(panel.width, u8(value))) }
+    frame
+  })
+}
+
 // Eight areas of a panel's full height, evenly spaced.
 fn stripes(panel: Panel, width: Length) -> List<Rect> {
   var areas = List<Rect>()
@@ -57,7 +67,7 @@ fn main() {
     copy canvas
   })
 
-  var players = [
+  var players: List<Player> = [
     Player("tick, nothing changed", [copy canvas], 64),
     Player("tick, demo, 64 bytes", frames, 64),
     Player("tick, demo, 16 bytes", frames, 16),
@@ -89,6 +99,11 @@ fn main() {
       2,
     ),
   ]
+
+  for allowance in [64, 150, 300, 600, 1000] {
+    name = "8 areas, all new, {allowance} bytes"
+    players.push(Player(name, ever_new(synth.panel), allowance, stripes(synth.panel, 15)))
+  }
 
   scope = Rect { x: 0, y: 0, width: 128, height: 64 }
   ticks = timing.inputs(List.filled_by(200, tick => tick))
@@ -134,6 +149,13 @@ fn main() {
       name = copy player.name
       bench.time(name, ticks, _ => player.tick())
     }
+
+    var beside_playhead = Player("", frames, 64)
+    bench.time("mark a moving playhead and tick, demo", ticks, tick => {
+      playhead = Rect { x: tick % 100, y: 16, width: 1, height: 8 }
+      beside_playhead.updater.mark_urgent([synth.readout, playhead]) catch e { panic("{e}") }
+      beside_playhead.tick()
+    })
 
     for panel in [synth.panel, largest] {
       var updater = Updater.new(panel)
