@@ -4,6 +4,8 @@
 // miss its turn in all of them. The sweep stops at every change that's waiting, whatever its zone,
 // and has it go first if the usual turns don't send it soon.
 
+part proofs/sweeping
+
 import ./panel { Panel }
 
 // The ticks for which the sweep waits at a change. It waits for longer while any area is waiting,
@@ -14,10 +16,8 @@ pub const longest_stop = 7
 pub type Sweep {
   pub readonly at: Size = 0,  // The position that it has reached.
   bytes_left: Size = 0,       // This is 0 when there's no lap under way.
-  waited: Int where 0 <= it <= longest_stop = 0,
+  pub readonly waited: Int where 0 <= it <= longest_stop = 0,
 }
-
-pub spec fn Sweep.suits(self, panel: Panel) -> Bool { @at < panel.size() }
 
 pub inline fn Sweep.new() -> Sweep { Sweep {} }
 
@@ -36,6 +36,8 @@ pub fn Sweep.leads(self, is_area_waiting: Bool) -> Bool {
 
 // Ends a tick, by moving up to the first change that's still waiting.
 pub fn Sweep.move_to(edit self, panel: Panel, waiting: Size?) {
+  proved require @suits(panel)
+
   if waiting == @at {
     @waited = min(@waited + 1, longest_stop)
   } else if waiting is some(at) and @bytes_to(panel, at) < @bytes_left {

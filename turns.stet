@@ -9,7 +9,7 @@ import ./areas {
 import ./panel { Panel }
 import ./plan { Plan }
 import ./rules { is_passed }
-import ./sweep { Sweep, with_sweep }
+import ./sweep { Sweep, shortest_stop, with_sweep }
 
 // Ordinary changes go first after they've waited behind urgent ones for this many ticks running.
 const patience = 3
@@ -50,14 +50,19 @@ pub fn Turns.follow(edit self, before: [Area; max_areas], areas: Areas) {
 // returns where they stop.
 pub fn Turns.share(edit self, edit plan: Plan, areas: Areas, cursor: Size, lap: Sweep) -> Size {
   proved require @can_fill(plan, areas, cursor) and plan.spent() == 0 and lap.suits(areas.panel)
+  proved require plan.job.allowance > areas.panel.window_cost
   spec gain = (old plan).job.allowance - areas.panel.window_cost
   claim @can_fill(plan, areas, result) and plan.extends(old plan)
   claim every zone in 0..max_areas + 1 { is_served(plan, zone) }
   claim every at in 0..areas.panel.size() {
     if plan.is_waiting(at) {
-      @standing(areas, result, at).is_ahead_of((old self).standing(areas, cursor, at), gain)
+      (before, after) = ((old self).standing(areas, cursor, at), @standing(areas, result, at))
+      after.is_ahead_of(before, gain)
+        or after.is_level_with(before) and lap.leads(false) and not plan.is_waiting(lap.at)
     }
   }
+
+  claim if lap.leads(true) { not plan.is_waiting(lap.at) }
 
   claim never panics
   claim terminates
@@ -73,6 +78,7 @@ pub fn Turns.share(edit self, edit plan: Plan, areas: Areas, cursor: Size, lap: 
   }
 
   _ = serve(edit plan, leader)
+  prove if is_swept { not plan.is_waiting(lap.at) }
   add_areas_together(edit plan, areas)
 
   // An area that goes whole is no longer in any window's way, so earlier zones get another chance.
@@ -87,7 +93,8 @@ pub fn Turns.share(edit self, edit plan: Plan, areas: Areas, cursor: Size, lap: 
   next_cursor = move_cursor(plan, ordinary, cursor)
   prove every at in 0..areas.panel.size() {
     if plan.is_waiting(at) {
-      @standing(areas, next_cursor, at).is_ahead_of((old self).standing(areas, cursor, at), gain)
+      (before, after) = ((old self).standing(areas, cursor, at), @standing(areas, next_cursor, at))
+      if is_swept { after.is_level_with(before) } else { after.is_ahead_of(before, gain) }
     }
   } by {
     zone_is_known(areas, at)
@@ -253,9 +260,22 @@ fn move_cursor(plan: Plan, zone: Zone, cursor: Size) -> Size {
 // The first change of any zone that the sweep has yet to pass, going round if need be.
 pub fn next_for_sweep(plan: Plan, lap: Sweep) -> Size? {
   proved require plan.is_ready() and lap.suits(plan.panel)
+  claim if result is some(at) { at < plan.panel.size() and plan.is_waiting(at) }
+  claim every at in 0..plan.panel.size() {
+    if plan.is_waiting(at) { not is_passed(at, lap.at, result) }
+  }
+
+  claim never panics
 
   var nearest: Size? = none
   for zone in 0..max_areas + 1 {
+    invariant if nearest is some(at) { at < plan.panel.size() and plan.is_waiting(at) }
+    invariant every at in 0..plan.panel.size() {
+      if plan.is_waiting(at) and plan.job.areas.zone(at) < zone {
+        not is_passed(at, lap.at, nearest)
+      }
+    }
+
     at = plan.next_waiting(zone, lap.at) else continue
     if lap.bytes_to(plan.panel, at) <= lap.bytes_to(plan.panel, nearest else at) { nearest = at }
   }

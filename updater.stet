@@ -43,8 +43,12 @@ fn stream_capacity(panel: Panel) -> Size {
   max(planner.longest_stream(panel), plan.longest_stream(panel)) + wire.chunk_size
 }
 
+spec fn Updater.cursor_position(self) -> Int { @changes.grid().position(@cursor) }
+
 // The position of the byte whose turn is next.
-spec fn Updater.turn(self) -> Int { @changes.grid().position(@cursor) }
+spec fn Updater.turn(self) -> Int {
+  if @areas.count == 0 and @sweep.is_under_way() { @sweep.at } else { @cursor_position() }
+}
 
 // What the updater takes the display to have at a position, or none if it doesn't know.
 internal spec fn Updater.belief(self, at: Int) -> u8? { @sent.belief(at) }
@@ -69,12 +73,27 @@ internal spec fn Updater.ticks_left(self, at: Int, allowance: Int) -> Int {
     return @rests.ticks_left(zone) + turns.area_wait(@areas, zone, gain)
   }
 
-  if @areas.count == 0 { @distance_to(at) / gain + 1 } else { @standing(at).ticks_left(gain) }
+  if @areas.count == 0 {
+    @distance_to(at) / gain + 1
+  } else {
+    @sweep.stretched(@standing(at).ticks_left(gain))
+  }
 }
 
 spec fn Updater.rest_left(self, at: Int) -> Int { @rests.ticks_left(@areas.zone(at)) }
 
-spec fn Updater.standing(self, at: Int) -> turns.Standing { @turns.standing(@areas, @turn(), at) }
+spec fn Updater.standing(self, at: Int) -> turns.Standing {
+  @turns.standing(@areas, @cursor_position(), at)
+}
+
+// A tick has brought a byte nearer to its turn, or else it was one of the sweep's.
+spec fn has_gained(before: Updater, after: Updater, at: Int, gain: Int) -> Bool {
+  after.standing(at).is_ahead_of(before.standing(at), gain)
+      and after.sweep.waited <= before.sweep.waited + 1
+    or after.standing(at).is_level_with(before.standing(at))
+      and before.sweep.waited >= sweep.shortest_stop
+      and after.sweep.waited == 0
+}
 
 // What a tick would have to do.
 internal spec fn Updater.job(self, canvas: Canvas, allowance: Int) -> Job {
@@ -100,10 +119,11 @@ internal spec fn has_progressed(before: Updater, after: Updater, job: Job) -> Bo
         and if job.areas.count == 0 {
           after.distance_to(at) <= before.distance_to(at) - gain
         } else {
-          gain == 0
-            or before.rest_left(at) > 0
-            or after.standing(at).is_ahead_of(before.standing(at), gain)
+          gain == 0 or before.rest_left(at) > 0 or has_gained(before, after, at, gain)
         }
+        and (gain == 0
+          or before.rest_left(at) > 0
+          or after.sweep.is_closer(before.sweep, job.panel, at))
   }
 }
 
@@ -328,6 +348,7 @@ fn Updater.write_by_turns(edit self, canvas: Canvas, allowance: Size) -> Size {
 // Fills a plan that has just been started, and starts the rest of each area that it finishes.
 inline fn Updater.fill_plan(edit self) {
   proved require @plan.is_ready() and @plan.spent() == 0 and identical(@plan.job.areas, @areas)
+  proved require @plan.job.allowance > @panel.window_cost
   spec gain = (old @plan).job.allowance - (old @panel).window_cost
   claim identical(self, Updater {
     ..old self,
@@ -341,7 +362,9 @@ inline fn Updater.fill_plan(edit self) {
   claim @plan.is_ready() and @plan.extends(old @plan)
   claim every zone in 0..max_areas + 1 { turns.is_served(@plan, zone) }
   claim every at in 0..@panel.size() {
-    if @plan.is_waiting(at) { @standing(at).is_ahead_of((old self).standing(at), gain) }
+    if @plan.is_waiting(at) {
+      has_gained(old self, self, at, gain) and @sweep.is_closer(old @sweep, @panel, at)
+    }
   }
 
   claim every zone in 0..@areas.count {
@@ -390,7 +413,7 @@ inline fn Updater.move_cursor(edit self, first_unsent: Place?, wanted: [u8]) {
   require wanted.size == @panel.size()
   proved require if first_unsent is some(unsent) { @changes.grid().is_shown(unsent) }
   claim identical(self, Updater { ..old self, sent: @sent, cursor: first_unsent else 0 })
-  claim has_moved(old self, self, wanted, first_unsent is none)
+  claim has_moved(old self, self, (old self).cursor_position(), wanted, first_unsent is none)
 
   unsent = first_unsent else {
     @sent.record(0, wanted.size, wanted)

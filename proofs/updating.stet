@@ -4,10 +4,16 @@ part of updater
 
 // The bytes that the cursor passed are now known to be as they're wanted, and the rest are as they
 // were.
-spec fn has_moved(before: Updater, after: Updater, wanted: [u8], is_finished: Bool) -> Bool {
+spec fn has_moved(
+  before: Updater,
+  after: Updater,
+  from: Int,
+  wanted: [u8],
+  is_finished: Bool,
+) -> Bool {
   every at in 0..wanted.size {
     after.belief(at)
-      == if is_finished or is_passed(at, before.turn(), after.turn()) {
+      == if is_finished or is_passed(at, from, after.cursor_position()) {
         wanted.get(at)
       } else {
         before.belief(at)
@@ -18,7 +24,12 @@ spec fn has_moved(before: Updater, after: Updater, wanted: [u8], is_finished: Bo
 proof fn tick_is_right(before: Updater, after: Updater, job: Job, stream: [u8], is_finished: Bool) {
   require before.panel == job.panel, after.panel == job.panel, job.wanted.size == job.panel.size()
   require job.is_consistent(), job.allows(stream), is_finished or job.areas.count == 0
-  require has_moved(before, after, job.wanted, is_finished)
+  require has_moved(before, after, before.turn(), job.wanted, is_finished)
+  require is_finished or after.turn() == after.cursor_position()
+  require is_finished or after.turn() == before.turn() or every at in 0..job.wanted.size {
+    is_passed(at, before.turn(), after.turn()) or after.sweep.is_closer(before.sweep, job.panel, at)
+  }
+
   require every at in 0..job.wanted.size { before.rest_left(at) == after.rest_left(at) == 0 }
   require every at in 0..job.wanted.size {
     job.is_stale(at) == (before.belief(at) != job.wanted[at])
@@ -48,7 +59,15 @@ internal proof fn wait_is_long_enough(updater: Updater, at: Int, least: Size) {
   if updater.areas.count == 0 {
     turns.lap_takes_longer(updater.distance_to(at), rules.track_length(updater.panel), gain)
   } else if updater.longest_wait(least) is some(wait) {
-    turns.standing_is_within_wait(updater.turns, updater.areas, updater.turn(), at, gain, wait)
+    turns.standing_is_within_wait(
+      updater.turns,
+      updater.sweep,
+      updater.areas,
+      updater.turn(),
+      at,
+      gain,
+      wait,
+    )
   }
 }
 
@@ -71,10 +90,20 @@ internal proof fn tick_counts_down(
       turns.quotient_falls(before.distance_to(at), after.distance_to(at), gain)
     } else if before.rest_left(at) > 0 {
       if after.longest_wait(least) is some(wait) {
-        turns.standing_is_within_wait(after.turns, after.areas, after.turn(), at, gain, wait)
+        turns.standing_is_within_wait(
+          after.turns,
+          after.sweep,
+          after.areas,
+          after.turn(),
+          at,
+          gain,
+          wait,
+        )
       }
-    } else {
+    } else if after.standing(at).is_ahead_of(before.standing(at), gain) {
       turns.better_standing_waits_less(before.standing(at), after.standing(at), gain)
+    } else {
+      turns.level_standing_waits_no_more(before.standing(at), after.standing(at), gain)
     }
   }
 }
@@ -87,6 +116,14 @@ internal proof fn ending_rests_adds_no_wait(before: Updater, after: Updater, at:
 
   gain = least - before.panel.window_cost
   if before.rest_left(at) > 0 and after.longest_wait(least) is some(wait) {
-    turns.standing_is_within_wait(after.turns, after.areas, after.turn(), at, gain, wait)
+    turns.standing_is_within_wait(
+      after.turns,
+      after.sweep,
+      after.areas,
+      after.turn(),
+      at,
+      gain,
+      wait,
+    )
   }
 }

@@ -54,7 +54,17 @@ pub spec fn Standing.is_ahead_of(self, earlier: Standing, gain: Int) -> Bool {
     }
 }
 
-// The most ticks that it can still take, if each gains at least this much.
+// A tick that the sweep led has cost it nothing.
+pub spec fn Standing.is_level_with(self, earlier: Standing) -> Bool {
+  (count, earlier_count) = (@times_passed_over, earlier.times_passed_over)
+  @is_urgent == earlier.is_urgent
+    and @area_count == earlier.area_count
+    and 0 <= @distance <= earlier.distance
+    and 0 <= count <= earlier_count <= patience
+    and if @is_urgent { 0 <= @rank <= earlier.rank < @area_count } else { count == earlier_count }
+}
+
+// The most ticks of the usual turns that it can still take, if each gains at least this much.
 pub spec fn Standing.ticks_left(self, gain: Int) -> Int {
   earlier_leads = @distance / max(gain, 1)
   if not @is_urgent {
@@ -112,11 +122,13 @@ pub spec fn area_wait(areas: Areas, zone: Int, gain: Int) -> Int {
   opaque
 
   turns = areas.on_track(zone, areas.zones.size).ceil_div(max(gain, 1)) * areas.count
-  turns + turns.ceil_div(patience)
+  ticks = turns + turns.ceil_div(patience)
+  ticks + ticks.ceil_div(shortest_stop)
 }
 
 pub spec fn is_long_enough(areas: Areas, gain: Int, wait: Int) -> Bool {
-  areas.on_track(ordinary, areas.zones.size).ceil_div(max(gain, 1)) * (patience + 1) <= wait
+  ticks = areas.on_track(ordinary, areas.zones.size).ceil_div(max(gain, 1)) * (patience + 1)
+  ticks + ticks.ceil_div(shortest_stop) <= wait
     and every zone in 0..areas.count { areas.rest(zone) + area_wait(areas, zone, gain) <= wait }
 }
 
@@ -135,8 +147,16 @@ pub proof fn better_standing_waits_less(before: Standing, after: Standing, gain:
   claim after.ticks_left(gain) < before.ticks_left(gain)
 }
 
+pub proof fn level_standing_waits_no_more(before: Standing, after: Standing, gain: Int) {
+  require gain > 0, after.is_level_with(before)
+  claim after.ticks_left(gain) <= before.ticks_left(gain)
+
+  quotient_falls(before.distance, after.distance, gain)
+}
+
 pub proof fn standing_is_within_wait(
   turns: Turns,
+  lap: Sweep,
   areas: Areas,
   cursor: Int,
   at: Int,
@@ -145,11 +165,11 @@ pub proof fn standing_is_within_wait(
 ) {
   require turns.suits(areas), gain > 0, is_long_enough(areas, gain, wait)
   require 0 <= cursor < areas.panel.size(), 0 <= at < areas.panel.size()
-  claim 1 <= turns.standing(areas, cursor, at).ticks_left(gain) <= wait
 
   spec zone = areas.zone(at)
-  claim zone == ordinary
-    or turns.standing(areas, cursor, at).ticks_left(gain) <= area_wait(areas, zone, gain)
+  spec ticks = lap.stretched(turns.standing(areas, cursor, at).ticks_left(gain))
+  claim 1 <= ticks <= wait
+  claim zone == ordinary or ticks <= area_wait(areas, zone, gain)
 
   zone_is_known(areas, at)
   distance_is_within_a_lap(areas, turns.cursor_of(zone, cursor), at)
