@@ -1,16 +1,18 @@
 // This file is only here for its proofs. `tick` returns a part of its updater, so it can't have
 // claims of its own, and they're made of calls to it instead.
 
-part proofs/arriving, proofs/resting
+part proofs/arriving, proofs/playing, proofs/resting
 
-import ./areas { Areas, UrgentArea, covers }
+import ./areas { Areas, Rest, UrgentArea, covers }
 import ./canvas { Canvas, Rect }
 import ./display { Display }
 import ./meaning { Patch, delivered, is_whole, patches, wire_cost }
 import ./rules { Job }
 import ./tinydisplay { each_window }
 import ./updater {
-  Updater, ending_rests_adds_no_wait, has_progressed, tick_counts_down, wait_is_long_enough,
+  Updater, any_wait_is_long_enough, has_relisted, relisting_adds_no_wait, resending_adds_no_wait,
+  tick_counts_down_with_any_areas, ending_rests_adds_no_wait, has_progressed, tick_counts_down,
+  wait_is_long_enough,
 }
 
 pub fn stream_size(edit updater: Updater, canvas: Canvas, allowance: Size) -> Size {
@@ -307,6 +309,80 @@ pub fn has_its_turn(
   }
 
   false
+}
+
+// The lists that are given before a tick, one after another. Any of them may be refused.
+pub data Scene { lists: List<List<UrgentArea>>, frame: Frame }
+
+// Nothing is starved by a list that changes, either. Each byte matches its canvas after one of any
+// `longest_wait_with_any_areas` ticks in a row, whatever is marked before each. The only rest that
+// matters is one that's under way at the start.
+pub fn has_its_turn_with_any_areas(
+  edit updater: Updater,
+  edit display: Display,
+  scenes: [Scene],
+  least: Size,
+  _longest_rest: Rest,
+  at: Size,
+) -> Bool {
+  spec panel = old updater.panel
+  proved require is_in_step(updater, display) and at < panel.size()
+  proved require every scene in scenes {
+    scene.frame.canvas.panel == panel and scene.frame.allowance >= least
+  }
+
+  proved require every area in updater.areas.list { area.rest <= _longest_rest }
+  proved require updater.longest_wait_with_any_areas(least, _longest_rest) == scenes.size
+  claim succeeds and result
+  claim never panics except [Display.receive]
+
+  proof any_wait_is_long_enough(updater, at, least, _longest_rest)
+  for done, scene in scenes {
+    invariant 1 <= updater.ticks_left_with_any_areas(at, least) <= scenes.size - done
+
+    play(edit updater, edit display, scene, least)
+    if display.screen.bytes[at] == scene.frame.canvas.bytes[at] { return true }
+  }
+
+  false
+}
+
+// Once drawing stops, the display matches the canvas within that many ticks, whatever is marked.
+pub fn catch_up_with_any_areas(
+  edit updater: Updater,
+  edit display: Display,
+  _canvas: Canvas,
+  scenes: [Scene],
+  least: Size,
+  _longest_rest: Rest,
+) {
+  spec panel = _canvas.panel
+  proved require is_in_step(updater, display) and updater.panel == panel
+  proved require every scene in scenes {
+    scene.frame.canvas == _canvas and scene.frame.allowance >= least and not scene.frame.resends
+  }
+
+  proved require every area in updater.areas.list { area.rest <= _longest_rest }
+  proved require updater.longest_wait_with_any_areas(least, _longest_rest) is some(wait)
+    and scenes.size >= wait
+  claim succeeds and display.screen.bytes == _canvas.bytes
+  claim updater.panel == panel and updater.is_settled(_canvas)
+  claim never panics except [Display.receive]
+
+  prove every at in 0..panel.size() {
+    1 <= updater.ticks_left_with_any_areas(at, least) <= scenes.size
+  } by {
+    any_wait_is_long_enough(updater, at, least, _longest_rest)
+  }
+
+  for done, scene in scenes {
+    invariant every at in 0..panel.size() {
+      updater.belief(at) == _canvas.bytes[at]
+        or 1 <= updater.ticks_left_with_any_areas(at, least) <= scenes.size - done
+    }
+
+    play(edit updater, edit display, scene, least)
+  }
 }
 
 // Once drawing stops, the display matches the canvas within `longest_wait` ticks, and stays so.

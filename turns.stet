@@ -4,7 +4,8 @@
 part proofs/waiting
 
 import ./areas {
-  Area, Areas, Rest, Zone, distance_is_within_a_lap, max_areas, ordinary, zone_is_known,
+  Area, Areas, Rest, Zone, distance_is_within_a_lap, max_areas, ordinary, track_is_within_windows,
+  zone_is_known,
 }
 import ./panel { Panel }
 import ./plan { Plan }
@@ -329,6 +330,7 @@ pub fn longest_wait_with_any_areas(panel: Panel, allowance: Size, longest_rest: 
 // No list's own wait is longer than this, apart from its rests. It allows a window for each byte.
 fn longest_for_any_list(panel: Panel, gain: Size) -> Int {
   proved require gain > 0
+  claim result == any_list_wait(panel, gain)
 
   ticks_for_turns((panel.size() * (panel.window_cost + 1)).ceil_div(gain) * max_areas)
 }

@@ -5,7 +5,7 @@
 // that's so of the ordinary changes, and turns.stet decides what goes ahead of them. After the
 // list of areas has changed, sweep.stet makes sure that nothing was missed.
 
-part proofs/updating
+part proofs/relisting, proofs/updating
 
 import ./areas { Areas, BadAreas, Rest, UrgentArea, is_good_list, max_areas, zone_is_known }
 import ./canvas { Canvas, Rect }
@@ -192,6 +192,7 @@ pub fn Updater.mark_urgent_with_rests(edit self, areas: [UrgentArea]) fails BadA
 
   claim if succeeds { @areas.are_made_from(areas) }
   claim if fails or (old @areas).are_made_from(areas) { identical(self, old self) }
+  claim has_relisted(old self, self)
   claim every zone in 0..@areas.count {
     earlier = (old @areas).list.find(@areas.list[zone])
     @rests.ticks_left(zone) == if earlier is some(same) { (old @rests).ticks_left(same) } else { 0 }

@@ -180,3 +180,36 @@ pub proof fn standing_is_within_wait(
   )
   prove zone == ordinary or area_wait(areas, zone, gain) <= wait
 }
+
+// What `longest_for_any_list` returns.
+pub spec fn any_list_wait(panel: Panel, gain: Int) -> Int {
+  opaque
+
+  claim result >= 0
+
+  turns = (panel.size() * (panel.window_cost + 1)).ceil_div(max(gain, 1)) * max_areas
+  ticks = turns + turns.ceil_div(patience)
+  ticks + ticks.ceil_div(shortest_stop)
+}
+
+pub proof fn standing_is_within_any_wait(
+  turns: Turns,
+  lap: Sweep,
+  areas: Areas,
+  cursor: Int,
+  at: Int,
+  gain: Int,
+) {
+  require turns.suits(areas), gain > 0, areas.count > 0
+  require 0 <= cursor < areas.panel.size(), 0 <= at < areas.panel.size()
+
+  spec standing = turns.standing(areas, cursor, at)
+  claim 1 <= lap.stretched(standing.ticks_left(gain)) <= any_list_wait(areas.panel, gain)
+
+  zone = areas.zone(at)
+  zone_is_known(areas, at)
+  distance_is_within_a_lap(areas, turns.cursor_of(zone, cursor), at)
+  track_is_within_windows(areas, zone, areas.zones.size)
+  lap_takes_longer(standing.distance, areas.panel.size() * (areas.panel.window_cost + 1), gain)
+  prove standing.distance / gain * areas.count <= standing.distance / gain * max_areas
+}

@@ -80,3 +80,11 @@ pub proof fn distance_is_within_a_lap(areas: Areas, cursor: Int, at: Int) {
   require 0 <= cursor <= areas.zones.size, 0 <= at < areas.zones.size
   claim 0 <= areas.distance(cursor, at) < areas.on_track(areas.zone(at), areas.zones.size)
 }
+
+pub proof fn track_is_within_windows(areas: Areas, zone: Int, at: Int) {
+  require 0 <= at
+  decreases at
+  claim areas.on_track(zone, at) <= at * (areas.panel.window_cost + 1)
+
+  if at > 0 { track_is_within_windows(areas, zone, at - 1) }
+}
