@@ -231,6 +231,9 @@ spec fn agree_in(area: Rect, a: Canvas, b: Canvas) -> Bool {
 // What's on the canvas at a tick, the tick's allowance, and whether `resend_all` comes first.
 pub data Frame { canvas: Canvas, allowance: Size, resends: Bool }
 
+// A frame, and the lists that are given before it, one after another. Any of them may be refused.
+pub data Scene { lists: List<List<UrgentArea>>, frame: Frame }
+
 // No byte is still owed from the start, or from a resend. Such a byte counts as a change even if
 // the display happens to have it, so an area could look up to date before its last piece was sent.
 spec fn owes_nothing(updater: Updater) -> Bool {
@@ -238,38 +241,46 @@ spec fn owes_nothing(updater: Updater) -> Bool {
 }
 
 // A readout stays still for long enough to be read. If a tick brings an area up to date, the
-// display goes on showing that for the whole of its rest, whatever is drawn and however much is
-// allowed.
+// display goes on showing that for the whole of its rest, whatever is drawn, however much is
+// allowed, and whatever else is marked.
 pub fn stay_still(
   edit updater: Updater,
   edit display: Display,
   canvas: Canvas,
   allowance: Size,
-  later: [Frame],
+  later: [Scene],
   area: UrgentArea,
 ) -> ProofOnly<Bool> {
   spec panel = canvas.panel
   proved require is_in_step(updater, display) and updater.panel == panel and owes_nothing(updater)
   proved require updater.areas.has(area) and not agree_in(area.rect, display.screen, canvas)
   proved require later.size <= area.rest
-  proved require every frame in later { frame.canvas.panel == panel and not frame.resends }
+  proved require every scene in later {
+    scene.frame.canvas.panel == panel
+      and not scene.frame.resends
+      and every list in scene.lists { list.has(area) }
+  }
+
   claim succeeds and if result { agree_in(area.rect, display.screen, canvas) }
   claim never panics except [Display.receive]
 
-  spec zone = zone_of(updater.areas, area)
+  spec var zone = zone_of(updater.areas, area)
   send_to_area(edit updater, edit display, canvas, allowance, area.rect, proof_only(zone))
   spec is_up_to_date = agree_in(area.rect, display.screen, canvas)
-  for done, frame in later {
+  for done, scene in later {
+    invariant is_zone_for(updater.areas, zone, area)
     invariant if is_up_to_date {
       updater.rests.ticks_left(zone) == area.rest - done
         and agree_in(area.rect, display.screen, canvas)
     }
 
+    moved = mark_around_area(edit updater, scene.lists, area, proof_only(zone))
+    spec zone = moved
     send_to_area(
       edit updater,
       edit display,
-      frame.canvas,
-      frame.allowance,
+      scene.frame.canvas,
+      scene.frame.allowance,
       area.rect,
       proof_only(zone),
     )
@@ -310,9 +321,6 @@ pub fn has_its_turn(
 
   false
 }
-
-// The lists that are given before a tick, one after another. Any of them may be refused.
-pub data Scene { lists: List<List<UrgentArea>>, frame: Frame }
 
 // Nothing is starved by a list that changes, either. Each byte matches its canvas after one of any
 // `longest_wait_with_any_areas` ticks in a row, whatever is marked before each. The only rest that

@@ -44,3 +44,41 @@ fn send_to_area(
     job.has_all_of(patches(stream), zone)
   }
 }
+
+fn mark_around_area(
+  edit updater: Updater,
+  lists: [List<UrgentArea>],
+  _area: UrgentArea,
+  zone: ProofOnly<Int>,
+) -> ProofOnly<Int> {
+  proved require is_zone_for(updater.areas, zone, _area) and every list in lists { list.has(_area) }
+  proved require any at in 0..updater.panel.size() { covers(updater.panel, _area.rect, at) }
+  claim is_zone_for(updater.areas, result, _area) and updater.panel == old updater.panel
+  claim updater.rests.ticks_left(result) == (old updater).rests.ticks_left(zone)
+  claim every at in 0..updater.panel.size() { updater.belief(at) == (old updater).belief(at) }
+  claim never panics
+
+  spec var now = zone
+  for list in lists {
+    invariant is_zone_for(updater.areas, now, _area) and updater.panel == old updater.panel
+    invariant updater.rests.ticks_left(now) == (old updater).rests.ticks_left(zone)
+
+    spec before = updater.areas
+    updater.mark_urgent_with_rests(list) catch _ { continue }
+    prove updater.areas.has(_area)
+    proof areas.same_area_is_found(
+      before,
+      now,
+      updater.areas,
+      zone_of(updater.areas, _area),
+      _area.rect,
+    )
+    spec now = zone_of(updater.areas, _area)
+  }
+
+  proof_only(now)
+}
+
+spec fn is_zone_for(marked: Areas, zone: Int, area: UrgentArea) -> Bool {
+  0 <= zone < marked.count and marked.is_zone_of(zone, area.rect) and marked.rest(zone) == area.rest
+}

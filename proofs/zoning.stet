@@ -88,3 +88,31 @@ pub proof fn track_is_within_windows(areas: Areas, zone: Int, at: Int) {
 
   if at > 0 { track_is_within_windows(areas, zone, at - 1) }
 }
+
+proof fn corners_are_inside(area: Area, panel: Panel) {
+  require area.is_on(panel)
+
+  spec first = area.top * panel.width + area.left
+  spec last = (area.bottom - 1) * panel.width + area.right - 1
+  claim 0 <= first <= last < panel.size()
+  claim first / panel.width == area.top and first % panel.width == area.left
+  claim last / panel.width == area.bottom - 1 and last % panel.width == area.right - 1
+}
+
+// An area that has the same bytes and the same rest in two lists is found by comparing its edges.
+pub proof fn same_area_is_found(before: Areas, from: Int, after: Areas, to: Int, rect: Rect) {
+  require before.panel == after.panel, 0 <= from < before.count, 0 <= to < after.count
+  require before.is_zone_of(from, rect), after.is_zone_of(to, rect)
+  require before.rest(from) == after.rest(to)
+  claim before.list.find(after.list[to]) == from
+
+  (panel, a, b) = (before.panel, before.list[from], after.list[to])
+  corners_are_inside(a, panel)
+  corners_are_inside(b, panel)
+  prove every at in 0..panel.size() { a.has(panel, at) == b.has(panel, at) }
+  prove b.has(panel, a.top * panel.width + a.left)
+    and b.has(panel, (a.bottom - 1) * panel.width + a.right - 1)
+  prove a.has(panel, b.top * panel.width + b.left)
+    and a.has(panel, (b.bottom - 1) * panel.width + b.right - 1)
+  prove a == b
+}
