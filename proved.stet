@@ -268,7 +268,6 @@ pub fn stay_still(
   send_to_area(edit updater, edit display, canvas, allowance, area.rect, proof_only(zone))
   spec is_up_to_date = agree_in(area.rect, display.screen, canvas)
   for done, scene in later {
-    invariant is_zone_for(updater.areas, zone, area)
     invariant if is_up_to_date {
       updater.rests.ticks_left(zone) == area.rest - done
         and agree_in(area.rect, display.screen, canvas)

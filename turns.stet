@@ -59,11 +59,13 @@ pub fn Turns.share(edit self, edit plan: Plan, areas: Areas, cursor: Size, lap: 
     if plan.is_waiting(at) {
       (before, after) = ((old self).standing(areas, cursor, at), @standing(areas, result, at))
       after.is_ahead_of(before, gain)
-        or after.is_level_with(before) and lap.leads(false) and not plan.is_waiting(lap.at)
+        or after.is_level_with(before)
+          and lap.leads(is_area_waiting: false)
+          and not plan.is_waiting(lap.at)
     }
   }
 
-  claim if lap.leads(true) { not plan.is_waiting(lap.at) }
+  claim if lap.leads(is_area_waiting: true) { not plan.is_waiting(lap.at) }
 
   claim never panics
   claim terminates
@@ -258,7 +260,7 @@ fn move_cursor(plan: Plan, zone: Zone, cursor: Size) -> Size {
   plan.next_waiting(zone, cursor) else 0
 }
 
-// The first change of any zone that the sweep has yet to pass, going round if need be.
+// The first waiting change of any zone from the sweep on, going round if need be.
 pub fn next_for_sweep(plan: Plan, lap: Sweep) -> Size? {
   proved require plan.is_ready() and lap.suits(plan.panel)
   claim if result is some(at) { at < plan.panel.size() and plan.is_waiting(at) }

@@ -109,7 +109,6 @@ internal proof fn tick_counts_down_with_any_areas(
   claim after.belief(at) == job.wanted[at]
     or 1 <= after.ticks_left_with_any_areas(at, least) < before.ticks_left_with_any_areas(at, least)
 
-  stages_are_bounded(before, at, least)
   stages_are_bounded(after, at, least)
   tick_counts_down(before, after, job, at, least)
 }

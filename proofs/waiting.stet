@@ -150,8 +150,6 @@ pub proof fn better_standing_waits_less(before: Standing, after: Standing, gain:
 pub proof fn level_standing_waits_no_more(before: Standing, after: Standing, gain: Int) {
   require gain > 0, after.is_level_with(before)
   claim after.ticks_left(gain) <= before.ticks_left(gain)
-
-  quotient_falls(before.distance, after.distance, gain)
 }
 
 pub proof fn standing_is_within_wait(
@@ -207,9 +205,7 @@ pub proof fn standing_is_within_any_wait(
   claim 1 <= lap.stretched(standing.ticks_left(gain)) <= any_list_wait(areas.panel, gain)
 
   zone = areas.zone(at)
-  zone_is_known(areas, at)
   distance_is_within_a_lap(areas, turns.cursor_of(zone, cursor), at)
   track_is_within_windows(areas, zone, areas.zones.size)
   lap_takes_longer(standing.distance, areas.panel.size() * (areas.panel.window_cost + 1), gain)
-  prove standing.distance / gain * areas.count <= standing.distance / gain * max_areas
 }

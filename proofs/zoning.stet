@@ -107,12 +107,12 @@ pub proof fn same_area_is_found(before: Areas, from: Int, after: Areas, to: Int,
   claim before.list.find(after.list[to]) == from
 
   (panel, a, b) = (before.panel, before.list[from], after.list[to])
+
+  // Each has the other's corners, so their edges are the same.
   corners_are_inside(a, panel)
   corners_are_inside(b, panel)
-  prove every at in 0..panel.size() { a.has(panel, at) == b.has(panel, at) }
   prove b.has(panel, a.top * panel.width + a.left)
     and b.has(panel, (a.bottom - 1) * panel.width + a.right - 1)
   prove a.has(panel, b.top * panel.width + b.left)
     and a.has(panel, (b.bottom - 1) * panel.width + b.right - 1)
-  prove a == b
 }
