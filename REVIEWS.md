@@ -1,4 +1,6 @@
 # Reviews
+Nothing below is still open. The starving bug is fixed, an area keeps its rest when others move, and
+README.md has the slower tick. The owner settled the other points as things stood.
 
 ## 2027-01-08, at 06f945c
 One bug was found. Below, the panel is 128 by 64 pixels, a window costs 3, and the updater was first

@@ -160,6 +160,7 @@ test "once a new list has been kept for a while, a busy area has three ticks in 
 test "the wait that's stated for any areas" {
   updater = marked([r].first_items(each(0, 1))).updater
   expect updater.longest_wait_with_any_areas(64, longest_rest: 0) == 9118
+  expect updater.longest_wait_with_any_areas(32, longest_rest: 0) == 10_123
   expect updater.longest_wait_with_any_areas(64, longest_rest: 10_000) == 19_118
   expect updater.longest_wait_with_any_areas(3, longest_rest: 0) is none
 }
