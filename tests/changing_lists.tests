@@ -3,7 +3,8 @@
 import tinydisplay { Display, Rect, UrgentArea }
 import ./layouts { bytes_of }
 import ./screens {
-  Screen, all_of_r, all_of_s, light, marked, panel, playhead, r, s, switched_on, top_row,
+  Screen, all_of_left, all_of_right, light, marked, panel, playhead, left_readout, right_readout,
+  switched_on, top_row,
 }
 
 const scope = Rect { x: 0, y: 8, width: 108, height: 48 }
@@ -33,8 +34,8 @@ fn Screen.mark(edit self, areas: [Rect]) {
 
 test "a light comes on beside a busy readout and a moving playhead" {
   tick = arrival(light, 32, (edit screen, now) => {
-    screen.mark([r, light, playhead(now - 1)])
-    screen.change([r])
+    screen.mark([left_readout, light, playhead(now - 1)])
+    screen.change([left_readout])
   })
 
   expect tick <= 20
@@ -43,8 +44,8 @@ test "a light comes on beside a busy readout and a moving playhead" {
 test "a light comes on though the list is emptied before each tick" {
   tick = arrival(light, 32, (edit screen, _) => {
     screen.mark([])
-    screen.mark([r, light])
-    screen.change([r])
+    screen.mark([left_readout, light])
+    screen.change([left_readout])
   })
 
   expect tick <= 20
@@ -53,11 +54,11 @@ test "a light comes on though the list is emptied before each tick" {
 test "a light comes on though a busy readout's rest keeps changing" {
   tick = arrival(light, 32, (edit screen, now) => {
     areas = [
-      UrgentArea { rect: r, rest: if now % 2 == 1 { 3 } else { 4 } },
+      UrgentArea { rect: left_readout, rest: if now % 2 == 1 { 3 } else { 4 } },
       UrgentArea { rect: light },
     ]
     screen.updater.mark_urgent_with_rests(areas) catch e { panic("{e}") }
-    screen.change([r])
+    screen.change([left_readout])
   })
 
   expect tick <= 20
@@ -66,8 +67,8 @@ test "a light comes on though a busy readout's rest keeps changing" {
 test "a light comes on though it's only marked on every other tick" {
   parity = each(0, 1)
   tick = arrival(light, 27, (edit screen, now) => {
-    screen.change([r, top_row])
-    if now % 2 == parity { screen.mark([r, light]) } else { screen.mark([r]) }
+    screen.change([left_readout, top_row])
+    if now % 2 == parity { screen.mark([left_readout, light]) } else { screen.mark([left_readout]) }
   })
 
   expect tick <= 100
@@ -108,28 +109,33 @@ test "the bottom of a busy scope arrives though its width keeps changing" {
 test "busy areas go on taking turns when they swap places in the list" {
   var screen = marked([])
   for tick in 0..6 {
-    if tick % 2 == 0 { screen.mark([r, s]) } else { screen.mark([s, playhead(tick), r]) }
-    screen.change([r, s])
-    expect screen.tick(27) == [if tick % 2 == 0 { all_of_r } else { all_of_s }]
+    if tick % 2 == 0 {
+      screen.mark([left_readout, right_readout])
+    } else {
+      screen.mark([right_readout, playhead(tick), left_readout])
+    }
+
+    screen.change([left_readout, right_readout])
+    expect screen.tick(27) == [if tick % 2 == 0 { all_of_left } else { all_of_right }]
   }
 }
 
 test "an area's pieces carry on when it moves in the list and on the screen" {
-  var screen = marked([r])
-  screen.change([r])
+  var screen = marked([left_readout])
+  screen.change([left_readout])
   expect screen.tick(11) == [(7, 0, 7)]
-  screen.mark([light, Rect { ..r, x: 1 }])
-  screen.change([r])
+  screen.mark([light, Rect { ..left_readout, x: 1 }])
+  screen.change([left_readout])
   expect screen.tick(11) == [(7, 8, 15)]
 }
 
 // The sweep reaches the light at the end of the first tick.
 test "a change that the sweep has waited at for seven ticks goes first on the next" {
-  var screen = marked([r, light])
+  var screen = marked([left_readout, light])
   screen.change([light])
   for tick in 1..=10 {
-    if tick % 2 == 0 { screen.mark([r, light]) } else { screen.mark([r]) }
-    screen.change([r])
+    if tick % 2 == 0 { screen.mark([left_readout, light]) } else { screen.mark([left_readout]) }
+    screen.change([left_readout])
     expect screen.tick(27).has((7, 120, 127)) == (tick == 9)
   }
 }
@@ -138,27 +144,27 @@ test "a readout that changes now and then is never late, though a playhead moves
   period = each(4..=12)
   var screen = marked([])
   for tick in 0..40 {
-    screen.mark([r, playhead(tick)])
+    screen.mark([left_readout, playhead(tick)])
     screen.change([waveform])
-    if tick % period == 0 { screen.change([r]) }
-    expect screen.tick(27).has(all_of_r) == (tick % period == 0)
+    if tick % period == 0 { screen.change([left_readout]) }
+    expect screen.tick(27).has(all_of_left) == (tick % period == 0)
   }
 }
 
 test "once a new list has been kept for a while, a busy area has three ticks in four again" {
-  var screen = marked([s])
-  screen.mark([r])
+  var screen = marked([right_readout])
+  screen.mark([left_readout])
   var times_sent = 0
   for tick in 0..120 {
-    screen.change([r, top_row])
-    if screen.tick(27) == [all_of_r] and tick >= 80 { times_sent += 1 }
+    screen.change([left_readout, top_row])
+    if screen.tick(27) == [all_of_left] and tick >= 80 { times_sent += 1 }
   }
 
   expect times_sent == 30
 }
 
 test "the wait that's stated for any areas" {
-  updater = marked([r].first_items(each(0, 1))).updater
+  updater = marked([left_readout].first_items(each(0, 1))).updater
   expect updater.longest_wait_with_any_areas(64, longest_rest: 0) == 9118
   expect updater.longest_wait_with_any_areas(32, longest_rest: 0) == 10_123
   expect updater.longest_wait_with_any_areas(64, longest_rest: 10_000) == 19_118

@@ -2,7 +2,8 @@
 
 import tinydisplay { Display, Rect, Rest, UrgentArea }
 import ./screens {
-  Screen, Sent, all_of_r, all_of_s, light, marked, panel, playhead, r, s, switched_on, top_row,
+  Screen, Sent, all_of_left, all_of_right, light, marked, panel, playhead, left_readout,
+  right_readout, switched_on, top_row,
 }
 
 fn Screen.mark(edit self, areas: [(Rect, Rest)]) {
@@ -16,21 +17,21 @@ fn with_rests(areas: [(Rect, Rest)]) -> Screen {
   screen
 }
 
-// A screen that has just sent R, which has changed again since.
+// A screen that has just sent the left readout, which has changed again since.
 fn resting(rest: Rest) -> Screen {
-  var screen = with_rests([(r, rest)])
-  screen.change([r])
-  expect screen.tick(27) == [all_of_r]
-  screen.change([r])
+  var screen = with_rests([(left_readout, rest)])
+  screen.change([left_readout])
+  expect screen.tick(27) == [all_of_left]
+  screen.change([left_readout])
   screen
 }
 
 test "a busy area is sent as it's drawn after each rest, even if the list is given again" {
   marks_again = each(false, true)
-  var screen = with_rests([(r, 3)]), display = Display.new(panel)
+  var screen = with_rests([(left_readout, 3)]), display = Display.new(panel)
   for tick in 1..=9 {
-    if marks_again { screen.mark([(r, 3)]) }
-    screen.change([r])
+    if marks_again { screen.mark([(left_readout, 3)]) }
+    screen.change([left_readout])
     cost = display.receive(screen.updater.tick(screen.canvas, 1000))
     if tick is 1 | 5 | 9 {
       expect cost == 27 and display.screen.bytes[7 * 128..][..24] == [u8(tick); 24]
@@ -41,69 +42,72 @@ test "a busy area is sent as it's drawn after each rest, even if the list is giv
 }
 
 test "ordinary changes have the wire while an area rests" {
-  var screen = with_rests([(r, 2)])
+  var screen = with_rests([(left_readout, 2)])
   screen.change([top_row])
-  for sent in [all_of_r, (0, 0, 23), (0, 24, 47), all_of_r, (0, 48, 71)] {
-    screen.change([r])
+  for sent in [all_of_left, (0, 0, 23), (0, 24, 47), all_of_left, (0, 48, 71)] {
+    screen.change([left_readout])
     expect screen.tick(27) == [sent]
   }
 }
 
 test "an area that's given no rest goes on every tick" {
   var screen = marked([])
-  screen.updater.mark_urgent_with_rests([UrgentArea { rect: r, rest: 3 }, UrgentArea { rect: s }])
+  screen.updater.mark_urgent_with_rests([
+    UrgentArea { rect: left_readout, rest: 3 },
+    UrgentArea { rect: right_readout },
+  ])
   for tick in 1..=5 {
-    screen.change([r, s])
-    sent: List<Sent> = if tick is 1 | 5 { [all_of_r, all_of_s] } else { [all_of_s] }
+    screen.change([left_readout, right_readout])
+    sent: List<Sent> = if tick is 1 | 5 { [all_of_left, all_of_right] } else { [all_of_right] }
     expect screen.tick(64) == sent
   }
 }
 
 test "ticks that are idle or too small count toward a rest" {
-  var screen = with_rests([(r, 3)])
-  screen.change([r])
-  expect screen.tick(64) == [all_of_r]
+  var screen = with_rests([(left_readout, 3)])
+  screen.change([left_readout])
+  expect screen.tick(64) == [all_of_left]
   for allowance in [64, 0, 3] { expect screen.tick(allowance) == [] }
-  screen.change([r])
-  expect screen.tick(64) == [all_of_r]
+  screen.change([left_readout])
+  expect screen.tick(64) == [all_of_left]
 }
 
 test "an area that goes in pieces only rests after the last" {
-  var screen = with_rests([(r, 2)])
-  screen.change([r])
+  var screen = with_rests([(left_readout, 2)])
+  screen.change([left_readout])
   for sent in [(7, 0, 12), (7, 13, 23)] { expect screen.tick(16) == [sent] }
-  screen.change([r])
+  screen.change([left_readout])
   for _ in 3..=4 { expect screen.tick(16) == [] }
   expect screen.tick(16) == [(7, 0, 12)]
 }
 
 test "a change that's undone during a rest is never sent, and starts no other rest" {
-  var screen = with_rests([(r, 3)])
-  screen.change([r])
-  expect screen.tick(64) == [all_of_r]
+  var screen = with_rests([(left_readout, 3)])
+  screen.change([left_readout])
+  expect screen.tick(64) == [all_of_left]
   as_sent = copy screen.canvas
-  screen.change([r])
+  screen.change([left_readout])
   expect screen.tick(64) == []
   screen.canvas = as_sent
   for _ in 3..=5 { expect screen.tick(64) == [] }
-  screen.change([r, r])
-  expect screen.tick(64) == [all_of_r]
+  screen.change([left_readout, left_readout])
+  expect screen.tick(64) == [all_of_left]
 }
 
 test "resending everything ends a rest" {
   var screen = resting(3)
   screen.updater.resend_all()
-  expect screen.tick(27) == [all_of_r]
+  expect screen.tick(27) == [all_of_left]
 }
 
 test "a busy area keeps its rests beside a moving playhead, wherever it comes in the list" {
   swaps = each(false, true)
   var screen = marked([]), display = Display.new(panel)
   for tick in 1..=9 {
-    var areas: List<(Rect, Rest)> = [(r, 3), (playhead(tick - 1), 0)]
+    var areas: List<(Rect, Rest)> = [(left_readout, 3), (playhead(tick - 1), 0)]
     if swaps and tick % 2 == 0 { areas.reverse() }
     screen.mark(areas)
-    screen.change([r])
+    screen.change([left_readout])
     cost = display.receive(screen.updater.tick(screen.canvas, 32))
     if tick is 1 | 5 | 9 {
       expect cost == 27 and display.screen.bytes[7 * 128..][..24] == [u8(tick); 24]
@@ -115,31 +119,36 @@ test "a busy area keeps its rests beside a moving playhead, wherever it comes in
 
 test "a new list keeps the rest of an area that has the same bytes and the same rest" {
   var screen = resting(3)
-  screen.mark([(each(r, Rect { ..r, y: 60, height: 1 }), 3), (light, 0)])
+  screen.mark([(each(left_readout, Rect { ..left_readout, y: 60, height: 1 }), 3), (light, 0)])
   for _ in 0..3 { expect screen.tick(27) == [] }
-  expect screen.tick(27) == [all_of_r]
+  expect screen.tick(27) == [all_of_left]
 }
 
 test "a new list ends a rest if it gives the area another rest or other bytes, or leaves it out" {
   var screen = resting(3)
-  areas: List<(Rect, Rest)> = each([(r, 2)], [(r, 4)], [(Rect { ..r, width: 25 }, 3)], [(s, 3)])
+  areas: List<(Rect, Rest)> = each(
+    [(left_readout, 2)],
+    [(left_readout, 4)],
+    [(Rect { ..left_readout, width: 25 }, 3)],
+    [(right_readout, 3)],
+  )
   screen.mark(areas)
-  expect screen.tick(27) == [all_of_r]
+  expect screen.tick(27) == [all_of_left]
 }
 
 test "emptying the list ends a rest, even if the area is marked again at once" {
   var screen = resting(3)
   screen.mark([])
-  screen.mark([(r, 3)])
-  expect screen.tick(27) == [all_of_r]
+  screen.mark([(left_readout, 3)])
+  expect screen.tick(27) == [all_of_left]
 }
 
 test "marking a plain rectangle takes its rest away" {
   var screen = resting(3)
-  screen.updater.mark_urgent([r])
+  screen.updater.mark_urgent([left_readout])
   for _ in 0..2 {
-    expect screen.tick(27) == [all_of_r]
-    screen.change([r])
+    expect screen.tick(27) == [all_of_left]
+    screen.change([left_readout])
   }
 }
 
@@ -148,17 +157,17 @@ test "a list that's refused doesn't end a rest" {
   nine = List.filled_by(9, x => Rect { ..top_row, x, width: 1 })
   expect screen.updater.mark_urgent(nine) fails :too_many(9)
   expect screen.mark(nine.map(rect => (rect, 1))) fails :too_many(9)
-  expect screen.mark([(r, 1), (r, 2)]) fails :overlapping(0, 1)
+  expect screen.mark([(left_readout, 1), (left_readout, 2)]) fails :overlapping(0, 1)
   expect screen.tick(27) == []
 }
 
 test "sending bytes that were only owed starts a rest" {
   var screen = switched_on()
-  screen.mark([(r, 1)])
+  screen.mark([(left_readout, 1)])
   expect screen.tick(9999).size == 8
-  screen.change([r])
+  screen.change([left_readout])
   expect screen.tick(9999) == []
-  expect screen.tick(9999) == [all_of_r]
+  expect screen.tick(9999) == [all_of_left]
 }
 
 test "no window carries along a resting area's change, though that would be cheaper" {
@@ -180,13 +189,13 @@ test "the longest rest is kept in full, and the updater isn't settled until it's
   }
 
   expect not screen.updater.is_settled(screen.canvas)
-  expect screen.tick(64) == [all_of_r]
+  expect screen.tick(64) == [all_of_left]
   expect screen.updater.is_settled(screen.canvas)
 }
 
 test "the stated wait allows for a rest" {
   (rest, wait) = each((0, 85), (3, 85), (100, 103), (10_000, 10_003))
-  screen = with_rests([(r, rest)])
+  screen = with_rests([(left_readout, rest)])
   expect screen.updater.longest_wait(64) == wait
   expect screen.updater.longest_wait(3) is none
 }

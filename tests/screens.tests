@@ -4,8 +4,8 @@ import tinydisplay { Canvas, Panel, Rect, Updater, each_window }
 
 pub const panel = Panel { width: 128, rows: 8 }
 pub const top_row = Rect { x: 0, y: 0, width: 128, height: 8 }
-pub const r = Rect { x: 0, y: 56, width: 24, height: 8 }
-pub const s = Rect { x: 60, y: 56, width: 24, height: 8 }
+pub const left_readout = Rect { x: 0, y: 56, width: 24, height: 8 }
+pub const right_readout = Rect { x: 60, y: 56, width: 24, height: 8 }
 pub const light = Rect { x: 120, y: 56, width: 8, height: 8 }
 
 // A playhead that has moved this many times.
@@ -13,8 +13,8 @@ pub fn playhead(moves: Int) -> Rect { Rect { ..top_row, x: moves % 100, width: 1
 
 // A window's row, first column and last column.
 pub type Sent = (Int, Int, Int)
-pub const all_of_r: Sent = (7, 0, 23)
-pub const all_of_s: Sent = (7, 60, 83)
+pub const all_of_left: Sent = (7, 0, 23)
+pub const all_of_right: Sent = (7, 60, 83)
 
 pub data Screen { canvas: Canvas, updater: Updater }
 
