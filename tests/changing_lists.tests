@@ -1,10 +1,9 @@
 // What arrives while the list of urgent areas keeps changing, on a display of 128 by 64 pixels.
 
-import tinydisplay { Display, Rect, UrgentArea }
-import ./layouts { bytes_of }
+import tinydisplay { BadAreas, Rect }
 import ./screens {
-  Screen, all_of_left, all_of_right, light, marked, panel, playhead, left_readout, right_readout,
-  switched_on, top_row,
+  Screen, all_of_left, all_of_right, left_readout, light, marked, playhead, right_readout, settled,
+  top_row,
 }
 
 const scope = Rect { x: 0, y: 8, width: 108, height: 48 }
@@ -13,28 +12,21 @@ const word = Rect { x: 0, y: 48, width: 24, height: 8 }
 
 // Fills a rectangle of a settled screen once, and returns the tick on which the last of it arrives.
 // `prepare` is called before each tick, with its number.
-fn arrival(lasting: Rect, allowance: Size, prepare: fn(edit Screen, Int)) -> Int {
-  var screen = switched_on(), display = Display.new(panel)
-  _ = display.receive(screen.updater.tick(screen.canvas, 9999)) catch e { panic("{e}") }
+fn arrival(lasting: Rect, allowance: Size, prepare: fn(edit Screen, Int) fails BadAreas) -> Int {
+  var screen = settled()
   screen.canvas.fill(lasting)
-  bytes = bytes_of(lasting, panel)
   for tick in 1..=250 {
     prepare(edit screen, tick)
-    cost = display.receive(screen.updater.tick(screen.canvas, allowance)) catch e { panic("{e}") }
-    expect cost <= allowance
-    if bytes.all(at => display.screen.bytes[at] == 0xff) { return tick }
+    _ = screen.tick(allowance)
+    if screen.shows(lasting) { return tick }
   }
 
   panic("it never arrived")
 }
 
-fn Screen.mark(edit self, areas: [Rect]) {
-  @updater.mark_urgent(areas) catch e { panic("{e}") }
-}
-
 test "a light comes on beside a busy readout and a moving playhead" {
   tick = arrival(light, 32, (edit screen, now) => {
-    screen.mark([left_readout, light, playhead(now - 1)])
+    screen.updater.mark_urgent([left_readout, light, playhead(now - 1)])
     screen.change([left_readout])
   })
 
@@ -43,8 +35,8 @@ test "a light comes on beside a busy readout and a moving playhead" {
 
 test "a light comes on though the list is emptied before each tick" {
   tick = arrival(light, 32, (edit screen, _) => {
-    screen.mark([])
-    screen.mark([left_readout, light])
+    screen.updater.mark_urgent([])
+    screen.updater.mark_urgent([left_readout, light])
     screen.change([left_readout])
   })
 
@@ -53,11 +45,7 @@ test "a light comes on though the list is emptied before each tick" {
 
 test "a light comes on though a busy readout's rest keeps changing" {
   tick = arrival(light, 32, (edit screen, now) => {
-    areas = [
-      UrgentArea { rect: left_readout, rest: if now % 2 == 1 { 3 } else { 4 } },
-      UrgentArea { rect: light },
-    ]
-    screen.updater.mark_urgent_with_rests(areas) catch e { panic("{e}") }
+    screen.mark_with_rests([(left_readout, if now % 2 == 1 { 3 } else { 4 }), (light, 0)])
     screen.change([left_readout])
   })
 
@@ -68,7 +56,11 @@ test "a light comes on though it's only marked on every other tick" {
   parity = each(0, 1)
   tick = arrival(light, 27, (edit screen, now) => {
     screen.change([left_readout, top_row])
-    if now % 2 == parity { screen.mark([left_readout, light]) } else { screen.mark([left_readout]) }
+    if now % 2 == parity {
+      screen.updater.mark_urgent([left_readout, light])
+    } else {
+      screen.updater.mark_urgent([left_readout])
+    }
   })
 
   expect tick <= 100
@@ -77,7 +69,7 @@ test "a light comes on though it's only marked on every other tick" {
 test "the bottom of a busy scope arrives beside a playhead" {
   moves = each(false, true)
   tick = arrival(word, 32, (edit screen, now) => {
-    screen.mark([scope, playhead(if moves { (now - 1) / 8 } else { 0 })])
+    screen.updater.mark_urgent([scope, playhead(if moves { (now - 1) / 8 } else { 0 })])
     screen.change([waveform])
   })
 
@@ -87,8 +79,8 @@ test "the bottom of a busy scope arrives beside a playhead" {
 test "the bottom of a busy scope arrives though the list is often emptied" {
   tick = arrival(word, 32, (edit screen, now) => {
     if now % 8 == 1 {
-      screen.mark([])
-      screen.mark([scope])
+      screen.updater.mark_urgent([])
+      screen.updater.mark_urgent([scope])
     }
 
     screen.change([waveform])
@@ -99,7 +91,7 @@ test "the bottom of a busy scope arrives though the list is often emptied" {
 
 test "the bottom of a busy scope arrives though its width keeps changing" {
   tick = arrival(word, 32, (edit screen, now) => {
-    screen.mark([Rect { ..scope, width: if now % 2 == 1 { 108 } else { 109 } }])
+    screen.updater.mark_urgent([Rect { ..scope, width: if now % 2 == 1 { 108 } else { 109 } }])
     screen.change([waveform])
   })
 
@@ -107,12 +99,12 @@ test "the bottom of a busy scope arrives though its width keeps changing" {
 }
 
 test "busy areas go on taking turns when they swap places in the list" {
-  var screen = marked([])
+  var screen = settled()
   for tick in 0..6 {
     if tick % 2 == 0 {
-      screen.mark([left_readout, right_readout])
+      screen.updater.mark_urgent([left_readout, right_readout])
     } else {
-      screen.mark([right_readout, playhead(tick), left_readout])
+      screen.updater.mark_urgent([right_readout, playhead(tick), left_readout])
     }
 
     screen.change([left_readout, right_readout])
@@ -124,7 +116,7 @@ test "an area's pieces carry on when it moves in the list and on the screen" {
   var screen = marked([left_readout])
   screen.change([left_readout])
   expect screen.tick(11) == [(7, 0, 7)]
-  screen.mark([light, Rect { ..left_readout, x: 1 }])
+  screen.updater.mark_urgent([light, Rect { ..left_readout, x: 1 }])
   screen.change([left_readout])
   expect screen.tick(11) == [(7, 8, 15)]
 }
@@ -134,7 +126,12 @@ test "a change that the sweep has waited at for seven ticks goes first on the ne
   var screen = marked([left_readout, light])
   screen.change([light])
   for tick in 1..=10 {
-    if tick % 2 == 0 { screen.mark([left_readout, light]) } else { screen.mark([left_readout]) }
+    if tick % 2 == 0 {
+      screen.updater.mark_urgent([left_readout, light])
+    } else {
+      screen.updater.mark_urgent([left_readout])
+    }
+
     screen.change([left_readout])
     expect screen.tick(27).has((7, 120, 127)) == (tick == 9)
   }
@@ -142,9 +139,9 @@ test "a change that the sweep has waited at for seven ticks goes first on the ne
 
 test "a readout that changes now and then is never late, though a playhead moves on a busy screen" {
   period = each(4..=12)
-  var screen = marked([])
+  var screen = settled()
   for tick in 0..40 {
-    screen.mark([left_readout, playhead(tick)])
+    screen.updater.mark_urgent([left_readout, playhead(tick)])
     screen.change([waveform])
     if tick % period == 0 { screen.change([left_readout]) }
     expect screen.tick(27).has(all_of_left) == (tick % period == 0)
@@ -153,7 +150,7 @@ test "a readout that changes now and then is never late, though a playhead moves
 
 test "once a new list has been kept for a while, a busy area has three ticks in four again" {
   var screen = marked([right_readout])
-  screen.mark([left_readout])
+  screen.updater.mark_urgent([left_readout])
   var times_sent = 0
   for tick in 0..120 {
     screen.change([left_readout, top_row])

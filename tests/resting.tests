@@ -1,19 +1,15 @@
 // What ticks send when urgent areas have rests, on a display of 128 by 64 pixels.
 
-import tinydisplay { Display, Rect, Rest, UrgentArea }
+import tinydisplay { Rect, Rest, UrgentArea }
 import ./screens {
-  Screen, Sent, all_of_left, all_of_right, light, marked, panel, playhead, left_readout,
-  right_readout, switched_on, top_row,
-}
-
-fn Screen.mark(edit self, areas: [(Rect, Rest)]) {
-  @updater.mark_urgent_with_rests(areas.map(((rect, rest)) => UrgentArea { rect, rest }))
+  Screen, Sent, all_of_left, all_of_right, left_readout, light, playhead, right_readout, settled,
+  switched_on, top_row,
 }
 
 // A screen that was settled, and then had these areas marked with these rests.
 fn with_rests(areas: [(Rect, Rest)]) -> Screen {
-  var screen = marked([])
-  screen.mark(areas)
+  var screen = settled()
+  screen.mark_with_rests(areas)
   screen
 }
 
@@ -28,15 +24,15 @@ fn resting(rest: Rest) -> Screen {
 
 test "a busy area is sent as it's drawn after each rest, even if the list is given again" {
   marks_again = each(false, true)
-  var screen = with_rests([(left_readout, 3)]), display = Display.new(panel)
+  var screen = with_rests([(left_readout, 3)])
   for tick in 1..=9 {
-    if marks_again { screen.mark([(left_readout, 3)]) }
+    if marks_again { screen.mark_with_rests([(left_readout, 3)]) }
     screen.change([left_readout])
-    cost = display.receive(screen.updater.tick(screen.canvas, 1000))
+    sent = screen.tick(1000)
     if tick is 1 | 5 | 9 {
-      expect cost == 27 and display.screen.bytes[7 * 128..][..24] == [u8(tick); 24]
+      expect sent == [all_of_left] and screen.shows(left_readout)
     } else {
-      expect cost == 0
+      expect sent == []
     }
   }
 }
@@ -51,7 +47,7 @@ test "ordinary changes have the wire while an area rests" {
 }
 
 test "an area that's given no rest goes on every tick" {
-  var screen = marked([])
+  var screen = settled()
   screen.updater.mark_urgent_with_rests([
     UrgentArea { rect: left_readout, rest: 3 },
     UrgentArea { rect: right_readout },
@@ -102,24 +98,27 @@ test "resending everything ends a rest" {
 
 test "a busy area keeps its rests beside a moving playhead, wherever it comes in the list" {
   swaps = each(false, true)
-  var screen = marked([]), display = Display.new(panel)
+  var screen = settled()
   for tick in 1..=9 {
     var areas: List<(Rect, Rest)> = [(left_readout, 3), (playhead(tick - 1), 0)]
     if swaps and tick % 2 == 0 { areas.reverse() }
-    screen.mark(areas)
+    screen.mark_with_rests(areas)
     screen.change([left_readout])
-    cost = display.receive(screen.updater.tick(screen.canvas, 32))
+    sent = screen.tick(32)
     if tick is 1 | 5 | 9 {
-      expect cost == 27 and display.screen.bytes[7 * 128..][..24] == [u8(tick); 24]
+      expect sent == [all_of_left] and screen.shows(left_readout)
     } else {
-      expect cost == 0
+      expect sent == []
     }
   }
 }
 
 test "a new list keeps the rest of an area that has the same bytes and the same rest" {
   var screen = resting(3)
-  screen.mark([(each(left_readout, Rect { ..left_readout, y: 60, height: 1 }), 3), (light, 0)])
+  screen.mark_with_rests([
+    (each(left_readout, Rect { ..left_readout, y: 60, height: 1 }), 3),
+    (light, 0),
+  ])
   for _ in 0..3 { expect screen.tick(27) == [] }
   expect screen.tick(27) == [all_of_left]
 }
@@ -132,14 +131,14 @@ test "a new list ends a rest if it gives the area another rest or other bytes, o
     [(Rect { ..left_readout, width: 25 }, 3)],
     [(right_readout, 3)],
   )
-  screen.mark(areas)
+  screen.mark_with_rests(areas)
   expect screen.tick(27) == [all_of_left]
 }
 
 test "emptying the list ends a rest, even if the area is marked again at once" {
   var screen = resting(3)
-  screen.mark([])
-  screen.mark([(left_readout, 3)])
+  screen.mark_with_rests([])
+  screen.mark_with_rests([(left_readout, 3)])
   expect screen.tick(27) == [all_of_left]
 }
 
@@ -156,14 +155,14 @@ test "a list that's refused doesn't end a rest" {
   var screen = resting(3)
   nine = List.filled_by(9, x => Rect { ..top_row, x, width: 1 })
   expect screen.updater.mark_urgent(nine) fails :too_many(9)
-  expect screen.mark(nine.map(rect => (rect, 1))) fails :too_many(9)
-  expect screen.mark([(left_readout, 1), (left_readout, 2)]) fails :overlapping(0, 1)
+  expect screen.mark_with_rests(nine.map(rect => (rect, 1))) fails :too_many(9)
+  expect screen.mark_with_rests([(left_readout, 1), (left_readout, 2)]) fails :overlapping(0, 1)
   expect screen.tick(27) == []
 }
 
 test "sending bytes that were only owed starts a rest" {
   var screen = switched_on()
-  screen.mark([(left_readout, 1)])
+  screen.mark_with_rests([(left_readout, 1)])
   expect screen.tick(9999).size == 8
   screen.change([left_readout])
   expect screen.tick(9999) == []

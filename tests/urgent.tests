@@ -1,9 +1,9 @@
 // What ticks send when areas are marked urgent, on a display of 128 by 64 pixels.
 
 import random
-import tinydisplay { Display, Rect }
+import tinydisplay { Rect }
 import ./screens {
-  all_of_left, all_of_right, marked, panel, left_readout, right_readout, switched_on, top_row,
+  all_of_left, all_of_right, left_readout, marked, right_readout, settled, switched_on, top_row,
 }
 
 test "an area goes first, and ordinary changes get what's left" {
@@ -120,7 +120,7 @@ test "a busy area's pieces go round it" {
 }
 
 test "a list that changes on every tick doesn't starve ordinary changes" {
-  var screen = marked([])
+  var screen = settled()
   for tick, sent in [all_of_left, all_of_right, all_of_left, (0, 0, 23)] {
     screen.updater.mark_urgent(
       if tick % 2 == 0 { [left_readout, right_readout] } else { [right_readout, left_readout] }
@@ -142,18 +142,14 @@ const raised_readout = Rect { x: 0, y: 52, width: 24, height: 8 }
 
 test "a readout beside a noisy scope is right after every tick" {
   set_time_limit(120s)
-  var screen = switched_on(), display = Display.new(panel), rng = random.new(1)
-  _ = display.receive(screen.updater.tick(screen.canvas, 9999))
-  screen.updater.mark_urgent([raised_readout])
+  var screen = marked([raised_readout]), rng = random.new(1)
   for tick in 0..4000 {
     noise = List.filled_by(108, _ => i16(rng.below(65_536) - 32_768))
     screen.canvas.clear()
     screen.canvas.waveform(Rect { x: 0, y: 10, width: 108, height: 38 }, noise)
     _ = screen.canvas.number(raised_readout.x, raised_readout.y, 1000 + tick / 97 * 1237 % 9000)
-    expect display.receive(screen.updater.tick(screen.canvas, 64)) <= 64
-    for start in [6 * 128, 7 * 128] {
-      expect display.screen.bytes[start..start + 24] == screen.canvas.bytes[start..start + 24]
-    }
+    _ = screen.tick(64)
+    expect screen.shows(raised_readout)
   }
 }
 
