@@ -1,3 +1,4 @@
+import ./canvas { Meter }
 import ./display { Display }
 
 const two_rows = Panel { width: 16, rows: 2 }
@@ -76,6 +77,20 @@ test "a new updater sends every byte, even of a dark canvas" {
   for cost in [13, 13, 13, 8] {
     expect not updater.is_settled(canvas)
     expect display.receive(updater.tick(canvas, 13)) == cost
+  }
+
+  expect updater.is_settled(canvas) and display.screen.bytes == canvas.bytes
+}
+
+test "a first frame of text, a waveform and a meter is settled in four ticks" {
+  panel = Panel { width: 48, rows: 2 }
+  var canvas = Canvas.new(panel), updater = Updater.new(panel), display = Display.new(panel)
+  _ = canvas.text(0, 0, "VCO 1")
+  canvas.waveform(Rect { x: 0, y: 9, width: 40, height: 7 }, [0, 32767, 0, -32768, 0])
+  canvas.meter(Rect { x: 44, y: 0, width: 4, height: 16 }, Meter { level: 60, full_scale: 100 })
+  for cost in [32, 32, 32, 15] {
+    expect not updater.is_settled(canvas)
+    expect display.receive(updater.tick(canvas, 32)) == cost
   }
 
   expect updater.is_settled(canvas) and display.screen.bytes == canvas.bytes

@@ -121,6 +121,16 @@ test "an area's pieces carry on when it moves in the list and on the screen" {
   expect screen.tick(11) == [(7, 8, 15)]
 }
 
+test "an area's pieces carry on across an emptied list" {
+  var screen = marked([left_readout])
+  screen.change([left_readout])
+  expect screen.tick(11) == [(7, 0, 7)]
+  screen.updater.mark_urgent([])
+  screen.updater.mark_urgent([left_readout])
+  screen.change([left_readout])
+  expect screen.tick(11) == [(7, 8, 15)]
+}
+
 // The sweep reaches the light at the end of the first tick.
 test "a change that the sweep has waited at for seven ticks goes first on the next" {
   var screen = marked([left_readout, light])

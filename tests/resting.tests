@@ -6,6 +6,8 @@ import ./screens {
   switched_on, top_row,
 }
 
+const dot = Rect { ..top_row, x: 10, width: 1 }
+
 // A screen that was settled, and then had these areas marked with these rests.
 fn with_rests(areas: [(Rect, Rest)]) -> Screen {
   var screen = settled()
@@ -75,6 +77,25 @@ test "an area that goes in pieces only rests after the last" {
   screen.change([left_readout])
   for _ in 3..=4 { expect screen.tick(16) == [] }
   expect screen.tick(16) == [(7, 0, 12)]
+}
+
+test "an area whose last piece is undone doesn't rest" {
+  var screen = with_rests([(left_readout, 3)])
+  screen.change([left_readout])
+  expect screen.tick(16) == [(7, 0, 12)]
+  screen.canvas.fill(Rect { ..left_readout, x: 13, width: 11 }, :off)
+  expect screen.tick(16) == []
+  screen.canvas.fill(left_readout)
+  expect screen.tick(27) == [all_of_left]
+}
+
+test "going dark starts a rest" {
+  var screen = with_rests([(light, 3)])
+  for tick in 1..=9 {
+    screen.canvas.fill(light, if tick == 5 { :off } else { :on })
+    sent: List<Sent> = if tick is 1 | 5 | 9 { [(7, 120, 127)] } else { [] }
+    expect screen.tick(64) == sent
+  }
 }
 
 test "a change that's undone during a rest is never sent, and starts no other rest" {
@@ -170,13 +191,24 @@ test "sending bytes that were only owed starts a rest" {
 }
 
 test "no window carries along a resting area's change, though that would be cheaper" {
-  var screen = with_rests([(Rect { ..top_row, x: 10, width: 1 }, 1)])
+  var screen = with_rests([(dot, 1)])
   around = Rect { ..top_row, x: 9, width: 3 }
   screen.change([around])
   expect screen.tick(99) == [(0, 9, 11)]
   screen.change([around])
   expect screen.tick(99) == [(0, 9, 9), (0, 11, 11)]
   expect screen.tick(99) == [(0, 10, 10)]
+}
+
+test "resending a resting area's unchanged byte doesn't affect its rest" {
+  var screen = with_rests([(dot, 2)])
+  screen.change([dot])
+  expect screen.tick(64) == [(0, 10, 10)]
+  screen.change([Rect { ..dot, x: 9 }, Rect { ..dot, x: 11 }])
+  expect screen.tick(64) == [(0, 9, 11)]
+  screen.change([dot])
+  expect screen.tick(64) == []
+  expect screen.tick(64) == [(0, 10, 10)]
 }
 
 test "the longest rest is kept in full, and the updater isn't settled until it's over" {

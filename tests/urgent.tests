@@ -33,6 +33,16 @@ test "areas that don't all fit take turns, even if the list is given again" {
   expect screen.tick(40) == [(0, 10, 19), all_of_right]
 }
 
+test "the turns start again once no area is waiting, though ordinary changes are" {
+  var screen = marked([left_readout, right_readout])
+  screen.change([left_readout, top_row])
+  expect screen.tick(27) == [all_of_left]
+  for sent in [all_of_left, all_of_right] {
+    screen.change([left_readout, right_readout])
+    expect screen.tick(27) == [sent]
+  }
+}
+
 test "ordinary changes go first on every fourth tick, not counting those that are too small" {
   small_ticks = each(0, 1, 3)
   var screen = marked([left_readout])
