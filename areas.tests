@@ -1,4 +1,5 @@
 import random
+import ./tests/layouts { bytes_of }
 
 const small = Panel { width: 6, rows: 3 }
 
@@ -8,18 +9,13 @@ fn any_rect(edit rng: random.Rng) -> Rect {
 
 fn Areas.mark(edit self, rects: [Rect]) -> Bool { @replace(rects.map(rect => UrgentArea { rect })) }
 
-// The positions of the bytes that filling a rectangle would draw in.
-fn bytes_drawn(rect: Rect) -> List<Int> {
-  var screen = canvas.Canvas.new(small)
-  screen.fill(rect)
-  List.filled_by(small.size(), at => at).filter(at => screen.bytes[at] != 0)
-}
-
 test "areas cover the bytes that hold their pixels, and are refused if they share one" (seed: u32) {
   var rng = random.new(Int(seed)), areas = Areas.new(small)
   rects = List.filled_by(rng.below(max_areas + 1), _ => any_rect(edit rng))
   var zones = List.filled(small.size(), u8(ordinary))
-  for zone, bytes in rects.map(bytes_drawn).filter(drawn => not drawn.is_empty()) {
+  for zone, bytes in rects
+      .map(rect => bytes_of(rect, small))
+      .filter(drawn => not drawn.is_empty()) {
     if bytes.any(at => zones[at] != ordinary) {
       expect areas.mark(rects) fails :overlapping(_, _)
       expect areas == Areas.new(small)

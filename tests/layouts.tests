@@ -3,9 +3,15 @@
 import random
 import tinydisplay { Canvas, Panel, Rect, UrgentArea }
 
-pub fn small_panel(edit rng: random.Rng) -> Panel {
+// Most of these are so narrow that areas crowd each other.
+pub const narrow_widths = [1, 2, 5, 7, 12, 20, 65]
+
+// Changes are found 64 bytes at a time, so these include the widths on each side of that.
+pub const mixed_widths = [1, 2, 7, 20, 63, 64, 65, 90]
+
+pub fn any_panel(widths: [Int], edit rng: random.Rng) -> Panel {
   Panel {
-    width: [1, 2, 5, 7, 12, 20, 65][rng.below(7)],
+    width: widths[rng.below(widths.size)],
     rows: 1 + rng.below(3),
     window_cost: [3, 3, 4, 9, 70][rng.below(5)],
   }

@@ -3,7 +3,7 @@
 
 import random
 import tinydisplay { Canvas, Panel, Updater, UrgentArea }
-import ./layouts { any_areas, bytes_of, small_panel, varied, with_any_rests }
+import ./layouts { any_areas, any_panel, bytes_of, narrow_widths, varied, with_any_rests }
 
 type Tick {
   panel: Panel,
@@ -215,7 +215,7 @@ fn PlainUpdater.tick(edit self, canvas: Canvas, allowance: Int) -> List<u8> {
 test "every stream is the plain updater's, as areas come and go" (seed: u32) {
   set_time_limit(120s)
   var rng = random.new(Int(seed))
-  panel = small_panel(edit rng)
+  panel = any_panel(narrow_widths, edit rng)
   longest_rest = each(0, 4)
   var canvas = Canvas.new(panel), updater = Updater.new(panel)
   var areas = with_any_rests(any_areas(panel, edit rng), longest_rest, edit rng)

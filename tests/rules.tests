@@ -3,6 +3,7 @@
 
 import random
 import tinydisplay { Canvas, Display, Panel, Rect, Updater, each_window }
+import ./layouts { any_panel, mixed_widths }
 
 type Referee {
   canvas: Canvas,
@@ -93,14 +94,6 @@ fn Referee.settle(edit self, allowance: Size) {
   expect @updater.tick(@canvas, allowance).is_empty()
 }
 
-fn any_panel(edit rng: random.Rng) -> Panel {
-  Panel {
-    width: [1, 2, 7, 20, 63, 64, 65, 90][rng.below(8)],
-    rows: 1 + rng.below(3),
-    window_cost: [3, 3, 4, 9, 70][rng.below(5)],
-  }
-}
-
 test "every pattern of changes on a small display, from every place in the round" {
   set_time_limit(120s)
   panel = each(Panel { width: 8, rows: 1 }, Panel { width: 3, rows: 2 })
@@ -127,7 +120,7 @@ test "the rules hold as the drawing and the allowance vary, and the display catc
   seed: u32,
 ) {
   var rng = random.new(Int(seed))
-  panel = any_panel(edit rng)
+  panel = any_panel(mixed_widths, edit rng)
   var referee = Referee.new(panel)
   for _ in 0..12 {
     for _ in 0..rng.below([3, 12, 80][rng.below(3)]) { referee.flip(rng.below(panel.size())) }
@@ -175,7 +168,7 @@ test "no byte is sent twice while a change waits, even if every other byte is al
 
 test "after lost streams and resets, resending brings the display right in time" (seed: u32) {
   var rng = random.new(Int(seed))
-  panel = any_panel(edit rng)
+  panel = any_panel(mixed_widths, edit rng)
   var canvas = Canvas.new(panel), updater = Updater.new(panel), display = Display.new(panel)
   for _ in 0..20 {
     canvas.pixel(rng.below(panel.width), rng.below(panel.height()), :invert)

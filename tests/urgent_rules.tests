@@ -3,7 +3,7 @@
 
 import random
 import tinydisplay { Canvas, Display, Panel, Rect, Updater, UrgentArea }
-import ./layouts { any_areas, bytes_of, small_panel, varied, with_any_rests }
+import ./layouts { any_areas, any_panel, bytes_of, narrow_widths, varied, with_any_rests }
 
 // The positions of an area's bytes, its rest, and the ticks that are left of one that's under way.
 type Watched { bytes: List<Int>, rest: Int, rest_left: Int = 0 }
@@ -126,7 +126,7 @@ test "the rules hold as the areas, drawing and allowance vary, and the display c
 ) {
   set_time_limit(120s)
   var rng = random.new(Int(seed))
-  panel = small_panel(edit rng)
+  panel = any_panel(narrow_widths, edit rng)
   var referee = Referee.new(panel)
   longest_rest = each(0, 6)
   var areas = List<UrgentArea>()
