@@ -1,84 +1,9 @@
-// Checks the spec's rules from outside. A Referee sees only the canvas, the streams and the
-// simulated display, and knows nothing of how the updater decides.
+// The spec's rules, with no urgent areas. referee.tests has the checks of each tick.
 
 import random
-import tinydisplay { Canvas, Display, Panel, Rect, Updater, each_window }
+import tinydisplay { Canvas, Display, Panel, Rect, Updater }
 import ./layouts { any_panel, mixed_widths }
-
-type Referee {
-  canvas: Canvas,
-  updater: Updater,
-  display: Display,
-  waited: List<Int>,  // For each byte, the ticks for which it has been wrong without a break.
-}
-
-// Starts with a display that's up to date.
-fn Referee.new(panel: Panel) -> Referee {
-  var updater = Updater.new(panel), display = Display.new(panel)
-  canvas = Canvas.new(panel)
-  _ = display.receive(updater.tick(canvas, 1 << 40)) catch e { panic("{e}") }
-  Referee { canvas, updater, display, waited: List.filled(panel.size(), 0) }
-}
-
-fn Referee.flip(edit self, at: Int) {
-  @canvas.pixel(at % @canvas.panel.width, at / @canvas.panel.width * 8 + at % 8, :invert)
-}
-
-fn Referee.wrong_bytes(self) -> List<Int> {
-  List
-    .filled_by(@waited.size, at => at)
-    .filter(at => @display.screen.bytes[at] != @canvas.bytes[at])
-}
-
-// The least that any windows could cost that cover these positions, which are in order. For each
-// one it tries every window that ends there, and makes no use of a rule about gaps.
-fn cheapest_cost(panel: Panel, positions: [Int]) -> Int {
-  var best: List<Int> = [0]
-  for last, end in positions {
-    var least = Int.max_value()
-    for first in reverse 0..last + 1 {
-      if positions[first] / panel.width != end / panel.width { break }
-      least = min(least, best[first] + panel.window_cost + end - positions[first] + 1)
-    }
-
-    best.push(least)
-  }
-
-  best[positions.size]
-}
-
-// Runs a tick, and checks all that can be said of one.
-fn Referee.tick(edit self, allowance: Size) {
-  panel = @canvas.panel
-  wrong_before = @wrong_bytes()
-  stream = copy @updater.tick(@canvas, allowance)
-  cost = @display.receive(stream)
-  expect stream.size <= cost <= allowance
-
-  // All that's sent is up to date, and no unchanged stretch is dearer than a window.
-  each_window(stream, window => {
-    var unchanged = 0
-    for offset, byte in window.bytes {
-      at = Int(window.row) * panel.width + window.column + offset
-      expect byte == @canvas.bytes[at]
-      unchanged = if wrong_before.has(at) { 0 } else { unchanged + 1 }
-      expect unchanged <= panel.window_cost
-    }
-  })
-
-  wrong = @wrong_bytes()
-  mended = wrong_before.filter(at => not wrong.has(at))
-  expect cost == cheapest_cost(panel, mended)
-  expect @updater.is_settled(@canvas) == wrong.is_empty()
-
-  // It only stops short if it has to.
-  expect wrong.is_empty() == (cheapest_cost(panel, wrong_before) <= allowance)
-  expect wrong.is_empty() or allowance - cost <= panel.window_cost
-
-  for at, edit ticks in @waited {
-    ticks = if wrong.has(at) { ticks + 1 } else { 0 }
-  }
-}
+import ./referee { Referee }
 
 fn promised_wait(panel: Panel, allowance: Size) -> Int {
   panel.longest_wait(allowance) else panic("the allowance is too small")

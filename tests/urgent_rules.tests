@@ -1,102 +1,9 @@
-// Checks the rules for urgent areas from outside, on random screens. A Referee sees only the
-// canvas, the areas and the simulated display, and knows nothing of how the updater decides.
+// The rules for urgent areas, on random screens. referee.tests has the checks of each tick.
 
 import random
 import tinydisplay { Canvas, Display, Panel, Rect, Updater, UrgentArea }
-import ./layouts { any_areas, any_panel, bytes_of, narrow_widths, varied, with_any_rests }
-
-// The positions of an area's bytes, its rest, and the ticks that are left of one that's under way.
-type Watched { bytes: List<Int>, rest: Int, rest_left: Int = 0 }
-
-type Referee {
-  canvas: Canvas,
-  updater: Updater,
-  display: Display,
-  areas: List<Watched> = [],
-  waited: List<Int>,  // For each byte, the ticks for which it has been wrong without a break.
-}
-
-// Starts with a display that's up to date.
-fn Referee.new(panel: Panel) -> Referee {
-  var updater = Updater.new(panel), display = Display.new(panel)
-  canvas = Canvas.new(panel)
-  _ = display.receive(updater.tick(canvas, 1 << 40))
-  Referee { canvas, updater, display, waited: List.filled(panel.size(), 0) }
-}
-
-fn Referee.mark(edit self, areas: [UrgentArea]) {
-  @updater.mark_urgent_with_rests(areas)
-  @areas = areas.map(area => {
-    marked = Watched { bytes: bytes_of(area.rect, @canvas.panel), rest: area.rest }
-    @areas.first_where(earlier => Watched { ..earlier, rest_left: 0 } == marked) else marked
-  })
-}
-
-// Makes a byte differ from what the display has.
-fn Referee.change(edit self, at: Int) {
-  width = @canvas.panel.width
-  @canvas.overwrite(at / width, at % width, [~@display.screen.bytes[at]])
-}
-
-fn Referee.wrong_bytes(self) -> List<Int> {
-  List
-    .filled_by(@waited.size, at => at)
-    .filter(at => @display.screen.bytes[at] != @canvas.bytes[at])
-}
-
-// The least that any windows could cost that have these positions, and none of the `barred` ones.
-// For each position it tries every window that ends there, and makes no use of a rule about gaps.
-fn cheapest_cost(panel: Panel, positions: [Int], barred: [Int]) -> Int {
-  var best: List<Int> = [0]
-  for last, end in positions {
-    earliest = max(end - end % panel.width, (barred.last_where(at => at < end) else -1) + 1)
-    var least = Int.max_value()
-    for first in reverse 0..last + 1 {
-      if positions[first] < earliest { break }
-      least = min(least, best[first] + panel.window_cost + end - positions[first] + 1)
-    }
-
-    best.push(least)
-  }
-
-  best[positions.size]
-}
-
-// Runs a tick, and checks all that can be said of one.
-fn Referee.tick(edit self, allowance: Size) {
-  panel = @canvas.panel
-  wrong_before = @wrong_bytes()
-  cost = @display.receive(@updater.tick(@canvas, allowance))
-  wrong = @wrong_bytes()
-  expect cost <= allowance
-  expect wrong.all(at => wrong_before.has(at))
-  expect cost == cheapest_cost(panel, wrong_before.filter(at => not wrong.has(at)), wrong)
-  expect @updater.is_settled(@canvas) == wrong.is_empty()
-
-  resting = wrong_before.filter(at => @areas.any(area => area.rest_left > 0 and area.bytes.has(at)))
-  due = wrong_before.filter(at => not resting.has(at))
-  expect resting.all(at => wrong.has(at))
-  expect (wrong == resting) == (cheapest_cost(panel, due, resting) <= allowance)
-
-  var waiting_to_go_whole = 0
-  for edit area in @areas {
-    changes = area.bytes.filter(at => due.has(at))
-    unsent = changes.count(at => wrong.has(at))
-    if cheapest_cost(panel, changes, []) <= allowance {
-      expect unsent == 0 or unsent == changes.size
-      waiting_to_go_whole += unsent
-    }
-
-    is_finished = unsent == 0 and not changes.is_empty()
-    area.rest_left = if is_finished { area.rest } else { max(area.rest_left - 1, 0) }
-  }
-
-  expect wrong.size == resting.size + waiting_to_go_whole or allowance - cost <= panel.window_cost
-
-  for at, edit ticks in @waited {
-    ticks = if wrong.has(at) { ticks + 1 } else { 0 }
-  }
-}
+import ./layouts { any_areas, any_panel, narrow_widths, varied, with_any_rests }
+import ./referee { Referee }
 
 test "every pattern of changes among narrow areas, at every allowance" {
   set_time_limit(120s)
