@@ -1,7 +1,9 @@
-// One tick's windows, chosen a zone at a time.
+// Sending by turns, which plans a tick's windows a zone at a time, in the order that turns.stet
+// gives. A tick goes this way if there are urgent areas, and one was given a rest or the changes
+// don't all fit. one_pass.stet has the other way, which is faster.
 //
-// planner.stet writes each window as it comes to it. Here a change that's chosen later may lengthen
-// a window at either end, or join two, so nothing is written until they've all been chosen.
+// Here a change that's chosen later may lengthen a window at either end, or join two, so nothing is
+// written until they've all been chosen.
 
 part proofs/adding, proofs/writing
 

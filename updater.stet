@@ -14,7 +14,7 @@ import ./grid
 import ./meaning { delivered, patches, wire_cost }
 import ./panel { Panel }
 import ./plan { Plan }
-import ./planner { sends_all, shows_job, stops_at, write_windows }
+import ./one_pass { sends_all, shows_job, stops_at, write_windows }
 import ./rests { Rests }
 import ./rules { Job, is_passed, track_distance }
 import ./shadow { Shadow }
@@ -40,7 +40,7 @@ pub type Updater {
   claim @stream.size == stream_capacity(@panel)
 
 fn stream_capacity(panel: Panel) -> Size {
-  max(planner.longest_stream(panel), plan.longest_stream(panel)) + wire.chunk_size
+  max(one_pass.longest_stream(panel), plan.longest_stream(panel)) + wire.chunk_size
 }
 
 spec fn Updater.cursor_position(self) -> Int { @changes.grid().position(@cursor) }

@@ -1,6 +1,6 @@
 // What's true partway through a tick's round of the display, and why each window keeps it so.
 
-part of planner
+part of one_pass
 
 // What stays the same during a round. It begins at `start`, which may be inside a group.
 spec data Round { job: Job, layout: Grid, firsts: List<u64>, lasts: List<u64>, start: Int }

@@ -1,6 +1,6 @@
 // Why sending the next window keeps what proofs/round.stet says of a round.
 
-part of planner
+part of one_pass
 
 // The places first..=last are the next window, and the allowance can pay for them.
 spec fn Round.may_send(self, now: Progress, first: Int, last: Int) -> Bool {

@@ -1,6 +1,6 @@
 // How a round starts, goes back to the top and stops.
 
-part of planner
+part of one_pass
 
 // The round starts at the first change from the cursor on, or else at the top.
 spec fn Round.starts_from(self, cursor: Int) -> Bool {

@@ -1,4 +1,6 @@
-// Picks one tick's windows.
+// Sending in one pass, which writes each window as it comes to it. A tick goes this way if there
+// are no urgent areas, or if none was given a rest and every change fits. plan.stet has the other
+// way.
 //
 // Between two changes in a row, the only choice is to resend the gap or to open another window, and
 // no such choice affects another. So taking the cheaper of the two at each gap gives the cheapest
