@@ -1,7 +1,7 @@
 // The urgent areas, and which bytes they cover.
 //
-// They divide the display into zones. Each area is a zone, and so is all the rest, which is
-// ordinary.
+// They divide the display into zones. Each area is a zone, and the bytes outside them make up one
+// more, which is called ordinary.
 
 part proofs/zoning
 

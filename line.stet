@@ -100,7 +100,7 @@ spec fn part_way(before: i16, after: i16, part: Int, parts: Int) -> i16 {
   i16.wrap(Int(before) + (Int(after) - Int(before)) * part / parts)
 }
 
-// The rest is what a viewer relies on, whatever rule the columns follow.
+// What follows is what a viewer relies on, whatever rule the columns follow.
 
 // Every sample is on the line, at its own height and its own place, so no peak is ever lost.
 pub proof fn no_sample_is_missed(area: Rect, samples: [i16], at: Int) {

@@ -41,7 +41,7 @@ proof fn rows_are_apart(panel: Panel, a: Int, b: Int) {
   }
 }
 
-// The most ticks that any change can take to reach the display, however busy the rest of it is, if
+// The most ticks that any change can take to reach the display, however busy the screen is, if
 // each has at least this allowance. Returns none if that can't pay for a window of one byte.
 // This is with no urgent areas, and `Updater.longest_wait` allows for them.
 pub fn Panel.longest_wait(self, allowance: Size) -> Int? {
@@ -49,7 +49,8 @@ pub fn Panel.longest_wait(self, allowance: Size) -> Int? {
 
   if allowance <= @window_cost { return none }
 
-  // Picture each row with a window's cost in front of it. A tick that runs out has got at least as
-  // far through that as its allowance, less the cost of the window that it began with.
+  // Picture the rows laid end to end along a track, each followed by a window's cost of spare
+  // length. A tick that runs out has got at least as far along it as its allowance, less the cost
+  // of the window that it began with.
   (@rows * (@width + @window_cost)).ceil_div(allowance - @window_cost)
 }

@@ -87,10 +87,11 @@ pub spec fn is_passed(at: Int, from: Int, to: Int?) -> Bool {
 
 // The stream has every stale byte in from..to, as it's wanted, and no byte outside that range.
 pub spec fn Job.is_sent(self, stream: [u8], from: Int, to: Int?) -> Bool {
-  every at in 0..@wanted.size { @is_served(stream, at, is_passed(at, from, to)) }
+  every at in 0..@wanted.size { @is_right_at(stream, at, is_passed(at, from, to)) }
 }
 
-pub spec fn Job.is_served(self, stream: [u8], at: Int, is_due: Bool) -> Bool {
+// The same, of one byte. It's due if it's in that range.
+pub spec fn Job.is_right_at(self, stream: [u8], at: Int, is_due: Bool) -> Bool {
   match delivered(@panel, patches(stream), at) {
     some(byte) => is_due and @wanted.get(at) == byte
     none => not (is_due and @is_stale(at))

@@ -93,10 +93,10 @@ pub fn Turns.share(edit self, edit plan: Plan, areas: Areas, cursor: Size, lap: 
   }
 
   @move_on(plan, areas, if is_swept { none } else { in_turn }, first)
-  next_cursor = move_cursor(plan, ordinary, cursor)
+  new_cursor = next_cursor(plan, ordinary, cursor)
   prove every at in 0..areas.panel.size() {
     if plan.is_waiting(at) {
-      (before, after) = ((old self).standing(areas, cursor, at), @standing(areas, next_cursor, at))
+      (before, after) = ((old self).standing(areas, cursor, at), @standing(areas, new_cursor, at))
       if is_swept { after.is_level_with(before) } else { after.is_ahead_of(before, gain) }
     }
   } by {
@@ -106,13 +106,13 @@ pub fn Turns.share(edit self, edit plan: Plan, areas: Areas, cursor: Size, lap: 
       plan,
       areas,
       (old self).cursor_of(areas.zone(at), cursor),
-      @cursor_of(areas.zone(at), next_cursor),
+      @cursor_of(areas.zone(at), new_cursor),
       at,
       gain,
     )
   }
 
-  next_cursor
+  new_cursor
 }
 
 fn Turns.nth_area(self, areas: Areas, nth: Size) -> Zone {
@@ -235,7 +235,10 @@ fn Turns.move_on(edit self, plan: Plan, areas: Areas, leader: Zone?, first: Zone
     @next_area == if zone == leader or not plan.waits_in(zone) { zone + 1 } else { old @next_area }
   }
 
-  claim every zone in 0..areas.count { has_moved(plan, zone, (old @cursors)[zone], @cursors[zone]) }
+  claim every zone in 0..areas.count {
+    is_next_cursor(plan, zone, (old @cursors)[zone], @cursors[zone])
+  }
+
   claim never panics
 
   is_passed_over = leader != ordinary and plan.has_waiting(ordinary)
@@ -249,13 +252,13 @@ fn Turns.move_on(edit self, plan: Plan, areas: Areas, leader: Zone?, first: Zone
     @next_area = zone + 1
   }
 
-  for zone in 0..areas.count { @cursors[zone] = move_cursor(plan, zone, @cursors[zone]) }
+  for zone in 0..areas.count { @cursors[zone] = next_cursor(plan, zone, @cursors[zone]) }
 }
 
 // A zone carries on from its first change that had to wait, or else starts again from the top.
-fn move_cursor(plan: Plan, zone: Zone, cursor: Size) -> Size {
+fn next_cursor(plan: Plan, zone: Zone, cursor: Size) -> Size {
   proved require plan.is_ready() and cursor < plan.panel.size()
-  claim result < plan.panel.size() and has_moved(plan, zone, cursor, result)
+  claim result < plan.panel.size() and is_next_cursor(plan, zone, cursor, result)
 
   plan.next_waiting(zone, cursor) else 0
 }

@@ -285,7 +285,7 @@ simd fn Updater.write_stream(edit self, canvas: Canvas, allowance: Size) -> Size
   // With no areas the cursor stops at every change, so it does the sweep's work.
   if @sweep.is_under_way() { @cursor = @changes.place(@sweep.at) }
   written = write_windows(edit @stream, edit @changes, wanted, @cursor, allowance, proof_only(job))
-  @move_cursor(written.first_unsent, wanted)
+  @record_pass(written.first_unsent, wanted)
   if @sweep.is_under_way() {
     @sweep.move_to(@panel, written.first_unsent.map(unsent => @changes.position(unsent)))
   }
@@ -410,11 +410,17 @@ inline fn waiting_with_rests(plan: Plan, areas: Areas) -> [Bool; max_areas] {
 
 // The display now has every byte that the cursor passes. With nothing left unsent, that's all of
 // them.
-inline fn Updater.move_cursor(edit self, first_unsent: Place?, wanted: [u8]) {
+inline fn Updater.record_pass(edit self, first_unsent: Place?, wanted: [u8]) {
   require wanted.size == @panel.size()
   proved require if first_unsent is some(unsent) { @changes.grid().is_shown(unsent) }
   claim identical(self, Updater { ..old self, sent: @sent, cursor: first_unsent else 0 })
-  claim has_moved(old self, self, (old self).cursor_position(), wanted, first_unsent is none)
+  claim knows_passed_bytes(
+    old self,
+    self,
+    (old self).cursor_position(),
+    wanted,
+    first_unsent is none,
+  )
 
   unsent = first_unsent else {
     @sent.record(0, wanted.size, wanted)

@@ -4,7 +4,7 @@
 //   1 byte    the row
 //   1 byte    the first column
 //   1 byte    the last column
-//   the rest  a byte for each of those columns
+//   then      a byte for each of those columns
 
 import ./meaning { Patch, first_size }
 import ./panel { Width, header_size }

@@ -22,8 +22,8 @@ fn nth_panel(nth: Int, edit rng: random.Rng) -> Panel {
 fn any_extent(size: Int, edit rng: random.Rng) -> (Int, Int) {
   starts = [0, rng.below(size), rng.below(size + 20) - 15]
   start = any_of(starts, edit rng)
-  rest = max(size - start, 0)
-  lengths = [rest, rng.below(rest + 1), rng.below(12), rng.below(260), 247 + rng.below(11)]
+  room = max(size - start, 0)
+  lengths = [room, rng.below(room + 1), rng.below(12), rng.below(260), 247 + rng.below(11)]
   (start, any_of(lengths, edit rng))
 }
 

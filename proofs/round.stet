@@ -85,7 +85,7 @@ spec fn Round.has_served(self, now: Progress) -> Bool {
   opaque
 
   every at in 0..@job.wanted.size {
-    @job.is_served(now.stream, at, @has_passed(now, @layout.place(at)))
+    @job.is_right_at(now.stream, at, @has_passed(now, @layout.place(at)))
   }
 }
 

@@ -120,13 +120,13 @@ proof fn window_is_served(round: Round, now: Progress, first: Int, last: Int) {
   window_is_added(round, now, first, last)
   change_is_shown(round, last)
   prove every at in 0..round.job.wanted.size {
-    round.job.is_served(next.stream, at, round.has_passed(next, layout.place(at)))
+    round.job.is_right_at(next.stream, at, round.has_passed(next, layout.place(at)))
   } by {
     place = layout.place(at)
     grid.positions_are_in_order(layout, place, first)
     prove layout.is_changed(place) == round.job.is_stale(at)
 
-    prove round.job.is_served(now.stream, at, round.has_passed(now, place))
+    prove round.job.is_right_at(now.stream, at, round.has_passed(now, place))
   }
 }
 

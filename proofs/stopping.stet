@@ -142,12 +142,12 @@ proof fn round_stops(round: Round, now: Progress, cursor: Int, next: Int) {
   change_is_shown(round, next)
   grid.positions_are_in_order(layout, next, cursor)
   prove every at in 0..round.job.wanted.size {
-    round.job.is_served(now.stream, at, is_passed(at, from, to))
+    round.job.is_right_at(now.stream, at, is_passed(at, from, to))
   } by {
     place = layout.place(at)
     prove layout.is_changed(place) == round.job.is_stale(at)
 
-    prove round.job.is_served(now.stream, at, round.has_passed(now, place))
+    prove round.job.is_right_at(now.stream, at, round.has_passed(now, place))
   }
 
   prove round.job.may_stop(now.stream, from, to) by {
@@ -225,7 +225,7 @@ proof fn round_ends_or_wraps(round: Round, now: Progress, budget: Int) {
   gap_is_empty(round, now, layout.size())
   prove not now.has_wrapped
   prove every at in 0..round.job.wanted.size {
-    round.job.is_served(now.stream, at, layout.place(at) >= round.start)
+    round.job.is_right_at(now.stream, at, layout.place(at) >= round.start)
   }
 
   unfold round.has_good_windows(now)

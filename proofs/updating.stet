@@ -2,9 +2,9 @@
 
 part of updater
 
-// The bytes that the cursor passed are now known to be as they're wanted, and the rest are as they
-// were.
-spec fn has_moved(
+// The bytes that the cursor passed are now known to be as they're wanted, and the others are as
+// they were.
+spec fn knows_passed_bytes(
   before: Updater,
   after: Updater,
   from: Int,
@@ -24,7 +24,7 @@ spec fn has_moved(
 proof fn tick_is_right(before: Updater, after: Updater, job: Job, stream: [u8], is_finished: Bool) {
   require before.panel == job.panel, after.panel == job.panel, job.wanted.size == job.panel.size()
   require job.is_consistent(), job.allows(stream), is_finished or job.areas.count == 0
-  require has_moved(before, after, before.turn(), job.wanted, is_finished)
+  require knows_passed_bytes(before, after, before.turn(), job.wanted, is_finished)
   require is_finished or after.turn() == after.cursor_position()
   require is_finished or after.turn() == before.turn() or every at in 0..job.wanted.size {
     is_passed(at, before.turn(), after.turn()) or after.sweep.is_closer(before.sweep, job.panel, at)

@@ -97,7 +97,7 @@ proof fn fewer_areas_wait(before: Plan, after: Plan) {
 }
 
 // If any of a zone's changes are waiting, its cursor has moved to the first one.
-spec fn has_moved(plan: Plan, zone: Int, from: Int, to: Int) -> Bool {
+spec fn is_next_cursor(plan: Plan, zone: Int, from: Int, to: Int) -> Bool {
   opaque
 
   every at in 0..plan.panel.size() {
@@ -110,7 +110,7 @@ spec fn has_moved(plan: Plan, zone: Int, from: Int, to: Int) -> Bool {
 proof fn cursor_gets_closer(plan: Plan, areas: Areas, from: Size, to: Size, at: Size, gain: Int) {
   require identical(plan.job.areas, areas), plan.panel == areas.panel
   require max(at, max(from, to)) < areas.panel.size()
-  require plan.is_waiting(at), has_moved(plan, areas.zone(at), from, to)
+  require plan.is_waiting(at), is_next_cursor(plan, areas.zone(at), from, to)
   claim 0 <= areas.distance(to, at) <= areas.distance(from, at)
   claim if plan.has_cleared(areas.zone(at), from, gain) {
     areas.distance(to, at) <= areas.distance(from, at) - gain

@@ -12,7 +12,7 @@ spec fn Area.is_on(self, panel: Panel) -> Bool {
   @top < @bottom <= panel.rows and @left < @right <= panel.width
 }
 
-// The first `count` areas are on the screen and apart, and the rest are empty.
+// The first `count` areas are on the screen and apart, and the others are empty.
 spec fn is_list(panel: Panel, list: [Area; max_areas], count: Int) -> Bool {
   (every zone in 0..max_areas {
     if zone < count { list[zone].is_on(panel) } else { list[zone] == Area {} }

@@ -20,8 +20,8 @@ test "an area's bytes go first when they're owed, and only once" {
   screen.updater.resend_all()
   expect screen.tick(40) == [(0, 24, 33), all_of_left]
   screen.updater.mark_urgent([])
-  rest = screen.tick(9999)
-  expect rest.first_items(2) == [(0, 0, 23), (0, 34, 127)] and rest.last() == (7, 24, 127)
+  others = screen.tick(9999)
+  expect others.first_items(2) == [(0, 0, 23), (0, 34, 127)] and others.last() == (7, 24, 127)
 }
 
 test "areas that don't all fit take turns, even if the list is given again" {

@@ -57,7 +57,9 @@ test "the rules hold as the areas, drawing and allowance vary, and the display c
   expect referee.wrong_bytes() == []
 }
 
-test "however busy the areas and the rest are, nothing waits longer than is stated" (seed: u32) {
+test "however busy the areas and the ordinary bytes are, nothing waits longer than is stated" (
+  seed: u32,
+) {
   set_time_limit(120s)
   var rng = random.new(Int(seed))
   panel = Panel { width: 1 + rng.below(12), rows: 1 + rng.below(3), window_cost: 3 + rng.below(3) }
