@@ -1,19 +1,16 @@
-// Which zones go first, on a tick that can't pay for every change. A resting area has nothing
-// waiting, so it's passed over.
+// Which zones go first, on a tick that's sent by turns. That's one with urgent areas, if any was
+// given a rest or the changes don't all fit. A resting area has nothing waiting, so it's passed
+// over.
 
-part proofs/waiting
+part proofs/sharing
 
-import ./areas {
-  Area, Areas, Rest, Zone, distance_is_within_a_lap, max_areas, ordinary, track_is_within_windows,
-  zone_is_known,
-}
-import ./panel { Panel }
+import ./areas { Area, Areas, Zone, max_areas, ordinary, zone_is_known }
 import ./plan { Plan }
 import ./rules { is_passed }
-import ./sweep { Sweep, shortest_stop, with_sweep }
+import ./sweep { Sweep }
 
 // Ordinary changes go first after they've waited behind urgent ones for this many ticks running.
-const patience = 3
+pub const patience = 3
 
 pub type Turns {
   next_area: Zone = 0,  // The areas go in order from this one, and round.
@@ -142,7 +139,7 @@ fn Turns.first_waiting(self, plan: Plan, areas: Areas) -> Zone? {
   none
 }
 
-fn Turns.cursor_of(self, zone: Zone, ordinary_cursor: Size) -> Size {
+pub fn Turns.cursor_of(self, zone: Zone, ordinary_cursor: Size) -> Size {
   if zone == ordinary { ordinary_cursor } else { @cursors[zone] }
 }
 
@@ -287,55 +284,4 @@ pub fn next_for_sweep(plan: Plan, lap: Sweep) -> Size? {
   }
 
   nearest
-}
-
-// The most ticks that any change can take to arrive, if each has at least this allowance.
-pub fn longest_wait(areas: Areas, allowance: Size) -> Int? {
-  claim (result is none) == (allowance <= areas.panel.window_cost)
-  claim if areas.count == 0 { result == areas.panel.longest_wait(allowance) }
-  claim if areas.count > 0 and result is some(wait) {
-    is_long_enough(areas, allowance - areas.panel.window_cost, wait)
-  }
-
-  claim never panics
-
-  gain = allowance - areas.panel.window_cost
-  if areas.count == 0 or gain <= 0 { return areas.panel.longest_wait(allowance) }
-
-  // Each time that a zone leads, its cursor gets at least `gain` further along its track. An
-  // area's change may first have to sit out a rest, but no other can start while it waits.
-  var longest = with_sweep(areas.track_length(ordinary).ceil_div(gain) * (patience + 1))
-  for zone in 0..areas.count {
-    invariant every earlier in 0..zone {
-      areas.rest(earlier) + area_wait(areas, earlier, gain) <= longest
-    }
-
-    leads = areas.track_length(zone).ceil_div(gain)
-    longest = max(longest, areas.list[zone].rest + ticks_for_turns(leads * areas.count))
-  }
-
-  longest
-}
-
-// How long the areas can take to have this many turns, with other changes going first in between.
-fn ticks_for_turns(turns: Size) -> Int { with_sweep(turns + turns.ceil_div(patience)) }
-
-// Like `longest_wait`, but however the list changes.
-pub fn longest_wait_with_any_areas(panel: Panel, allowance: Size, longest_rest: Rest) -> Int? {
-  claim (result is none) == (allowance <= panel.window_cost)
-  claim never panics
-
-  // At worst a change sits out a rest, and nearly has its turn with no areas, and then with one
-  // list. The list after that starts the sweep.
-  with_no_areas = try panel.longest_wait(allowance)
-  with_one_list = longest_for_any_list(panel, allowance - panel.window_cost)
-  longest_rest + with_no_areas + with_one_list + sweep.longest_lap(panel)
-}
-
-// No list's own wait is longer than this, apart from its rests. It allows a window for each byte.
-fn longest_for_any_list(panel: Panel, gain: Size) -> Int {
-  proved require gain > 0
-  claim result == any_list_wait(panel, gain)
-
-  ticks_for_turns((panel.size() * (panel.window_cost + 1)).ceil_div(gain) * max_areas)
 }

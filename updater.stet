@@ -12,14 +12,15 @@ import ./canvas { Canvas, Rect }
 import ./changes { Changes, Place }
 import ./grid
 import ./meaning { delivered, patches, wire_cost }
+import ./one_pass { sends_all, shows_job, stops_at, write_windows }
 import ./panel { Panel }
 import ./plan { Plan }
-import ./one_pass { sends_all, shows_job, stops_at, write_windows }
 import ./rests { Rests }
 import ./rules { Job, is_passed, track_distance }
 import ./shadow { Shadow }
 import ./sweep { Sweep }
 import ./turns { Turns }
+import ./waits
 import ./wire
 
 pub type Updater {
@@ -70,7 +71,7 @@ internal spec fn Updater.ticks_left(self, at: Int, allowance: Int) -> Int {
   gain = max(allowance - @panel.window_cost, 1)
   zone = @areas.zone(at)
   if @rests.is_resting(zone) {
-    return @rests.ticks_left(zone) + turns.area_wait(@areas, zone, gain)
+    return @rests.ticks_left(zone) + waits.area_wait(@areas, zone, gain)
   }
 
   if @areas.count == 0 {
@@ -219,7 +220,7 @@ pub fn Updater.longest_wait(self, allowance: Size) -> Int? {
   claim never panics
   claim never allocates
 
-  turns.longest_wait(@areas, allowance)
+  waits.longest_wait(@areas, allowance)
 }
 
 // The same, however often the list of areas changes, if no area's rest is longer than this one. It
@@ -229,7 +230,7 @@ pub fn Updater.longest_wait_with_any_areas(self, allowance: Size, longest_rest: 
   claim never panics
   claim never allocates
 
-  turns.longest_wait_with_any_areas(@panel, allowance, longest_rest)
+  waits.longest_wait_with_any_areas(@panel, allowance, longest_rest)
 }
 
 // Returns the commands that bring the display closer to the canvas, at a cost of at most

@@ -12,7 +12,7 @@ internal spec fn Updater.ticks_left_with_any_areas(self, at: Int, allowance: Int
 
   if @rest_left(at) > 0 { return @rest_left(at) + wait_after_rest(@panel, allowance) }
   if @sweep.will_reach(@panel, at) { return @sweep.ticks_left(@panel, at) }
-  with_one_list = turns.any_list_wait(@panel, allowance - @panel.window_cost)
+  with_one_list = waits.any_list_wait(@panel, allowance - @panel.window_cost)
   @ticks_left(at, allowance)
     + (if @areas.count == 0 { with_one_list } else { 0 })
     + sweep.longest_lap(@panel)
@@ -21,7 +21,7 @@ internal spec fn Updater.ticks_left_with_any_areas(self, at: Int, allowance: Int
 spec fn wait_after_rest(panel: Panel, allowance: Int) -> Int {
   gain = allowance - panel.window_cost
   rules.track_length(panel).ceil_div(max(gain, 1))
-    + turns.any_list_wait(panel, gain)
+    + waits.any_list_wait(panel, gain)
     + sweep.longest_lap(panel)
 }
 
@@ -52,12 +52,12 @@ proof fn stages_are_bounded(updater: Updater, at: Int, least: Size) {
   claim if updater.rest_left(at) == 0 {
     1 <= updater.ticks_left(at, least)
       and (updater.areas.count == 0
-        or updater.ticks_left(at, least) <= turns.any_list_wait(panel, gain))
+        or updater.ticks_left(at, least) <= waits.any_list_wait(panel, gain))
   }
 
-  turns.lap_takes_longer(updater.distance_to(at), rules.track_length(panel), gain)
+  waits.lap_takes_longer(updater.distance_to(at), rules.track_length(panel), gain)
   if updater.areas.count > 0 {
-    turns.standing_is_within_any_wait(
+    waits.standing_is_within_any_wait(
       updater.turns,
       updater.sweep,
       updater.areas,

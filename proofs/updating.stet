@@ -57,9 +57,9 @@ internal proof fn wait_is_long_enough(updater: Updater, at: Int, least: Size) {
 
   gain = least - updater.panel.window_cost
   if updater.areas.count == 0 {
-    turns.lap_takes_longer(updater.distance_to(at), rules.track_length(updater.panel), gain)
+    waits.lap_takes_longer(updater.distance_to(at), rules.track_length(updater.panel), gain)
   } else if updater.longest_wait(least) is some(wait) {
-    turns.standing_is_within_wait(
+    waits.standing_is_within_wait(
       updater.turns,
       updater.sweep,
       updater.areas,
@@ -87,10 +87,10 @@ internal proof fn tick_counts_down(
   gain = least - job.panel.window_cost
   if after.belief(at) != job.wanted[at] {
     if job.areas.count == 0 {
-      turns.quotient_falls(before.distance_to(at), after.distance_to(at), gain)
+      waits.quotient_falls(before.distance_to(at), after.distance_to(at), gain)
     } else if before.rest_left(at) > 0 {
       if after.longest_wait(least) is some(wait) {
-        turns.standing_is_within_wait(
+        waits.standing_is_within_wait(
           after.turns,
           after.sweep,
           after.areas,
@@ -116,7 +116,7 @@ internal proof fn ending_rests_adds_no_wait(before: Updater, after: Updater, at:
 
   gain = least - before.panel.window_cost
   if before.rest_left(at) > 0 and after.longest_wait(least) is some(wait) {
-    turns.standing_is_within_wait(
+    waits.standing_is_within_wait(
       after.turns,
       after.sweep,
       after.areas,
