@@ -1,4 +1,5 @@
-// A lap of the whole display, which keeps a changing list of areas from starving anything.
+// The sweep is a lap of the whole display, which keeps a changing list of areas from starving
+// anything.
 //
 // Each zone's cursor only stops for that zone's changes. So a byte that moves between zones could
 // miss its turn in all of them. The sweep stops at every change that's waiting, whatever its zone,
@@ -6,7 +7,10 @@
 
 part proofs/sweeping
 
+import ./areas { max_areas }
 import ./panel { Panel }
+import ./plan { Plan }
+import ./rules { is_passed }
 
 // The ticks for which the sweep waits at a change. It waits for longer while any area is waiting,
 // so that it never delays one which only changes now and then.
@@ -32,6 +36,30 @@ pub fn Sweep.renew(edit self, panel: Panel, cursor: Size) {
 // Whether the change that it has reached goes first on this tick.
 pub fn Sweep.leads(self, is_area_waiting: Bool) -> Bool {
   @is_under_way() and @waited >= if is_area_waiting { longest_stop } else { shortest_stop }
+}
+
+// The first waiting change of any zone from here on, going round if need be.
+pub fn Sweep.next_stop(self, plan: Plan) -> Size? {
+  proved require plan.is_ready() and @suits(plan.panel)
+  claim if result is some(at) { at < plan.panel.size() and plan.is_waiting(at) }
+  claim every at in 0..plan.panel.size() {
+    if plan.is_waiting(at) { not is_passed(at, @at, result) }
+  }
+
+  claim never panics
+
+  var nearest: Size? = none
+  for zone in 0..max_areas + 1 {
+    invariant if nearest is some(at) { at < plan.panel.size() and plan.is_waiting(at) }
+    invariant every at in 0..plan.panel.size() {
+      if plan.is_waiting(at) and plan.job.areas.zone(at) < zone { not is_passed(at, @at, nearest) }
+    }
+
+    at = plan.next_waiting(zone, @at) else continue
+    if @bytes_to(plan.panel, at) <= @bytes_to(plan.panel, nearest else at) { nearest = at }
+  }
+
+  nearest
 }
 
 // Ends a tick, by moving up to the first change that's still waiting.

@@ -46,8 +46,8 @@ pub fn Turns.follow(edit self, before: [Area; max_areas], areas: Areas) {
 
 // Fills a plan that has just been started. Ordinary changes carry on from the cursor, and it
 // returns where they stop.
-pub fn Turns.share(edit self, edit plan: Plan, areas: Areas, cursor: Size, lap: Sweep) -> Size {
-  proved require @can_fill(plan, areas, cursor) and plan.spent() == 0 and lap.suits(areas.panel)
+pub fn Turns.share(edit self, edit plan: Plan, areas: Areas, cursor: Size, sweep: Sweep) -> Size {
+  proved require @can_fill(plan, areas, cursor) and plan.spent() == 0 and sweep.suits(areas.panel)
   proved require plan.job.allowance > areas.panel.window_cost
   spec gain = (old plan).job.allowance - areas.panel.window_cost
   claim @can_fill(plan, areas, result) and plan.extends(old plan)
@@ -57,12 +57,12 @@ pub fn Turns.share(edit self, edit plan: Plan, areas: Areas, cursor: Size, lap: 
       (before, after) = ((old self).standing(areas, cursor, at), @standing(areas, result, at))
       after.is_ahead_of(before, gain)
         or after.is_level_with(before)
-          and lap.leads(is_area_waiting: false)
-          and not plan.is_waiting(lap.at)
+          and sweep.leads(is_area_waiting: false)
+          and not plan.is_waiting(sweep.at)
     }
   }
 
-  claim if lap.leads(is_area_waiting: true) { not plan.is_waiting(lap.at) }
+  claim if sweep.leads(is_area_waiting: true) { not plan.is_waiting(sweep.at) }
 
   claim never panics
   claim terminates
@@ -70,15 +70,15 @@ pub fn Turns.share(edit self, edit plan: Plan, areas: Areas, cursor: Size, lap: 
   first = @first_waiting(plan, areas)
   is_overdue = @times_passed_over == patience and plan.has_waiting(ordinary)
   in_turn = if is_overdue { ordinary } else { first else ordinary }
-  is_swept = lap.leads(is_area_waiting: first is not none)
+  is_swept = sweep.leads(is_area_waiting: first is not none)
   leader = if is_swept {
-    Start { zone: areas.zones[lap.at], at: lap.at }
+    Start { zone: areas.zones[sweep.at], at: sweep.at }
   } else {
     @start_of(in_turn, cursor)
   }
 
   _ = serve(edit plan, leader)
-  prove if is_swept { not plan.is_waiting(lap.at) }
+  prove if is_swept { not plan.is_waiting(sweep.at) }
   add_areas_together(edit plan, areas)
 
   // An area that goes whole is no longer in any window's way, so earlier zones get another chance.
@@ -258,30 +258,4 @@ fn next_cursor(plan: Plan, zone: Zone, cursor: Size) -> Size {
   claim result < plan.panel.size() and is_next_cursor(plan, zone, cursor, result)
 
   plan.next_waiting(zone, cursor) else 0
-}
-
-// The first waiting change of any zone from the sweep on, going round if need be.
-pub fn next_for_sweep(plan: Plan, lap: Sweep) -> Size? {
-  proved require plan.is_ready() and lap.suits(plan.panel)
-  claim if result is some(at) { at < plan.panel.size() and plan.is_waiting(at) }
-  claim every at in 0..plan.panel.size() {
-    if plan.is_waiting(at) { not is_passed(at, lap.at, result) }
-  }
-
-  claim never panics
-
-  var nearest: Size? = none
-  for zone in 0..max_areas + 1 {
-    invariant if nearest is some(at) { at < plan.panel.size() and plan.is_waiting(at) }
-    invariant every at in 0..plan.panel.size() {
-      if plan.is_waiting(at) and plan.job.areas.zone(at) < zone {
-        not is_passed(at, lap.at, nearest)
-      }
-    }
-
-    at = plan.next_waiting(zone, lap.at) else continue
-    if lap.bytes_to(plan.panel, at) <= lap.bytes_to(plan.panel, nearest else at) { nearest = at }
-  }
-
-  nearest
 }

@@ -379,7 +379,7 @@ inline fn Updater.fill_plan(edit self) {
 
   had_waiting = waiting_with_rests(@plan, @areas)
   @cursor = @changes.place(@turns.share(edit @plan, @areas, @changes.position(@cursor), @sweep))
-  if @sweep.is_under_way() { @sweep.move_to(@panel, turns.next_for_sweep(@plan, @sweep)) }
+  if @sweep.is_under_way() { @sweep.move_to(@panel, @sweep.next_stop(@plan)) }
   @rests.count_tick()
   for zone in 0..@areas.count {
     invariant every other in 0..max_areas {

@@ -29,7 +29,7 @@ pub proof fn quotient_falls(before: Int, after: Int, gain: Int) {
 
 pub proof fn standing_is_within_wait(
   turns: Turns,
-  lap: Sweep,
+  sweep: Sweep,
   areas: Areas,
   cursor: Int,
   at: Int,
@@ -40,7 +40,7 @@ pub proof fn standing_is_within_wait(
   require 0 <= cursor < areas.panel.size(), 0 <= at < areas.panel.size()
 
   spec zone = areas.zone(at)
-  spec ticks = lap.stretched(turns.standing(areas, cursor, at).ticks_left(gain))
+  spec ticks = sweep.stretched(turns.standing(areas, cursor, at).ticks_left(gain))
   claim 1 <= ticks <= wait
   claim zone == ordinary or ticks <= area_wait(areas, zone, gain)
 
@@ -67,7 +67,7 @@ pub spec fn any_list_wait(panel: Panel, gain: Int) -> Int {
 
 pub proof fn standing_is_within_any_wait(
   turns: Turns,
-  lap: Sweep,
+  sweep: Sweep,
   areas: Areas,
   cursor: Int,
   at: Int,
@@ -77,7 +77,7 @@ pub proof fn standing_is_within_any_wait(
   require 0 <= cursor < areas.panel.size(), 0 <= at < areas.panel.size()
 
   spec standing = turns.standing(areas, cursor, at)
-  claim 1 <= lap.stretched(standing.ticks_left(gain)) <= any_list_wait(areas.panel, gain)
+  claim 1 <= sweep.stretched(standing.ticks_left(gain)) <= any_list_wait(areas.panel, gain)
 
   zone = areas.zone(at)
   distance_is_within_a_lap(areas, turns.cursor_of(zone, cursor), at)
