@@ -13,13 +13,13 @@ import ./sweep { Sweep }
 pub const patience = 3
 
 pub type Turns {
-  next_area: Zone = 0,  // The areas go in order from this one, and round.
+  last_area: Zone? = none,  // The last one to have its turn, or none if the turns start again.
   times_passed_over: Int where 0 <= it <= patience = 0,
   cursors: [Size; max_areas] = [0; max_areas],  // Where each area's next piece starts.
 }
 
 pub spec fn Turns.suits(self, areas: Areas) -> Bool {
-  (areas.count == 0 or @next_area <= areas.count)
+  (@last_area else -1) < (if areas.count == 0 { max_areas } else { areas.count })
     and every cursor in @cursors { cursor < areas.panel.size() }
 }
 
@@ -28,20 +28,34 @@ pub inline fn Turns.new() -> Turns { Turns {} }
 // Carries on with a new list. An area takes over from an old one that it overlaps, or else from
 // the one that had its place in the order. An empty list is skipped, as another may follow at once.
 pub fn Turns.follow(edit self, before: [Area; max_areas], areas: Areas) {
-  proved require every cursor in @cursors { cursor < areas.panel.size() }
+  proved require @last_area != ordinary and every cursor in @cursors { cursor < areas.panel.size() }
   claim @suits(areas)
   claim never panics
 
   if areas.count == 0 { return }
-  if @next_area > 0 {
-    last_to_lead = areas.list.find_where(area => area.meets(before[@next_area - 1]))
-    @next_area = min((last_to_lead else @next_area - 1) + 1, areas.count)
+  if @last_area is some(last) {
+    overlapping = areas.list.find_where(area => area.meets(before[last]))
+    @last_area = min(overlapping else last, areas.count - 1)
   }
 
   cursors = replace(edit @cursors, [0; max_areas])
   for zone in 0..areas.count {
     @cursors[zone] = cursors[before.find_where(area => area.meets(areas.list[zone])) else zone]
   }
+}
+
+// Who goes first on a tick: the first area in line, ordinary changes, or the change that the sweep
+// is at.
+type Leader = area | ordinary | sweep
+
+// A zone, and where to start in it if it goes in pieces.
+data Start { zone: Zone, at: Size }
+
+// One tick's order.
+data Lineup {
+  leader: Leader,
+  start: Start,       // This is the leader's.
+  first_area: Zone?,  // The first in line of the areas that are waiting, whether or not it leads.
 }
 
 // Fills a plan that has just been started. Ordinary changes carry on from the cursor, and it
@@ -67,18 +81,9 @@ pub fn Turns.share(edit self, edit plan: Plan, areas: Areas, cursor: Size, sweep
   claim never panics
   claim terminates
 
-  first = @first_waiting(plan, areas)
-  is_overdue = @times_passed_over == patience and plan.has_waiting(ordinary)
-  in_turn = if is_overdue { ordinary } else { first else ordinary }
-  is_swept = sweep.leads(is_area_waiting: first is not none)
-  leader = if is_swept {
-    Start { zone: areas.zones[sweep.at], at: sweep.at }
-  } else {
-    @start_of(in_turn, cursor)
-  }
-
-  _ = serve(edit plan, leader)
-  prove if is_swept { not plan.is_waiting(sweep.at) }
+  lineup = @line_up(plan, areas, cursor, sweep)
+  _ = serve(edit plan, lineup.start)
+  prove if lineup.leader is :sweep { not plan.is_waiting(sweep.at) }
   add_areas_together(edit plan, areas)
 
   // An area that goes whole is no longer in any window's way, so earlier zones get another chance.
@@ -86,15 +91,19 @@ pub fn Turns.share(edit self, edit plan: Plan, areas: Areas, cursor: Size, sweep
   for pass in 0..max_areas + 1 {
     invariant plan.is_ready() and plan.extends(led) and waiting_areas(plan) <= max_areas - pass
 
-    if not @serve_in_turn(edit plan, areas, leader, cursor) { break }
+    if not @serve_in_turn(edit plan, areas, lineup.start, cursor) { break }
   }
 
-  @move_on(plan, areas, if is_swept { none } else { in_turn }, first)
+  @move_on(plan, areas, lineup)
   new_cursor = next_cursor(plan, ordinary, cursor)
   prove every at in 0..areas.panel.size() {
     if plan.is_waiting(at) {
       (before, after) = ((old self).standing(areas, cursor, at), @standing(areas, new_cursor, at))
-      if is_swept { after.is_level_with(before) } else { after.is_ahead_of(before, gain) }
+      if lineup.leader is :sweep {
+        after.is_level_with(before)
+      } else {
+        after.is_ahead_of(before, gain)
+      }
     }
   } by {
     zone_is_known(areas, at)
@@ -112,10 +121,30 @@ pub fn Turns.share(edit self, edit plan: Plan, areas: Areas, cursor: Size, sweep
   new_cursor
 }
 
+inline fn Turns.line_up(self, plan: Plan, areas: Areas, cursor: Size, sweep: Sweep) -> Lineup {
+  proved require @can_fill(plan, areas, cursor) and sweep.suits(areas.panel)
+
+  first_area = @first_waiting(plan, areas)
+  is_overdue = @times_passed_over == patience and plan.has_waiting(ordinary)
+  if sweep.leads(is_area_waiting: first_area is not none) {
+    Lineup {
+      leader: :sweep,
+      start: Start { zone: areas.zones[sweep.at], at: sweep.at },
+      first_area,
+    }
+  } else if first_area is some(zone) and not is_overdue {
+    Lineup { leader: :area, start: @start_of(zone, cursor), first_area }
+  } else {
+    Lineup { leader: :ordinary, start: @start_of(ordinary, cursor), first_area }
+  }
+}
+
+// The line starts just after the last area to have its turn, and goes round.
 fn Turns.nth_area(self, areas: Areas, nth: Size) -> Zone {
   proved require @suits(areas) and nth < areas.count
 
-  if @next_area + nth < areas.count { @next_area + nth } else { @next_area + nth - areas.count }
+  front = if @last_area is some(last) { last + 1 } else { 0 }
+  if front + nth < areas.count { front + nth } else { front + nth - areas.count }
 }
 
 fn Turns.first_waiting(self, plan: Plan, areas: Areas) -> Zone? {
@@ -142,9 +171,6 @@ fn Turns.first_waiting(self, plan: Plan, areas: Areas) -> Zone? {
 pub fn Turns.cursor_of(self, zone: Zone, ordinary_cursor: Size) -> Size {
   if zone == ordinary { ordinary_cursor } else { @cursors[zone] }
 }
-
-// A zone, and where to start in it if it goes in pieces.
-data Start { zone: Zone, at: Size }
 
 fn Turns.start_of(self, zone: Zone, ordinary_cursor: Size) -> Start {
   Start { zone, at: @cursor_of(zone, ordinary_cursor) }
@@ -189,8 +215,8 @@ fn add_areas_together(edit plan: Plan, areas: Areas) {
 }
 
 // Serves each zone, unless an area is added whole. Then it stops there, and returns true.
-fn Turns.serve_in_turn(self, edit plan: Plan, areas: Areas, leader: Start, cursor: Size) -> Bool {
-  proved require @can_fill(plan, areas, cursor) and leader.at < plan.panel.size()
+fn Turns.serve_in_turn(self, edit plan: Plan, areas: Areas, first: Start, cursor: Size) -> Bool {
+  proved require @can_fill(plan, areas, cursor) and first.at < plan.panel.size()
   claim plan.is_ready() and plan.extends(old plan)
   claim if result {
     any zone in 0..max_areas { (old plan).waits_in(zone) and not plan.waits_in(zone) }
@@ -203,7 +229,7 @@ fn Turns.serve_in_turn(self, edit plan: Plan, areas: Areas, leader: Start, curso
   claim result or every zone in 0..max_areas + 1 { is_served(plan, zone) }
   claim never panics
 
-  if serve(edit plan, leader) { return true }
+  if serve(edit plan, first) { return true }
   for nth in 0..areas.count {
     invariant every zone in 0..areas.count { @rank(areas, zone) >= nth or is_served(plan, zone) }
 
@@ -213,23 +239,27 @@ fn Turns.serve_in_turn(self, edit plan: Plan, areas: Areas, leader: Start, curso
   serve(edit plan, @start_of(ordinary, cursor))
 }
 
-// Gets ready for the next tick. `first` is the area that was first in line on this one. There's no
-// leader if the sweep went first.
-fn Turns.move_on(edit self, plan: Plan, areas: Areas, leader: Zone?, first: Zone?) {
-  proved require @can_fill(plan, areas, 0) and (first else -1) < areas.count
-  proved require (leader else ordinary) == ordinary
+// Gets ready for the next tick, once this one's plan is full.
+fn Turns.move_on(edit self, plan: Plan, areas: Areas, lineup: Lineup) {
+  proved require @can_fill(plan, areas, 0) and (lineup.first_area else -1) < areas.count
+  proved require lineup.leader is not :area
     or @times_passed_over < patience
     or not plan.waits_in(ordinary)
   claim @suits(areas)
   claim @times_passed_over
-    == if leader != ordinary and plan.waits_in(ordinary) {
-      old @times_passed_over + Int(leader is not none)
+    == if lineup.leader is not :ordinary and plan.waits_in(ordinary) {
+      old @times_passed_over + Int(lineup.leader is :area)
     } else {
       0
     }
 
-  claim if first is some(zone) and (any other in 0..areas.count { plan.waits_in(other) }) {
-    @next_area == if zone == leader or not plan.waits_in(zone) { zone + 1 } else { old @next_area }
+  claim if lineup.first_area is some(zone)
+      and (any other in 0..areas.count { plan.waits_in(other) }) {
+    if lineup.leader is :area or not plan.waits_in(zone) {
+      @last_area == zone
+    } else {
+      @last_area == old @last_area
+    }
   }
 
   claim every zone in 0..areas.count {
@@ -238,15 +268,19 @@ fn Turns.move_on(edit self, plan: Plan, areas: Areas, leader: Zone?, first: Zone
 
   claim never panics
 
-  is_passed_over = leader != ordinary and plan.has_waiting(ordinary)
-  @times_passed_over = if is_passed_over { @times_passed_over + Int(leader is not none) } else { 0 }
+  if lineup.leader is :ordinary or not plan.has_waiting(ordinary) {
+    @times_passed_over = 0
+  } else if lineup.leader is :area {
+    @times_passed_over += 1
+  }
 
   // An area keeps its turn if ordinary changes or the sweep kept it waiting. Otherwise one of four
   // busy areas would lose every turn to them.
   if @first_waiting(plan, areas) is none {
-    @next_area = 0
-  } else if first is some(zone) and (zone == leader or not plan.has_waiting(zone)) {
-    @next_area = zone + 1
+    @last_area = none
+  } else if lineup.first_area is some(zone)
+      and (lineup.leader is :area or not plan.has_waiting(zone)) {
+    @last_area = zone
   }
 
   for zone in 0..areas.count { @cursors[zone] = next_cursor(plan, zone, @cursors[zone]) }

@@ -11,7 +11,8 @@ spec fn Turns.can_fill(self, plan: Plan, areas: Areas, cursor: Int) -> Bool {
 
 // The number of areas that are ahead of this one in line.
 spec fn Turns.rank(self, areas: Areas, zone: Int) -> Int {
-  zone - @next_area + if zone < @next_area { areas.count } else { 0 }
+  front = (@last_area else -1) + 1
+  zone - front + if zone < front { areas.count } else { 0 }
 }
 
 // How near a byte is to its turn.
