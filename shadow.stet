@@ -2,6 +2,8 @@
 //
 // A byte is owed if the copy can't be trusted for it, as at the start or after a reset.
 
+import ./rules { is_passed }
+
 pub type Shadow { pub readonly bytes: List<u8>, is_owed: List<Bool>, owed_count: Size }
   where is_owed.size == bytes.size
   claim @owed_count == @is_owed.count_of(true)
@@ -36,6 +38,24 @@ pub inline fn Shadow.record(edit self, from: Size, to: Size, wanted: [u8]) {
 
   @bytes[from..to].copy_from(wanted[from..to])
   if @owed_count > 0 { @owed_count -= count_and_clear(edit @is_owed[from..to]) }
+}
+
+// The same, but going round if need be. With no end, that's every byte.
+pub inline fn Shadow.record_pass(edit self, from: Size, to: Size?, wanted: [u8]) {
+  proved require max(from, to else 0) <= wanted.size and wanted.size == @bytes.size
+  claim @bytes.size == old @bytes.size
+  claim every at in 0..wanted.size {
+    @belief(at) == if is_passed(at, from, to) { wanted.get(at) } else { (old self).belief(at) }
+  }
+
+  match to {
+    none => @record(0, wanted.size, wanted)
+    some(end) if from <= end => @record(from, end, wanted)
+    some(end) => {
+      @record(from, wanted.size, wanted)
+      @record(0, end, wanted)
+    }
+  }
 }
 
 simd fn count_and_clear(edit flags: [Bool]) -> Size {

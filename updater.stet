@@ -9,8 +9,7 @@ part proofs/relisting, proofs/updating
 
 import ./areas { Areas, BadAreas, Rest, UrgentArea, is_good_list, max_areas, zone_is_known }
 import ./canvas { Canvas, Rect }
-import ./changes { Changes, Place }
-import ./grid
+import ./changes { Changes }
 import ./meaning { delivered, patches, wire_cost }
 import ./one_pass { sends_all, shows_job, stops_at, write_windows }
 import ./panel { Panel }
@@ -26,7 +25,7 @@ import ./wire
 pub type Updater {
   pub readonly panel: Panel,
   sent: Shadow,
-  cursor: Place,
+  cursor: Size,  // The position from which ordinary changes carry on.
   internal readonly areas: Areas,
   turns: Turns,
   sweep: Sweep,
@@ -35,7 +34,7 @@ pub type Updater {
   plan: Plan,
   stream: List<u8>,
 } where sent.bytes.size == panel.size()
-  claim @changes.panel == @panel and @changes.grid().is_shown(@cursor)
+  claim @changes.panel == @panel and @cursor < @panel.size()
   claim @areas.panel == @panel and @plan.panel == @panel and @turns.suits(@areas)
   claim @rests.suit(@areas) and @sweep.suits(@panel)
   claim @stream.size == stream_capacity(@panel)
@@ -44,11 +43,9 @@ fn stream_capacity(panel: Panel) -> Size {
   max(one_pass.longest_stream(panel), plan.longest_stream(panel)) + wire.chunk_size
 }
 
-spec fn Updater.cursor_position(self) -> Int { @changes.grid().position(@cursor) }
-
 // The position of the byte whose turn is next.
 spec fn Updater.turn(self) -> Int {
-  if @areas.count == 0 and @sweep.is_under_way() { @sweep.at } else { @cursor_position() }
+  if @areas.count == 0 and @sweep.is_under_way() { @sweep.at } else { @cursor }
 }
 
 // What the updater takes the display to have at a position, or none if it doesn't know.
@@ -57,7 +54,6 @@ internal spec fn Updater.belief(self, at: Int) -> u8? { @sent.belief(at) }
 // How far the cursor has to go along the track, before it's this byte's turn.
 internal spec fn Updater.distance_to(self, at: Int) -> Int {
   claim if 0 <= at < @panel.size() { 0 <= result < rules.track_length(@panel) } by {
-    grid.position_is_inside(@changes.grid(), @cursor)
     rules.distance_is_within_a_lap(@panel, @turn(), at)
   }
 
@@ -83,9 +79,7 @@ internal spec fn Updater.ticks_left(self, at: Int, allowance: Int) -> Int {
 
 spec fn Updater.rest_left(self, at: Int) -> Int { @rests.ticks_left(@areas.zone(at)) }
 
-spec fn Updater.standing(self, at: Int) -> turns.Standing {
-  @turns.standing(@areas, @cursor_position(), at)
-}
+spec fn Updater.standing(self, at: Int) -> turns.Standing { @turns.standing(@areas, @cursor, at) }
 
 // A tick has brought a byte nearer to its turn, or else it was one of the sweep's.
 spec fn has_gained(before: Updater, after: Updater, at: Int, gain: Int) -> Bool {
@@ -207,7 +201,7 @@ pub fn Updater.mark_urgent_with_rests(edit self, areas: [UrgentArea]) fails BadA
   (before, had_areas) = (@areas.list, @areas.count > 0)
   if @areas.replace(areas) {
     @turns.follow(before, @areas)
-    if had_areas { @sweep.renew(@panel, @changes.position(@cursor)) }
+    if had_areas { @sweep.renew(@panel, @cursor) }
     @rests.follow(before, @areas)
   }
 }
@@ -284,12 +278,19 @@ simd fn Updater.write_stream(edit self, canvas: Canvas, allowance: Size) -> Size
   }
 
   // With no areas the cursor stops at every change, so it does the sweep's work.
-  if @sweep.is_under_way() { @cursor = @changes.place(@sweep.at) }
-  written = write_windows(edit @stream, edit @changes, wanted, @cursor, allowance, proof_only(job))
-  @record_pass(written.first_unsent, wanted)
-  if @sweep.is_under_way() {
-    @sweep.move_to(@panel, written.first_unsent.map(unsent => @changes.position(unsent)))
-  }
+  from = if @sweep.is_under_way() { @sweep.at } else { @cursor }
+  written = write_windows(
+    edit @stream,
+    edit @changes,
+    wanted,
+    @changes.place(from),
+    allowance,
+    proof_only(job),
+  )
+  unsent = written.first_unsent.map(place => @changes.position(place))
+  @sent.record_pass(from, unsent, wanted)
+  @cursor = unsent else 0
+  if @sweep.is_under_way() { @sweep.move_to(@panel, unsent) }
 
   proof tick_is_right(old self, self, job, @stream[..written.size], written.first_unsent is none)
   written.size
@@ -378,7 +379,7 @@ inline fn Updater.fill_plan(edit self) {
   claim never panics
 
   had_waiting = waiting_with_rests(@plan, @areas)
-  @cursor = @changes.place(@turns.share(edit @plan, @areas, @changes.position(@cursor), @sweep))
+  @cursor = @turns.share(edit @plan, @areas, @cursor, @sweep)
   if @sweep.is_under_way() { @sweep.move_to(@panel, @sweep.next_stop(@plan)) }
   @rests.count_tick()
   for zone in 0..@areas.count {
@@ -407,37 +408,6 @@ inline fn waiting_with_rests(plan: Plan, areas: Areas) -> [Bool; max_areas] {
   }
 
   waiting
-}
-
-// The display now has every byte that the cursor passes. With nothing left unsent, that's all of
-// them.
-inline fn Updater.record_pass(edit self, first_unsent: Place?, wanted: [u8]) {
-  require wanted.size == @panel.size()
-  proved require if first_unsent is some(unsent) { @changes.grid().is_shown(unsent) }
-  claim identical(self, Updater { ..old self, sent: @sent, cursor: first_unsent else 0 })
-  claim knows_passed_bytes(
-    old self,
-    self,
-    (old self).cursor_position(),
-    wanted,
-    first_unsent is none,
-  )
-
-  unsent = first_unsent else {
-    @sent.record(0, wanted.size, wanted)
-    @cursor = 0
-    return
-  }
-
-  (from, to) = (@changes.position(@cursor), @changes.position(unsent))
-  if from <= to {
-    @sent.record(from, to, wanted)
-  } else {
-    @sent.record(from, wanted.size, wanted)
-    @sent.record(0, to, wanted)
-  }
-
-  @cursor = unsent
 }
 
 // Has the next ticks send every byte again, and ends every rest. Call it if the display was reset,

@@ -13,7 +13,7 @@ spec fn knows_passed_bytes(
 ) -> Bool {
   every at in 0..wanted.size {
     after.belief(at)
-      == if is_finished or is_passed(at, from, after.cursor_position()) {
+      == if is_finished or is_passed(at, from, after.cursor) {
         wanted.get(at)
       } else {
         before.belief(at)
@@ -25,7 +25,7 @@ proof fn tick_is_right(before: Updater, after: Updater, job: Job, stream: [u8], 
   require before.panel == job.panel, after.panel == job.panel, job.wanted.size == job.panel.size()
   require job.is_consistent(), job.allows(stream), is_finished or job.areas.count == 0
   require knows_passed_bytes(before, after, before.turn(), job.wanted, is_finished)
-  require is_finished or after.turn() == after.cursor_position()
+  require is_finished or after.turn() == after.cursor
   require is_finished or after.turn() == before.turn() or every at in 0..job.wanted.size {
     is_passed(at, before.turn(), after.turn()) or after.sweep.is_closer(before.sweep, job.panel, at)
   }
