@@ -1,4 +1,7 @@
 // The rests that are under way.
+//
+// An area's rest starts after a tick that sends some of its changes and leaves none waiting. Every
+// later tick counts toward it, even one that's idle or too small to send anything.
 
 import ./areas { Area, Areas, Rest, Zone, max_areas }
 
@@ -19,6 +22,48 @@ pub fn Rests.start(edit self, zone: Zone, rest: Rest) {
   proved require zone < max_areas
 
   @left[zone] = rest
+}
+
+// The areas whose rests a tick could start, which are those that were given one and have changes
+// waiting as it begins.
+pub inline fn could_start(areas: Areas, has_waiting: pure fn(Zone) -> Bool) -> [Bool; max_areas] {
+  claim every zone in 0..areas.count {
+    result[zone] == (areas.rest(zone) > 0 and has_waiting(zone))
+  }
+
+  var candidates = [false; max_areas]
+  for zone in 0..areas.count {
+    invariant every done in 0..zone {
+      candidates[done] == (areas.rest(done) > 0 and has_waiting(done))
+    }
+
+    candidates[zone] = areas.list[zone].rest > 0 and has_waiting(zone)
+  }
+
+  candidates
+}
+
+// Starts a rest for each of those that has none waiting as the tick ends.
+pub inline fn Rests.start_finished(
+  edit self,
+  areas: Areas,
+  candidates: [Bool; max_areas],
+  has_waiting: pure fn(Zone) -> Bool,
+) {
+  claim every zone in 0..max_areas {
+    is_finished = zone < areas.count and candidates[zone] and not has_waiting(zone)
+    @ticks_left(zone) == if is_finished { areas.rest(zone) } else { (old self).ticks_left(zone) }
+  }
+
+  for zone in 0..areas.count {
+    invariant every other in 0..max_areas {
+      is_started = other < zone and candidates[other] and not has_waiting(other)
+      @ticks_left(other)
+        == if is_started { areas.rest(other) } else { (old self).ticks_left(other) }
+    }
+
+    if candidates[zone] and not has_waiting(zone) { @start(zone, areas.list[zone].rest) }
+  }
 }
 
 // Carries on with a new list. Only an area with the same bytes and the same rest keeps its own.

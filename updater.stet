@@ -348,7 +348,7 @@ fn Updater.write_by_turns(edit self, canvas: Canvas, allowance: Size) -> Size {
   size
 }
 
-// Fills a plan that has just been started, and starts the rest of each area that it finishes.
+// Fills a plan that has just been started, and starts a rest for each area that it finishes.
 inline fn Updater.fill_plan(edit self) {
   proved require @plan.is_ready() and @plan.spent() == 0 and identical(@plan.job.areas, @areas)
   proved require @plan.job.allowance > @panel.window_cost
@@ -378,36 +378,11 @@ inline fn Updater.fill_plan(edit self) {
 
   claim never panics
 
-  had_waiting = waiting_with_rests(@plan, @areas)
+  candidates = rests.could_start(@areas, zone => @plan.has_waiting(zone))
   @cursor = @turns.share(edit @plan, @areas, @cursor, @sweep)
   if @sweep.is_under_way() { @sweep.move_to(@panel, @sweep.next_stop(@plan)) }
   @rests.count_tick()
-  for zone in 0..@areas.count {
-    invariant every other in 0..max_areas {
-      is_started = other < zone and had_waiting[other] and not @plan.waits_in(other)
-      @rests.ticks_left(other)
-        == if is_started { @areas.rest(other) } else { max((old @rests).ticks_left(other) - 1, 0) }
-    }
-
-    if had_waiting[zone] and not @plan.has_waiting(zone) {
-      @rests.start(zone, @areas.list[zone].rest)
-    }
-  }
-}
-
-// For each area, whether it was given a rest and has changes waiting.
-inline fn waiting_with_rests(plan: Plan, areas: Areas) -> [Bool; max_areas] {
-  proved require plan.is_ready()
-  claim every zone in 0..areas.count {
-    result[zone] == (areas.rest(zone) > 0 and plan.waits_in(zone))
-  }
-
-  var waiting = [false; max_areas]
-  for zone in 0..areas.count {
-    waiting[zone] = areas.list[zone].rest > 0 and plan.has_waiting(zone)
-  }
-
-  waiting
+  @rests.start_finished(@areas, candidates, zone => @plan.has_waiting(zone))
 }
 
 // Has the next ticks send every byte again, and ends every rest. Call it if the display was reset,
