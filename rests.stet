@@ -12,6 +12,10 @@ pub spec fn Rests.suit(self, areas: Areas) -> Bool {
   every zone in 0..max_areas { @ticks_left(zone) <= areas.rest(zone) }
 }
 
+pub spec fn Rests.are_a_tick_after(self, earlier: Rests) -> Bool {
+  every zone in 0..max_areas { @ticks_left(zone) == max(earlier.ticks_left(zone) - 1, 0) }
+}
+
 pub inline fn Rests.new() -> Rests { Rests {} }
 
 pub inline fn Rests.ticks_left(self, zone: Int) -> Rest { @left.get(zone) else 0 }
@@ -75,7 +79,7 @@ pub fn Rests.follow(edit self, before: [Area; max_areas], areas: Areas) {
 }
 
 pub inline fn Rests.count_tick(edit self) {
-  claim every zone in 0..max_areas { @ticks_left(zone) == max((old self).ticks_left(zone) - 1, 0) }
+  claim @are_a_tick_after(old self)
 
   for edit ticks in @left { ticks = max(ticks - 1, 0) }
 }

@@ -251,34 +251,103 @@ simd fn Updater.write_stream(edit self, canvas: Canvas, allowance: Size) -> Size
   claim never allocates
   claim terminates
 
-  // A tick that's too small to send anything only counts toward the rests.
-  can_send = allowance > @panel.window_cost
-  if @areas.count > 0 and not can_send {
-    @rests.count_tick()
-    return 0
+  way = @choose_way(canvas, allowance)
+
+  // Every tick counts toward the rests, but it still holds back an area whose rest it ends.
+  resting = @rests
+  @rests.count_tick()
+  prove @job(canvas, allowance).stale == job.stale
+  match way {
+    :skip => 0
+    :idle => {
+      @restart_turns(allowance)
+      (@cursor, @sweep) = (0, Sweep.new())
+      0
+    }
+    :one_pass => {
+      @restart_turns(allowance)
+      @write_in_one_pass(canvas, allowance)
+    }
+    :by_turns => @write_by_turns(canvas, allowance, resting)
+  }
+}
+
+// What a tick does. It's idle if nothing has changed. one_pass.stet and plan.stet have the two ways
+// of sending.
+type Way = skip | idle | one_pass | by_turns
+
+// Finds the changes, unless the tick is skipped, and decides how to send them.
+inline fn Updater.choose_way(edit self, canvas: Canvas, allowance: Size) -> Way {
+  proved require canvas.panel == @panel
+  spec job = (old self).job(canvas, allowance)
+  claim identical(self, Updater { ..old self, sent: @sent, changes: @changes })
+  claim every at in 0..@panel.size() { @belief(at) == (old self).belief(at) }
+  claim result is :skip
+    or @changes.grid().marks(canvas.bytes, @sent.bytes)
+      and every at in 0..@panel.size() { job.is_stale(at) == (canvas.bytes[at] != @sent.bytes[at]) }
+
+  claim match result {
+    :skip => @areas.count > 0 and allowance <= @panel.window_cost
+    :idle => canvas.bytes == @sent.bytes
+    :one_pass => @suits_one_pass(allowance)
+    :by_turns => @areas.count > 0 and allowance > @panel.window_cost
   }
 
+  // A tick that's too small to send anything mustn't use up an area's turn. With no areas it makes
+  // its pass all the same, which moves the cursor and the sweep up to the next change.
+  if @areas.count > 0 and allowance <= @panel.window_cost { return :skip }
+
+  @sent.spoil_owed(canvas.bytes)
+  if not @changes.compare(canvas.bytes, @sent.bytes) { return :idle }
+  if @areas.count == 0 { return :one_pass }
+  if @areas.has_rests() or not fits(edit @changes, allowance) { :by_turns } else { :one_pass }
+}
+
+// The turns start again after a tick that leaves no area waiting. One that's too small to send
+// anything doesn't count.
+inline fn Updater.restart_turns(edit self, allowance: Size) {
+  if allowance > @panel.window_cost { @turns = Turns.new() }
+}
+
+spec fn Updater.suits_one_pass(self, allowance: Int) -> Bool {
+  @areas.count == 0 or not @areas.has_rests() and @changes.grid().cost() <= allowance
+}
+
+simd fn fits(edit changes: Changes, allowance: Size) -> Bool {
+  claim identical(changes.grid(), (old changes).grid())
+    and result == (changes.grid().cost() <= allowance)
+  claim never panics
+
+  changes.group() <= allowance
+}
+
+// Sends changes in reading order for as long as the allowance lasts, and returns the stream's size.
+inline fn Updater.write_in_one_pass(edit self, canvas: Canvas, allowance: Size) -> Size {
+  proved require canvas.panel == @panel and @suits_one_pass(allowance)
+  spec job = (old self).job(canvas, allowance)
+  proved require shows_job(@changes.grid(), job)
+  claim identical(self, Updater {
+    ..old self,
+    sent: @sent,
+    cursor: @cursor,
+    sweep: @sweep,
+    changes: @changes,
+    stream: @stream,
+  })
+
+  claim result <= allowance and result <= @stream.size
+  claim job.is_faithful(@stream[..result]) and job.allows(@stream[..result])
+  claim job.is_thrifty(@stream[..result]) and job.keeps_areas_whole(@stream[..result])
+  claim @only_holds_back_areas(job) or job.is_spent(@stream[..result])
+  claim has_recorded(old self, self, @stream[..result]) and has_progressed(old self, self, job)
+  claim never panics
+
+  // A pass stops at the first change that has to wait, just as the sweep does. So it starts from
+  // the sweep if there is one, and takes that along.
   wanted = canvas.bytes[..]
-  @sent.spoil_owed(wanted)
-  prove every at in 0..wanted.size { job.is_stale(at) == (wanted[at] != @sent.bytes[at]) }
-  has_changes = @changes.compare(wanted, @sent.bytes)
-  if has_changes
-      and @areas.count > 0
-      and (@areas.has_rests() or not fits(edit @changes, allowance)) {
-    prove @job(canvas, allowance).stale == job.stale
-    return @write_by_turns(canvas, allowance)
-  }
-
-  // Nothing will wait behind an urgent area, since there are none or everything fits.
-  if can_send { @turns = Turns.new() }
-  if not has_changes {
-    (@cursor, @sweep) = (0, Sweep.new())
-    @rests.count_tick()
-    return 0
-  }
-
-  // With no areas the cursor stops at every change, so it does the sweep's work.
   from = if @sweep.is_under_way() { @sweep.at } else { @cursor }
+
+  // Windows are found among the changes' places, but every cursor is a position.
   written = write_windows(
     edit @stream,
     edit @changes,
@@ -292,23 +361,17 @@ simd fn Updater.write_stream(edit self, canvas: Canvas, allowance: Size) -> Size
   @cursor = unsent else 0
   if @sweep.is_under_way() { @sweep.move_to(@panel, unsent) }
 
-  proof tick_is_right(old self, self, job, @stream[..written.size], written.first_unsent is none)
+  proof pass_is_right(old self, self, job, @stream[..written.size], unsent is none)
   written.size
 }
 
-simd fn fits(edit changes: Changes, allowance: Size) -> Bool {
-  claim identical(changes.grid(), (old changes).grid())
-    and result == (changes.grid().cost() <= allowance)
-  claim never panics
-
-  changes.group() <= allowance
-}
-
-// Shares out an allowance, if it can't pay for every change or there are rests to keep. Returns the
-// size of the stream.
-fn Updater.write_by_turns(edit self, canvas: Canvas, allowance: Size) -> Size {
+// Shares out the allowance among the zones, and returns the stream's size. `resting` has the rests
+// as they were before this tick was counted.
+fn Updater.write_by_turns(edit self, canvas: Canvas, allowance: Size, resting: Rests) -> Size {
   require canvas.panel == @panel
-  spec job = (old self).job(canvas, allowance)
+  proved require resting.suit(@areas) and @rests.are_a_tick_after(resting)
+  spec before = Updater { ..old self, rests: resting }
+  spec job = before.job(canvas, allowance)
   proved require @areas.count > 0 and allowance > @panel.window_cost
   proved require every at in 0..@panel.size() {
     job.is_stale(at) == (canvas.bytes[at] != @sent.bytes[at])
@@ -319,10 +382,10 @@ fn Updater.write_by_turns(edit self, canvas: Canvas, allowance: Size) -> Size {
   claim job.is_thrifty(@stream[..result]) and job.keeps_areas_whole(@stream[..result])
   claim job.keeps_rests(@stream[..result]) and job.leaves_rests(@stream[..result], @rests)
   claim @only_holds_back_areas(job) or job.is_spent(@stream[..result])
-  claim has_recorded(old self, self, @stream[..result]) and has_progressed(old self, self, job)
+  claim has_recorded(before, self, @stream[..result]) and has_progressed(before, self, job)
   claim never panics
 
-  @plan.start(@areas, @rests, canvas.bytes, @sent.bytes, allowance)
+  @plan.start(@areas, resting, canvas.bytes, @sent.bytes, allowance)
   prove @plan.job.stale == job.stale
   @fill_plan()
   size = @plan.write(edit @stream, edit @sent, canvas.bytes)
@@ -373,7 +436,7 @@ inline fn Updater.fill_plan(edit self) {
   claim every zone in 0..@areas.count {
     is_finished = (old @plan).waits_in(zone) and not @plan.waits_in(zone)
     @rests.ticks_left(zone)
-      == if is_finished { @areas.rest(zone) } else { max((old @rests).ticks_left(zone) - 1, 0) }
+      == if is_finished { @areas.rest(zone) } else { (old @rests).ticks_left(zone) }
   }
 
   claim never panics
@@ -381,7 +444,6 @@ inline fn Updater.fill_plan(edit self) {
   candidates = rests.could_start(@areas, zone => @plan.has_waiting(zone))
   @cursor = @turns.share(edit @plan, @areas, @cursor, @sweep)
   if @sweep.is_under_way() { @sweep.move_to(@panel, @sweep.next_stop(@plan)) }
-  @rests.count_tick()
   @rests.start_finished(@areas, candidates, zone => @plan.has_waiting(zone))
 }
 

@@ -21,7 +21,7 @@ spec fn knows_passed_bytes(
   }
 }
 
-proof fn tick_is_right(before: Updater, after: Updater, job: Job, stream: [u8], is_finished: Bool) {
+proof fn pass_is_right(before: Updater, after: Updater, job: Job, stream: [u8], is_finished: Bool) {
   require before.panel == job.panel, after.panel == job.panel, job.wanted.size == job.panel.size()
   require job.is_consistent(), job.allows(stream), is_finished or job.areas.count == 0
   require knows_passed_bytes(before, after, before.turn(), job.wanted, is_finished)
