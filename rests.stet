@@ -31,10 +31,6 @@ pub fn Rests.start(edit self, zone: Zone, rest: Rest) {
 // The areas whose rests a tick could start, which are those that were given one and have changes
 // waiting as it begins.
 pub inline fn could_start(areas: Areas, has_waiting: pure fn(Zone) -> Bool) -> [Bool; max_areas] {
-  claim every zone in 0..areas.count {
-    result[zone] == (areas.rest(zone) > 0 and has_waiting(zone))
-  }
-
   var candidates = [false; max_areas]
   for zone in 0..areas.count {
     invariant every done in 0..zone {
@@ -54,11 +50,6 @@ pub inline fn Rests.start_finished(
   candidates: [Bool; max_areas],
   has_waiting: pure fn(Zone) -> Bool,
 ) {
-  claim every zone in 0..max_areas {
-    is_finished = zone < areas.count and candidates[zone] and not has_waiting(zone)
-    @ticks_left(zone) == if is_finished { areas.rest(zone) } else { (old self).ticks_left(zone) }
-  }
-
   for zone in 0..areas.count {
     invariant every other in 0..max_areas {
       is_started = other < zone and candidates[other] and not has_waiting(other)

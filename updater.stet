@@ -309,10 +309,6 @@ inline fn Updater.restart_turns(edit self, allowance: Size) {
   if allowance > @panel.window_cost { @turns = Turns.new() }
 }
 
-spec fn Updater.suits_one_pass(self, allowance: Int) -> Bool {
-  @areas.count == 0 or not @areas.has_rests() and @changes.grid().cost() <= allowance
-}
-
 simd fn fits(edit changes: Changes, allowance: Size) -> Bool {
   claim identical(changes.grid(), (old changes).grid())
     and result == (changes.grid().cost() <= allowance)

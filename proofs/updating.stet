@@ -2,6 +2,10 @@
 
 part of updater
 
+spec fn Updater.suits_one_pass(self, allowance: Int) -> Bool {
+  @areas.count == 0 or not @areas.has_rests() and @changes.grid().cost() <= allowance
+}
+
 // The bytes that the cursor passed are now known to be as they're wanted, and the others are as
 // they were.
 spec fn knows_passed_bytes(
