@@ -49,10 +49,6 @@ pub fn next_stream(edit updater: Updater, canvas: Canvas, allowance: Size) -> Li
   // area is resting or waiting to go whole.
   claim updater.panel == canvas.panel
     and (updater.only_holds_back_areas(job) or job.is_spent(result))
-  claim if job.areas.count == 0 { updater.is_settled(canvas) or job.is_spent(result) }
-  claim job.areas.has_rests() or job.is_spent(result) or every at in 0..job.wanted.size {
-    updater.belief(at) == job.wanted[at] or job.goes_whole(job.areas.zone(at))
-  }
 
   copy updater.tick(canvas, allowance)
 }
