@@ -10,12 +10,13 @@ import ./meaning { Patch, delivered, is_whole, patches, wire_cost }
 import ./rules { Job }
 import ./tinydisplay { each_window }
 import ./updater {
-  Updater, any_wait_is_long_enough, has_relisted, relisting_adds_no_wait, resending_adds_no_wait,
-  tick_counts_down_with_any_areas, ending_rests_adds_no_wait, has_progressed, tick_counts_down,
-  wait_is_long_enough,
+  Updater, any_wait_is_long_enough, has_progressed, has_relisted, relisting_adds_no_wait,
+  resending_adds_no_wait, resending_adds_no_wait_with_any_areas, tick_counts_down,
+  tick_counts_down_with_any_areas, wait_is_long_enough,
 }
 
-pub fn stream_size(edit updater: Updater, canvas: Canvas, allowance: Size) -> Size {
+// A stream is never longer than its allowance, and making it can't stall or stop the sound.
+pub fn tick_fits_and_never_stalls(edit updater: Updater, canvas: Canvas, allowance: Size) -> Size {
   require canvas.panel == updater.panel
   claim result <= allowance
   claim never allocates
@@ -64,7 +65,7 @@ pub fn keep_rests(edit updater: Updater, canvas: Canvas, allowance: Size) -> Lis
 }
 
 // What `each_window` does depends on its visitor, so this calls the public one as a driver would.
-pub fn last_row(stream: [u8]) -> u8? {
+pub fn each_window_never_stalls(stream: [u8]) -> u8? {
   claim never allocates
   claim never panics
   claim terminates
@@ -117,7 +118,7 @@ pub fn recover(edit updater: Updater, _display: Display) {
 }
 
 // Marking keeps it so, whether or not the list is refused.
-pub fn remark(edit updater: Updater, _display: Display, urgent: [Rect]) {
+pub fn marking_stays_in_step(edit updater: Updater, _display: Display, urgent: [Rect]) {
   proved require is_in_step(updater, _display)
   claim is_in_step(updater, _display)
 
@@ -284,8 +285,8 @@ pub fn stay_still(
   proof_only(is_up_to_date)
 }
 
-// Nothing is starved. Whatever is marked and drawn, each byte matches its canvas after one of any
-// `longest_wait` ticks in a row.
+// Nothing is starved while the list of areas is kept. Whatever is drawn, each byte matches its
+// canvas after one of any `longest_wait` ticks in a row.
 pub fn has_its_turn(
   edit updater: Updater,
   edit display: Display,
@@ -307,7 +308,7 @@ pub fn has_its_turn(
 
     spec earlier = updater
     if frame.resends { updater.resend_all() }
-    proof if frame.resends { ending_rests_adds_no_wait(earlier, updater, at, least) }
+    proof if frame.resends { resending_adds_no_wait(earlier, updater, at, least) }
     spec before = updater
     _ = send(edit updater, edit display, frame.canvas, frame.allowance)
     if display.screen.bytes[at] == frame.canvas.bytes[at] { return true }

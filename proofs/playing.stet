@@ -45,7 +45,10 @@ fn play(edit updater: Updater, edit display: Display, scene: Scene, _least: Size
         <= updater.ticks_left_with_any_areas(at, _least)
         < marked.ticks_left_with_any_areas(at, _least)
   } by {
-    if scene.frame.resends { resending_adds_no_wait(marked, before, at, _least) }
+    if scene.frame.resends {
+      resending_adds_no_wait_with_any_areas(marked, before, at, _least)
+    }
+
     tick_counts_down_with_any_areas(
       before,
       updater,

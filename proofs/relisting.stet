@@ -86,14 +86,19 @@ internal proof fn relisting_adds_no_wait(before: Updater, after: Updater, at: In
   stages_are_bounded(after, at, least)
 }
 
-internal proof fn resending_adds_no_wait(before: Updater, after: Updater, at: Int, least: Size) {
+internal proof fn resending_adds_no_wait_with_any_areas(
+  before: Updater,
+  after: Updater,
+  at: Int,
+  least: Size,
+) {
   require 0 <= at < before.panel.size(), least > before.panel.window_cost
   require after.panel == before.panel
   require identical(after, Updater { ..before, sent: after.sent, rests: Rests.new() })
   claim after.ticks_left_with_any_areas(at, least) <= before.ticks_left_with_any_areas(at, least)
 
   stages_are_bounded(after, at, least)
-  ending_rests_adds_no_wait(before, after, at, least)
+  resending_adds_no_wait(before, after, at, least)
 }
 
 internal proof fn tick_counts_down_with_any_areas(

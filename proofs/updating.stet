@@ -112,7 +112,7 @@ internal proof fn tick_counts_down(
   }
 }
 
-internal proof fn ending_rests_adds_no_wait(before: Updater, after: Updater, at: Int, least: Size) {
+internal proof fn resending_adds_no_wait(before: Updater, after: Updater, at: Int, least: Size) {
   require 0 <= at < before.panel.size(), least > before.panel.window_cost
   require after.panel == before.panel
   require identical(after, Updater { ..before, sent: after.sent, rests: Rests.new() })
