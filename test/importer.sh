@@ -1,6 +1,7 @@
 #!/bin/sh
 # Another project can prove that its use of this package never stops the sound. That takes a real
 # importer, since a claim that's proved of a caller in this folder may not be provable there.
+# README.md's examples are then run in the same project.
 set -eu
 
 package=$PWD
@@ -64,3 +65,18 @@ fn main() {
 }
 END
 stet prove
+
+# Prints the nth block of a language in README.md.
+block() {
+  awk -v fence='```'"$1" -v nth="$2" '
+    /^```/ { is_inside = $0 == fence && ++seen == nth; next }
+    is_inside' "$package/README.md"
+}
+
+# Each example runs as it's shown, and prints the text that follows it.
+examples=$(grep -c '^```stet$' "$package/README.md")
+for nth in $(seq "$examples"); do
+  block stet "$nth" > src/main.stet
+  stet run src/main.stet > "$scratch/printed.txt"
+  block text "$nth" | diff - "$scratch/printed.txt"
+done
