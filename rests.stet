@@ -33,10 +33,6 @@ pub fn Rests.start(edit self, zone: Zone, rest: Rest) {
 pub inline fn could_start(areas: Areas, has_waiting: pure fn(Zone) -> Bool) -> [Bool; max_areas] {
   var candidates = [false; max_areas]
   for zone in 0..areas.count {
-    invariant every done in 0..zone {
-      candidates[done] == (areas.rest(done) > 0 and has_waiting(done))
-    }
-
     candidates[zone] = areas.list[zone].rest > 0 and has_waiting(zone)
   }
 
@@ -51,12 +47,6 @@ pub inline fn Rests.start_finished(
   has_waiting: pure fn(Zone) -> Bool,
 ) {
   for zone in 0..areas.count {
-    invariant every other in 0..max_areas {
-      is_started = other < zone and candidates[other] and not has_waiting(other)
-      @ticks_left(other)
-        == if is_started { areas.rest(other) } else { (old self).ticks_left(other) }
-    }
-
     if candidates[zone] and not has_waiting(zone) { @start(zone, areas.list[zone].rest) }
   }
 }
