@@ -24,19 +24,18 @@ These are the ones that neither SPEC.md nor README.md gives.
 - A window that the allowance cuts short is sent as far as it goes, though what's left then needs a
   window of its own. An allowance that isn't used doesn't carry over.
 - A gap that's resent takes along any change in it, unless that change's area is resting or waiting to
-  go whole.
+  go whole. It may have a resting area's unchanged bytes, which doesn't affect that area's rest.
 - The simulated display starts with junk on it. It refuses a malformed stream whole.
 
 ### Urgent areas
-- An area that covers no byte still counts toward the limit of eight.
+- An area that covers no byte counts toward the limit of eight, and has no other effect.
 - An area that's resting or has no changes isn't waiting, and is passed over. The turns start again
   from the first area when a tick leaves none waiting.
 - If ordinary changes or the sweep go first, a tick only uses up an area's turn by sending all of it.
 - An area that goes in pieces carries on in reading order from its last piece. When it follows
   another, it takes what's left before the areas after it do.
 - A byte that was only owed, or a change that went along in a gap, can start a rest like any other.
-  Resending an area's unchanged bytes has no effect on its rest, and an area whose last pieces are
-  undone before they're sent doesn't rest.
+  An area whose last pieces are undone before they're sent doesn't rest.
 
 ### Changing the list
 - An area takes over its turn and its pieces from an old one that it overlaps, or else from the one
