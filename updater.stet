@@ -254,8 +254,9 @@ simd fn Updater.write_stream(edit self, canvas: Canvas, allowance: Size) -> Size
   way = @choose_way(canvas, allowance)
 
   // Every tick counts toward the rests, but it still holds back an area whose rest it ends.
+  // One that goes in one pass has no rests to count, and is a little faster for not trying.
   resting = @rests
-  @rests.count_tick()
+  if way is not :one_pass { @rests.count_tick() }
   prove @job(canvas, allowance).stale == job.stale
   match way {
     :skip => 0
