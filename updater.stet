@@ -363,8 +363,13 @@ inline fn Updater.write_in_one_pass(edit self, canvas: Canvas, allowance: Size) 
 }
 
 // Shares out the allowance among the zones, and returns the stream's size. `resting` has the rests
-// as they were before this tick was counted.
-fn Updater.write_by_turns(edit self, canvas: Canvas, allowance: Size, resting: Rests) -> Size {
+// as they were before this tick was counted. Busy ticks take up to 5% longer if it isn't inline.
+inline fn Updater.write_by_turns(
+  edit self,
+  canvas: Canvas,
+  allowance: Size,
+  resting: Rests,
+) -> Size {
   require canvas.panel == @panel
   proved require resting.suit(@areas) and @rests.are_a_tick_after(resting)
   spec before = Updater { ..old self, rests: resting }
